@@ -1,0 +1,31 @@
+fn leg(start: Seconds, agent: Str) -> Leg { Leg { start, agent } }
+fn tag(at: Seconds, name: Str) -> Tag { Tag { at, name } }
+
+test "the second of a transfer belongs to the agent who receives it" {
+  call = Call("c", 300, [leg(120, "Bo"), leg(0, "Ann"), leg(200, "Ann")], [])
+  holders = [0, 119, 120, 199, 200, 300].map(at => call.legs[call.leg_at(at)].agent)
+  expect holders == ["Ann", "Ann", "Bo", "Bo", "Ann", "Ann"]
+}
+
+test "tags are found by time, whatever order they were marked in" {
+  call = Call("c", 60, [leg(0, "Ann")], [tag(60, "a"), tag(20, "b"), tag(10, "a"), tag(10, "a")])
+  expect call.times.get("a") == [10, 60]
+  expect call.first_from("a", 10) == 10 and call.first_from("a", 11) == 60
+  expect call.last_before("a", 60) == 10 and call.last_before("a", 61) == 60
+  expect call.first_from("a", 61) is none and call.last_before("a", 10) is none
+  expect call.first_from("c", 0) is none and call.last_before("c", 61) is none
+}
+
+test "a call that doesn't say who held it is refused" {
+  ann = leg(0, "Ann")
+  expect Call("c", 60, [], []) fails :no_first_agent
+  expect Call("c", 60, [leg(5, "Ann")], []) fails :no_first_agent
+  expect Call("c", 60, [ann, leg(9, " ")], []) fails :blank_agent(9)
+  expect Call("c", 60, [ann, leg(0, "Bo")], []) fails :two_agents_at_once(0)
+  expect Call("c", 60, [ann, leg(9, "Ann")], []) fails :transfer_to_self(9)
+  expect Call("c", 60, [ann, leg(60, "Bo")], []) fails :transfer_after_end(60)
+}
+
+test "a tag after the end is refused" {
+  expect Call("c", 60, [leg(0, "Ann")], [tag(61, "a")]) fails :tag_after_end(Tag { at: 61, .. })
+}
