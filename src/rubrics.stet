@@ -1,0 +1,184 @@
+// A rubric: the rules that a call is held to, and the bands that a score falls in.
+import ./clock { Seconds }
+
+pub type Points = Int where 0 <= it, "can't be negative"
+pub type Percent = Int where 0 <= it <= 100
+
+// What makes a rule apply. All but `tag` come from the call itself, and nobody has to mark them.
+pub type Trigger =
+  | tag(Text)
+  | call_started
+  | picked_up   // an agent takes the call, whether first or by a transfer
+  | handed_off  // an agent passes the call on
+
+pub fn Trigger.named(name: Str) -> Trigger {
+  match name {
+    "call_started" => :call_started
+    "picked_up" => :picked_up
+    "handed_off" => :handed_off
+    else => :tag(name)
+  }
+}
+
+pub Trigger is Shown {
+  fn text(self) -> Text {
+    match self {
+      :tag(name) => name
+      :call_started => "call_started"
+      :picked_up => "picked_up"
+      :handed_off => "handed_off"
+    }
+  }
+}
+
+// Steps that have to be done, in order, before the trigger.
+pub data Prerequisite {
+  steps: List<Text>,
+  within: Seconds? = none,  // how long a step stays good
+  on_transfer: Carryover = :carries,
+  undone_by: List<Text> = [],  // tags that wipe out the steps done so far
+}
+
+// Whether the steps that were done before a transfer still count after it.
+pub type Carryover = carries | resets
+
+// Steps that have to be done, in order, after the trigger and by the end of the call.
+pub data FollowUp {
+  steps: List<Text>,
+  within: Seconds? = none,  // the time limit
+  on_transfer: Handover = :stays,
+  waived_by: List<Text> = [],  // tags that excuse the steps
+}
+
+// What a transfer does to steps that are still owed.
+pub type Handover =
+  // A later agent can do them, but the one who held the call at the trigger answers for them.
+  | stays
+  | falls_due  // They have to be done before the transfer.
+  | passes     // Whoever holds the call when they're done, or fall due, answers for them.
+
+pub type Demand = before(Prerequisite) | after(FollowUp) | forbidden
+
+pub data Rule {
+  id: Text,
+  title: Text,
+  points: Points,
+  is_automatic_failure: Bool = false,
+  triggers: List<Trigger>,  // any one of these makes the rule apply
+  demand: Demand,
+}
+
+// A band takes the scores from `from` up to where the next band starts.
+pub data Band { name: Text, from: Percent }
+
+pub type Rubric {
+  pub readonly name: Text,
+  pub readonly tags: Set<Text>,  // all that a reviewer can mark
+  pub readonly rules: List<Rule>,
+  pub readonly bands: List<Band>,
+}
+
+pub type Problem =
+  | reserved_tag(Text)
+  | repeated_rule(Text)
+  | bad_rule(id: Text, RuleProblem)
+  | too_many_points
+  | repeated_band(Percent)
+  | no_lowest_band
+
+pub type RuleProblem =
+  | no_trigger
+  | no_steps
+  | unknown_tag(Text)
+  | tag_in_two_roles(Text)
+  | unfair_trigger(Trigger)
+
+pub Problem is Shown {
+  fn text(self) -> Text {
+    match self {
+      :reserved_tag(name) => "{name} comes from the call itself, and can't be a tag"
+      :repeated_rule(id) => "two rules have the id {id}"
+      :bad_rule(id, problem) => "rule {id}: {problem}"
+      :too_many_points => "the rules' points are too many to add up"
+      :repeated_band(from) => "two bands start at {from}"
+      :no_lowest_band => "no band starts at 0"
+    }
+  }
+}
+
+pub RuleProblem is Shown {
+  fn text(self) -> Text {
+    match self {
+      :no_trigger => "nothing triggers it"
+      :no_steps => "it has no steps"
+      :unknown_tag(name) => "{name} isn't one of the rubric's tags"
+      :tag_in_two_roles(name) => "{name} plays two different parts in it"
+      :unfair_trigger(trigger) => "{trigger} can't trigger this kind of rule"
+    }
+  }
+}
+
+pub fn Rubric.new(name: Str, tags: [Text], rules: [Rule], bands: [Band]) -> Rubric {
+  if tags.first_where(tag => Trigger.named(tag) is not :tag(_)) is some(tag) {
+    fail Problem.reserved_tag(tag)
+  }
+
+  known = Set.of(tags)
+  var ids = Set<Text>(), total = 0
+  for rule in rules {
+    if not ids.add(rule.id) { fail Problem.repeated_rule(rule.id) }
+    if rule.problem(known) is some(problem) { fail Problem.bad_rule(rule.id, problem) }
+    total = total.checked_add(rule.points) else fail Problem.too_many_points
+  }
+
+  check_bands(bands)
+  Rubric { name, tags: known, rules, bands }
+}
+
+fn Rule.problem(self, known: Set<Text>) -> RuleProblem? {
+  if @triggers.is_empty() { return :no_trigger }
+  var trigger_tags = List<Text>()
+  for trigger in @triggers {
+    if not is_fair(@demand, trigger) { return :unfair_trigger(trigger) }
+    if trigger is :tag(name) { trigger_tags.push(name) }
+  }
+
+  (steps, cancels) = match @demand {
+    :before(needed) => (needed.steps, needed.undone_by)
+    :after(owed) => (owed.steps, owed.waived_by)
+    :forbidden => (List<Text>(), List<Text>())
+  }
+
+  if steps.is_empty() and @demand is not :forbidden { return :no_steps }
+  for name in trigger_tags + steps + cancels {
+    if not known.has(name) { return :unknown_tag(name) }
+
+    // Such a rule would meet, undo or waive itself.
+    roles = [trigger_tags.has(name), steps.has(name), cancels.has(name)]
+    if roles.count(is_played => is_played) > 1 { return :tag_in_two_roles(name) }
+  }
+
+  none
+}
+
+// An agent can't do anything before they pick up, or after they hand off, and can't help picking
+// up.
+table is_fair(demand: Demand, trigger: Trigger) -> Bool {
+  _          | :tag(_)                     => true
+  :after(_)  | :call_started or :picked_up => true
+  :before(_) | :handed_off                 => true
+  _          | _                           => false
+}
+
+fn check_bands(bands: [Band]) {
+  for i, band in bands {
+    if bands[..i].any(other => other.from == band.from) { fail Problem.repeated_band(band.from) }
+  }
+
+  if not bands.any(band => band.from == 0) { fail Problem.no_lowest_band }
+}
+
+pub fn Rubric.band_for(self, score: Percent) -> Band {
+  reached = @bands.filter(band => band.from <= score)
+  reached.max_by(band => band.from) else panic("a band starts at 0")
+}

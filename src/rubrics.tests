@@ -1,0 +1,69 @@
+fn rule(trigger: Str, demand: Demand) -> Rule {
+  Rule { id: "r", title: "", points: 1, triggers: [Trigger.named(trigger)], demand }
+}
+
+fn with_rules(rules: [Rule]) -> Rubric {
+  Rubric("", ["a", "b", "c"], rules, [Band { name: "All", from: 0 }])
+}
+
+fn with_bands(starts: [Percent]) -> Rubric {
+  Rubric("", [], [], starts.map(from => Band { name: "from {from}", from }))
+}
+
+test "a score is in the highest band that it reaches" {
+  rubric = with_bands([70, 0, 90])
+  expect [0, 69, 70, 89, 90, 100].map(score => rubric.band_for(score).from)
+    == [0, 0, 70, 70, 90, 90]
+}
+
+test "every score has exactly one band" {
+  expect with_bands([]) fails :no_lowest_band
+  expect with_bands([1, 50]) fails :no_lowest_band
+  expect with_bands([50, 0, 50]) fails :repeated_band(50)
+}
+
+test "a misspelled tag is refused, wherever it is in a rule" {
+  misspelled = each(
+    rule("x", :forbidden),
+    rule("a", :before(Prerequisite { steps: ["b", "x"] })),
+    rule("a", :before(Prerequisite { steps: ["b"], undone_by: ["x"] })),
+    rule("a", :after(FollowUp { steps: ["x"] })),
+    rule("a", :after(FollowUp { steps: ["b"], waived_by: ["x"] })),
+  )
+  expect with_rules([misspelled]) fails :bad_rule("r", :unknown_tag("x"))
+}
+
+test "a rule can't meet, undo or waive itself" {
+  circular = each(
+    rule("a", :after(FollowUp { steps: ["a"] })),
+    rule("a", :after(FollowUp { steps: ["b"], waived_by: ["a"] })),
+    rule("b", :before(Prerequisite { steps: ["a"], undone_by: ["a"] })),
+  )
+  expect with_rules([circular]) fails :bad_rule("r", :tag_in_two_roles("a"))
+}
+
+test "a rule can't ask for something of an agent who doesn't have the call" {
+  unfair = each(
+    rule("picked_up", :before(Prerequisite { steps: ["a"] })),
+    rule("call_started", :before(Prerequisite { steps: ["a"] })),
+    rule("handed_off", :after(FollowUp { steps: ["a"] })),
+    rule("picked_up", :forbidden),
+  )
+  expect with_rules([unfair]) fails :bad_rule("r", :unfair_trigger(_))
+}
+
+test "an empty or repeated rule is refused" {
+  plain = rule("a", :forbidden)
+  expect with_rules([plain]).rules == [plain]
+  expect with_rules([plain, plain]) fails :repeated_rule("r")
+  expect with_rules([Rule { ..plain, triggers: [] }]) fails :bad_rule("r", :no_trigger)
+  expect with_rules([rule("a", :after(FollowUp { steps: [] }))]) fails :bad_rule("r", :no_steps)
+}
+
+test "points that can't be added up are refused" {
+  plain = rule("a", :forbidden)
+  huge = Rule { ..plain, id: "huge", points: Int.max_value() }
+  expect with_rules([plain, huge]) fails :too_many_points
+}
+
+expect Rubric("", ["picked_up"], [], []) fails :reserved_tag("picked_up")
