@@ -1,0 +1,20 @@
+// Short ways to write calls and rules in tests.
+import ./calls { Call, Leg, Tag }
+
+// Makes a call of 300 seconds that Ann answers. In "10 verified, 60 >Bo", she verifies the customer
+// after 10 seconds, and Bo takes the call after 60.
+pub fn call(timeline: Str) -> Call {
+  var legs: List<Leg> = [Leg { start: 0, agent: "Ann" }], tags = List<Tag>()
+  for entry in timeline.split_text(", ") {
+    if entry.is_empty() { continue }
+    (digits, some(name)) = entry.cut(' ') else panic("an entry has a time and a name")
+    at = digits.to_int() else panic("a time is a number")
+    if name.strip_prefix(">") is some(agent) {
+      legs.push(Leg { start: at, agent })
+    } else {
+      tags.push(Tag { at, name })
+    }
+  }
+
+  Call("sample", 300, legs, tags)
+}

@@ -1,0 +1,38 @@
+// Finds a run of steps in a call, or the step that's missing and what came close.
+import ./calls { Call, Tag }
+import ./clock { Seconds }
+
+// The first second in which a step counts, and why it isn't earlier.
+pub data Opening { from: Int, cause: Cause }
+
+pub type Cause =
+  | call_start
+  | trigger
+  | expiry(lifetime: Seconds)
+  | transfer(at: Seconds)
+  | undone(Tag)
+  | previous_step(Tag)
+
+// A step that wasn't done when it counted, and the nearest times at which it was.
+pub data Gap { step: Text, opening: Opening, too_early: Seconds?, too_late: Seconds? }
+
+// `done` has the time of the last step.
+pub type Search = done(Int) | missing(Gap)
+
+// Looks for the steps in order, each in a later second than the one before it, from the opening up
+// to and including `last_second`. Taking each step at its earliest leaves the most room for the
+// rest.
+pub fn find(call: Call, steps: [Text], opening: Opening, last_second: Int) -> Search {
+  var next = opening
+  for step in steps {
+    found = call.first_from(step, next.from)
+    if found is some(at) and at <= last_second {
+      next = Opening { from: at + 1, cause: :previous_step(Tag { at, name: step }) }
+    } else {
+      too_early = call.last_before(step, next.from)
+      return :missing(Gap { step, opening: next, too_early, too_late: found })
+    }
+  }
+
+  :done(next.from - 1)
+}
