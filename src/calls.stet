@@ -68,9 +68,11 @@ fn index_by_name(tags: [Tag]) -> Map<Text, List<Seconds>> {
   index
 }
 
-// Returns the position in `legs` of the leg that holds the call. The second of a transfer belongs
-// to the agent who receives it.
-pub fn Call.leg_at(self, at: Seconds) -> Size { @legs.partition_point(leg => leg.start <= at) - 1 }
+// Returns the leg that holds the call. The second of a transfer belongs to the agent who receives
+// it.
+pub fn Call.leg_at(self, at: Seconds) -> Leg {
+  @legs[@legs.partition_point(leg => leg.start <= at) - 1]
+}
 
 // Returns the first time, at or after `from`, that this tag was marked.
 pub fn Call.first_from(self, name: Str, from: Int) -> Seconds? {

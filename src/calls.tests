@@ -3,7 +3,7 @@ fn tag(at: Seconds, name: Str) -> Tag { Tag { at, name } }
 
 test "the second of a transfer belongs to the agent who receives it" {
   call = Call("c", 300, [leg(120, "Bo"), leg(0, "Ann"), leg(200, "Ann")], [])
-  holders = [0, 119, 120, 199, 200, 300].map(at => call.legs[call.leg_at(at)].agent)
+  holders = [0, 119, 120, 199, 200, 300].map(at => call.leg_at(at).agent)
   expect holders == ["Ann", "Ann", "Bo", "Bo", "Ann", "Ann"]
 }
 

@@ -1,5 +1,6 @@
 // Short ways to write calls and rules in tests.
 import ./calls { Call, Leg, Tag }
+import ./rubrics { Demand, Points, Rule, Trigger }
 
 // Makes a call of 300 seconds that Ann answers. In "10 verified, 60 >Bo", she verifies the customer
 // after 10 seconds, and Bo takes the call after 60.
@@ -17,4 +18,15 @@ pub fn call(timeline: Str) -> Call {
   }
 
   Call("sample", 300, legs, tags)
+}
+
+// `triggers` has names with spaces between them, and is the rule's id too.
+pub fn rule(triggers: Str, demand: Demand, points: Points = 10) -> Rule {
+  Rule {
+    id: triggers,
+    title: "",
+    points,
+    triggers: triggers.words().map(name => Trigger.named(name)),
+    demand,
+  }
 }

@@ -13,6 +13,11 @@ pub type Cause =
   | undone(Tag)
   | previous_step(Tag)
 
+// Moves the opening to `from`, if that's later.
+pub fn Opening.delay(edit self, from: Int, cause: Cause) {
+  if from > @from { self = Opening { from, cause } }
+}
+
 // A step that wasn't done when it counted, and the nearest times at which it was.
 pub data Gap { step: Text, opening: Opening, too_early: Seconds?, too_late: Seconds? }
 

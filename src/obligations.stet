@@ -1,0 +1,88 @@
+// Works out each time that a rule applied in a call, who answers for it, and how it turned out.
+import ./calls { Call, Leg, Tag }
+import ./clock { Seconds }
+import ./rubrics { Prerequisite, Rule, Trigger }
+import ./sequences { Gap, Opening }
+
+// One time that a trigger happened.
+pub data Occasion { at: Seconds, trigger: Trigger }
+
+pub data Obligation {
+  arose: Occasion,
+  due: Seconds,
+  owner: Leg,  // the agent who answers for it, and when the call reached them
+  outcome: Outcome,
+}
+
+pub type Outcome = met | missed(Gap) | violated
+
+// Returns the rule's obligations, in the order in which they arose.
+pub fn of_rule(rule: Rule, call: Call) -> List<Obligation> {
+  occasions(rule.triggers, call).map(occasion => judge(rule, occasion, call))
+}
+
+fn occasions(triggers: [Trigger], call: Call) -> List<Occasion> {
+  var all = List<Occasion>()
+  for i, trigger in triggers {
+    if triggers[..i].has(trigger) { continue }
+    all.append(times_of(trigger, call).map(at => Occasion { at, trigger }))
+  }
+
+  all.sort_by_int(occasion => occasion.at)
+  all
+}
+
+fn times_of(trigger: Trigger, call: Call) -> List<Seconds> {
+  match trigger {
+    :tag(name) => call.times.get(name) else []
+    :call_started => [0]
+    :picked_up => call.legs.map(leg => leg.start)
+    :handed_off => call.legs[1..].map(leg => leg.start)
+  }
+}
+
+// A handoff is the last act of the agent who held the call until then.
+fn holder(occasion: Occasion, call: Call) -> Leg {
+  call.leg_at(if occasion.trigger is :handed_off { occasion.at - 1 } else { occasion.at })
+}
+
+fn judge(rule: Rule, arose: Occasion, call: Call) -> Obligation {
+  match rule.demand {
+    :before(needed) => judge_prerequisite(needed, arose, call)
+    :after(_) => panic("follow-ups aren't judged yet")
+    :forbidden => Obligation {
+      arose,
+      due: arose.at,
+      owner: holder(arose, call),
+      outcome: :violated,
+    }
+  }
+}
+
+fn judge_prerequisite(needed: Prerequisite, arose: Occasion, call: Call) -> Obligation {
+  owner = holder(arose, call)
+  opening = earliest_valid(needed, arose.at, owner, call)
+
+  // A step in the trigger's own second may have come after it, so it doesn't count.
+  outcome: Outcome = match sequences.find(call, needed.steps, opening, arose.at - 1) {
+    :done(_) => :met
+    :missing(gap) => :missed(gap)
+  }
+
+  Obligation { arose, due: arose.at, owner, outcome }
+}
+
+// Returns how far back a step can be, and still be good at `now`.
+fn earliest_valid(needed: Prerequisite, now: Seconds, owner: Leg, call: Call) -> Opening {
+  var opening = Opening { from: 0, cause: :call_start }
+  if needed.within is some(lifetime) { opening.delay(now - lifetime, :expiry(lifetime)) }
+  if needed.on_transfer is :resets { opening.delay(owner.start, :transfer(owner.start)) }
+  for name in needed.undone_by {
+    // A withdrawal in this very second may have come first, so it counts.
+    if call.last_before(name, now + 1) is some(at) {
+      opening.delay(at + 1, :undone(Tag { at, name }))
+    }
+  }
+
+  opening
+}

@@ -1,0 +1,61 @@
+import ./samples
+
+// Gives each obligation as its agent, the second that it was due and its outcome.
+fn outcomes(rule: Rule, timeline: Str) -> Text {
+  lines = of_rule(rule, samples.call(timeline)).map(obligation => {
+    word = match obligation.outcome {
+      :met => "met"
+      :missed(_) => "missed"
+      :violated => "violated"
+    }
+
+    "{obligation.owner.agent} {obligation.due} {word}"
+  })
+
+  lines.join(", ")
+}
+
+fn id_check() -> Prerequisite { Prerequisite { steps: ["verify"] } }
+fn before_telling(needed: Prerequisite) -> Rule { samples.rule("tell", :before(needed)) }
+
+test "an identity check covers later disclosures only" {
+  rule = before_telling(id_check())
+  expect outcomes(rule, "10 tell, 20 verify, 30 tell") == "Ann 10 missed, Ann 30 met"
+  expect outcomes(rule, "20 verify, 20 tell") == "Ann 20 missed"
+  expect outcomes(rule, "0 verify, 0 tell, 1 tell") == "Ann 0 missed, Ann 1 met"
+  expect outcomes(rule, "20 verify") == ""
+}
+
+test "a check carries across a transfer, unless the rule resets it" {
+  resetting = before_telling(Prerequisite { ..id_check(), on_transfer: :resets })
+  expect outcomes(before_telling(id_check()), "10 verify, 60 >Bo, 70 tell") == "Bo 70 met"
+  expect outcomes(resetting, "59 verify, 60 >Bo, 70 tell") == "Bo 70 missed"
+  expect outcomes(resetting, "60 >Bo, 60 verify, 70 tell") == "Bo 70 met"
+  expect outcomes(resetting, "10 verify, 60 >Bo, 90 >Ann, 95 tell") == "Ann 95 missed"
+}
+
+test "a check goes stale" {
+  rule = before_telling(Prerequisite { ..id_check(), within: 60 })
+  expect outcomes(rule, "10 verify, 70 tell, 71 tell") == "Ann 70 met, Ann 71 missed"
+  expect outcomes(rule, "10 verify, 50 verify, 71 tell") == "Ann 71 met"
+}
+
+test "consent that's withdrawn has to be given again" {
+  needed = Prerequisite { steps: ["terms", "consent"], undone_by: ["withdraw"] }
+  rule = samples.rule("enroll", :before(needed))
+  expect outcomes(rule, "1 terms, 2 consent, 3 enroll, 4 withdraw") == "Ann 3 met"
+  expect outcomes(rule, "1 terms, 2 consent, 3 withdraw, 3 enroll") == "Ann 3 missed"
+  expect outcomes(rule, "1 terms, 2 withdraw, 3 consent, 4 enroll") == "Ann 4 missed"
+  expect outcomes(rule, "1 withdraw, 2 terms, 3 consent, 4 enroll") == "Ann 4 met"
+}
+
+test "the agent who hands off answers for what had to come first" {
+  rule = samples.rule("handed_off", :before(Prerequisite { steps: ["ask"], on_transfer: :resets }))
+  expect outcomes(rule, "59 ask, 60 >Bo, 90 >Cy, 90 ask") == "Ann 60 met, Bo 90 missed"
+  expect outcomes(rule, "") == ""
+}
+
+test "each forbidden tag is held against whoever had the call, once" {
+  rule = samples.rule("pin rude pin", :forbidden)
+  expect outcomes(rule, "59 rude, 60 >Bo, 60 pin") == "Ann 59 violated, Bo 60 violated"
+}
