@@ -74,6 +74,11 @@ pub fn Call.leg_at(self, at: Seconds) -> Leg {
   @legs[@legs.partition_point(leg => leg.start <= at) - 1]
 }
 
+// Returns the time of the first transfer that's strictly after `at`.
+pub fn Call.transfer_after(self, at: Seconds) -> Seconds? {
+  @legs.get(@legs.partition_point(leg => leg.start <= at))?.start
+}
+
 // Returns the first time, at or after `from`, that this tag was marked.
 pub fn Call.first_from(self, name: Str, from: Int) -> Seconds? {
   times = try @times.get(name)

@@ -1,7 +1,7 @@
 // Works out each time that a rule applied in a call, who answers for it, and how it turned out.
 import ./calls { Call, Leg, Tag }
 import ./clock { Seconds }
-import ./rubrics { Prerequisite, Rule, Trigger }
+import ./rubrics { FollowUp, Prerequisite, Rule, Trigger }
 import ./sequences { Gap, Opening }
 
 // One time that a trigger happened.
@@ -14,7 +14,7 @@ pub data Obligation {
   outcome: Outcome,
 }
 
-pub type Outcome = met | missed(Gap) | violated
+pub type Outcome = met | waived | missed(Gap) | violated
 
 // Returns the rule's obligations, in the order in which they arose.
 pub fn of_rule(rule: Rule, call: Call) -> List<Obligation> {
@@ -49,7 +49,7 @@ fn holder(occasion: Occasion, call: Call) -> Leg {
 fn judge(rule: Rule, arose: Occasion, call: Call) -> Obligation {
   match rule.demand {
     :before(needed) => judge_prerequisite(needed, arose, call)
-    :after(_) => panic("follow-ups aren't judged yet")
+    :after(owed) => judge_follow_up(owed, arose, call)
     :forbidden => Obligation {
       arose,
       due: arose.at,
@@ -85,4 +85,31 @@ fn earliest_valid(needed: Prerequisite, now: Seconds, owner: Leg, call: Call) ->
   }
 
   opening
+}
+
+fn judge_follow_up(owed: FollowUp, arose: Occasion, call: Call) -> Obligation {
+  due = deadline(owed, arose.at, call)
+  search = sequences.find(call, owed.steps, Opening { from: arose.at, cause: :trigger }, due)
+  is_waived = owed.waived_by.any(name => call.first_from(name, arose.at) is some(at) and at <= due)
+  outcome: Outcome = match search {
+    :done(_) => :met
+    :missing(gap) => if is_waived { :waived } else { :missed(gap) }
+  }
+
+  // An agent who picks up in the very second of the deadline had no time, so it doesn't pass to
+  // them.
+  settled = if search is :done(at) { at } else { due - 1 }
+  owner = call.leg_at(if owed.on_transfer is :passes { max(arose.at, settled) } else { arose.at })
+  Obligation { arose, due, owner, outcome }
+}
+
+// Returns the last second in which the steps still count.
+fn deadline(owed: FollowUp, arose: Seconds, call: Call) -> Seconds {
+  var due = call.length
+  if owed.within is some(limit) { due = min(due, arose + limit) }
+  if owed.on_transfer is :falls_due and call.transfer_after(arose) is some(at) {
+    due = min(due, at - 1)
+  }
+
+  due
 }

@@ -1,3 +1,4 @@
+import ./rubrics { Demand }
 import ./samples
 
 // Gives each obligation as its agent, the second that it was due and its outcome.
@@ -5,6 +6,7 @@ fn outcomes(rule: Rule, timeline: Str) -> Text {
   lines = of_rule(rule, samples.call(timeline)).map(obligation => {
     word = match obligation.outcome {
       :met => "met"
+      :waived => "waived"
       :missed(_) => "missed"
       :violated => "violated"
     }
@@ -58,4 +60,54 @@ test "the agent who hands off answers for what had to come first" {
 test "each forbidden tag is held against whoever had the call, once" {
   rule = samples.rule("pin rude pin", :forbidden)
   expect outcomes(rule, "59 rude, 60 >Bo, 60 pin") == "Ann 59 violated, Bo 60 violated"
+}
+
+fn terms_in_a_minute() -> FollowUp { FollowUp { steps: ["terms"], within: 60 } }
+fn after_a_fee(owed: FollowUp) -> Rule { samples.rule("fee", :after(owed)) }
+
+test "a follow-up counts from the trigger's second to the deadline's" {
+  rule = after_a_fee(terms_in_a_minute())
+  expect outcomes(rule, each("10 fee, 10 terms", "10 fee, 70 terms")) == "Ann 70 met"
+  expect outcomes(rule, each("9 terms, 10 fee", "10 fee, 71 terms")) == "Ann 70 missed"
+  expect outcomes(rule, "10 fee, 50 fee, 80 terms") == "Ann 70 missed, Ann 110 met"
+}
+
+test "the end of the call is a deadline too" {
+  expect outcomes(after_a_fee(terms_in_a_minute()), "290 fee") == "Ann 300 missed"
+  expect outcomes(after_a_fee(FollowUp { steps: ["terms"] }), "1 fee, 300 terms") == "Ann 300 met"
+}
+
+test "a waiver lifts steps that are still owed" {
+  rule = after_a_fee(FollowUp { ..terms_in_a_minute(), waived_by: ["drop"] })
+  expect outcomes(rule, each("10 fee, 10 drop", "10 fee, 70 drop")) == "Ann 70 waived"
+  expect outcomes(rule, each("9 drop, 10 fee", "10 fee, 71 drop")) == "Ann 70 missed"
+  expect outcomes(rule, "10 fee, 20 drop, 30 terms") == "Ann 70 met"
+}
+
+test "a follow-up stays with the agent who had the call when it arose" {
+  rule = after_a_fee(terms_in_a_minute())
+  expect outcomes(rule, "10 fee, 30 >Bo") == "Ann 70 missed"
+  expect outcomes(rule, "10 fee, 30 >Bo, 40 terms") == "Ann 70 met"
+}
+
+test "a follow-up can fall due before a transfer" {
+  rule = after_a_fee(FollowUp { ..terms_in_a_minute(), on_transfer: :falls_due })
+  expect outcomes(rule, "10 fee, 29 terms, 30 >Bo") == "Ann 29 met"
+  expect outcomes(rule, "10 fee, 30 >Bo, 30 terms") == "Ann 29 missed"
+  expect outcomes(rule, "30 >Bo, 30 fee, 200 >Cy") == "Bo 90 missed"
+}
+
+test "a follow-up passes only to an agent who gets the call before it's due" {
+  rule = after_a_fee(FollowUp { ..terms_in_a_minute(), on_transfer: :passes })
+  expect outcomes(rule, "10 fee, 69 >Bo") == "Bo 70 missed"
+  expect outcomes(rule, each("10 fee, 70 >Bo", "10 fee, 71 >Bo, 72 terms")) == "Ann 70 missed"
+  expect outcomes(rule, "10 fee, 20 terms, 30 >Bo") == "Ann 70 met"
+  expect outcomes(rule, "10 fee, 30 >Bo, 40 terms, 50 >Cy") == "Bo 70 met"
+}
+
+test "a clock can start with the call, or each time that an agent picks up" {
+  greeting = Demand.after(FollowUp { steps: ["greet"], within: 15, on_transfer: :falls_due })
+  expect outcomes(samples.rule("call_started", greeting), "60 >Bo, 61 greet") == "Ann 15 missed"
+  expect outcomes(samples.rule("picked_up", greeting), "60 >Bo, 61 greet")
+    == "Ann 15 missed, Bo 75 met"
 }
