@@ -68,6 +68,9 @@ fn index_by_name(tags: [Tag]) -> Map<Text, List<Seconds>> {
   index
 }
 
+// Returns each agent once, in the order in which they first held the call.
+pub fn Call.agents(self) -> List<Text> { Set.of(@legs.map(leg => leg.agent)).keys() }
+
 // Returns the leg that holds the call. The second of a transfer belongs to the agent who receives
 // it.
 pub fn Call.leg_at(self, at: Seconds) -> Leg {

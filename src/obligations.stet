@@ -16,6 +16,8 @@ pub data Obligation {
 
 pub type Outcome = met | waived | missed(Gap) | violated
 
+pub fn Obligation.is_broken(self) -> Bool { @outcome is :missed(_) | :violated }
+
 // Returns the rule's obligations, in the order in which they arose.
 pub fn of_rule(rule: Rule, call: Call) -> List<Obligation> {
   occasions(rule.triggers, call).map(occasion => judge(rule, occasion, call))
