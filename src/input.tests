@@ -1,0 +1,73 @@
+import ./scoring
+
+const rubric_file: [u8] = embed "../examples/rubric.json"
+const call_file: [u8] = embed "../examples/call.json"
+
+fn rubric_error(from: Str, to: Str) -> Text {
+  _ = read_rubric(rubric_file.replace(from, to)) catch e { return "{e}" }
+  "accepted"
+}
+
+fn call_error(from: Str, to: Str) -> Text {
+  _ = read_call(call_file.replace(from, to)) catch e { return "{e}" }
+  "accepted"
+}
+
+test "a call is read" {
+  call = read_call(call_file)
+  expect call.id == "C-1042" and call.length == 450
+  expect call.legs[1] == Leg { start: 150, agent: "Bo" }
+  expect call.times.get("balance_disclosed") == [35, 185]
+}
+
+test "every part of a rule is read" {
+  rules = read_rubric(rubric_file).rules
+  expect rules[3] == Rule {
+    id: "address",
+    title: "Verify identity yourself before changing an address",
+    points: 30,
+    is_automatic_failure: true,
+    triggers: [:tag("address_changed")],
+    demand: :before(Prerequisite {
+      steps: ["identity_verified"],
+      within: 300,
+      on_transfer: :resets,
+    }),
+  }
+
+  expect rules[0].triggers == [:picked_up] and not rules[0].is_automatic_failure
+  expect rules[4].demand
+    == :after(FollowUp { steps: ["fee_terms_read"], within: 60, waived_by: ["line_dropped"] })
+  expect rules[5].demand
+    is :before(Prerequisite { on_transfer: :carries, undone_by: ["consent_withdrawn"], .. })
+  expect rules[7].demand is :after(FollowUp { within: none, on_transfer: :passes, .. })
+  expect rules[8].demand is :forbidden
+}
+
+test "a field that doesn't belong is refused" {
+  expect rubric_error("automatic_failure", "auto_fail")
+    == `"rules[3]": line 31: the name at column 50 isn't allowed here`
+  expect rubric_error("undone_by", "waived_by")
+    == `"rules[5]": line 41: the name at column 59 isn't allowed here`
+  expect rubric_error(`"never"`, `"never", "steps": ["greeting"]`)
+    == `"rules[8]": line 54: the name at column 24 isn't allowed here`
+  expect rubric_error(`"points": 5`, `"points": 5, "points": 6`)
+    == `"rules[0].points": appears twice`
+}
+
+test "a bad value is refused with its place" {
+  expect rubric_error("resets", "passes") == `"rules[3].on_transfer": must be carries or resets`
+  expect rubric_error(`"points": 5`, `"points": -5`) == `"rules[0].points": can't be negative`
+  expect rubric_error(`"from": 90`, `"from": 101`) == `"bands[0].from": must be 0 to 100`
+  expect call_error("0:35", "0:65") == `"tags[2].at": must be a time such as 1:05 or 1:02:30`
+  expect call_error("7:30", "5:45") == "address_changed at 5:48 is after the end of the call"
+}
+
+test "damaged input is scored or refused" (position: u16, new_byte: u8?, is_rubric: Bool) {
+  var rubric = copy rubric_file, call = copy call_file
+  edit damaged = if is_rubric { rubric } else { call }
+  index = Int(position) % damaged.size
+  if new_byte is some(byte) { damaged[index] = byte } else { damaged.truncate(index) }
+  cards = scoring.review(read_rubric(rubric), read_call(call)) catch _ { return }
+  expect cards.size == 3
+}
