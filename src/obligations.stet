@@ -44,7 +44,7 @@ fn times_of(trigger: Trigger, call: Call) -> List<Seconds> {
 }
 
 // A handoff is the last act of the agent who held the call until then.
-fn holder(occasion: Occasion, call: Call) -> Leg {
+pub fn holder(occasion: Occasion, call: Call) -> Leg {
   call.leg_at(if occasion.trigger is :handed_off { occasion.at - 1 } else { occasion.at })
 }
 

@@ -1,0 +1,44 @@
+import ./rubrics { FollowUp, Prerequisite }
+import ./samples
+
+fn story(demand: Demand, timeline: Str) -> Text {
+  call = samples.call(timeline)
+  found = obligations.of_rule(samples.rule("cue", demand), call)
+  all = found.flat_map(obligation => exhibits(obligation, demand, call))
+  all.map(shown => "{shown.at} {shown.agent} {shown.tag} {shown.note}").join("; ")
+}
+
+test "a prerequisite that's missed says why the step didn't count" {
+  demand = Demand.before(Prerequisite {
+    steps: ["a"],
+    within: 60,
+    on_transfer: :resets,
+    undone_by: ["no"],
+  })
+
+  expect story(demand, "5 a, 9 cue") == ""
+  expect story(demand, "9 cue") == "9 Ann cue needed a first"
+  expect story(demand, "9 cue, 9 a") == "9 Ann cue needed a first; 9 Ann a came too late"
+  expect story(demand, "5 a, 70 cue") == "70 Ann cue needed a first; 5 Ann a was more than 1:00 old"
+  expect story(demand, "5 a, 7 >Bo, 9 cue")
+    == "9 Bo cue needed a first; 5 Ann a came before the transfer at 0:07"
+  expect story(demand, "5 a, 7 no, 9 cue")
+    == "9 Ann cue needed a first; 5 Ann a was undone by no at 0:07"
+}
+
+test "a sequence says which step broke it" {
+  expect story(:before(Prerequisite { steps: ["a", "b"] }), "3 b, 5 a, 9 cue")
+    == "9 Ann cue needed b first, to follow a at 0:05; 3 Ann b was out of order"
+}
+
+test "a follow-up that's missed gives its deadline, and the nearest tries" {
+  expect story(:after(FollowUp { steps: ["a"], within: 10 }), "1 a, 2 a, 5 cue, 20 a, 21 a")
+    == "5 Ann cue needed a by 0:15; 2 Ann a came too early; 20 Ann a came too late"
+}
+
+test "a follow-up that passed to another agent shows the transfer" {
+  expect story(:after(FollowUp { steps: ["a"], on_transfer: :passes }), "5 cue, 9 >Bo")
+    == "5 Ann cue needed a by 5:00; 9 Bo picked_up took over what was still owed"
+}
+
+expect story(:forbidden, "5 cue") == "5 Ann cue is never allowed"
