@@ -1,0 +1,102 @@
+// A reviewed call as it's handed out: text for people, or JSON for programs.
+import json { Json }
+import printf
+import ./calls { Call }
+import ./clock
+import ./evidence
+import ./rubrics { Percent, Points, Rubric }
+import ./scoring { Line, Scorecard }
+
+pub data Report { call: Text, rubric: Text, agents: List<AgentReport> }
+
+pub data AgentReport {
+  agent: Text,
+  score: Percent?,
+  band: Text,
+  automatic_failure: Bool,
+  earned: Points,
+  possible: Points,
+  met: List<Text>,  // the ids of the rules that earned their points
+  lost: List<Loss>,
+}
+
+pub data Loss {
+  rule: Text,
+  title: Text,
+  points: Points,
+  automatic_failure: Bool,
+  moments: List<Entry>,
+}
+
+pub data Entry { at: Text, agent: Text, tag: Text, note: Text }
+
+pub Report is Json
+pub AgentReport is Json { writes_null = true }
+
+pub fn Report.new(rubric: Rubric, call: Call) -> Report {
+  agents = scoring.review(rubric, call).map(card => agent_report(card, call))
+  Report { call: call.id, rubric: rubric.name, agents }
+}
+
+fn agent_report(card: Scorecard, call: Call) -> AgentReport {
+  AgentReport {
+    agent: card.agent,
+    score: card.grade.score(),
+    band: card.grade.band(),
+    automatic_failure: card.grade is :automatic_failure,
+    earned: card.earned,
+    possible: card.possible,
+    met: card.lines.filter(line => not line.is_lost()).map(line => line.rule.id),
+    lost: card.lines.filter(line => line.is_lost()).map(line => loss(line, call)),
+  }
+}
+
+fn loss(line: Line, call: Call) -> Loss {
+  rule = line.rule
+  exhibits =
+    line.obligations.flat_map(obligation => evidence.exhibits(obligation, rule.demand, call))
+  Loss {
+    rule: rule.id,
+    title: rule.title,
+    points: rule.points,
+    automatic_failure: rule.is_automatic_failure,
+    moments: exhibits.map(shown => Entry {
+      at: clock.show(shown.at),
+      agent: shown.agent,
+      tag: shown.tag,
+      note: shown.note,
+    }),
+  }
+}
+
+pub fn Report.to_json(self) -> Text { "{json.pretty(json.encode(self))}\n" }
+
+pub fn Report.to_text(self) -> Text {
+  var lines: List<Text> = ["Call {@call}, scored against {@rubric}"]
+  for agent in @agents {
+    lines.push("")
+    lines.push(agent.headline())
+    if not agent.met.is_empty() { lines.push("  Met: {agent.met.join(", ")}") }
+    for lost in agent.lost { lines.append(lost.lines(agent.agent)) }
+  }
+
+  // A line break or an escape in a name could otherwise forge a line of the report.
+  lines.map(line => "{printf.replace_control_chars(line)}\n").join("")
+}
+
+fn AgentReport.headline(self) -> Text {
+  score = @score else return "{@agent}: {@band} (no points were possible)"
+  "{@agent}: {score}%, {@band} ({@earned} of {@possible.with_noun("point", "points")})"
+}
+
+// A moment names its agent only if that's someone other than `owner`.
+fn Loss.lines(self, owner: Str) -> List<Text> {
+  failure = if @automatic_failure { ", an automatic failure" } else { "" }
+  var lines: List<Text> = ["  Lost {@points} on {@rule}{failure}: {@title}"]
+  for moment in @moments {
+    who = if moment.agent == owner { "" } else { " ({moment.agent})" }
+    lines.push("  {moment.at.pad_start(7)}  {moment.tag}{who} {moment.note}")
+  }
+
+  lines
+}

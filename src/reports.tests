@@ -1,0 +1,46 @@
+import ./rubrics { Band, FollowUp }
+import ./samples
+
+fn report(timeline: Str) -> Report {
+  rule = samples.rule("fee", :after(FollowUp { steps: ["terms"], within: 5 }))
+  rules: List<rubrics.Rule> = [rubrics.Rule { ..rule, title: "Read the terms" }]
+  Report(
+    Rubric("Fees", ["fee", "terms"], rules, [Band { name: "Any", from: 0 }]),
+    samples.call(timeline),
+  )
+}
+
+test "the text has each agent's score, band and moments" {
+  expect report("1 fee, 9 >Bo, 10 fee, 11 terms, 20 >Cy").to_text() == """
+    Call sample, scored against Fees
+
+    Ann: 0%, Any (0 of 10 points)
+      Lost 10 on fee: Read the terms
+         0:01  fee needed terms by 0:06
+         0:11  terms (Bo) came too late
+
+    Bo: 100%, Any (10 of 10 points)
+      Met: fee
+
+    Cy: Not scored (no points were possible)
+
+    """
+}
+
+test "the JSON has them too, and null for no score" {
+  expected = """
+    \{"call": "sample", "rubric": "Fees", "agents": [
+      \{"agent": "Ann", "score": 0, "band": "Any", "automatic_failure": false,
+       "earned": 0, "possible": 10, "met": [], "lost": [
+        \{"rule": "fee", "title": "Read the terms", "points": 10, "automatic_failure": false,
+         "moments": [\{"at": "0:01", "agent": "Ann", "tag": "fee", "note": "needed terms by 0:06"}]}]},
+      \{"agent": "Bo", "score": null, "band": "Not scored", "automatic_failure": false,
+       "earned": 0, "possible": 0, "met": [], "lost": []}]}
+    """
+  expect json.normalize(report("1 fee, 9 >Bo").to_json()) == json.normalize(expected)
+}
+
+test "a name can't add a line to the text" {
+  expect report("9 >Bo\nAnn").to_text().lines().last()
+    == "Bo\u{fffd}Ann: Not scored (no points were possible)"
+}
