@@ -59,6 +59,22 @@ pub type Handover =
 
 pub type Demand = before(Prerequisite) | after(FollowUp) | forbidden
 
+fn Demand.steps(self) -> [Text] {
+  match self {
+    :before(needed) => needed.steps
+    :after(owed) => owed.steps
+    :forbidden => []
+  }
+}
+
+fn Demand.cancels(self) -> [Text] {
+  match self {
+    :before(needed) => needed.undone_by
+    :after(owed) => owed.waived_by
+    :forbidden => []
+  }
+}
+
 pub data Rule {
   id: Text,
   title: Text,
@@ -143,12 +159,8 @@ fn Rule.problem(self, known: Set<Text>) -> RuleProblem? {
     if trigger is :tag(name) { trigger_tags.push(name) }
   }
 
-  (steps, cancels) = match @demand {
-    :before(needed) => (needed.steps, needed.undone_by)
-    :after(owed) => (owed.steps, owed.waived_by)
-    :forbidden => (List<Text>(), List<Text>())
-  }
-
+  steps = @demand.steps()
+  cancels = @demand.cancels()
   if steps.is_empty() and @demand is not :forbidden { return :no_steps }
   for name in trigger_tags + steps + cancels {
     if not known.has(name) { return :unknown_tag(name) }
