@@ -13,6 +13,38 @@ pub type Call {
   pub readonly legs: List<Leg>,                  // in order, from 0:00
   pub readonly times: Map<Text, List<Seconds>>,  // when each tag was marked, in order
 }
+  claim are_in_turn(@legs, @length)
+  claim every _, marks in @times {
+    is_rising(marks) and every at in marks { at <= @length }
+  }
+
+pub spec fn are_in_turn(legs: [Leg], length: Int) -> Bool {
+  legs.size > 0
+    and legs[0].start == 0
+    and (every leg in legs { leg.start <= length })
+    and every j in 0..legs.size {
+      every i in 0..j { legs[i].start < legs[j].start }
+    }
+}
+
+pub spec fn is_rising(marks: [Seconds]) -> Bool {
+  every j in 0..marks.size {
+    every i in 0..j { marks[i] < marks[j] }
+  }
+}
+
+pub spec fn is_marked(times: Map<Text, List<Seconds>>, name: Str, at: Int) -> Bool {
+  times.get(name) is some(marks) and any mark in marks { mark == at }
+}
+
+pub spec fn Call.is_tagged(self, name: Str, at: Int) -> Bool { is_marked(@times, name, at) }
+
+// Whether this is the call's latest leg to have started by `at`.
+pub spec fn Call.is_held_by(self, leg: Leg, at: Int) -> Bool {
+  @legs.has(leg)
+    and leg.start <= at
+    and every other in @legs { other.start <= leg.start or other.start > at }
+}
 
 pub type Problem =
   | blank_agent(Seconds)
@@ -37,6 +69,21 @@ pub Problem is Shown {
 
 // The legs and the tags can be in any order.
 pub fn Call.new(id: Str, length: Seconds, legs: [Leg], tags: [Tag]) -> Call {
+  // No tag or leg is lost, and none is made up.
+  claim if succeeds {
+    every tag in tags { result.is_tagged(tag.name, tag.at) }
+  }
+
+  claim if succeeds {
+    every name, marks in result.times {
+      every at in marks { tags.has(Tag { at, name }) }
+    }
+  }
+
+  claim if succeeds {
+    is_permutation(result.legs, legs) and result.length == length
+  }
+
   var ordered = copy legs
   ordered.sort_by_int(leg => leg.start)
   check_legs(ordered, length)
@@ -45,8 +92,12 @@ pub fn Call.new(id: Str, length: Seconds, legs: [Leg], tags: [Tag]) -> Call {
 }
 
 fn check_legs(legs: [Leg], length: Seconds) {
+  claim if succeeds { are_in_turn(legs, length) }
+
   if legs.is_empty() or legs[0].start != 0 { fail Problem.no_first_agent }
   for i, leg in legs {
+    invariant i == 0 or are_in_turn(legs[..i], length)
+
     if leg.agent.is_blank() { fail Problem.blank_agent(leg.start) }
     if i == 0 { continue }
     if leg.start <= legs[i - 1].start { fail Problem.two_agents_at_once(leg.start) }
@@ -57,10 +108,20 @@ fn check_legs(legs: [Leg], length: Seconds) {
 
 // A tag that's marked twice in one second is kept once.
 fn index_by_name(tags: [Tag]) -> Map<Text, List<Seconds>> {
+  claim every tag in tags { is_marked(result, tag.name, tag.at) }
+  claim every name, marks in result {
+    is_rising(marks) and every at in marks { tags.has(Tag { at, name }) }
+  }
+
   var ordered = copy tags
   ordered.sort_by_int(tag => tag.at)
   var index = Map<Text, List<Seconds>>()
-  for tag in ordered {
+  for i, tag in ordered {
+    invariant every done in ordered[..i] { is_marked(index, done.name, done.at) }
+    invariant every name, marks in index {
+      is_rising(marks) and every at in marks { ordered[..i].has(Tag { at, name }) }
+    }
+
     edit times = index.get_or_insert(tag.name, [])
     if times.last() != tag.at { times.push(tag.at) }
   }
@@ -74,22 +135,42 @@ pub fn Call.agents(self) -> List<Text> { Set.of(@legs.map(leg => leg.agent)).key
 // Returns the leg that holds the call. The second of a transfer belongs to the agent who receives
 // it.
 pub fn Call.leg_at(self, at: Seconds) -> Leg {
+  claim @is_held_by(result, at)
+
   @legs[@legs.partition_point(leg => leg.start <= at) - 1]
 }
 
 // Returns the time of the first transfer that's strictly after `at`.
 pub fn Call.transfer_after(self, at: Seconds) -> Seconds? {
+  claim if result is some(next) {
+    next > at and any leg in @legs { leg.start == next }
+  }
+
+  claim every leg in @legs {
+    leg.start <= at or result is some(next) and next <= leg.start
+  }
+
   @legs.get(@legs.partition_point(leg => leg.start <= at))?.start
 }
 
 // Returns the first time, at or after `from`, that this tag was marked.
 pub fn Call.first_from(self, name: Str, from: Int) -> Seconds? {
+  claim if result is some(first) { first >= from and @is_tagged(name, first) }
+  claim every at: Int {
+    if at >= from and @is_tagged(name, at) { result is some(first) and first <= at }
+  }
+
   times = try @times.get(name)
   try times.get(times.partition_point(at => at < from))
 }
 
 // Returns the last time, strictly before `limit`, that this tag was marked.
 pub fn Call.last_before(self, name: Str, limit: Int) -> Seconds? {
+  claim if result is some(last) { last < limit and @is_tagged(name, last) }
+  claim every at: Int {
+    if at < limit and @is_tagged(name, at) { result is some(last) and last >= at }
+  }
+
   times = try @times.get(name)
   try times.get(times.partition_point(at => at < limit) - 1)
 }
