@@ -1,6 +1,7 @@
 // Works out each time that a rule applied in a call, who answers for it, and how it turned out.
 import ./calls { Call, Leg, Tag }
 import ./clock { Seconds }
+import ./meaning
 import ./rubrics { FollowUp, Prerequisite, Rule, Trigger }
 import ./sequences { Gap, Opening }
 
@@ -20,12 +21,27 @@ pub fn Obligation.is_broken(self) -> Bool { @outcome is :missed(_) | :violated }
 
 // Returns the rule's obligations, in the order in which they arose.
 pub fn of_rule(rule: Rule, call: Call) -> List<Obligation> {
+  claim every obligation in result { meaning.is_right(obligation, rule, call) }
+  claim every occasion: Occasion {
+    if meaning.triggers(occasion, rule.triggers, call) {
+      any obligation in result { obligation.arose == occasion }
+    }
+  }
+
   occasions(rule.triggers, call).map(occasion => judge(rule, occasion, call))
 }
 
 fn occasions(triggers: [Trigger], call: Call) -> List<Occasion> {
+  claim every occasion: Occasion {
+    result.has(occasion) == meaning.triggers(occasion, triggers, call)
+  }
+
   var all = List<Occasion>()
   for i, trigger in triggers {
+    invariant every occasion: Occasion {
+      all.has(occasion) == meaning.triggers(occasion, triggers[..i], call)
+    }
+
     if triggers[..i].has(trigger) { continue }
     all.append(times_of(trigger, call).map(at => Occasion { at, trigger }))
   }
@@ -35,6 +51,8 @@ fn occasions(triggers: [Trigger], call: Call) -> List<Occasion> {
 }
 
 fn times_of(trigger: Trigger, call: Call) -> List<Seconds> {
+  claim every at: Seconds { result.has(at) == meaning.happens(trigger, at, call) }
+
   match trigger {
     :tag(name) => call.times.get(name) else []
     :call_started => [0]
@@ -45,10 +63,15 @@ fn times_of(trigger: Trigger, call: Call) -> List<Seconds> {
 
 // A handoff is the last act of the agent who held the call until then.
 pub fn holder(occasion: Occasion, call: Call) -> Leg {
+  claim meaning.is_holder(result, occasion, call)
+
   call.leg_at(if occasion.trigger is :handed_off { occasion.at - 1 } else { occasion.at })
 }
 
 fn judge(rule: Rule, arose: Occasion, call: Call) -> Obligation {
+  claim result.arose == arose
+  claim if meaning.triggers(arose, rule.triggers, call) { meaning.is_right(result, rule, call) }
+
   match rule.demand {
     :before(needed) => judge_prerequisite(needed, arose, call)
     :after(owed) => judge_follow_up(owed, arose, call)
@@ -62,8 +85,11 @@ fn judge(rule: Rule, arose: Occasion, call: Call) -> Obligation {
 }
 
 fn judge_prerequisite(needed: Prerequisite, arose: Occasion, call: Call) -> Obligation {
+  claim result.arose == arose and meaning.is_right_prerequisite(result, needed, call)
+
   owner = holder(arose, call)
   opening = earliest_valid(needed, arose.at, owner, call)
+  proof sequences.earlier_start(call, needed.steps, opening.from, arose.at - 1)
 
   // A step in the trigger's own second may have come after it, so it doesn't count.
   outcome: Outcome = match sequences.find(call, needed.steps, opening, arose.at - 1) {
@@ -76,6 +102,11 @@ fn judge_prerequisite(needed: Prerequisite, arose: Occasion, call: Call) -> Obli
 
 // Returns how far back a step can be, and still be good at `now`.
 fn earliest_valid(needed: Prerequisite, now: Seconds, owner: Leg, call: Call) -> Opening {
+  claim meaning.stays_good(needed, result.from, now, owner, call)
+  claim every from: Int {
+    if meaning.stays_good(needed, from, now, owner, call) { from >= result.from }
+  }
+
   var opening = Opening { from: 0, cause: :call_start }
   if needed.within is some(lifetime) { opening.delay(now - lifetime, :expiry(lifetime)) }
   if needed.on_transfer is :resets { opening.delay(owner.start, :transfer(owner.start)) }
@@ -90,6 +121,9 @@ fn earliest_valid(needed: Prerequisite, now: Seconds, owner: Leg, call: Call) ->
 }
 
 fn judge_follow_up(owed: FollowUp, arose: Occasion, call: Call) -> Obligation {
+  claim result.arose == arose
+  claim if arose.at <= call.length { meaning.is_right_follow_up(result, owed, call) }
+
   due = deadline(owed, arose.at, call)
   search = sequences.find(call, owed.steps, Opening { from: arose.at, cause: :trigger }, due)
   is_waived = owed.waived_by.any(name => call.first_from(name, arose.at) is some(at) and at <= due)
@@ -107,6 +141,8 @@ fn judge_follow_up(owed: FollowUp, arose: Occasion, call: Call) -> Obligation {
 
 // Returns the last second in which the steps still count.
 fn deadline(owed: FollowUp, arose: Seconds, call: Call) -> Seconds {
+  claim meaning.is_deadline(result, owed, arose, call)
+
   var due = call.length
   if owed.within is some(limit) { due = min(due, arose + limit) }
   if owed.on_transfer is :falls_due and call.transfer_after(arose) is some(at) {

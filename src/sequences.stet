@@ -24,14 +24,40 @@ pub data Gap { step: Text, opening: Opening, too_early: Seconds?, too_late: Seco
 // `done` has the time of the last step.
 pub type Search = done(Int) | missing(Gap)
 
+// Whether the steps were tagged in order, in seconds of their own, from `from` to `to` inclusive.
+pub spec fn occurs(call: Call, steps: [Text], from: Int, to: Int) -> Bool {
+  steps.size == 0 or any at: Int {
+    call.is_tagged(steps[0], at) and from <= at <= to and occurs(call, steps[1..], at + 1, to)
+  }
+}
+
 // Looks for the steps in order, each in a later second than the one before it, from the opening up
 // to and including `last_second`. Taking each step at its earliest leaves the most room for the
 // rest.
 pub fn find(call: Call, steps: [Text], opening: Opening, last_second: Int) -> Search {
+  claim (result is :done(_)) == occurs(call, steps, opening.from, last_second)
+  claim if result is :done(last) {
+    every step in steps {
+      any at: Int { call.is_tagged(step, at) and opening.from <= at <= last }
+    }
+  }
+
+  claim if result is :done(last) { last < opening.from or last <= last_second }
+  claim if result is :missing(gap) { steps.has(gap.step) }
+
   var next = opening
-  for step in steps {
+  for i, step in steps {
+    invariant occurs(call, steps, opening.from, last_second)
+      == occurs(call, steps[i..], next.from, last_second)
+    invariant next.from >= opening.from
+      and (next.from == opening.from or next.from <= last_second + 1)
+    invariant every done in steps[..i] {
+      any at: Int { call.is_tagged(done, at) and opening.from <= at < next.from }
+    }
+
     found = call.first_from(step, next.from)
     if found is some(at) and at <= last_second {
+      proof earlier_start(call, steps[i + 1..], at + 1, last_second)
       next = Opening { from: at + 1, cause: :previous_step(Tag { at, name: step }) }
     } else {
       too_early = call.last_before(step, next.from)
@@ -40,4 +66,11 @@ pub fn find(call: Call, steps: [Text], opening: Opening, last_second: Int) -> Se
   }
 
   :done(next.from - 1)
+}
+
+// Opening the window earlier never loses a sequence.
+pub proof fn earlier_start(call: Call, steps: [Text], from: Int, to: Int) {
+  claim every later: Int {
+    if later >= from and occurs(call, steps, later, to) { occurs(call, steps, from, to) }
+  }
 }

@@ -1,0 +1,108 @@
+// What each kind of rule means, in terms that only claims use. None of it runs.
+import ./calls { Call, Leg }
+import ./obligations { Obligation, Occasion }
+import ./rubrics { FollowUp, Prerequisite, Rule, Trigger }
+import ./sequences { occurs }
+
+pub spec fn happens(trigger: Trigger, at: Int, call: Call) -> Bool {
+  match trigger {
+    :tag(name) => call.is_tagged(name, at)
+    :call_started => at == 0
+    :picked_up => any leg in call.legs { leg.start == at }
+    :handed_off => at > 0 and any leg in call.legs { leg.start == at }
+  }
+}
+
+pub spec fn triggers(occasion: Occasion, listed: [Trigger], call: Call) -> Bool {
+  listed.has(occasion.trigger) and happens(occasion.trigger, occasion.at, call)
+}
+
+pub spec fn is_holder(leg: Leg, occasion: Occasion, call: Call) -> Bool {
+  call.is_held_by(leg, if occasion.trigger is :handed_off { occasion.at - 1 } else { occasion.at })
+}
+
+// The obligation really arose, and has the right deadline, owner and outcome.
+pub spec fn is_right(obligation: Obligation, rule: Rule, call: Call) -> Bool {
+  triggers(obligation.arose, rule.triggers, call) and match rule.demand {
+    :before(needed) => is_right_prerequisite(obligation, needed, call)
+    :after(owed) => is_right_follow_up(obligation, owed, call)
+    :forbidden => is_due_at_once(obligation, call) and obligation.outcome is :violated
+  }
+}
+
+pub spec fn is_due_at_once(obligation: Obligation, call: Call) -> Bool {
+  obligation.due == obligation.arose.at and is_holder(obligation.owner, obligation.arose, call)
+}
+
+pub spec fn is_right_prerequisite(
+  obligation: Obligation,
+  needed: Prerequisite,
+  call: Call,
+) -> Bool {
+  is_due_at_once(obligation, call)
+    and if is_prepared(needed, obligation.arose.at, obligation.owner, call) {
+      obligation.outcome is :met
+    } else {
+      obligation.outcome is :missed(_)
+    }
+}
+
+// The steps were all done before `now`, and are still good.
+pub spec fn is_prepared(needed: Prerequisite, now: Int, owner: Leg, call: Call) -> Bool {
+  any from: Int {
+    stays_good(needed, from, now, owner, call) and occurs(call, needed.steps, from, now - 1)
+  }
+}
+
+// What's done at `from` or later hasn't expired, been reset or been undone by `now`.
+pub spec fn stays_good(needed: Prerequisite, from: Int, now: Int, owner: Leg, call: Call) -> Bool {
+  from >= 0
+    and (if needed.within is some(lifetime) { now - from <= lifetime } else { true })
+    and (needed.on_transfer is :carries or from >= owner.start)
+    and not is_any_tagged(needed.undone_by, from, now, call)
+}
+
+pub spec fn is_any_tagged(names: [Text], from: Int, to: Int, call: Call) -> Bool {
+  any name in names {
+    any at: Int { call.is_tagged(name, at) and from <= at <= to }
+  }
+}
+
+pub spec fn is_right_follow_up(obligation: Obligation, owed: FollowUp, call: Call) -> Bool {
+  arose = obligation.arose.at
+  due = obligation.due
+  is_deadline(due, owed, arose, call)
+    and is_right_owner(obligation, owed, call)
+    and if occurs(call, owed.steps, arose, due) {
+      obligation.outcome is :met
+    } else if is_any_tagged(owed.waived_by, arose, due, call) {
+      obligation.outcome is :waived
+    } else {
+      obligation.outcome is :missed(_)
+    }
+}
+
+pub spec fn is_deadline(due: Int, owed: FollowUp, arose: Int, call: Call) -> Bool {
+  is_in_time(due, owed, arose, call) and not is_in_time(due + 1, owed, arose, call)
+}
+
+pub spec fn is_in_time(at: Int, owed: FollowUp, arose: Int, call: Call) -> Bool {
+  at <= call.length
+    and (if owed.within is some(limit) { at - arose <= limit } else { true })
+    and (owed.on_transfer is not :falls_due
+      or every leg in call.legs { not (arose < leg.start <= at) })
+}
+
+// Where steps that pass are done, this says only that the credit goes to someone who had the call
+// while they were owed.
+pub spec fn is_right_owner(obligation: Obligation, owed: FollowUp, call: Call) -> Bool {
+  arose = obligation.arose.at
+  if owed.on_transfer is not :passes { return call.is_held_by(obligation.owner, arose) }
+  if obligation.outcome is :met {
+    return any at: Int {
+      arose <= at <= obligation.due and call.is_held_by(obligation.owner, at)
+    }
+  }
+
+  call.is_held_by(obligation.owner, max(arose, obligation.due - 1))
+}
