@@ -93,16 +93,46 @@ pub spec fn is_in_time(at: Int, owed: FollowUp, arose: Int, call: Call) -> Bool 
       or every leg in call.legs { not (arose < leg.start <= at) })
 }
 
-// Where steps that pass are done, this says only that the credit goes to someone who had the call
-// while they were owed.
 pub spec fn is_right_owner(obligation: Obligation, owed: FollowUp, call: Call) -> Bool {
   arose = obligation.arose.at
   if owed.on_transfer is not :passes { return call.is_held_by(obligation.owner, arose) }
   if obligation.outcome is :met {
     return any at: Int {
-      arose <= at <= obligation.due and call.is_held_by(obligation.owner, at)
+      is_done_at(at, owed, arose, call) and call.is_held_by(obligation.owner, at)
     }
   }
 
   call.is_held_by(obligation.owner, max(arose, obligation.due - 1))
+}
+
+// The first second by which all the steps were done.
+pub spec fn is_done_at(at: Int, owed: FollowUp, arose: Int, call: Call) -> Bool {
+  at >= arose and occurs(call, owed.steps, arose, at) and every earlier: Int {
+    not (arose <= earlier < at and occurs(call, owed.steps, arose, earlier))
+  }
+}
+
+// The obligation is one of the rule's, and is on this agent's account.
+pub spec fn counts(obligation: Obligation, rule: Rule, agent: Str, call: Call) -> Bool {
+  is_right(obligation, rule, call)
+    and obligation.owner.agent == agent
+    and obligation.outcome is not :waived
+}
+
+pub spec fn arose_for(rule: Rule, agent: Str, call: Call) -> Bool {
+  any obligation: Obligation { counts(obligation, rule, agent, call) }
+}
+
+pub spec fn is_broken_by(rule: Rule, agent: Str, call: Call) -> Bool {
+  any obligation: Obligation {
+    counts(obligation, rule, agent, call) and obligation.outcome is not :met
+  }
+}
+
+// Two right answers for one occasion can differ only in their evidence.
+pub proof fn has_one_answer(a: Obligation, b: Obligation, rule: Rule, call: Call) {
+  require is_right(a, rule, call), is_right(b, rule, call), a.arose == b.arose
+  claim a.owner == b.owner and a.due == b.due
+  claim (a.outcome is :met) == (b.outcome is :met)
+    and (a.outcome is :waived) == (b.outcome is :waived)
 }

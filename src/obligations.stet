@@ -89,7 +89,7 @@ fn judge_prerequisite(needed: Prerequisite, arose: Occasion, call: Call) -> Obli
 
   owner = holder(arose, call)
   opening = earliest_valid(needed, arose.at, owner, call)
-  proof sequences.earlier_start(call, needed.steps, opening.from, arose.at - 1)
+  proof sequences.earlier_start(call, needed.steps, opening.from)
 
   // A step in the trigger's own second may have come after it, so it doesn't count.
   outcome: Outcome = match sequences.find(call, needed.steps, opening, arose.at - 1) {
@@ -135,6 +135,7 @@ fn judge_follow_up(owed: FollowUp, arose: Occasion, call: Call) -> Obligation {
   // An agent who picks up in the very second of the deadline had no time, so it doesn't pass to
   // them.
   settled = if search is :done(at) { at } else { due - 1 }
+  prove if search is :done(at) { meaning.is_done_at(max(arose.at, at), owed, arose.at, call) }
   owner = call.leg_at(if owed.on_transfer is :passes { max(arose.at, settled) } else { arose.at })
   Obligation { arose, due, owner, outcome }
 }

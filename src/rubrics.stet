@@ -190,7 +190,13 @@ fn check_bands(bands: [Band]) {
   if not bands.any(band => band.from == 0) { fail Problem.no_lowest_band }
 }
 
+pub spec fn Rubric.is_band_for(self, band: Band, score: Int) -> Bool {
+  band.from <= score and every other in @bands { other.from <= band.from or other.from > score }
+}
+
 pub fn Rubric.band_for(self, score: Percent) -> Band {
+  claim @bands.has(result) and @is_band_for(result, score)
+
   reached = @bands.filter(band => band.from <= score)
   reached.max_by(band => band.from) else panic("a band starts at 0")
 }

@@ -1,6 +1,7 @@
 // The library's entry point: `review` scores a call against a rubric.
 import ./calls { Call, Tag }
 import ./clock
+import ./meaning { arose_for, is_broken_by }
 import ./obligations { Obligation }
 import ./rubrics { Percent, Points, Rubric, Rule }
 
@@ -50,39 +51,162 @@ pub UnknownTag is Shown {
 
 // Returns a scorecard for each agent, in the order in which they first held the call.
 pub fn review(rubric: Rubric, call: Call) -> List<Scorecard> {
+  claim fails == any name, _ in call.times { not rubric.tags.has(name) }
+  claim if succeeds {
+    every leg in call.legs {
+      any card in result { card.agent == leg.agent }
+    }
+  }
+
+  claim if succeeds {
+    every card in result { is_right_card(card, rubric, call) }
+  }
+
   for name, times in call.times {
     if not rubric.tags.has(name) { fail UnknownTag { tag: Tag { at: times[0], name } } }
   }
 
   by_rule = rubric.rules.map(rule => counted_by_agent(rule, call))
-  call.agents().map(agent => scorecard(agent, lines_for(agent, rubric.rules, by_rule), rubric))
+  call.agents().map(agent => scorecard(agent, rubric, by_rule, call))
+}
+
+pub spec fn is_right_card(card: Scorecard, rubric: Rubric, call: Call) -> Bool {
+  are_right_lines(card.lines, card.agent, rubric.rules, call)
+    and card.possible == possible_for(card.agent, rubric.rules, call)
+    and card.earned == earned_by(card.agent, rubric.rules, call)
+    and if any rule in rubric.rules {
+      rule.is_automatic_failure and is_broken_by(rule, card.agent, call)
+    } {
+      card.grade is :automatic_failure
+    } else {
+      is_right_grade(card.grade, card.earned, card.possible, rubric)
+    }
+}
+
+pub spec fn possible_for(agent: Str, rules: [Rule], call: Call) -> Int {
+  rules.sum(rule => if arose_for(rule, agent, call) { rule.points } else { 0 })
+}
+
+pub spec fn earned_by(agent: Str, rules: [Rule], call: Call) -> Int {
+  rules.sum(rule => if arose_for(rule, agent, call) and not is_broken_by(rule, agent, call) {
+    rule.points
+  } else {
+    0
+  })
+}
+
+pub spec fn are_right_lines(lines: [Line], agent: Str, rules: [Rule], call: Call) -> Bool {
+  (every line in lines {
+    rules.has(line.rule) and are_own(line.obligations, line.rule, agent, call)
+  })
+    and every rule in rules {
+      if arose_for(rule, agent, call) {
+        any line in lines { line.rule == rule }
+      }
+    }
+}
+
+// The obligations are the agent's under this rule, and include a broken one if there is any.
+pub spec fn are_own(own: [Obligation], rule: Rule, agent: Str, call: Call) -> Bool {
+  own.size > 0
+    and (every obligation in own { meaning.counts(obligation, rule, agent, call) })
+    and is_broken_by(rule, agent, call) == any obligation in own { obligation.outcome is not :met }
+}
+
+pub spec fn is_right_grade(grade: Grade, earned: Int, possible: Int, rubric: Rubric) -> Bool {
+  if possible == 0 { return grade is :not_scored }
+  grade is :scored(percent, name)
+    and percent * possible <= earned * 100 < (percent + 1) * possible
+    and any band in rubric.bands { band.name == name and rubric.is_band_for(band, percent) }
+}
+
+spec fn is_right_split(split: Map<Text, List<Obligation>>, rule: Rule, call: Call) -> Bool {
+  every agent: Text {
+    if split.get(agent) is some(own) {
+      are_own(own, rule, agent, call)
+    } else {
+      not arose_for(rule, agent, call)
+    }
+  }
 }
 
 // A waived obligation is treated as if it never arose.
 fn counted_by_agent(rule: Rule, call: Call) -> Map<Text, List<Obligation>> {
-  counted = obligations.of_rule(rule, call).filter(obligation => obligation.outcome is not :waived)
-  counted.group_by(obligation => obligation.owner.agent)
-}
+  claim is_right_split(result, rule, call)
 
-fn lines_for(agent: Str, rules: [Rule], by_rule: [Map<Text, List<Obligation>>]) -> List<Line> {
-  var lines = List<Line>()
-  for i, rule in rules {
-    if by_rule[i].get(agent) is some(own) { lines.push(Line { rule, obligations: own }) }
+  all = obligations.of_rule(rule, call)
+  prove every a: Obligation, b: Obligation {
+    if meaning.is_right(a, rule, call) and meaning.is_right(b, rule, call) and a.arose == b.arose {
+      a.owner == b.owner
+        and (a.outcome is :met) == (b.outcome is :met)
+        and (a.outcome is :waived) == (b.outcome is :waived)
+    }
+  } by {
+    meaning.has_one_answer(a, b, rule, call)
   }
 
-  lines
+  counted = all.filter(obligation => obligation.outcome is not :waived)
+  prove every right: Obligation {
+    if meaning.is_right(right, rule, call) and right.outcome is not :waived {
+      any found in counted {
+        found.owner == right.owner and (found.outcome is :met) == (right.outcome is :met)
+      }
+    }
+  }
+
+  split = counted.group_by(obligation => obligation.owner.agent)
+  prove every agent, own in split {
+    every found in own { counted.has(found) and found.owner.agent == agent }
+  }
+
+  prove every found in counted { split.get(found.owner.agent) is some(own) and own.has(found) }
+  prove every agent, own in split {
+    every found in own { meaning.counts(found, rule, agent, call) }
+  }
+
+  prove every agent, own in split { are_own(own, rule, agent, call) }
+  split
 }
 
-fn scorecard(agent: Str, take lines: List<Line>, rubric: Rubric) -> Scorecard {
-  possible = lines.sum(line => line.rule.points)
-  earned = lines.sum(line => if line.is_lost() { 0 } else { line.rule.points })
-  has_failed = lines.any(line => line.rule.is_automatic_failure and line.is_lost())
+fn scorecard(
+  agent: Str,
+  rubric: Rubric,
+  by_rule: [Map<Text, List<Obligation>>],
+  call: Call,
+) -> Scorecard {
+  proved require by_rule.size == rubric.rules.size
+  proved require every i in 0..by_rule.size { is_right_split(by_rule[i], rubric.rules[i], call) }
+  claim result.agent == agent and is_right_card(result, rubric, call)
+
+  var lines = List<Line>(), earned = 0, possible = 0, has_failed = false
+  for i, rule in rubric.rules {
+    invariant are_right_lines(lines, agent, rubric.rules[..i], call)
+    invariant possible == possible_for(agent, rubric.rules[..i], call)
+    invariant earned == earned_by(agent, rubric.rules[..i], call)
+    invariant has_failed == any done in rubric.rules[..i] {
+      done.is_automatic_failure and is_broken_by(done, agent, call)
+    }
+
+    own = by_rule[i].get(agent) else continue
+    line = Line { rule, obligations: own }
+    possible += rule.points
+    if not line.is_lost() {
+      earned += rule.points
+    } else if rule.is_automatic_failure {
+      has_failed = true
+    }
+
+    lines.push(line)
+  }
+
   grade: Grade = if has_failed { :automatic_failure } else { grade_for(earned, possible, rubric) }
   Scorecard { agent, lines, earned, possible, grade }
 }
 
 // The score is rounded down, so that rounding never lifts an agent into a higher band.
 fn grade_for(earned: Points, possible: Points, rubric: Rubric) -> Grade {
+  claim is_right_grade(result, earned, possible, rubric)
+
   if possible == 0 { return :not_scored }
   percent = Int(i128(earned) * 100 / i128(possible))
   :scored(percent, rubric.band_for(percent).name)

@@ -43,6 +43,10 @@ pub fn find(call: Call, steps: [Text], opening: Opening, last_second: Int) -> Se
   }
 
   claim if result is :done(last) { last < opening.from or last <= last_second }
+  claim if result is :done(last) and steps.size > 0 {
+    every to: Int { occurs(call, steps, opening.from, to) == (to >= last) }
+  }
+
   claim if result is :missing(gap) { steps.has(gap.step) }
 
   var next = opening
@@ -51,13 +55,18 @@ pub fn find(call: Call, steps: [Text], opening: Opening, last_second: Int) -> Se
       == occurs(call, steps[i..], next.from, last_second)
     invariant next.from >= opening.from
       and (next.from == opening.from or next.from <= last_second + 1)
+    invariant every to: Int {
+      occurs(call, steps, opening.from, to)
+        == ((i == 0 or to >= next.from - 1) and occurs(call, steps[i..], next.from, to))
+    }
+
     invariant every done in steps[..i] {
       any at: Int { call.is_tagged(done, at) and opening.from <= at < next.from }
     }
 
     found = call.first_from(step, next.from)
     if found is some(at) and at <= last_second {
-      proof earlier_start(call, steps[i + 1..], at + 1, last_second)
+      proof earlier_start(call, steps[i + 1..], at + 1)
       next = Opening { from: at + 1, cause: :previous_step(Tag { at, name: step }) }
     } else {
       too_early = call.last_before(step, next.from)
@@ -69,8 +78,8 @@ pub fn find(call: Call, steps: [Text], opening: Opening, last_second: Int) -> Se
 }
 
 // Opening the window earlier never loses a sequence.
-pub proof fn earlier_start(call: Call, steps: [Text], from: Int, to: Int) {
-  claim every later: Int {
+pub proof fn earlier_start(call: Call, steps: [Text], from: Int) {
+  claim every later: Int, to: Int {
     if later >= from and occurs(call, steps, later, to) { occurs(call, steps, from, to) }
   }
 }
