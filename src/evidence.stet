@@ -11,6 +11,9 @@ pub data Exhibit { at: Seconds, agent: Text, tag: Text, note: Text }
 // Returns the trigger, and then whatever else bears on it. An obligation that isn't broken has
 // none.
 pub fn exhibits(obligation: Obligation, demand: Demand, call: Call) -> List<Exhibit> {
+  claim result.is_empty() == not obligation.is_broken()
+  claim if obligation.is_broken() { result[0].at == obligation.arose.at }
+
   note = match obligation.outcome {
     :met | :waived => return []
     :violated => "is never allowed"

@@ -39,6 +39,20 @@ pub fn Report.new(rubric: Rubric, call: Call) -> Report {
 }
 
 fn agent_report(card: Scorecard, call: Call) -> AgentReport {
+  // Each rule that was lost is listed, with its points and at least one moment.
+  claim result.agent == card.agent
+    and result.earned == card.earned
+    and result.possible == card.possible
+  claim every line in card.lines {
+    if line.is_lost() {
+      any lost in result.lost {
+        lost.rule == line.rule.id and lost.points == line.rule.points
+      }
+    }
+  }
+
+  claim every lost in result.lost { lost.moments.size > 0 }
+
   AgentReport {
     agent: card.agent,
     score: card.grade.score(),
@@ -52,6 +66,9 @@ fn agent_report(card: Scorecard, call: Call) -> AgentReport {
 }
 
 fn loss(line: Line, call: Call) -> Loss {
+  claim result.rule == line.rule.id and result.points == line.rule.points
+  claim if line.is_lost() { result.moments.size > 0 }
+
   rule = line.rule
   exhibits =
     line.obligations.flat_map(obligation => evidence.exhibits(obligation, rule.demand, call))

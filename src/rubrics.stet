@@ -135,6 +135,8 @@ pub RuleProblem is Shown {
 }
 
 pub fn Rubric.new(name: Str, tags: [Text], rules: [Rule], bands: [Band]) -> Rubric {
+  claim if succeeds { result.rules == rules and result.bands == bands }
+
   if tags.first_where(tag => Trigger.named(tag) is not :tag(_)) is some(tag) {
     fail Problem.reserved_tag(tag)
   }
