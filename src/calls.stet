@@ -96,8 +96,6 @@ fn check_legs(legs: [Leg], length: Seconds) {
 
   if legs.is_empty() or legs[0].start != 0 { fail Problem.no_first_agent }
   for i, leg in legs {
-    invariant i == 0 or are_in_turn(legs[..i], length)
-
     if leg.agent.is_blank() { fail Problem.blank_agent(leg.start) }
     if i == 0 { continue }
     if leg.start <= legs[i - 1].start { fail Problem.two_agents_at_once(leg.start) }

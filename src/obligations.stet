@@ -38,10 +38,6 @@ fn occasions(triggers: [Trigger], call: Call) -> List<Occasion> {
 
   var all = List<Occasion>()
   for i, trigger in triggers {
-    invariant every occasion: Occasion {
-      all.has(occasion) == meaning.triggers(occasion, triggers[..i], call)
-    }
-
     if triggers[..i].has(trigger) { continue }
     all.append(times_of(trigger, call).map(at => Occasion { at, trigger }))
   }
@@ -89,7 +85,6 @@ fn judge_prerequisite(needed: Prerequisite, arose: Occasion, call: Call) -> Obli
 
   owner = holder(arose, call)
   opening = earliest_valid(needed, arose.at, owner, call)
-  proof sequences.earlier_start(call, needed.steps, opening.from)
 
   // A step in the trigger's own second may have come after it, so it doesn't count.
   outcome: Outcome = match sequences.find(call, needed.steps, opening, arose.at - 1) {

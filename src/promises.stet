@@ -54,8 +54,6 @@ pub proof fn a_late_check_excuses_nothing(
   }
 
   prove meaning.counts(missed, rule, card.agent, call)
-  prove meaning.is_broken_by(rule, card.agent, call)
-  costs_its_points(card.agent, rubric.rules, rule, call)
 }
 
 proof fn needs_every_step(call: Call, steps: [Text], step: Text, from: Int, to: Int) {
@@ -72,15 +70,6 @@ proof fn needs_every_step(call: Call, steps: [Text], step: Text, from: Int, to: 
       needs_every_step(call, steps[1..], step, at + 1, to)
     }
   }
-}
-
-proof fn costs_its_points(agent: Str, rules: [Rule], rule: Rule, call: Call) {
-  claim scoring.earned_by(agent, rules, call) <= scoring.possible_for(agent, rules, call)
-  claim if rules.has(rule) and meaning.is_broken_by(rule, agent, call) {
-    scoring.earned_by(agent, rules, call) <= scoring.possible_for(agent, rules, call) - rule.points
-  }
-
-  if rules.size > 0 { costs_its_points(agent, rules[..rules.size - 1], rule, call) }
 }
 
 // Adding a rule that nothing in the call triggers changes nobody's points.

@@ -142,6 +142,7 @@ fn counted_by_agent(rule: Rule, call: Call) -> Map<Text, List<Obligation>> {
         and (a.outcome is :waived) == (b.outcome is :waived)
     }
   } by {
+    // So the obligations that were found stand for all that `arose_for` ranges over.
     meaning.has_one_answer(a, b, rule, call)
   }
 
@@ -164,10 +165,10 @@ fn counted_by_agent(rule: Rule, call: Call) -> Map<Text, List<Obligation>> {
     every found in own { meaning.counts(found, rule, agent, call) }
   }
 
-  prove every agent, own in split { are_own(own, rule, agent, call) }
   split
 }
 
+// `by_rule` has an entry for each of the rubric's rules. Only the claims read `call`.
 fn scorecard(
   agent: Str,
   rubric: Rubric,

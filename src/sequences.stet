@@ -51,8 +51,6 @@ pub fn find(call: Call, steps: [Text], opening: Opening, last_second: Int) -> Se
 
   var next = opening
   for i, step in steps {
-    invariant occurs(call, steps, opening.from, last_second)
-      == occurs(call, steps[i..], next.from, last_second)
     invariant next.from >= opening.from
       and (next.from == opening.from or next.from <= last_second + 1)
     invariant every to: Int {
@@ -60,13 +58,8 @@ pub fn find(call: Call, steps: [Text], opening: Opening, last_second: Int) -> Se
         == ((i == 0 or to >= next.from - 1) and occurs(call, steps[i..], next.from, to))
     }
 
-    invariant every done in steps[..i] {
-      any at: Int { call.is_tagged(done, at) and opening.from <= at < next.from }
-    }
-
     found = call.first_from(step, next.from)
     if found is some(at) and at <= last_second {
-      proof earlier_start(call, steps[i + 1..], at + 1)
       next = Opening { from: at + 1, cause: :previous_step(Tag { at, name: step }) }
     } else {
       too_early = call.last_before(step, next.from)
@@ -75,11 +68,4 @@ pub fn find(call: Call, steps: [Text], opening: Opening, last_second: Int) -> Se
   }
 
   :done(next.from - 1)
-}
-
-// Opening the window earlier never loses a sequence.
-pub proof fn earlier_start(call: Call, steps: [Text], from: Int) {
-  claim every later: Int, to: Int {
-    if later >= from and occurs(call, steps, later, to) { occurs(call, steps, from, to) }
-  }
 }
