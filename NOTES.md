@@ -16,3 +16,20 @@ SPEC.md is a brief, so these were decided here. The owner may want them otherwis
 4. If I did the steps in order and in time, I get the points.
 5. Every point that I lose comes with the moments behind it.
 6. An automatic failure can't be made up for by other points, and it fails only the agent who answers for it.
+
+## Other rules that a user would notice
+- A tag in the second of a transfer belongs to the agent who receives the call. The handoff itself belongs to the one who passes it on.
+- Each step of a sequence needs a later second than the one before it.
+- An `after` step counts in its trigger's own second and in its deadline's. With `falls_due`, the deadline is the second before the transfer.
+- A `before` step that's exactly `within` old still counts. A withdrawal in the trigger's own second undoes it.
+- A step isn't used up: one check, or one consent, covers every trigger that it's in time for.
+- With `passes`, an agent who picks up in the very second of the deadline doesn't lose for it.
+- A waived obligation counts as one that never arose. If the steps were done in time anyway, it's met.
+- A `never` rule arises only when it's broken, so keeping it earns nothing.
+- An agent who gets the call back has one scorecard, but with `resets` they have to do the steps again.
+- Agents are listed in the order in which they first held the call. Names of agents and tags are compared exactly, so "Ann" and "ann" are two people.
+- An automatic failure still shows the points that were earned.
+- A tag that's marked twice in one second counts once.
+- A call is refused if it has a tag that the rubric doesn't list or that's after the end, an agent with no name, two agents starting at once, a transfer to the agent who has the call, or a transfer at or after the end.
+- A rubric is refused if a rule names an unlisted tag, has no trigger or no steps, uses one tag in two roles (trigger, step, undoing or waiving), or has a trigger that its kind can't have. So is one with a repeated rule id, two bands with one start, a tag named like a built-in trigger, or more points than can be added up.
+- A JSON field that isn't known is refused, in either file.

@@ -1,0 +1,20 @@
+// The example in README.md.
+import ./calls { Call, Leg, Tag }
+import ./rubrics { Band, Prerequisite, Rubric, Rule }
+import ./scoring
+
+test "a check that comes after the disclosure earns nothing" {
+  identity = Rule {
+    id: "identity",
+    title: "Verify identity before a disclosure",
+    points: 30,
+    triggers: [:tag("disclosed")],
+    demand: :before(Prerequisite { steps: ["verified"] }),
+  }
+
+  bands = [Band { name: "Pass", from: 80 }, Band { name: "Coach", from: 0 }]
+  rubric = Rubric("Retail", ["verified", "disclosed"], [identity], bands)
+  tags = [Tag { at: 35, name: "disclosed" }, Tag { at: 50, name: "verified" }]
+  call = Call("C-1", 300, [Leg { start: 0, agent: "Ann" }], tags)
+  expect scoring.review(rubric, call)[0].grade == :scored(0, "Coach")
+}
