@@ -4,6 +4,7 @@ import printf
 import ./calls { Call }
 import ./clock
 import ./evidence
+import ./meaning
 import ./rubrics { Percent, Points, Rubric }
 import ./scoring { Line, Scorecard }
 
@@ -34,7 +35,37 @@ pub Report is Json
 pub AgentReport is Json { writes_null = true }
 
 pub fn Report.new(rubric: Rubric, call: Call) -> Report {
-  agents = scoring.review(rubric, call).map(card => agent_report(card, call))
+  // No agent is left out, and nor is any rule that they broke.
+  claim if succeeds {
+    every leg in call.legs {
+      any shown in result.agents { shown.agent == leg.agent }
+    }
+  }
+
+  claim if succeeds {
+    every shown in result.agents {
+      every rule in rubric.rules {
+        if meaning.is_broken_by(rule, shown.agent, call) {
+          any lost in shown.lost {
+            lost.rule == rule.id and lost.points == rule.points and lost.moments.size > 0
+          }
+        }
+      }
+    }
+  }
+
+  cards = scoring.review(rubric, call)
+
+  // Without this step, the proof needs the longer search.
+  prove every card in cards {
+    every rule in rubric.rules {
+      if meaning.is_broken_by(rule, card.agent, call) {
+        any line in card.lines { line.rule == rule and line.is_lost() }
+      }
+    }
+  }
+
+  agents = cards.map(card => agent_report(card, call))
   Report { call: call.id, rubric: rubric.name, agents }
 }
 
