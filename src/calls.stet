@@ -81,7 +81,7 @@ pub fn Call.new(id: Str, length: Seconds, legs: [Leg], tags: [Tag]) -> Call {
   }
 
   claim if succeeds {
-    is_permutation(result.legs, legs) and result.length == length
+    is_permutation(result.legs, legs) and result.length == length and result.id == id
   }
 
   var ordered = copy legs

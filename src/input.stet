@@ -22,10 +22,29 @@ data LegJson is Json { from: Time, name: Text }
 data TagJson is Json { at: Time, tag: Text }
 
 pub fn read_call(source: [u8]) -> Call {
+  claim if succeeds {
+    json.decode_strict<CallJson>(source) returns written and is_call_as_written(result, written)
+  }
+
   call = json.decode_strict<CallJson>(source)
   legs = call.agents.map(leg => Leg { start: leg.from.seconds, agent: leg.name })
   tags = call.tags.map(tag => Tag { at: tag.at.seconds, name: tag.tag })
   Call(call.id, call.length.seconds, legs, tags)
+}
+
+// The call has the file's agents and tags, at the file's times, and no others.
+spec fn is_call_as_written(call: Call, written: CallJson) -> Bool {
+  call.id == written.id
+    and call.length == written.length.seconds
+    and (every leg: Leg {
+      call.legs.has(leg) == any listed in written.agents {
+        listed.from.seconds == leg.start and listed.name == leg.agent
+      }
+    })
+    and every name: Text, at: Int {
+      call.is_tagged(name, at)
+        == any listed in written.tags { listed.tag == name and listed.at.seconds == at }
+    }
 }
 
 data RubricJson is Json { name: Text, tags: List<Text>, bands: List<Band>, rules: List<RuleJson> }
@@ -61,6 +80,10 @@ data AfterJson {
 }
 
 pub fn read_rubric(source: [u8]) -> Rubric {
+  claim if succeeds {
+    json.decode_strict<RubricJson>(source) returns written and is_rubric_as_written(result, written)
+  }
+
   rubric = json.decode_strict<RubricJson>(source)
   rules = rubric.rules.map(rule => Rule {
     id: rule.id,
@@ -83,5 +106,40 @@ fn DemandJson.convert(self) -> Demand {
       :after(FollowUp { steps, within: within?.seconds, on_transfer, waived_by })
     }
     :forbidden => :forbidden
+  }
+}
+
+// The rubric has all that the file says, and nothing else.
+spec fn is_rubric_as_written(rubric: Rubric, written: RubricJson) -> Bool {
+  rubric.name == written.name
+    and rubric.bands == written.bands
+    and (every name: Text { rubric.tags.has(name) == written.tags.has(name) })
+    and rubric.rules.size == written.rules.size
+    and every i, rule in rubric.rules { is_rule_as_written(rule, written.rules[i]) }
+}
+
+spec fn is_rule_as_written(rule: Rule, written: RuleJson) -> Bool {
+  rule.id == written.id
+    and rule.title == written.title
+    and rule.points == written.points
+    and rule.is_automatic_failure == written.automatic_failure
+    and rule.triggers.size == written.when.size
+    and (every i, trigger in rule.triggers { trigger.is_named(written.when[i]) })
+    and is_demand_as_written(rule.demand, written.demand.value)
+}
+
+spec fn is_demand_as_written(demand: Demand, written: DemandJson) -> Bool {
+  match written {
+    :before(before) => demand is :before(needed)
+      and needed.steps == before.steps
+      and needed.within == before.within?.seconds
+      and needed.on_transfer == before.on_transfer
+      and needed.undone_by == before.undone_by
+    :after(after) => demand is :after(owed)
+      and owed.steps == after.steps
+      and owed.within == after.within?.seconds
+      and owed.on_transfer == after.on_transfer
+      and owed.waived_by == after.waived_by
+    :forbidden => demand is :forbidden
   }
 }

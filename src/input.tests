@@ -44,6 +44,29 @@ test "every part of a rule is read" {
   expect rules[8].demand is :forbidden
 }
 
+// Reviews a call of a minute that Ann holds throughout. `tags` is the inside of a JSON list.
+fn grade(rubric: [u8], tags: Str) -> scoring.Grade {
+  call = `{"id": "", "length": "1:00", "agents": [{"from": "0:00", "name": "Ann"}], "tags": [TAGS]}`
+  scoring.review(read_rubric(rubric), read_call(call.replace("TAGS", tags)))[0].grade
+}
+
+const opening = `{"at": "0:03", "tag": "greeting"}, {"at": "0:08", "tag": "recording_notice"}`
+
+test "a rule that's worth no points is still an automatic failure" {
+  expect grade(rubric_file, opening) == :scored(100, "Exceeds")
+  expect grade(rubric_file, opening + `, {"at": "0:20", "tag": "pin_requested"}`)
+    == :automatic_failure
+}
+
+test "each entry of `when` triggers the rule" {
+  rubric = rubric_file
+    .replace(`"line_dropped"` + "\n", `"line_dropped", "payee_disclosed"`)
+    .replace(`["balance_disclosed"]`, `["balance_disclosed", "payee_disclosed"]`)
+  disclosure = each("balance_disclosed", "payee_disclosed")
+  expect grade(rubric, opening + `, {"at": "0:20", "tag": "TAG"}`.replace("TAG", disclosure))
+    == :scored(33, "Needs coaching")
+}
+
 test "a field that doesn't belong is refused" {
   expect rubric_error("automatic_failure", "auto_fail")
     == `"rules[3]": line 31: the name at column 50 isn't allowed here`

@@ -11,7 +11,23 @@ pub type Trigger =
   | picked_up   // an agent takes the call, whether first or by a transfer
   | handed_off  // an agent passes the call on
 
+pub spec fn is_built_in(name: Str) -> Bool {
+  name == "call_started" or name == "picked_up" or name == "handed_off"
+}
+
+// Whether rubrics and reports call the trigger by this name.
+pub spec fn Trigger.is_named(self, name: Str) -> Bool {
+  match self {
+    :tag(tag) => name == tag and not is_built_in(name)
+    :call_started => name == "call_started"
+    :picked_up => name == "picked_up"
+    :handed_off => name == "handed_off"
+  }
+}
+
 pub fn Trigger.named(name: Str) -> Trigger {
+  claim result.is_named(name)
+
   match name {
     "call_started" => :call_started
     "picked_up" => :picked_up
@@ -135,7 +151,13 @@ pub RuleProblem is Shown {
 }
 
 pub fn Rubric.new(name: Str, tags: [Text], rules: [Rule], bands: [Band]) -> Rubric {
-  claim if succeeds { result.rules == rules and result.bands == bands }
+  claim if succeeds {
+    result.name == name and result.rules == rules and result.bands == bands
+  }
+
+  claim if succeeds {
+    every tag: Text { result.tags.has(tag) == tags.has(tag) }
+  }
 
   if tags.first_where(tag => Trigger.named(tag) is not :tag(_)) is some(tag) {
     fail Problem.reserved_tag(tag)
