@@ -46,6 +46,28 @@ pub spec fn Call.is_held_by(self, leg: Leg, at: Int) -> Bool {
     and every other in @legs { other.start <= leg.start or other.start > at }
 }
 
+// The names are those of the agents who held the call, once each, in the order of their first
+// turns.
+pub spec fn Call.is_roster(self, names: [Text]) -> Bool {
+  (every leg in @legs { names.has(leg.agent) })
+    and (every name in names {
+      any leg in @legs { leg.agent == name }
+    })
+    and names.all_distinct(name => name)
+    and every j in 0..names.size {
+      every i in 0..j { @came_first(names[i], names[j]) }
+    }
+}
+
+// Each turn of `second` comes after some turn of `first`.
+spec fn Call.came_first(self, first: Str, second: Str) -> Bool {
+  every later in 0..@legs.size {
+    if @legs[later].agent == second {
+      any earlier in 0..later { @legs[earlier].agent == first }
+    }
+  }
+}
+
 pub type Problem =
   | blank_agent(Seconds)
   | no_first_agent
@@ -128,7 +150,11 @@ fn index_by_name(tags: [Tag]) -> Map<Text, List<Seconds>> {
 }
 
 // Returns each agent once, in the order in which they first held the call.
-pub fn Call.agents(self) -> List<Text> { Set.of(@legs.map(leg => leg.agent)).keys() }
+pub fn Call.agents(self) -> List<Text> {
+  claim @is_roster(result)
+
+  Set.of(@legs.map(leg => leg.agent)).keys()
+}
 
 // Returns the leg that holds the call. The second of a transfer belongs to the agent who receives
 // it.

@@ -58,6 +58,8 @@ pub fn review(rubric: Rubric, call: Call) -> List<Scorecard> {
     }
   }
 
+  // Nobody has two scorecards, and nobody has one without having held the call.
+  claim if succeeds { call.is_roster(result.map(card => card.agent)) }
   claim if succeeds {
     every card in result { is_right_card(card, rubric, call) }
   }
