@@ -19,8 +19,29 @@ pub type Outcome = met | waived | missed(Gap) | violated
 
 pub fn Obligation.is_broken(self) -> Bool { @outcome is :missed(_) | :violated }
 
+// They're in the order in which they arose, and no occasion comes twice.
+pub spec fn are_in_order(all: [Obligation]) -> Bool {
+  every j in 0..all.size {
+    every i in 0..j {
+      all[i].arose.at <= all[j].arose.at and all[i].arose != all[j].arose
+    }
+  }
+}
+
+pub proof fn filter_keeps_order(all: [Obligation], keep: fn(Obligation) -> Bool) {
+  require are_in_order(all)
+  claim are_in_order(all.filter(keep))
+  decreases all.size
+
+  if all.size > 0 {
+    filter_keeps_order(all[..all.size - 1], keep)
+    filter_join(all[..all.size - 1], all[all.size - 1..], keep)
+  }
+}
+
 // Returns the rule's obligations, in the order in which they arose.
 pub fn of_rule(rule: Rule, call: Call) -> List<Obligation> {
+  claim are_in_order(result)
   claim every obligation in result { meaning.is_right(obligation, rule, call) }
   claim every occasion: Occasion {
     if meaning.triggers(occasion, rule.triggers, call) {
@@ -36,8 +57,16 @@ fn occasions(triggers: [Trigger], call: Call) -> List<Occasion> {
     result.has(occasion) == meaning.triggers(occasion, triggers, call)
   }
 
+  claim result.all_distinct(occasion => occasion)
+  claim every j in 0..result.size {
+    every i in 0..j { result[i].at <= result[j].at }
+  }
+
   var all = List<Occasion>()
   for i, trigger in triggers {
+    invariant all.all_distinct(occasion => occasion)
+    invariant every occasion in all { triggers[..i].has(occasion.trigger) }
+
     if triggers[..i].has(trigger) { continue }
     all.append(times_of(trigger, call).map(at => Occasion { at, trigger }))
   }
@@ -47,6 +76,7 @@ fn occasions(triggers: [Trigger], call: Call) -> List<Occasion> {
 }
 
 fn times_of(trigger: Trigger, call: Call) -> List<Seconds> {
+  claim calls.is_rising(result)
   claim every at: Seconds { result.has(at) == meaning.happens(trigger, at, call) }
 
   match trigger {

@@ -54,31 +54,21 @@ pub fn Report.new(rubric: Rubric, call: Call) -> Report {
     }
   }
 
-  cards = scoring.review(rubric, call)
-
-  // Without this step, the proof needs the longer search.
-  prove every card in cards {
-    every rule in rubric.rules {
-      if meaning.is_broken_by(rule, card.agent, call) {
-        any line in card.lines { line.rule == rule and line.is_lost() }
-      }
-    }
-  }
-
-  agents = cards.map(card => agent_report(card, call))
+  agents = scoring.review(rubric, call).map(card => agent_report(card, rubric, call))
   Report { call: call.id, rubric: rubric.name, agents }
 }
 
-fn agent_report(card: Scorecard, call: Call) -> AgentReport {
+// Only the claims read `rubric`.
+fn agent_report(card: Scorecard, rubric: Rubric, call: Call) -> AgentReport {
+  proved require scoring.is_right_card(card, rubric, call)
+
   // Each rule that was lost is listed, with its points and at least one moment.
   claim result.agent == card.agent
     and result.earned == card.earned
     and result.possible == card.possible
-  claim every line in card.lines {
-    if line.is_lost() {
-      any lost in result.lost {
-        lost.rule == line.rule.id and lost.points == line.rule.points
-      }
+  claim every rule in rubric.rules {
+    if meaning.is_broken_by(rule, card.agent, call) {
+      any lost in result.lost { lost.rule == rule.id and lost.points == rule.points }
     }
   }
 

@@ -97,10 +97,12 @@ pub spec fn earned_by(agent: Str, rules: [Rule], call: Call) -> Int {
   })
 }
 
+// There's one line for each rule that arose for the agent, in the rubric's order.
 pub spec fn are_right_lines(lines: [Line], agent: Str, rules: [Rule], call: Call) -> Bool {
-  (every line in lines {
-    rules.has(line.rule) and are_own(line.obligations, line.rule, agent, call)
-  })
+  lines.map(line => line.rule) == rules.filter(rule => arose_for(rule, agent, call))
+    and (every line in lines {
+      rules.has(line.rule) and are_own(line.obligations, line.rule, agent, call)
+    })
     and every rule in rules {
       if arose_for(rule, agent, call) {
         any line in lines { line.rule == rule }
@@ -108,10 +110,16 @@ pub spec fn are_right_lines(lines: [Line], agent: Str, rules: [Rule], call: Call
     }
 }
 
-// The obligations are the agent's under this rule, and include a broken one if there is any.
+// The obligations are the agent's under this rule: all of them, once each, in the order of time.
 pub spec fn are_own(own: [Obligation], rule: Rule, agent: Str, call: Call) -> Bool {
   own.size > 0
+    and obligations.are_in_order(own)
     and (every obligation in own { meaning.counts(obligation, rule, agent, call) })
+    and (every right: Obligation {
+      if meaning.counts(right, rule, agent, call) {
+        any found in own { found.arose == right.arose }
+      }
+    })
     and is_broken_by(rule, agent, call) == any obligation in own { obligation.outcome is not :met }
 }
 
@@ -152,7 +160,9 @@ fn counted_by_agent(rule: Rule, call: Call) -> Map<Text, List<Obligation>> {
   prove every right: Obligation {
     if meaning.is_right(right, rule, call) and right.outcome is not :waived {
       any found in counted {
-        found.owner == right.owner and (found.outcome is :met) == (right.outcome is :met)
+        found.arose == right.arose
+          and found.owner == right.owner
+          and (found.outcome is :met) == (right.outcome is :met)
       }
     }
   }
@@ -160,6 +170,11 @@ fn counted_by_agent(rule: Rule, call: Call) -> Map<Text, List<Obligation>> {
   split = counted.group_by(obligation => obligation.owner.agent)
   prove every agent, own in split {
     every found in own { counted.has(found) and found.owner.agent == agent }
+  }
+
+  proof obligations.filter_keeps_order(all, obligation => obligation.outcome is not :waived)
+  prove every agent, own in split { obligations.are_in_order(own) } by {
+    obligations.filter_keeps_order(counted, obligation => obligation.owner.agent == agent)
   }
 
   prove every found in counted { split.get(found.owner.agent) is some(own) and own.has(found) }
