@@ -1,6 +1,7 @@
 // Picks out the moments behind a broken obligation, for a reviewer to listen to.
 import ./calls { Call }
 import ./clock { Seconds }
+import ./meaning
 import ./obligations { Obligation }
 import ./rubrics { Demand }
 import ./sequences { Cause, Gap }
@@ -8,11 +9,45 @@ import ./sequences { Cause, Gap }
 // Something that happened in the call, who held it then, and why it matters.
 pub data Exhibit { at: Seconds, agent: Text, tag: Text, note: Text }
 
+// This really happened at that time, and that agent had the call.
+pub spec fn Exhibit.happened(self, call: Call) -> Bool {
+  any leg in call.legs {
+    leg.agent == @agent
+      and (call.is_tagged(@tag, @at) and call.is_held_by(leg, @at)
+        or @tag == "call_started" and @at == 0 and leg.start == 0
+        or @tag == "picked_up" and leg.start == @at
+        or @tag == "handed_off"
+          and call.is_held_by(leg, @at - 1)
+          and any next in call.legs { next.start == @at })
+  }
+}
+
+pub spec fn Exhibit.is_trigger_of(self, obligation: Obligation) -> Bool {
+  @at == obligation.arose.at and match obligation.arose.trigger {
+    :tag(name) => @tag == name
+    :call_started => @tag == "call_started"
+    :picked_up => @tag == "picked_up"
+    :handed_off => @tag == "handed_off"
+  }
+}
+
+// It's the obligation's trigger, the transfer that passed it on, or a try at one of its steps.
+pub spec fn Exhibit.bears_on(self, obligation: Obligation, demand: Demand) -> Bool {
+  @is_trigger_of(obligation)
+    or @tag == "picked_up" and obligation.arose.at < @at == obligation.owner.start
+    or meaning.asks_for(demand, @tag)
+}
+
 // Returns the trigger, and then whatever else bears on it. An obligation that isn't broken has
 // none.
 pub fn exhibits(obligation: Obligation, demand: Demand, call: Call) -> List<Exhibit> {
   claim result.is_empty() == not obligation.is_broken()
-  claim if obligation.is_broken() { result[0].at == obligation.arose.at }
+  claim if obligation.is_broken() { result[0].is_trigger_of(obligation) }
+  claim if meaning.happens(obligation.arose.trigger, obligation.arose.at, call)
+      and call.legs.has(obligation.owner)
+      and meaning.has_true_evidence(obligation, demand, call) {
+    every shown in result { shown.happened(call) and shown.bears_on(obligation, demand) }
+  }
 
   note = match obligation.outcome {
     :met | :waived => return []

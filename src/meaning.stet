@@ -1,7 +1,7 @@
 // What each kind of rule means, in terms that only claims use. None of it runs.
 import ./calls { Call, Leg }
 import ./obligations { Obligation, Occasion }
-import ./rubrics { FollowUp, Prerequisite, Rule, Trigger }
+import ./rubrics { Demand, FollowUp, Prerequisite, Rule, Trigger }
 import ./sequences { occurs }
 
 pub spec fn happens(trigger: Trigger, at: Int, call: Call) -> Bool {
@@ -109,6 +109,21 @@ pub spec fn is_right_owner(obligation: Obligation, owed: FollowUp, call: Call) -
 pub spec fn is_done_at(at: Int, owed: FollowUp, arose: Int, call: Call) -> Bool {
   at >= arose and occurs(call, owed.steps, arose, at) and every earlier: Int {
     not (arose <= earlier < at and occurs(call, owed.steps, arose, earlier))
+  }
+}
+
+// If a step was missed, it's one of the rule's, and the tries that are held against it were made.
+pub spec fn has_true_evidence(obligation: Obligation, demand: Demand, call: Call) -> Bool {
+  :missed(gap) = obligation.outcome else return true
+  last_second = if demand is :before(_) { obligation.due - 1 } else { obligation.due }
+  asks_for(demand, gap.step) and gap.is_true(call, last_second)
+}
+
+pub spec fn asks_for(demand: Demand, step: Str) -> Bool {
+  match demand {
+    :before(needed) => needed.steps.has(step)
+    :after(owed) => owed.steps.has(step)
+    :forbidden => false
   }
 }
 

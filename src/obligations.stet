@@ -43,6 +43,7 @@ pub proof fn filter_keeps_order(all: [Obligation], keep: fn(Obligation) -> Bool)
 pub fn of_rule(rule: Rule, call: Call) -> List<Obligation> {
   claim are_in_order(result)
   claim every obligation in result { meaning.is_right(obligation, rule, call) }
+  claim every obligation in result { meaning.has_true_evidence(obligation, rule.demand, call) }
   claim every occasion: Occasion {
     if meaning.triggers(occasion, rule.triggers, call) {
       any obligation in result { obligation.arose == occasion }
@@ -95,7 +96,7 @@ pub fn holder(occasion: Occasion, call: Call) -> Leg {
 }
 
 fn judge(rule: Rule, arose: Occasion, call: Call) -> Obligation {
-  claim result.arose == arose
+  claim result.arose == arose and meaning.has_true_evidence(result, rule.demand, call)
   claim if meaning.triggers(arose, rule.triggers, call) { meaning.is_right(result, rule, call) }
 
   match rule.demand {
@@ -112,6 +113,7 @@ fn judge(rule: Rule, arose: Occasion, call: Call) -> Obligation {
 
 fn judge_prerequisite(needed: Prerequisite, arose: Occasion, call: Call) -> Obligation {
   claim result.arose == arose and meaning.is_right_prerequisite(result, needed, call)
+  claim meaning.has_true_evidence(result, :before(needed), call)
 
   owner = holder(arose, call)
   opening = earliest_valid(needed, arose.at, owner, call)
@@ -146,7 +148,7 @@ fn earliest_valid(needed: Prerequisite, now: Seconds, owner: Leg, call: Call) ->
 }
 
 fn judge_follow_up(owed: FollowUp, arose: Occasion, call: Call) -> Obligation {
-  claim result.arose == arose
+  claim result.arose == arose and meaning.has_true_evidence(result, :after(owed), call)
   claim if arose.at <= call.length { meaning.is_right_follow_up(result, owed, call) }
 
   due = deadline(owed, arose.at, call)

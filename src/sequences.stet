@@ -21,6 +21,12 @@ pub fn Opening.delay(edit self, from: Int, cause: Cause) {
 // A step that wasn't done when it counted, and the nearest times at which it was.
 pub data Gap { step: Text, opening: Opening, too_early: Seconds?, too_late: Seconds? }
 
+// The step was really tagged at those times, and they're outside its window.
+pub spec fn Gap.is_true(self, call: Call, last_second: Int) -> Bool {
+  (if @too_early is some(at) { call.is_tagged(@step, at) and at < @opening.from } else { true })
+    and if @too_late is some(at) { call.is_tagged(@step, at) and at > last_second } else { true }
+}
+
 // `done` has the time of the last step.
 pub type Search = done(Int) | missing(Gap)
 
@@ -47,7 +53,7 @@ pub fn find(call: Call, steps: [Text], opening: Opening, last_second: Int) -> Se
     every to: Int { occurs(call, steps, opening.from, to) == (to >= last) }
   }
 
-  claim if result is :missing(gap) { steps.has(gap.step) }
+  claim if result is :missing(gap) { steps.has(gap.step) and gap.is_true(call, last_second) }
 
   var next = opening
   for i, step in steps {
