@@ -138,10 +138,13 @@ pub spec fn arose_for(rule: Rule, agent: Str, call: Call) -> Bool {
   any obligation: Obligation { counts(obligation, rule, agent, call) }
 }
 
+// One time that the agent broke the rule.
+pub spec fn is_miss(obligation: Obligation, rule: Rule, agent: Str, call: Call) -> Bool {
+  counts(obligation, rule, agent, call) and obligation.outcome is not :met
+}
+
 pub spec fn is_broken_by(rule: Rule, agent: Str, call: Call) -> Bool {
-  any obligation: Obligation {
-    counts(obligation, rule, agent, call) and obligation.outcome is not :met
-  }
+  any obligation: Obligation { is_miss(obligation, rule, agent, call) }
 }
 
 // Two right answers for one occasion can differ only in their evidence.

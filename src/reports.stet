@@ -3,8 +3,9 @@ import json { Json }
 import printf
 import ./calls { Call }
 import ./clock
-import ./evidence
+import ./evidence { Exhibit }
 import ./meaning
+import ./obligations { Obligation }
 import ./rubrics { Percent, Points, Rubric, Rule }
 import ./scoring { Line, Scorecard }
 
@@ -41,6 +42,16 @@ pub fn Report.new(rubric: Rubric, call: Call) -> Report {
   claim if succeeds {
     every shown in result.agents {
       has_right_score(shown, rubric, call) and has_right_rules(shown, rubric, call)
+    }
+  }
+
+  claim if succeeds {
+    every shown in result.agents {
+      every lost in shown.lost {
+        any rule in rubric.rules {
+          is_about(lost, rule) and are_right_moments(lost.moments, rule, shown.agent, call)
+        }
+      }
     }
   }
 
@@ -105,12 +116,44 @@ pub spec fn is_about(lost: Loss, rule: Rule) -> Bool {
     and lost.automatic_failure == rule.is_automatic_failure
 }
 
+// Each time that the agent broke the rule is shown. Each moment that's shown really happened, and
+// bears on one of those times.
+pub spec fn are_right_moments(moments: [Entry], rule: Rule, agent: Str, call: Call) -> Bool {
+  (every miss: Obligation {
+    if meaning.is_miss(miss, rule, agent, call) {
+      any moment in moments {
+        any shown: Exhibit { moment.shows(shown) and shown.is_trigger_of(miss) }
+      }
+    }
+  })
+    and every moment in moments {
+      any shown: Exhibit, miss: Obligation {
+        moment.shows(shown)
+          and shown.happened(call)
+          and meaning.is_miss(miss, rule, agent, call)
+          and shown.bears_on(miss, rule.demand)
+      }
+    }
+}
+
+pub spec fn Entry.shows(self, shown: Exhibit) -> Bool {
+  @at == clock.show(shown.at)
+    and @agent == shown.agent
+    and @tag == shown.tag
+    and @note == shown.note
+}
+
 // Only the claims read `rubric`.
 fn agent_report(card: Scorecard, rubric: Rubric, call: Call) -> AgentReport {
   proved require scoring.is_right_card(card, rubric, call)
 
   claim has_right_score(result, rubric, call)
   claim has_right_rules(result, rubric, call)
+  claim every lost in result.lost {
+    any rule in rubric.rules {
+      is_about(lost, rule) and are_right_moments(lost.moments, rule, card.agent, call)
+    }
+  }
 
   // Each rule that was lost is listed, with its points and at least one moment.
   claim result.agent == card.agent
@@ -146,7 +189,7 @@ fn agent_report(card: Scorecard, rubric: Rubric, call: Call) -> AgentReport {
     earned: card.earned,
     possible: card.possible,
     met: card.lines.filter(line => not line.is_lost()).map(line => line.rule.id),
-    lost: card.lines.filter(line => line.is_lost()).map(line => loss(line, call)),
+    lost: card.lines.filter(line => line.is_lost()).map(line => loss(line, card.agent, call)),
   }
 }
 
@@ -155,24 +198,55 @@ proof fn picks_same_rules(lines: [Line], by_line: fn(Line) -> Bool, by_rule: fn(
   claim lines.filter(by_line).map(line => line.rule) == lines.map(line => line.rule).filter(by_rule)
 }
 
-fn loss(line: Line, call: Call) -> Loss {
-  claim is_about(result, line.rule)
+// Only the claims read `agent`.
+fn loss(line: Line, agent: Str, call: Call) -> Loss {
+  proved require scoring.are_own(line.obligations, line.rule, agent, call)
+  claim is_about(result, line.rule) and are_right_moments(result.moments, line.rule, agent, call)
   claim if line.is_lost() { result.moments.size > 0 }
 
   rule = line.rule
+  prove every own in line.obligations {
+    call.legs.has(own.owner) and meaning.happens(own.arose.trigger, own.arose.at, call)
+  }
+
   exhibits =
     line.obligations.flat_map(obligation => evidence.exhibits(obligation, rule.demand, call))
+  prove every own in line.obligations {
+    if own.is_broken() {
+      any shown in exhibits { shown.is_trigger_of(own) }
+    }
+  }
+
+  prove every miss: Obligation {
+    if meaning.is_miss(miss, rule, agent, call) {
+      any own in line.obligations { own.arose == miss.arose and own.is_broken() }
+    }
+  } by {
+    if line.obligations.first_where(own => own.arose == miss.arose) is some(own) {
+      meaning.has_one_answer(own, miss, rule, call)
+    }
+  }
+
+  prove every shown in exhibits {
+    shown.happened(call) and any own in line.obligations {
+      meaning.is_miss(own, rule, agent, call) and shown.bears_on(own, rule.demand)
+    }
+  }
+
+  moments = exhibits.map(shown => Entry {
+    at: clock.show(shown.at),
+    agent: shown.agent,
+    tag: shown.tag,
+    note: shown.note,
+  })
+
+  prove moments.size == exhibits.size and every i, shown in exhibits { moments[i].shows(shown) }
   Loss {
     rule: rule.id,
     title: rule.title,
     points: rule.points,
     automatic_failure: rule.is_automatic_failure,
-    moments: exhibits.map(shown => Entry {
-      at: clock.show(shown.at),
-      agent: shown.agent,
-      tag: shown.tag,
-      note: shown.note,
-    }),
+    moments,
   }
 }
 

@@ -27,6 +27,38 @@ test "the text has each agent's score, band and moments" {
     """
 }
 
+test "each time that a rule was broken is shown, and no time that it was met" {
+  expect report("1 fee, 20 fee, 21 terms, 40 fee").to_text() == """
+    Call sample, scored against Fees
+
+    Ann: 0%, Any (0 of 10 points)
+      Lost 10 on fee: Read the terms
+         0:01  fee needed terms by 0:06
+         0:21  terms came too late
+         0:40  fee needed terms by 0:45
+         0:21  terms came too early
+
+    """
+}
+
+test "a broken rule that's worth no points is a loss, and keeps its mark" {
+  pin = Rule { ..samples.rule("pin", :forbidden, 0), title: "No PINs", is_automatic_failure: true }
+  slang = Rule { ..samples.rule("slang", :forbidden, 0), title: "No slang" }
+  rubric = Rubric("Zero", ["pin", "slang"], [pin, slang], [Band { name: "Any", from: 0 }])
+  expect Report(rubric, samples.call("5 pin, 9 >Bo, 12 slang")).to_text() == """
+    Call sample, scored against Zero
+
+    Ann: 0%, Automatic failure (0 of 0 points)
+      Lost 0 on pin, an automatic failure: No PINs
+         0:05  pin is never allowed
+
+    Bo: Not scored (no points were possible)
+      Lost 0 on slang: No slang
+         0:12  slang is never allowed
+
+    """
+}
+
 test "the JSON has them too, and null for no score" {
   expected = """
     \{"call": "sample", "rubric": "Fees", "agents": [
