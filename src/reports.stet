@@ -250,7 +250,11 @@ fn loss(line: Line, agent: Str, call: Call) -> Loss {
   }
 }
 
-pub fn Report.to_json(self) -> Text { "{json.pretty(json.encode(self))}\n" }
+pub fn Report.to_json(self) -> Text {
+  claim json.means(result, self)
+
+  "{json.pretty(json.encode(self))}\n"
+}
 
 pub fn Report.to_text(self) -> Text {
   var lines: List<Text> = ["Call {@call}, scored against {@rubric}"]
