@@ -15,7 +15,7 @@ pub type Call {
 }
   claim are_in_turn(@legs, @length)
   claim every _, marks in @times {
-    is_rising(marks) and every at in marks { at <= @length }
+    marks.size > 0 and is_rising(marks) and every at in marks { at <= @length }
   }
 
 pub spec fn are_in_turn(legs: [Leg], length: Int) -> Bool {
@@ -89,8 +89,27 @@ pub Problem is Shown {
   }
 }
 
+// One named agent holds the call at a time from 0:00, and each transfer is to someone else and
+// before the end. The legs can be in any order.
+pub spec fn are_possible(legs: [Leg], length: Int) -> Bool {
+  (any leg in legs { leg.start == 0 })
+    and legs.all_distinct(leg => leg.start)
+    and (every leg in legs {
+      not leg.agent.is_blank() and (leg.start == 0 or leg.start < length)
+    })
+    and every first in legs {
+      every again in legs {
+        if first.agent == again.agent and first.start < again.start {
+          any between in legs { first.start < between.start < again.start }
+        }
+      }
+    }
+}
+
 // The legs and the tags can be in any order.
 pub fn Call.new(id: Str, length: Seconds, legs: [Leg], tags: [Tag]) -> Call {
+  claim succeeds == (are_possible(legs, length) and every tag in tags { tag.at <= length })
+
   // No tag or leg is lost, and none is made up.
   claim if succeeds {
     every tag in tags { result.is_tagged(tag.name, tag.at) }
@@ -108,12 +127,19 @@ pub fn Call.new(id: Str, length: Seconds, legs: [Leg], tags: [Tag]) -> Call {
 
   var ordered = copy legs
   ordered.sort_by_int(leg => leg.start)
+  proof permutation_distinct(ordered, legs, leg => leg.start)
+  prove are_possible(ordered, length) == are_possible(legs, length)
   check_legs(ordered, length)
   if tags.first_where(tag => tag.at > length) is some(tag) { fail Problem.tag_after_end(tag) }
   Call { id, length, legs: ordered, times: index_by_name(tags) }
 }
 
 fn check_legs(legs: [Leg], length: Seconds) {
+  proved require every j in 0..legs.size {
+    every i in 0..j { legs[i].start <= legs[j].start }
+  }
+
+  claim succeeds == are_possible(legs, length)
   claim if succeeds { are_in_turn(legs, length) }
 
   if legs.is_empty() or legs[0].start != 0 { fail Problem.no_first_agent }
@@ -130,7 +156,7 @@ fn check_legs(legs: [Leg], length: Seconds) {
 fn index_by_name(tags: [Tag]) -> Map<Text, List<Seconds>> {
   claim every tag in tags { is_marked(result, tag.name, tag.at) }
   claim every name, marks in result {
-    is_rising(marks) and every at in marks { tags.has(Tag { at, name }) }
+    marks.size > 0 and is_rising(marks) and every at in marks { tags.has(Tag { at, name }) }
   }
 
   var ordered = copy tags
@@ -139,7 +165,9 @@ fn index_by_name(tags: [Tag]) -> Map<Text, List<Seconds>> {
   for i, tag in ordered {
     invariant every done in ordered[..i] { is_marked(index, done.name, done.at) }
     invariant every name, marks in index {
-      is_rising(marks) and every at in marks { ordered[..i].has(Tag { at, name }) }
+      marks.size > 0
+        and is_rising(marks)
+        and every at in marks { ordered[..i].has(Tag { at, name }) }
     }
 
     edit times = index.get_or_insert(tag.name, [])

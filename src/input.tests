@@ -74,6 +74,8 @@ test "a field that doesn't belong is refused" {
     == `"rules[5]": line 41: the name at column 59 isn't allowed here`
   expect rubric_error(`"never"`, `"never", "steps": ["greeting"]`)
     == `"rules[8]": line 54: the name at column 24 isn't allowed here`
+  expect call_error(`"tag": "fee_quoted"`, `"tag": "fee_quoted", "agent": "Bo"`)
+    == `"tags[4]": line 14: the name at column 41 isn't allowed here`
   expect rubric_error(`"points": 5`, `"points": 5, "points": 6`)
     == `"rules[0].points": appears twice`
 }
@@ -84,6 +86,29 @@ test "a bad value is refused with its place" {
   expect rubric_error(`"from": 90`, `"from": 101`) == `"bands[0].from": must be 0 to 100`
   expect call_error("0:35", "0:65") == `"tags[2].at": must be a time such as 1:05 or 1:02:30`
   expect call_error("7:30", "5:45") == "address_changed at 5:48 is after the end of the call"
+}
+
+test "a call that can't have happened is refused, with the reason" {
+  expect call_error(`"0:00"`, `"0:01"`) == "no agent holds the call at 0:00"
+  expect call_error(`"Bo"`, `" "`) == "the agent who takes the call at 2:30 has no name"
+  expect call_error(`"Cy"`, `"Bo"`) == "the agent who takes the call at 5:40 already has it"
+  expect call_error("5:40", "7:30") == "the transfer at 7:30 isn't before the end of the call"
+}
+
+test "a rubric that can't be used is refused, with the reason" {
+  expect rubric_error("line_dropped", "handed_off")
+    == "handed_off comes from the call itself, and can't be a tag"
+  expect rubric_error(`"id": "pin"`, `"id": "consent"`) == "two rules have the id consent"
+  expect rubric_error(`"points": 25`, `"points": 9223372036854775807`)
+    == "the rules' points are too many to add up"
+  expect rubric_error(`"from": 90`, `"from": 75`) == "two bands start at 75"
+  expect rubric_error(`"from": 0`, `"from": 1`) == "no band starts at 0"
+  expect rubric_error(`["pin_requested"]`, "[]") == "rule pin: nothing triggers it"
+  expect rubric_error(`["greeting"]`, "[]") == "rule greeting: it has no steps"
+  expect rubric_error(`["line_dropped"]`, `["fee_quoted"]`)
+    == "rule fee-terms: fee_quoted plays two different parts in it"
+  expect rubric_error(`["pin_requested"]`, `["picked_up"]`)
+    == "rule pin: picked_up can't trigger this kind of rule"
 }
 
 test "damaged input is scored or refused" (position: u16, new_byte: u8?, is_rubric: Bool) {

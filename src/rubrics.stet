@@ -109,6 +109,39 @@ pub type Rubric {
   pub readonly rules: List<Rule>,
   pub readonly bands: List<Band>,
 }
+  claim @rules.all_distinct(rule => rule.id)
+  claim @rules.sum(rule => rule.points) <= Int.max_value()
+  claim are_complete(@bands)
+
+// Each score is in exactly one band.
+pub spec fn are_complete(bands: [Band]) -> Bool {
+  bands.all_distinct(band => band.from) and any band in bands { band.from == 0 }
+}
+
+// The rule can be triggered and judged, by tags that reviewers can mark.
+pub spec fn Rule.is_usable(self, tags: Set<Text>) -> Bool {
+  @triggers.size > 0
+    and (every trigger in @triggers {
+      match trigger {
+        :tag(name) => tags.has(name)
+        :call_started | :picked_up => @demand is :after(_)
+        :handed_off => @demand is :before(_)
+      }
+    })
+    and match @demand {
+      :before(needed) => @can_ask_for(needed.steps, needed.undone_by, tags)
+      :after(owed) => @can_ask_for(owed.steps, owed.waived_by, tags)
+      :forbidden => true
+    }
+}
+
+spec fn Rule.can_ask_for(self, steps: [Text], cancels: [Text], tags: Set<Text>) -> Bool {
+  steps.size > 0
+    and (every step in steps {
+      tags.has(step) and not @triggers.has(:tag(step)) and not cancels.has(step)
+    })
+    and every cancel in cancels { tags.has(cancel) and not @triggers.has(:tag(cancel)) }
+}
 
 pub type Problem =
   | reserved_tag(Text)
@@ -151,6 +184,12 @@ pub RuleProblem is Shown {
 }
 
 pub fn Rubric.new(name: Str, tags: [Text], rules: [Rule], bands: [Band]) -> Rubric {
+  claim succeeds
+    == ((every tag in tags { not is_built_in(tag) })
+      and (every rule in rules { rule.is_usable(Set.of(tags)) })
+      and rules.all_distinct(rule => rule.id)
+      and rules.sum(rule => rule.points) <= Int.max_value()
+      and are_complete(bands))
   claim if succeeds {
     result.name == name and result.rules == rules and result.bands == bands
   }
@@ -165,7 +204,15 @@ pub fn Rubric.new(name: Str, tags: [Text], rules: [Rule], bands: [Band]) -> Rubr
 
   known = Set.of(tags)
   var ids = Set<Text>(), total = 0
-  for rule in rules {
+  for i, rule in rules {
+    invariant every id: Text {
+      ids.has(id) == any done in rules[..i] { done.id == id }
+    }
+
+    invariant rules[..i].all_distinct(done => done.id)
+    invariant total == rules[..i].sum(done => done.points)
+    invariant every done in rules[..i] { done.is_usable(known) }
+
     if not ids.add(rule.id) { fail Problem.repeated_rule(rule.id) }
     if rule.problem(known) is some(problem) { fail Problem.bad_rule(rule.id, problem) }
     total = total.checked_add(rule.points) else fail Problem.too_many_points
@@ -176,9 +223,14 @@ pub fn Rubric.new(name: Str, tags: [Text], rules: [Rule], bands: [Band]) -> Rubr
 }
 
 fn Rule.problem(self, known: Set<Text>) -> RuleProblem? {
+  claim (result is none) == @is_usable(known)
+
   if @triggers.is_empty() { return :no_trigger }
   var trigger_tags = List<Text>()
-  for trigger in @triggers {
+  for i, trigger in @triggers {
+    invariant every done in @triggers[..i] { is_fair(@demand, done) }
+    invariant every name: Text { trigger_tags.has(name) == @triggers[..i].has(:tag(name)) }
+
     if not is_fair(@demand, trigger) { return :unfair_trigger(trigger) }
     if trigger is :tag(name) { trigger_tags.push(name) }
   }
@@ -186,7 +238,14 @@ fn Rule.problem(self, known: Set<Text>) -> RuleProblem? {
   steps = @demand.steps()
   cancels = @demand.cancels()
   if steps.is_empty() and @demand is not :forbidden { return :no_steps }
-  for name in trigger_tags + steps + cancels {
+  named = trigger_tags + steps + cancels
+  for i, name in named {
+    invariant every done in named[..i] {
+      known.has(done)
+        and not (trigger_tags.has(done) and steps.has(done))
+        and not (cancels.has(done) and (trigger_tags.has(done) or steps.has(done)))
+    }
+
     if not known.has(name) { return :unknown_tag(name) }
 
     // Such a rule would meet, undo or waive itself.
@@ -194,6 +253,9 @@ fn Rule.problem(self, known: Set<Text>) -> RuleProblem? {
     if roles.count(is_played => is_played) > 1 { return :tag_in_two_roles(name) }
   }
 
+  prove every name in trigger_tags { named.has(name) }
+  prove every name in steps { named.has(name) }
+  prove every name in cancels { named.has(name) }
   none
 }
 
@@ -207,6 +269,8 @@ table is_fair(demand: Demand, trigger: Trigger) -> Bool {
 }
 
 fn check_bands(bands: [Band]) {
+  claim succeeds == are_complete(bands)
+
   for i, band in bands {
     if bands[..i].any(other => other.from == band.from) { fail Problem.repeated_band(band.from) }
   }
