@@ -22,6 +22,7 @@ data LegJson is Json { from: Time, name: Text }
 data TagJson is Json { at: Time, tag: Text }
 
 pub fn read_call(source: [u8]) -> Call {
+  claim never panics
   claim if succeeds {
     json.decode_strict<CallJson>(source) returns written and is_call_as_written(result, written)
   }
@@ -80,6 +81,7 @@ data AfterJson {
 }
 
 pub fn read_rubric(source: [u8]) -> Rubric {
+  claim never panics
   claim if succeeds {
     json.decode_strict<RubricJson>(source) returns written and is_rubric_as_written(result, written)
   }

@@ -116,7 +116,7 @@ pub spec fn is_done_at(at: Int, owed: FollowUp, arose: Int, call: Call) -> Bool 
 pub spec fn has_true_evidence(obligation: Obligation, demand: Demand, call: Call) -> Bool {
   :missed(gap) = obligation.outcome else return true
   last_second = if demand is :before(_) { obligation.due - 1 } else { obligation.due }
-  asks_for(demand, gap.step) and gap.is_true(call, last_second)
+  asks_for(demand, gap.step) and gap.is_true(call, last_second) and gap.opening.is_true(call)
 }
 
 pub spec fn asks_for(demand: Demand, step: Str) -> Bool {

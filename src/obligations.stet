@@ -129,6 +129,7 @@ fn judge_prerequisite(needed: Prerequisite, arose: Occasion, call: Call) -> Obli
 
 // Returns how far back a step can be, and still be good at `now`.
 fn earliest_valid(needed: Prerequisite, now: Seconds, owner: Leg, call: Call) -> Opening {
+  claim if call.legs.has(owner) { result.is_true(call) }
   claim meaning.stays_good(needed, result.from, now, owner, call)
   claim every from: Int {
     if meaning.stays_good(needed, from, now, owner, call) { from >= result.from }

@@ -36,6 +36,7 @@ pub Report is Json
 pub AgentReport is Json { writes_null = true }
 
 pub fn Report.new(rubric: Rubric, call: Call) -> Report {
+  claim never panics
   claim fails == any name, _ in call.times { not rubric.tags.has(name) }
   claim if succeeds { result.call == call.id and result.rubric == rubric.name }
   claim if succeeds { call.is_roster(result.agents.map(shown => shown.agent)) }
@@ -251,12 +252,15 @@ fn loss(line: Line, agent: Str, call: Call) -> Loss {
 }
 
 pub fn Report.to_json(self) -> Text {
+  claim never panics
   claim json.means(result, self)
 
   "{json.pretty(json.encode(self))}\n"
 }
 
 pub fn Report.to_text(self) -> Text {
+  claim never panics
+
   var lines: List<Text> = ["Call {@call}, scored against {@rubric}"]
   for agent in @agents {
     lines.push("")

@@ -51,6 +51,7 @@ pub UnknownTag is Shown {
 
 // Returns a scorecard for each agent, in the order in which they first held the call.
 pub fn review(rubric: Rubric, call: Call) -> List<Scorecard> {
+  claim never panics
   claim fails == any name, _ in call.times { not rubric.tags.has(name) }
   claim if succeeds {
     every leg in call.legs {
@@ -202,10 +203,12 @@ fn scorecard(
     invariant are_right_lines(lines, agent, rubric.rules[..i], call)
     invariant possible == possible_for(agent, rubric.rules[..i], call)
     invariant earned == earned_by(agent, rubric.rules[..i], call)
+    invariant 0 <= earned <= possible <= rubric.rules[..i].sum(done => done.points)
     invariant has_failed == any done in rubric.rules[..i] {
       done.is_automatic_failure and is_broken_by(done, agent, call)
     }
 
+    prove rubric.rules[..i + 1].sum(done => done.points) <= rubric.rules.sum(done => done.points)
     own = by_rule[i].get(agent) else continue
     line = Line { rule, obligations: own }
     possible += rule.points
@@ -224,6 +227,8 @@ fn scorecard(
 
 // The score is rounded down, so that rounding never lifts an agent into a higher band.
 fn grade_for(earned: Points, possible: Points, rubric: Rubric) -> Grade {
+  proved require earned <= possible
+  claim never panics
   claim is_right_grade(result, earned, possible, rubric)
 
   if possible == 0 { return :not_scored }

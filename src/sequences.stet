@@ -13,6 +13,16 @@ pub type Cause =
   | undone(Tag)
   | previous_step(Tag)
 
+// The start, transfer or tag that's given as the cause is really there, just ahead of the opening.
+pub spec fn Opening.is_true(self, call: Call) -> Bool {
+  match @cause {
+    :call_start => @from == 0
+    :transfer(at) => @from == at and any leg in call.legs { leg.start == at }
+    :undone(tag) | :previous_step(tag) => @from == tag.at + 1 and call.is_tagged(tag.name, tag.at)
+    :trigger | :expiry(_) => true
+  }
+}
+
 // Moves the opening to `from`, if that's later.
 pub fn Opening.delay(edit self, from: Int, cause: Cause) {
   if from > @from { self = Opening { from, cause } }
@@ -54,6 +64,7 @@ pub fn find(call: Call, steps: [Text], opening: Opening, last_second: Int) -> Se
   }
 
   claim if result is :missing(gap) { steps.has(gap.step) and gap.is_true(call, last_second) }
+  claim if result is :missing(gap) and opening.is_true(call) { gap.opening.is_true(call) }
 
   var next = opening
   for i, step in steps {
