@@ -1,10 +1,11 @@
 // The harms that must never happen, in the words of those they'd hurt. Each lemma is about any
-// scorecard for which `is_right_card` holds, which `scoring.review` proves of all that it returns.
-import ./calls { Call, Leg }
+// scorecard or report that meets the claims of `scoring.review` or `Report.new`.
+import ./calls { Call, Leg, Tag }
 import ./meaning
 import ./obligations { Obligation, Occasion }
+import ./reports { AgentReport }
 import ./rubrics { Rubric, Rule }
-import ./scoring { Scorecard, is_right_card }
+import ./scoring { Line, Scorecard, is_right_card }
 import ./sequences { Gap, Opening }
 
 // If a step wasn't tagged before a disclosure, then the agent who held the call loses that rule,
@@ -106,4 +107,69 @@ pub proof fn nothing_was_due_before_my_turn(card: Scorecard, rubric: Rubric, cal
       }
     }
   }
+}
+
+// Having had the call at some other time isn't enough. If I lost for something, then I had the call
+// in a second from its trigger to its deadline, or it was my own handoff.
+pub proof fn it_was_owed_on_my_turn(
+  card: Scorecard,
+  rubric: Rubric,
+  call: Call,
+  line: Line,
+  miss: Obligation,
+) {
+  require is_right_card(card, rubric, call),
+    card.lines.has(line),
+    line.obligations.has(miss),
+    miss.is_broken()
+  claim miss.owner.agent == card.agent
+  claim (any at in miss.arose.at..=miss.due { call.is_held_by(miss.owner, at) })
+    or miss.arose.trigger is :handed_off and call.is_held_by(miss.owner, miss.due - 1)
+
+  prove meaning.counts(miss, line.rule, card.agent, call)
+}
+
+// If something that fails a call was tagged while I had it, my report says 0%, whatever the rule's
+// points and whatever else I did.
+pub proof fn a_forbidden_tag_fails_its_agent(
+  shown: AgentReport,
+  rubric: Rubric,
+  call: Call,
+  rule: Rule,
+  tag: Tag,
+  holder: Leg,
+) {
+  require reports.has_right_score(shown, rubric, call), rubric.rules.has(rule)
+  require rule.demand is :forbidden, rule.is_automatic_failure, rule.triggers.has(:tag(tag.name))
+  require call.is_tagged(tag.name, tag.at),
+    call.is_held_by(holder, tag.at),
+    holder.agent == shown.agent
+  claim shown.automatic_failure and shown.score == 0
+
+  arose = Occasion { at: tag.at, trigger: :tag(tag.name) }
+  violation = Obligation { arose, due: tag.at, owner: holder, outcome: :violated }
+  prove meaning.is_miss(violation, rule, shown.agent, call)
+}
+
+// The losses that I'm shown account for every point that I didn't earn, and for no more.
+pub proof fn my_losses_add_up(shown: AgentReport, rubric: Rubric, call: Call) {
+  require reports.has_right_score(shown, rubric, call), reports.has_right_rules(shown, rubric, call)
+  claim shown.lost.sum(lost => lost.points) == shown.possible - shown.earned
+
+  broken = rubric.rules
+    .filter(rule => meaning.arose_for(rule, shown.agent, call))
+    .filter(rule => meaning.is_broken_by(rule, shown.agent, call))
+  prove shown.lost.sum(lost => lost.points) == broken.sum(rule => rule.points)
+  unearned_is_broken(shown.agent, rubric.rules, call)
+}
+
+proof fn unearned_is_broken(agent: Str, rules: [Rule], call: Call) {
+  claim scoring.possible_for(agent, rules, call) - scoring.earned_by(agent, rules, call)
+    == rules
+      .filter(rule => meaning.arose_for(rule, agent, call))
+      .filter(rule => meaning.is_broken_by(rule, agent, call))
+      .sum(rule => rule.points)
+  decreases rules.size
+
+  if rules.size > 0 { unearned_is_broken(agent, rules[..rules.size - 1], call) }
 }
