@@ -1,7 +1,8 @@
-// Compares `review` with a slow model, which replays a call one second at a time. The calls are
-// short and have few tags, so that ties, transfers and deadlines often fall together.
+// Compares scorecards and reports with a slow model, which replays a call one second at a time. The
+// calls are short and have few tags, so that ties, transfers and deadlines often fall together.
 import random
 import ./calls { Call, Leg, Tag }
+import ./reports { AgentReport, Entry, Loss, Report }
 import ./rubrics { Band, Carryover, FollowUp, Handover, Prerequisite, Rubric, Rule, Trigger }
 import ./scoring
 
@@ -10,6 +11,7 @@ data Second { agent: Text, tags: List<Text> }
 
 const names: List<Text> = ["cue", "other_cue", "a", "b", "cancel"]
 const agents: List<Text> = ["Ann", "Bo", "Cy"]
+const bands: List<Band> = [Band { name: "High", from: 50 }, Band { name: "Low", from: 0 }]
 
 fn pick<T: Copy>(edit rng: random.Rng, choices: [T]) -> T { choices[rng.below(choices.size)] }
 
@@ -36,8 +38,8 @@ fn random_rule(edit rng: random.Rng, id: Str) -> Rule {
   cancels: List<Text> = if rng.below(2) == 0 { [] } else { ["cancel"] }
   var rule = Rule {
     id,
-    title: "",
-    points: rng.below(30),
+    title: "Rule {id}",
+    points: if rng.below(3) == 0 { rng.below(2) } else { rng.below(30) },
     is_automatic_failure: rng.below(6) == 0,
     triggers: [],
     demand: :forbidden,
@@ -90,12 +92,88 @@ fn was_prepared(needed: Prerequisite, seconds: [Second], now: Int, is_handoff: B
   false
 }
 
-data Mark { agent: Text, is_met: Bool }
+// No call here lasts a minute.
+fn time(at: Int) -> Text { "0:{at.zero_pad(2)}" }
+
+fn moment(seconds: [Second], at: Int, tag: Str, note: Str) -> Entry {
+  Entry { at: time(at), agent: seconds[at].agent, tag, note }
+}
+
+// The seconds in which steps count, and what's said of a first step that's before them.
+data Window { first: Int, last: Int, early_note: Text }
+
+// Walks back from the trigger until a step would no longer be good.
+fn window_before(needed: Prerequisite, seconds: [Second], now: Int, is_handoff: Bool) -> Window {
+  for at in reverse 0..=now {
+    is_own_handoff = is_handoff and at + 1 == now
+    is_reset = needed.on_transfer is :resets and at < now and is_transfer(seconds, at + 1)
+    early_note = if needed.within is some(limit) and now - at > limit {
+      "was more than {time(limit)} old"
+    } else if is_reset and not is_own_handoff {
+      "came before the transfer at {time(at + 1)}"
+    } else if needed.undone_by.first_where(name => seconds[at].tags.has(name)) is some(name) {
+      "was undone by {name} at {time(at)}"
+    } else {
+      continue
+    }
+
+    return Window { first: at + 1, last: now - 1, early_note }
+  }
+
+  Window { first: 0, last: now - 1, early_note: "" }
+}
+
+// Ticks off the steps in the window. Returns what's said of the first one that's left, and the
+// nearest tries at it on either side.
+fn shortfall(
+  steps: [Text],
+  window: Window,
+  deadline: Str,
+  seconds: [Second],
+) -> (Text, List<Entry>) {
+  var done = 0, first = window.first
+  for at in window.first..=window.last {
+    if seconds[at].tags.has(steps[done]) {
+      done += 1
+      first = at + 1
+    }
+  }
+
+  step = steps[done]
+  var note = "needed {step} {deadline}", tries = List<Entry>()
+  if done > 0 { note += ", to follow {steps[done - 1]} at {time(first - 1)}" }
+  if seconds[..first].find_last_where(second => second.tags.has(step)) is some(at) {
+    tries.push(
+      moment(seconds, at, step, if done > 0 { "was out of order" } else { window.early_note })
+    )
+  }
+
+  if seconds[first..].find_where(second => second.tags.has(step)) is some(offset) {
+    tries.push(moment(seconds, first + offset, step, "came too late"))
+  }
+
+  (note, tries)
+}
+
+data Mark { agent: Text, is_met: Bool, moments: List<Entry> = [] }
+
+fn look_back(needed: Prerequisite, seconds: [Second], now: Int, cue: Entry) -> Mark {
+  is_handoff = cue.tag == "handed_off"
+  if was_prepared(needed, seconds, now, is_handoff) {
+    return Mark { agent: cue.agent, is_met: true }
+  }
+
+  window = window_before(needed, seconds, now, is_handoff)
+  (note, tries) = shortfall(needed.steps, window, "first", seconds)
+  Mark { agent: cue.agent, is_met: false, moments: [Entry { ..cue, note }] + tries }
+}
 
 // Walks on from the trigger until the steps are done or time is up. Returns none for a waiver.
-fn follow(owed: FollowUp, seconds: [Second], start: Int) -> Mark? {
+fn follow(owed: FollowUp, seconds: [Second], start: Int, cue: Entry) -> Mark? {
   var done = 0, is_waived = false, agent = seconds[start].agent
+  var last = start, takeover = List<Entry>()
   for at in start..seconds.size {
+    last = at
     passes = owed.on_transfer is :passes
     if seconds[at].tags.has(owed.steps[done]) { done += 1 }
     if done == owed.steps.size {
@@ -105,10 +183,25 @@ fn follow(owed: FollowUp, seconds: [Second], start: Int) -> Mark? {
     if owed.waived_by.any(name => seconds[at].tags.has(name)) { is_waived = true }
     if owed.within == at - start or at == seconds.size - 1 { break }
     if owed.on_transfer is :falls_due and is_transfer(seconds, at + 1) { break }
-    if passes { agent = seconds[at].agent }
+    if passes and seconds[at].agent != agent {
+      agent = seconds[at].agent
+      takeover = [moment(seconds, at, "picked_up", "took over what was still owed")]
+    }
   }
 
-  if is_waived { none } else { Mark { agent, is_met: false } }
+  if is_waived { return none }
+  window = Window { first: start, last, early_note: "came too early" }
+  (note, tries) = shortfall(owed.steps, window, "by {time(last)}", seconds)
+  Mark { agent, is_met: false, moments: [Entry { ..cue, note }] + takeover + tries }
+}
+
+fn name_of(trigger: Trigger) -> Text {
+  match trigger {
+    :tag(name) => name
+    :call_started => "call_started"
+    :picked_up => "picked_up"
+    :handed_off => "handed_off"
+  }
 }
 
 fn marks(rule: Rule, seconds: [Second]) -> List<Mark> {
@@ -123,14 +216,12 @@ fn marks(rule: Rule, seconds: [Second]) -> List<Mark> {
       }
 
       if not has_happened { continue }
-      is_handoff = trigger is :handed_off
-      agent = seconds[if is_handoff { at - 1 } else { at }].agent
+      agent = seconds[if trigger is :handed_off { at - 1 } else { at }].agent
+      cue = Entry { at: time(at), agent, tag: name_of(trigger), note: "is never allowed" }
       match rule.demand {
-        :before(needed) => {
-          all.push(Mark { agent, is_met: was_prepared(needed, seconds, at, is_handoff) })
-        }
-        :after(owed) => if follow(owed, seconds, at) is some(mark) { all.push(mark) }
-        :forbidden => all.push(Mark { agent, is_met: false })
+        :before(needed) => all.push(look_back(needed, seconds, at, cue))
+        :after(owed) => if follow(owed, seconds, at, cue) is some(mark) { all.push(mark) }
+        :forbidden => all.push(Mark { agent, is_met: false, moments: [cue] })
       }
     }
   }
@@ -171,8 +262,7 @@ test "scorecards match the model's" (seed: u64) {
       random_rule(edit rng, "3"),
     ]
 
-    rubric =
-      Rubric("", names, rules, [Band { name: "High", from: 50 }, Band { name: "Low", from: 0 }])
+    rubric = Rubric("", names, rules, bands)
     summaries = scoring.review(rubric, shuffled_call(seconds, edit rng)).map(card => Summary {
       agent: card.agent,
       earned: card.earned,
@@ -184,5 +274,49 @@ test "scorecards match the model's" (seed: u64) {
 
     in_order = Set.of(seconds.map(second => second.agent)).keys()
     expect summaries == in_order.map(agent => model(agent, rules, seconds))
+  }
+}
+
+fn model_report(agent: Str, rules: [Rule], seconds: [Second]) -> AgentReport {
+  var met = List<Text>(), lost = List<Loss>()
+  for rule in rules {
+    own = marks(rule, seconds).filter(mark => mark.agent == agent)
+    if own.is_empty() { continue }
+    if own.all(mark => mark.is_met) {
+      met.push(rule.id)
+    } else {
+      lost.push(Loss {
+        rule: rule.id,
+        title: rule.title,
+        points: rule.points,
+        automatic_failure: rule.is_automatic_failure,
+        moments: own.flat_map(mark => mark.moments),
+      })
+    }
+  }
+
+  Summary { earned, possible, score, band, .. } = model(agent, rules, seconds)
+  automatic_failure = lost.any(loss => loss.automatic_failure)
+  AgentReport { agent, score, band, automatic_failure, earned, possible, met, lost }
+}
+
+fn model_reports(rules: [Rule], seconds: [Second]) -> List<AgentReport> {
+  in_order = Set.of(seconds.map(second => second.agent)).keys()
+  in_order.map(agent => model_report(agent, rules, seconds))
+}
+
+fn random_rules(edit rng: random.Rng) -> List<Rule> {
+  var rules = List<Rule>()
+  for i in 0..rng.below(12) { rules.push(random_rule(edit rng, "r{i}")) }
+  rules
+}
+
+test "reports match the model's, down to each moment" (seed: u64) {
+  var rng = random.new(seed)
+  for _ in 0..10 {
+    seconds = random_seconds(edit rng)
+    rules = random_rules(edit rng)
+    report = Report(Rubric("", names, rules, bands), shuffled_call(seconds, edit rng))
+    expect report.agents == model_reports(rules, seconds)
   }
 }
