@@ -1,6 +1,9 @@
 // These tests run the real main on a simulated machine.
 import json
+import random
 import server/scenarios { CommandResult, run_command, start_command, write_file }
+import ./as_text
+import ./model
 
 const rubric_file: [u8] = embed "../examples/rubric.json"
 const call_file: [u8] = embed "../examples/call.json"
@@ -54,6 +57,24 @@ test "--json prints the same scores" with scenarios {
     report = json.decode<Report>(run_command("--json rubric call").stdout)
     expect report.agents.map(agent => agent.score) == [30, 92, 0]
     expect report.agents.map(agent => agent.automatic_failure) == [false, false, true]
+  })
+}
+
+test "random files get the model's report, as text and as JSON" (seed: u64) with scenarios {
+  var rng = random.new(seed)
+  seconds = model.random_seconds(edit rng)
+  rules = model.random_rules(edit rng)
+  rubric = as_text.rubric_json("Random", rules, edit rng)
+  call = as_text.call_json("C-1", seconds, edit rng)
+  agents = model.model_reports(rules, seconds)
+  sections = agents.map(agent => as_text.section(agent)).join("")
+  with_tool(() => {
+    write_file("rubric", rubric)
+    write_file("call", call)
+    expect run_command("rubric call")
+      == CommandResult { stdout: "Call C-1, scored against Random\n{sections}" }
+    expect json.decode_strict<Report>(run_command("--json rubric call").stdout)
+      == Report { call: "C-1", rubric: "Random", agents }
   })
 }
 

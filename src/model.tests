@@ -7,15 +7,15 @@ import ./rubrics { Band, Carryover, FollowUp, Handover, Prerequisite, Rubric, Ru
 import ./scoring
 
 // Who holds the call in each second, and what's tagged in it.
-data Second { agent: Text, tags: List<Text> }
+pub data Second { agent: Text, tags: List<Text> }
 
-const names: List<Text> = ["cue", "other_cue", "a", "b", "cancel"]
+pub const names: List<Text> = ["cue", "other_cue", "a", "b", "cancel"]
 const agents: List<Text> = ["Ann", "Bo", "Cy"]
-const bands: List<Band> = [Band { name: "High", from: 50 }, Band { name: "Low", from: 0 }]
+pub const bands: List<Band> = [Band { name: "High", from: 50 }, Band { name: "Low", from: 0 }]
 
 fn pick<T: Copy>(edit rng: random.Rng, choices: [T]) -> T { choices[rng.below(choices.size)] }
 
-fn random_seconds(edit rng: random.Rng) -> List<Second> {
+pub fn random_seconds(edit rng: random.Rng) -> List<Second> {
   var seconds = List<Second>(), agent = agents[0]
   length = rng.below(14)
   for at in 0..=length {
@@ -61,7 +61,7 @@ fn random_rule(edit rng: random.Rng, id: Str) -> Rule {
   rule
 }
 
-fn is_transfer(seconds: [Second], at: Int) -> Bool {
+pub fn is_transfer(seconds: [Second], at: Int) -> Bool {
   0 < at < seconds.size and seconds[at].agent != seconds[at - 1].agent
 }
 
@@ -93,7 +93,7 @@ fn was_prepared(needed: Prerequisite, seconds: [Second], now: Int, is_handoff: B
 }
 
 // No call here lasts a minute.
-fn time(at: Int) -> Text { "0:{at.zero_pad(2)}" }
+pub fn time(at: Int) -> Text { "0:{at.zero_pad(2)}" }
 
 fn moment(seconds: [Second], at: Int, tag: Str, note: Str) -> Entry {
   Entry { at: time(at), agent: seconds[at].agent, tag, note }
@@ -195,7 +195,7 @@ fn follow(owed: FollowUp, seconds: [Second], start: Int, cue: Entry) -> Mark? {
   Mark { agent, is_met: false, moments: [Entry { ..cue, note }] + takeover + tries }
 }
 
-fn name_of(trigger: Trigger) -> Text {
+pub fn name_of(trigger: Trigger) -> Text {
   match trigger {
     :tag(name) => name
     :call_started => "call_started"
@@ -300,12 +300,12 @@ fn model_report(agent: Str, rules: [Rule], seconds: [Second]) -> AgentReport {
   AgentReport { agent, score, band, automatic_failure, earned, possible, met, lost }
 }
 
-fn model_reports(rules: [Rule], seconds: [Second]) -> List<AgentReport> {
+pub fn model_reports(rules: [Rule], seconds: [Second]) -> List<AgentReport> {
   in_order = Set.of(seconds.map(second => second.agent)).keys()
   in_order.map(agent => model_report(agent, rules, seconds))
 }
 
-fn random_rules(edit rng: random.Rng) -> List<Rule> {
+pub fn random_rules(edit rng: random.Rng) -> List<Rule> {
   var rules = List<Rule>()
   for i in 0..rng.below(12) { rules.push(random_rule(edit rng, "r{i}")) }
   rules
