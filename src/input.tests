@@ -80,6 +80,21 @@ test "a field that doesn't belong is refused" {
     == `"rules[0].points": appears twice`
 }
 
+test "a field that has no default can't be left out" {
+  (name, written) = each(
+    ("id", `"id": "pin",`),
+    ("title", `"title": "Never ask for a PIN",`),
+    ("points", `"points": 0,`),
+    ("when", `"when": ["pin_requested"],`),
+  )
+  expect rubric_error(written, "") == "\"rules[8].{name}\": is needed"
+}
+
+test "a call without its tags isn't taken for one in which nothing happened" {
+  call = `{"id": "", "length": "1:00", "agents": [{"from": "0:00", "name": "Ann"}]}`
+  expect read_call(call) fails json.Error { path: "tags", .. }
+}
+
 test "a bad value is refused with its place" {
   expect rubric_error("resets", "passes") == `"rules[3].on_transfer": must be carries or resets`
   expect rubric_error(`"points": 5`, `"points": -5`) == `"rules[0].points": can't be negative`

@@ -78,6 +78,34 @@ test "random files get the model's report, as text and as JSON" (seed: u64) with
   })
 }
 
+test "a call of several hours shows times and tries that are far apart" with scenarios {
+  call = """
+    \{"id": "Long", "length": "2:10:00", "agents": [\{"from": "0:00", "name": "Ann"}], "tags": [
+      \{"at": "0:00", "tag": "greeting"}, \{"at": "0:00", "tag": "identity_verified"},
+      \{"at": "9:00", "tag": "complaint_made"}, \{"at": "90:00", "tag": "address_changed"},
+      \{"at": "2:10:00", "tag": "recording_notice"}]}
+    """
+  expected = """
+    Call Long, scored against Retail banking
+
+    Ann: 0%, Automatic failure (5 of 55 points)
+      Met: greeting
+      Lost 10 on recording: Say that the call is recorded
+         0:00  call_started needed recording_notice by 0:30
+      2:10:00  recording_notice came too late
+      Lost 30 on address, an automatic failure: Verify identity yourself before changing an address
+      1:30:00  address_changed needed identity_verified first
+         0:00  identity_verified was more than 5:00 old
+      Lost 10 on complaint: Log a complaint before the call ends
+         9:00  complaint_made needed complaint_logged by 2:10:00
+
+    """
+  with_tool(() => {
+    write_file("call", call)
+    expect run_command("rubric call") == CommandResult { stdout: expected }
+  })
+}
+
 test "a bad rubric or call exits with 1, and names its file" with scenarios {
   with_tool(() => {
     write_file("bad", call_file.replace("address_changed", "adress_changed"))
