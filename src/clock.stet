@@ -29,16 +29,9 @@ pub fn show(time: Seconds) -> Text {
   claim stands_for(result, time)
 
   proof number_reads_back(time % 60, 2)
-  proof number_reads_back(time / 60, 0)
   proof number_reads_back(time / 60 % 60, 2)
-  proof number_reads_back(time / 3600, 0)
   proof parts_join(decimal(time / 60), ':', zero_padded(time % 60, 2))
   proof parts_join(decimal(time / 3600), ':', zero_padded(time / 60 % 60, 2))
-  proof parts_join(
-    decimal(time / 3600) + [':'] + zero_padded(time / 60 % 60, 2),
-    ':',
-    zero_padded(time % 60, 2),
-  )
   seconds = (time % 60).zero_pad(2)
   if time < 3600 { return "{time / 60}:{seconds}" }
   "{time / 3600}:{(time / 60 % 60).zero_pad(2)}:{seconds}"

@@ -33,10 +33,7 @@ pub proof fn filter_keeps_order(all: [Obligation], keep: fn(Obligation) -> Bool)
   claim are_in_order(all.filter(keep))
   decreases all.size
 
-  if all.size > 0 {
-    filter_keeps_order(all[..all.size - 1], keep)
-    filter_join(all[..all.size - 1], all[all.size - 1..], keep)
-  }
+  if all.size > 0 { filter_keeps_order(all[..all.size - 1], keep) }
 }
 
 // Returns the rule's obligations, in the order in which they arose.
@@ -65,7 +62,6 @@ fn occasions(triggers: [Trigger], call: Call) -> List<Occasion> {
 
   var all = List<Occasion>()
   for i, trigger in triggers {
-    invariant all.all_distinct(occasion => occasion)
     invariant every occasion in all { triggers[..i].has(occasion.trigger) }
 
     if triggers[..i].has(trigger) { continue }

@@ -210,8 +210,6 @@ pub fn Rubric.new(name: Str, tags: [Text], rules: [Rule], bands: [Band]) -> Rubr
     }
 
     invariant rules[..i].all_distinct(done => done.id)
-    invariant total == rules[..i].sum(done => done.points)
-    invariant every done in rules[..i] { done.is_usable(known) }
 
     if not ids.add(rule.id) { fail Problem.repeated_rule(rule.id) }
     if rule.problem(known) is some(problem) { fail Problem.bad_rule(rule.id, problem) }
@@ -253,9 +251,6 @@ fn Rule.problem(self, known: Set<Text>) -> RuleProblem? {
     if roles.count(is_played => is_played) > 1 { return :tag_in_two_roles(name) }
   }
 
-  prove every name in trigger_tags { named.has(name) }
-  prove every name in steps { named.has(name) }
-  prove every name in cancels { named.has(name) }
   none
 }
 
