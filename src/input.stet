@@ -14,7 +14,13 @@ Time is Shown {
 
 Time is FromText {
   misfit = "must be a time such as 1:05 or 1:02:30"
-  fn read(text: Str) -> Time? { Time { seconds: try clock.read(text) } }
+  fn read(text: Str) -> Time? {
+    claim every seconds: Seconds {
+      (result == Time { seconds }) == clock.stands_for(text, seconds)
+    }
+
+    Time { seconds: try clock.read(text) }
+  }
 }
 
 data CallJson is Json { id: Text, length: Time, agents: List<LegJson>, tags: List<TagJson> }

@@ -79,6 +79,7 @@ pub fn Report.new(rubric: Rubric, call: Call) -> Report {
   Report { call: call.id, rubric: rubric.name, agents }
 }
 
+// The points, score and band are those that the rules call for.
 pub spec fn has_right_score(shown: AgentReport, rubric: Rubric, call: Call) -> Bool {
   shown.possible == scoring.possible_for(shown.agent, rubric.rules, call)
     and shown.earned == scoring.earned_by(shown.agent, rubric.rules, call)
@@ -147,7 +148,6 @@ pub spec fn Entry.shows(self, shown: Exhibit) -> Bool {
 // Only the claims read `rubric`.
 fn agent_report(card: Scorecard, rubric: Rubric, call: Call) -> AgentReport {
   proved require scoring.is_right_card(card, rubric, call)
-
   claim has_right_score(result, rubric, call)
   claim has_right_rules(result, rubric, call)
   claim every lost in result.lost {
@@ -168,6 +168,7 @@ fn agent_report(card: Scorecard, rubric: Rubric, call: Call) -> AgentReport {
 
   claim every lost in result.lost { lost.moments.size > 0 }
 
+  // So splitting the lines into met and lost splits the rubric's rules in the same way.
   prove every line in card.lines {
     line.is_lost() == meaning.is_broken_by(line.rule, card.agent, call)
   }
@@ -212,6 +213,8 @@ fn loss(line: Line, agent: Str, call: Call) -> Loss {
 
   exhibits =
     line.obligations.flat_map(obligation => evidence.exhibits(obligation, rule.demand, call))
+
+  // The trigger of each broken obligation is shown, and those stand for all of the agent's misses.
   prove every own in line.obligations {
     if own.is_broken() {
       any shown in exhibits { shown.is_trigger_of(own) }
@@ -228,6 +231,7 @@ fn loss(line: Line, agent: Str, call: Call) -> Loss {
     }
   }
 
+  // Nothing is shown that doesn't belong to one of them.
   prove every shown in exhibits {
     shown.happened(call) and any own in line.obligations {
       meaning.is_miss(own, rule, agent, call) and shown.bears_on(own, rule.demand)

@@ -113,6 +113,8 @@ pub spec fn are_right_lines(lines: [Line], agent: Str, rules: [Rule], call: Call
 
 // The obligations are the agent's under this rule: all of them, once each, in the order of time.
 pub spec fn are_own(own: [Obligation], rule: Rule, agent: Str, call: Call) -> Bool {
+  opaque
+
   own.size > 0
     and obligations.are_in_order(own)
     and (every obligation in own { meaning.counts(obligation, rule, agent, call) })
@@ -208,7 +210,17 @@ fn scorecard(
       done.is_automatic_failure and is_broken_by(done, agent, call)
     }
 
+    // The rubric's points can be added up, so the agent's can't overflow.
     prove rubric.rules[..i + 1].sum(done => done.points) <= rubric.rules.sum(done => done.points)
+
+    // Without these two steps, the first invariant needs the longer search.
+    proof filter_join(rubric.rules[..i], [rule], done => arose_for(done, agent, call))
+    prove if by_rule[i].get(agent) is some(found) {
+      are_own(found, rule, agent, call) and arose_for(rule, agent, call)
+    } else {
+      not arose_for(rule, agent, call)
+    }
+
     own = by_rule[i].get(agent) else continue
     line = Line { rule, obligations: own }
     possible += rule.points
