@@ -70,12 +70,34 @@ test "a check that comes after the disclosure earns nothing" {
 ```
 
 ## What's proved, and what's tested
-These are proved of the scorecards that `scoring.review` returns, for every rubric and call. src/meaning.stet says what the rules mean, and src/promises.stet has the first three.
+These are proved for every rubric and call. src/meaning.stet says what the rules mean, and src/promises.stet has the harms that can't happen.
+
+**Reading**
+- Once a file's JSON is decoded, the rubric has exactly its name, tags, bands and rules, with every trigger, step, option and automatic failure. The call has exactly its id, length, agents and tags.
+- A time is read as the time that it stands for, and written as one that reads back the same.
+- `Rubric(…)`, `Call(…)` and a review refuse what this page and NOTES.md say they do, and nothing else.
+
+**Scorecards,** from `scoring.review`
 - If a required check wasn't tagged before a disclosure, the agent who held the call loses that rule's points, whatever comes later.
 - A rule that nothing triggered adds to nobody's earned or possible points.
-- An agent never loses for something that was due before the call reached them.
+- An agent never loses for something that was due before the call reached them. They lose only if they had the call at some time from the trigger to the deadline, or the trigger was their own handoff.
 - A rule is met exactly when its steps were tagged in order and in time, and each agent's points, score and band follow from that.
-- An agent fails automatically exactly when they broke a rule that says so.
-- Every agent gets a scorecard, and each rule that they lost is in their report with its points and at least one moment.
+- An agent fails automatically exactly when they broke a rule that says so, even one that's worth no points.
+- Each agent who held the call has one scorecard, in the order of their first turns, and nobody else has any. It has each obligation that counts for them once.
 
-Only tested: reading the JSON and the times, which rubrics and calls are refused, which moments are shown and their wording, copying the score and band into the report, the printed text and JSON, and the exit codes. That nothing panics is only tested too. The scores are also compared with a model that replays random calls second by second, and the built command is run on a call of 200,000 tags.
+**Reports,** from `Report(…)`
+- A report has those same agents, with the right points, score, band and automatic failure.
+- Each rule that arose for an agent is listed once: as met if they kept it, and otherwise as lost, with its title, points and automatic failure mark. No other rule is listed, and the losses add up to the points that weren't earned.
+- A loss shows the trigger of every time that the agent broke the rule.
+- Every moment that's shown really happened, at that time and under that agent. It's the trigger of one of those misses, the transfer that passed one on, or a tag for one of the rule's steps.
+- The text from `to_json` is JSON for exactly that report.
+
+Reading, reviewing and writing a report never panic. The proofs rely on Stet's own libraries, such as its JSON reader, and suppose that memory doesn't run out.
+
+**Only tested**
+- The JSON's field names and defaults, and that unknown or missing fields are refused.
+- That `read_rubric` and `read_call` accept every good file, and the reason that a refusal gives.
+- Which tries at a step, and which transfers, a loss shows, the order of its moments, and the note beside each, including the times in it.
+- The printed text, and all of the command itself: what it reads and prints, its exit codes, and that it doesn't panic.
+
+For those, the command is run on random files, and its text and JSON are compared with a model that replays each call second by second. Those calls last under 15 seconds, so a call of several hours is written out by hand, and the built command is run on one of 200,000 tags.
