@@ -105,6 +105,17 @@ test "a follow-up passes only to an agent who gets the call before it's due" {
   expect outcomes(rule, "10 fee, 30 >Bo, 40 terms, 50 >Cy") == "Bo 70 met"
 }
 
+test "a sequence doesn't pass on once one of its steps is overdue" {
+  // Each step needs a second of its own, so these are due by 68, 69 and 70.
+  steps: List<Text> = ["terms", "consent", "confirm"]
+  rule = after_a_fee(FollowUp { steps, within: 60, on_transfer: :passes })
+  expect outcomes(rule, "10 fee, 69 >Bo, 69 terms, 70 consent, 71 confirm") == "Ann 70 missed"
+  expect outcomes(rule, "10 fee, 30 >Bo, 69 >Cy") == "Bo 70 missed"
+  expect outcomes(rule, "10 fee, 68 >Bo") == "Bo 70 missed"
+  expect outcomes(rule, "10 fee, 68 terms, 69 >Bo") == "Bo 70 missed"
+  expect outcomes(rule, "298 fee, 299 >Bo") == "Ann 300 missed"
+}
+
 test "a clock can start with the call, or each time that an agent picks up" {
   greeting = Demand.after(FollowUp { steps: ["greet"], within: 15, on_transfer: :falls_due })
   expect outcomes(samples.rule("call_started", greeting), "60 >Bo, 61 greet") == "Ann 15 missed"
