@@ -4,7 +4,7 @@ import ./calls { Call, Leg, Tag }
 import ./meaning
 import ./obligations { Obligation, Occasion }
 import ./reports { AgentReport }
-import ./rubrics { Rubric, Rule }
+import ./rubrics { FollowUp, Rubric, Rule }
 import ./scoring { Line, Scorecard, is_right_card }
 import ./sequences { Gap, Opening }
 
@@ -94,7 +94,7 @@ pub proof fn an_idle_rule_counts_for_nothing(
 }
 
 // Whatever is on my scorecard, the call had reached me by the time that it was due. If I lost
-// for something that arose before the call reached me, then I had time left to do it.
+// for something that arose before the call reached me, then its deadline was still ahead.
 pub proof fn nothing_was_due_before_my_turn(card: Scorecard, rubric: Rubric, call: Call) {
   require is_right_card(card, rubric, call)
   claim every line in card.lines {
@@ -125,6 +125,26 @@ pub proof fn it_was_owed_on_my_turn(
   claim miss.owner.agent == card.agent
   claim (any at in miss.arose.at..=miss.due { call.is_held_by(miss.owner, at) })
     or miss.arose.trigger is :handed_off and call.is_held_by(miss.owner, miss.due - 1)
+
+  prove meaning.counts(miss, line.rule, card.agent, call)
+}
+
+// If I lost for steps that I took over, then I could have finished them. When I picked up, there
+// was a second left for each one that hadn't been done.
+pub proof fn what_i_took_over_could_be_done(
+  card: Scorecard,
+  rubric: Rubric,
+  call: Call,
+  line: Line,
+  owed: FollowUp,
+  miss: Obligation,
+) {
+  require is_right_card(card, rubric, call), card.lines.has(line), line.obligations.has(miss)
+  require line.rule.demand == :after(owed), miss.is_broken(), miss.arose.at < miss.owner.start
+  claim any done in 0..=owed.steps.size {
+    sequences.occurs(call, owed.steps[..done], miss.arose.at, miss.owner.start - 1)
+      and owed.steps.size - done <= miss.due - miss.owner.start + 1
+  }
 
   prove meaning.counts(miss, line.rule, card.agent, call)
 }
