@@ -23,7 +23,7 @@ SPEC.md is a brief, so these were decided here. The owner may want them otherwis
 - An `after` step counts in its trigger's own second and in its deadline's. With `falls_due`, the deadline is the second before the transfer.
 - A `before` step that's exactly `within` old still counts. A withdrawal in the trigger's own second undoes it.
 - A step isn't used up: one check, or one consent, covers every trigger that it's in time for.
-- With `passes`, an agent who picks up in the very second of the deadline doesn't lose for it.
+- With `passes`, an agent who picks up in the very second of the deadline doesn't lose for it. Nor does one who picks up with more steps left than seconds. The miss goes to the last agent who had time, or else to the one who held the call at the trigger.
 - A waived obligation counts as one that never arose. If the steps were done in time anyway, it's met.
 - A `never` rule arises only when it's broken, so keeping it earns nothing.
 - An agent who gets the call back has one scorecard, but with `resets` they have to do the steps again.

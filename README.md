@@ -40,7 +40,7 @@ Every rule has an `id`, a `title`, `points`, a `kind` and `when`, which lists it
 | `within` | No step may be older than this | The time limit for all the steps |
 | `undone_by` | Tags that wipe out the steps so far, as when consent is withdrawn | |
 | `waived_by` | | Tags that lift the rule, if they come between the trigger and the deadline |
-| `on_transfer` | `carries` (default): an earlier agent's steps count. `resets`: they don't | `stays` (default): a later agent can do the steps, but the one at the trigger answers for them. `falls_due`: they're due before the transfer. `passes`: whoever has the call when they're done or due answers for them |
+| `on_transfer` | `carries` (default): an earlier agent's steps count. `resets`: they don't | `stays` (default): a later agent can do the steps, but the one at the trigger answers for them. `falls_due`: they're due before the transfer. `passes`: whoever has the call when they're done or due answers for them, unless it reached them too late to finish |
 
 A rule counts once for each agent that it arose for, and earns its points only if they met it every time. The score is earned over possible points, as a percentage that's rounded down. An agent with no possible points and no automatic failure is "Not scored". [NOTES.md](NOTES.md) has the fine points.
 
@@ -80,7 +80,7 @@ These are proved for every rubric and call. src/meaning.stet says what the rules
 **Scorecards,** from `scoring.review`
 - If a required check wasn't tagged before a disclosure, the agent who held the call loses that rule's points, whatever comes later.
 - A rule that nothing triggered adds to nobody's earned or possible points.
-- An agent never loses for something that was due before the call reached them. They lose only if they had the call at some time from the trigger to the deadline, or the trigger was their own handoff.
+- An agent never loses for something that was due before the call reached them. They lose only if they had the call at some time from the trigger to the deadline, or the trigger was their own handoff. If they lose for steps that they took over, there was a second left for each one that was still owed.
 - A rule is met exactly when its steps were tagged in order and in time, and each agent's points, score and band follow from that.
 - An agent fails automatically exactly when they broke a rule that says so, even one that's worth no points.
 - Each agent who held the call has one scorecard, in the order of their first turns, and nobody else has any. It has each obligation that counts for them once.

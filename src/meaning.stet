@@ -102,7 +102,21 @@ pub spec fn is_right_owner(obligation: Obligation, owed: FollowUp, call: Call) -
     }
   }
 
-  call.is_held_by(obligation.owner, max(arose, obligation.due - 1))
+  any at: Int {
+    is_last_chance(at, owed.steps, arose, obligation.due, call)
+      and call.is_held_by(obligation.owner, at)
+  }
+}
+
+// The last second before the deadline in which no step is overdue, or else the trigger's.
+pub spec fn is_last_chance(at: Int, steps: [Text], arose: Int, due: Int, call: Call) -> Bool {
+  (at == arose or arose < at < due and not is_overdue(at, steps, arose, due, call))
+    and every later in at + 1..due { is_overdue(later, steps, arose, due, call) }
+}
+
+// More steps are left at `now` than there are seconds to do them in, so one was due already.
+pub spec fn is_overdue(now: Int, steps: [Text], arose: Int, due: Int, call: Call) -> Bool {
+  now > due or not occurs(call, steps[..max(0, steps.size - (due - now + 1))], arose, now - 1)
 }
 
 // The first second by which all the steps were done.

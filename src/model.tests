@@ -172,9 +172,11 @@ fn look_back(needed: Prerequisite, seconds: [Second], now: Int, cue: Entry) -> M
 fn follow(owed: FollowUp, seconds: [Second], start: Int, cue: Entry) -> Mark? {
   var done = 0, is_waived = false, agent = seconds[start].agent
   var last = start, takeover = List<Entry>()
+  end = min(seconds.size, start + (owed.within else seconds.size) + 1)
   for at in start..seconds.size {
     last = at
     passes = owed.on_transfer is :passes
+    can_finish = owed.steps.size - done <= end - at
     if seconds[at].tags.has(owed.steps[done]) { done += 1 }
     if done == owed.steps.size {
       return Mark { agent: if passes { seconds[at].agent } else { agent }, is_met: true }
@@ -183,7 +185,7 @@ fn follow(owed: FollowUp, seconds: [Second], start: Int, cue: Entry) -> Mark? {
     if owed.waived_by.any(name => seconds[at].tags.has(name)) { is_waived = true }
     if owed.within == at - start or at == seconds.size - 1 { break }
     if owed.on_transfer is :falls_due and is_transfer(seconds, at + 1) { break }
-    if passes and seconds[at].agent != agent {
+    if passes and can_finish and seconds[at].agent != agent {
       agent = seconds[at].agent
       takeover = [moment(seconds, at, "picked_up", "took over what was still owed")]
     }

@@ -156,12 +156,34 @@ fn judge_follow_up(owed: FollowUp, arose: Occasion, call: Call) -> Obligation {
     :missing(gap) => if is_waived { :waived } else { :missed(gap) }
   }
 
-  // An agent who picks up in the very second of the deadline had no time, so it doesn't pass to
-  // them.
-  settled = if search is :done(at) { at } else { due - 1 }
   prove if search is :done(at) { meaning.is_done_at(max(arose.at, at), owed, arose.at, call) }
-  owner = call.leg_at(if owed.on_transfer is :passes { max(arose.at, settled) } else { arose.at })
-  Obligation { arose, due, owner, outcome }
+  settled = if owed.on_transfer is not :passes {
+    arose.at
+  } else if search is :done(at) {
+    max(arose.at, at)
+  } else {
+    last_chance(owed.steps, arose.at, due, call)
+  }
+
+  Obligation { arose, due, owner: call.leg_at(settled), outcome }
+}
+
+// Returns the last second in which the steps could pass to another agent, or else `arose`. One who
+// picks up in the very second of the deadline has no time, and nor does one who finds more steps
+// left than seconds.
+fn last_chance(steps: [Text], arose: Seconds, due: Seconds, call: Call) -> Seconds {
+  claim meaning.is_last_chance(result, steps, arose, due, call)
+
+  opening = Opening { from: arose, cause: :trigger }
+  for at in reverse arose + 1..due {
+    invariant every later in at..due { meaning.is_overdue(later, steps, arose, due, call) }
+
+    seconds_left = due - at + 1
+    already_due = steps[..max(0, steps.size - seconds_left)]
+    if sequences.find(call, already_due, opening, at - 1) is :done(_) { return at }
+  }
+
+  arose
 }
 
 // Returns the last second in which the steps still count.

@@ -147,6 +147,57 @@ pub proof fn what_i_took_over_could_be_done(
   }
 
   prove meaning.counts(miss, line.rule, card.agent, call)
+  prove meaning.is_right_owner(miss, owed, call)
+
+  arose = miss.arose.at
+  start = miss.owner.start
+  prove every at: Int {
+    if start <= at and not meaning.is_overdue(at, owed.steps, arose, miss.due, call) {
+      not meaning.is_overdue(start, owed.steps, arose, miss.due, call)
+    }
+  } by {
+    was_not_overdue_earlier(start, at, owed.steps, arose, miss.due, call)
+  }
+
+  prove not meaning.is_overdue(start, owed.steps, arose, miss.due, call)
+}
+
+proof fn was_not_overdue_earlier(
+  earlier: Int,
+  now: Int,
+  steps: [Text],
+  arose: Int,
+  due: Int,
+  call: Call,
+) {
+  require earlier <= now, not meaning.is_overdue(now, steps, arose, due, call)
+  claim not meaning.is_overdue(earlier, steps, arose, due, call)
+
+  done = max(0, steps.size - (due - now + 1))
+  fewer = max(0, steps.size - (due - earlier + 1))
+  each_step_takes_a_second(call, steps[..done], fewer, arose, now - 1)
+  prove steps[..done][..fewer] == steps[..fewer]
+}
+
+proof fn each_step_takes_a_second(call: Call, steps: [Text], count: Int, from: Int, to: Int) {
+  require 0 <= count <= steps.size, sequences.occurs(call, steps, from, to)
+  claim steps.size == 0 or from + steps.size - 1 <= to
+  claim sequences.occurs(call, steps[..count], from, to - (steps.size - count))
+  decreases steps.size
+
+  if steps.size > 0 {
+    rest = max(0, count - 1)
+    prove every at: Int {
+      if at <= to and sequences.occurs(call, steps[1..], at + 1, to) {
+        at + steps.size - 1 <= to
+          and sequences.occurs(call, steps[1..][..rest], at + 1, to - (steps.size - 1 - rest))
+      }
+    } by {
+      each_step_takes_a_second(call, steps[1..], rest, at + 1, to)
+    }
+
+    prove count == 0 or steps[..count][1..] == steps[1..][..rest]
+  }
 }
 
 // If something that fails a call was tagged while I had it, my report says 0%, whatever the rule's
