@@ -31,6 +31,20 @@ test "a sequence says which step broke it" {
     == "9 Ann cue needed b first, to follow a at 0:05; 3 Ann b was out of order"
 }
 
+test "a later step that was withdrawn, reset, stale or early isn't called out of order" {
+  steps: List<Text> = ["a", "b"]
+  demand =
+    Demand.before(Prerequisite { steps, within: 60, on_transfer: :resets, undone_by: ["no"] })
+  expect story(demand, "1 a, 2 b, 3 no, 4 a, 9 cue")
+    == "9 Ann cue needed b first, to follow a at 0:04; 2 Ann b was undone by no at 0:03"
+  expect story(demand, "1 a, 2 b, 3 >Bo, 4 a, 9 cue")
+    == "9 Bo cue needed b first, to follow a at 0:04; 2 Ann b came before the transfer at 0:03"
+  expect story(demand, "1 a, 2 b, 50 a, 90 cue")
+    == "90 Ann cue needed b first, to follow a at 0:50; 2 Ann b was more than 1:00 old"
+  expect story(:after(FollowUp { steps }), "1 a, 2 b, 3 cue, 4 a")
+    == "3 Ann cue needed b by 5:00, to follow a at 0:04; 2 Ann b came too early"
+}
+
 test "a follow-up that's missed gives its deadline, and the nearest tries" {
   expect story(:after(FollowUp { steps: ["a"], within: 10 }), "1 a, 2 a, 5 cue, 20 a, 21 a")
     == "5 Ann cue needed a by 0:15; 2 Ann a came too early; 20 Ann a came too late"
