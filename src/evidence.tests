@@ -1,4 +1,7 @@
-import ./rubrics { FollowUp, Prerequisite }
+import random
+import ./calls { Tag }
+import ./model
+import ./rubrics { FollowUp, Prerequisite, Rule }
 import ./samples
 
 fn story(demand: Demand, timeline: Str) -> Text {
@@ -56,3 +59,48 @@ test "a follow-up that passed to another agent shows the transfer" {
 }
 
 expect story(:forbidden, "5 cue") == "5 Ann cue is never allowed"
+
+// A try at a step, which is shown as one of the moments behind a miss.
+data Attempt { shown: Exhibit, miss: Obligation, rule: Rule, call: Call }
+
+fn random_attempts(seed: u64) -> List<Attempt> {
+  var rng = random.new(seed), all = List<Attempt>()
+  for _ in 0..10 {
+    seconds = model.random_seconds(edit rng)
+    call = model.shuffled_call(seconds, edit rng)
+    for rule in model.random_rules(edit rng) {
+      for miss in obligations.of_rule(rule, call) {
+        :missed(gap) = miss.outcome else continue
+        for shown in exhibits(miss, rule.demand, call) {
+          if shown.tag == gap.step { all.push(Attempt { shown, miss, rule, call }) }
+        }
+      }
+    }
+  }
+
+  all
+}
+
+// Judges the same trigger again, under this demand and with only the tags that are kept.
+fn Attempt.replay(self, demand: Demand, keep: fn(Tag) -> Bool) -> obligations.Outcome {
+  var tags = List<Tag>()
+  for name, times in @call.times { tags.append(times.map(at => Tag { at, name })) }
+  call = Call("", @call.length, @call.legs, tags.filter(keep))
+  all = obligations.of_rule(Rule { ..@rule, demand }, call)
+  again = all.first_where(found => found.arose == @miss.arose) else panic("the trigger is kept")
+  again.outcome
+}
+
+test "a try is out of order exactly when it would have counted as the only step" (seed: u64) {
+  for attempt in random_attempts(seed) {
+    shown = attempt.shown
+    alone: Demand = match attempt.rule.demand {
+      :before(needed) => :before(Prerequisite { ..needed, steps: [shown.tag] })
+      :after(owed) => :after(FollowUp { ..owed, steps: [shown.tag] })
+      :forbidden => panic("it has no steps to try")
+    }
+
+    outcome = attempt.replay(alone, tag => tag.name != shown.tag or tag.at == shown.at)
+    expect (shown.note == "was out of order") == (outcome is :met)
+  }
+}

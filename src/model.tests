@@ -65,7 +65,7 @@ pub fn is_transfer(seconds: [Second], at: Int) -> Bool {
   0 < at < seconds.size and seconds[at].agent != seconds[at - 1].agent
 }
 
-fn shuffled_call(seconds: [Second], edit rng: random.Rng) -> Call {
+pub fn shuffled_call(seconds: [Second], edit rng: random.Rng) -> Call {
   var legs = List<Leg>(), tags = List<Tag>()
   for at, second in seconds {
     if at == 0 or is_transfer(seconds, at) { legs.push(Leg { start: at, agent: second.agent }) }
