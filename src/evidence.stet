@@ -4,7 +4,7 @@ import ./clock { Seconds }
 import ./meaning
 import ./obligations { Obligation }
 import ./rubrics { Demand }
-import ./sequences { Cause, Gap }
+import ./sequences { Gap, Opening }
 
 // Something that happened in the call, who held it then, and why it matters.
 pub data Exhibit { at: Seconds, agent: Text, tag: Text, note: Text }
@@ -64,7 +64,7 @@ pub fn exhibits(obligation: Obligation, demand: Demand, call: Call) -> List<Exhi
 
   if obligation.outcome is :missed(gap) {
     if gap.too_early is some(at) {
-      all.push(exhibit(call, at, gap.step, why_too_early(gap.opening.cause)))
+      all.push(exhibit(call, at, gap.step, why_too_early(at, gap.opening)))
     }
 
     if gap.too_late is some(at) { all.push(exhibit(call, at, gap.step, "came too late")) }
@@ -80,20 +80,18 @@ fn exhibit(call: Call, at: Seconds, tag: Str, note: Str) -> Exhibit {
 fn what_was_needed(gap: Gap, due: Seconds, demand: Demand) -> Text {
   var note = "needed {gap.step} "
   note += if demand is :before(_) { "first" } else { "by {clock.show(due)}" }
-  if gap.opening.cause is :previous_step(tag) {
-    note += ", to follow {tag.name} at {clock.show(tag.at)}"
-  }
+  if gap.counted.last() is some(tag) { note += ", to follow {tag.name} at {clock.show(tag.at)}" }
 
   note
 }
 
-fn why_too_early(cause: Cause) -> Text {
-  match cause {
+fn why_too_early(tried: Seconds, opening: Opening) -> Text {
+  if tried >= opening.from { return "was out of order" }
+  match opening.cause {
     :call_start => panic("nothing is tagged before the call starts")
     :trigger => "came too early"
     :expiry(lifetime) => "was more than {clock.show(lifetime)} old"
     :transfer(at) => "came before the transfer at {clock.show(at)}"
     :undone(tag) => "was undone by {tag.name} at {clock.show(tag.at)}"
-    :previous_step(_) => "was out of order"
   }
 }

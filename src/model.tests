@@ -144,7 +144,12 @@ fn shortfall(
   if done > 0 { note += ", to follow {steps[done - 1]} at {time(first - 1)}" }
   if seconds[..first].find_last_where(second => second.tags.has(step)) is some(at) {
     tries.push(
-      moment(seconds, at, step, if done > 0 { "was out of order" } else { window.early_note })
+      moment(
+        seconds,
+        at,
+        step,
+        if at >= window.first { "was out of order" } else { window.early_note },
+      )
     )
   }
 

@@ -43,6 +43,7 @@ pub proof fn a_late_check_excuses_nothing(
   gap = Gap {
     step,
     opening: Opening { from: 0, cause: :call_start },
+    counted: [],
     too_early: none,
     too_late: none,
   }

@@ -11,14 +11,13 @@ pub type Cause =
   | expiry(lifetime: Seconds)
   | transfer(at: Seconds)
   | undone(Tag)
-  | previous_step(Tag)
 
 // The start, transfer or tag that's given as the cause is really there, just ahead of the opening.
 pub spec fn Opening.is_true(self, call: Call) -> Bool {
   match @cause {
     :call_start => @from == 0
     :transfer(at) => @from == at and any leg in call.legs { leg.start == at }
-    :undone(tag) | :previous_step(tag) => @from == tag.at + 1 and call.is_tagged(tag.name, tag.at)
+    :undone(tag) => @from == tag.at + 1 and call.is_tagged(tag.name, tag.at)
     :trigger | :expiry(_) => true
   }
 }
@@ -29,11 +28,19 @@ pub fn Opening.delay(edit self, from: Int, cause: Cause) {
 }
 
 // A step that wasn't done when it counted, and the nearest times at which it was.
-pub data Gap { step: Text, opening: Opening, too_early: Seconds?, too_late: Seconds? }
+pub data Gap {
+  step: Text,
+  opening: Opening,    // that of the whole sequence
+  counted: List<Tag>,  // the steps ahead of this one, as they were done
+  too_early: Seconds?,
+  too_late: Seconds?,
+}
 
-// The step was really tagged at those times, and they're outside its window.
+// All of those were really tagged, and the tries are outside the step's window.
 pub spec fn Gap.is_true(self, call: Call, last_second: Int) -> Bool {
-  (if @too_early is some(at) { call.is_tagged(@step, at) and at < @opening.from } else { true })
+  from = if @counted.last() is some(previous) { previous.at + 1 } else { @opening.from }
+  (every tag in @counted { call.is_tagged(tag.name, tag.at) })
+    and (if @too_early is some(at) { call.is_tagged(@step, at) and at < from } else { true })
     and if @too_late is some(at) { call.is_tagged(@step, at) and at > last_second } else { true }
 }
 
@@ -64,25 +71,27 @@ pub fn find(call: Call, steps: [Text], opening: Opening, last_second: Int) -> Se
   }
 
   claim if result is :missing(gap) { steps.has(gap.step) and gap.is_true(call, last_second) }
-  claim if result is :missing(gap) and opening.is_true(call) { gap.opening.is_true(call) }
+  claim if result is :missing(gap) { gap.opening == opening }
 
-  var next = opening
+  var from = opening.from, counted = List<Tag>()
   for i, step in steps {
-    invariant next.from >= opening.from
-      and (next.from == opening.from or next.from <= last_second + 1)
+    invariant from >= opening.from and (from == opening.from or from <= last_second + 1)
+    invariant from == if counted.last() is some(previous) { previous.at + 1 } else { opening.from }
+    invariant every tag in counted { call.is_tagged(tag.name, tag.at) }
     invariant every to: Int {
       occurs(call, steps, opening.from, to)
-        == ((i == 0 or to >= next.from - 1) and occurs(call, steps[i..], next.from, to))
+        == ((i == 0 or to >= from - 1) and occurs(call, steps[i..], from, to))
     }
 
-    found = call.first_from(step, next.from)
+    found = call.first_from(step, from)
     if found is some(at) and at <= last_second {
-      next = Opening { from: at + 1, cause: :previous_step(Tag { at, name: step }) }
+      counted.push(Tag { at, name: step })
+      from = at + 1
     } else {
-      too_early = call.last_before(step, next.from)
-      return :missing(Gap { step, opening: next, too_early, too_late: found })
+      too_early = call.last_before(step, from)
+      return :missing(Gap { step, opening, counted, too_early, too_late: found })
     }
   }
 
-  :done(next.from - 1)
+  :done(from - 1)
 }

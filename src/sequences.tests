@@ -15,7 +15,8 @@ test "both ends of the window count" {
 test "a step out of order doesn't count, but can be done again" {
   expect search("10 b, 20 a", ["a", "b"], 0, 99) == :missing(Gap {
     step: "b",
-    opening: Opening { from: 21, cause: :previous_step(Tag { at: 20, name: "a" }) },
+    opening: Opening { from: 0, cause: :trigger },
+    counted: [Tag { at: 20, name: "a" }],
     too_early: 10,
     too_late: none,
   })
