@@ -48,6 +48,18 @@ test "a later step that was withdrawn, reset, stale or early isn't called out of
     == "3 Ann cue needed b by 5:00, to follow a at 0:04; 2 Ann b came too early"
 }
 
+test "a step that's asked for twice isn't held against the agent the time that it counted" {
+  twice = Demand.before(Prerequisite { steps: ["a", "a"], within: 60 })
+  expect story(twice, "5 a, 9 cue") == "9 Ann cue needed a first, to follow a at 0:05"
+  expect story(twice, "1 a, 85 a, 90 cue")
+    == "90 Ann cue needed a first, to follow a at 1:25; 1 Ann a was more than 1:00 old"
+
+  around = Demand.after(FollowUp { steps: ["a", "b", "a"] })
+  expect story(around, "1 cue, 2 a, 4 b") == "1 Ann cue needed a by 5:00, to follow b at 0:04"
+  expect story(around, "1 cue, 2 a, 3 a, 4 b")
+    == "1 Ann cue needed a by 5:00, to follow b at 0:04; 3 Ann a was out of order"
+}
+
 test "a follow-up that's missed gives its deadline, and the nearest tries" {
   expect story(:after(FollowUp { steps: ["a"], within: 10 }), "1 a, 2 a, 5 cue, 20 a, 21 a")
     == "5 Ann cue needed a by 0:15; 2 Ann a came too early; 20 Ann a came too late"
