@@ -116,3 +116,13 @@ test "a try is out of order exactly when it would have counted as the only step"
     expect (shown.note == "was out of order") == (outcome is :met)
   }
 }
+
+test "a try that's shown counted for nothing, so the agent gets as far without it" (seed: u64) {
+  for attempt in random_attempts(seed) {
+    tried = Tag { at: attempt.shown.at, name: attempt.shown.tag }
+    outcome = attempt.replay(attempt.rule.demand, tag => tag != tried)
+    expect attempt.miss.outcome is :missed(gap)
+      and outcome is :missed(without)
+      and without.counted == gap.counted
+  }
+}
