@@ -29,7 +29,7 @@ SPEC.md is a brief, so these were decided here. The owner may want them otherwis
 - An agent who gets the call back has one scorecard, but with `resets` they have to do the steps again.
 - Agents are listed in the order in which they first held the call. Names of agents and tags are compared exactly, so "Ann" and "ann" are two people.
 - An automatic failure still shows the points that were earned.
-- A loss shows each miss in the order of time: its trigger, the transfer if it passed to this agent, and the nearest tries on either side at the first step that's missing. A try is "out of order" only if nothing else was wrong with it. If a rule asks for one step twice, the time that it was done can be shown as such a try, "out of order".
+- A loss shows each miss in the order of time: its trigger, the transfer if it passed to this agent, and the nearest tries on either side at the first step that's missing. A try is "out of order" only if nothing else was wrong with it. A tag that counted as an earlier step isn't shown as a try.
 - A tag that's marked twice in one second counts once.
 - A call is refused if it has a tag that the rubric doesn't list or that's after the end, an agent with no name, two agents starting at once, a transfer to the agent who has the call, or a transfer at or after the end.
 - A rubric is refused if a rule names an unlisted tag, has no trigger or no steps, uses one tag in two roles (trigger, step, undoing or waiving), or has a trigger that its kind can't have. So is one with a repeated rule id, two bands with one start, a tag named like a built-in trigger, or more points than can be added up.

@@ -131,9 +131,10 @@ fn shortfall(
   deadline: Str,
   seconds: [Second],
 ) -> (Text, List<Entry>) {
-  var done = 0, first = window.first
+  var done = 0, first = window.first, unticked = copy seconds
   for at in window.first..=window.last {
     if seconds[at].tags.has(steps[done]) {
+      unticked[at].tags.retain(name => name != steps[done])
       done += 1
       first = at + 1
     }
@@ -142,7 +143,7 @@ fn shortfall(
   step = steps[done]
   var note = "needed {step} {deadline}", tries = List<Entry>()
   if done > 0 { note += ", to follow {steps[done - 1]} at {time(first - 1)}" }
-  if seconds[..first].find_last_where(second => second.tags.has(step)) is some(at) {
+  if unticked[..first].find_last_where(second => second.tags.has(step)) is some(at) {
     tries.push(
       moment(
         seconds,

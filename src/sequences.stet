@@ -88,10 +88,27 @@ pub fn find(call: Call, steps: [Text], opening: Opening, last_second: Int) -> Se
       counted.push(Tag { at, name: step })
       from = at + 1
     } else {
-      too_early = call.last_before(step, from)
+      too_early = last_try(call, step, from, counted)
       return :missing(Gap { step, opening, counted, too_early, too_late: found })
     }
   }
 
   :done(from - 1)
+}
+
+// Returns the last time before `limit` that the step was tagged and didn't count. One that's asked
+// for twice may have counted the first time.
+fn last_try(call: Call, step: Str, limit: Int, counted: [Tag]) -> Seconds? {
+  claim if result is some(at) {
+    at < limit and call.is_tagged(step, at) and not counted.has(Tag { at, name: step })
+  }
+
+  var at = try call.last_before(step, limit)
+  while counted.has(Tag { at, name: step }) {
+    invariant at < limit and call.is_tagged(step, at)
+
+    at = try call.last_before(step, at)
+  }
+
+  at
 }
