@@ -1,7 +1,5 @@
-// The example in README.md.
-import ./calls { Call, Leg, Tag }
-import ./rubrics { Band, Prerequisite, Rubric, Rule }
-import ./scoring
+// The example in README.md. Importing the library by name shows only what other projects can use.
+import call_review { Band, Call, Leg, Prerequisite, Rubric, Rule, Tag }
 
 test "a check that comes after the disclosure earns nothing" {
   identity = Rule {
@@ -16,5 +14,5 @@ test "a check that comes after the disclosure earns nothing" {
   rubric = Rubric("Retail", ["verified", "disclosed"], [identity], bands)
   tags = [Tag { at: 35, name: "disclosed" }, Tag { at: 50, name: "verified" }]
   call = Call("C-1", 300, [Leg { start: 0, agent: "Ann" }], tags)
-  expect scoring.review(rubric, call)[0].grade == :scored(0, "Coach")
+  expect call_review.review(rubric, call)[0].grade == :scored(0, "Coach")
 }
