@@ -45,12 +45,12 @@ Every rule has an `id`, a `title`, `points`, a `kind` and `when`, which lists it
 A rule counts once for each agent that it arose for, and earns its points only if they met it every time. The score is earned over possible points, as a percentage that's rounded down. An agent with no possible points and no automatic failure is "Not scored". [NOTES.md](NOTES.md) has the fine points.
 
 ## The library
-`scoring.review` takes a `Rubric` and a `Call`, and returns the scorecards. Make those two from values, as here, or from JSON by `input.read_rubric` and `input.read_call`. `reports.Report(rubric, call)` reviews a call and adds the moments, and has `to_text` and `to_json`. Only the command touches files.
+Add this folder to your project by `stet add DIR bank/call_review`. [call_review.stet](call_review.stet) lists what you can import.
+
+`review` takes a `Rubric` and a `Call`, and returns the scorecards. Make those two from values, as here, or from JSON by `read_rubric` and `read_call`. `Report(rubric, call)` reviews a call and adds the moments, and has `to_text` and `to_json`. Only the command touches files.
 
 ```stet
-import ./calls { Call, Leg, Tag }
-import ./rubrics { Band, Prerequisite, Rubric, Rule }
-import ./scoring
+import bank/call_review { Band, Call, Leg, Prerequisite, Rubric, Rule, Tag }
 
 test "a check that comes after the disclosure earns nothing" {
   identity = Rule {
@@ -65,7 +65,7 @@ test "a check that comes after the disclosure earns nothing" {
   rubric = Rubric("Retail", ["verified", "disclosed"], [identity], bands)
   tags = [Tag { at: 35, name: "disclosed" }, Tag { at: 50, name: "verified" }]
   call = Call("C-1", 300, [Leg { start: 0, agent: "Ann" }], tags)
-  expect scoring.review(rubric, call)[0].grade == :scored(0, "Coach")
+  expect call_review.review(rubric, call)[0].grade == :scored(0, "Coach")
 }
 ```
 
@@ -77,7 +77,7 @@ These are proved for every rubric and call. src/meaning.stet says what the rules
 - A time is read as the time that it stands for, and written as one that reads back the same.
 - `Rubric(…)`, `Call(…)` and a review refuse what this page and NOTES.md say they do, and nothing else.
 
-**Scorecards,** from `scoring.review`
+**Scorecards,** from `review`
 - If a required check wasn't tagged before a disclosure, the agent who held the call loses that rule's points, whatever comes later.
 - A rule that nothing triggered adds to nobody's earned or possible points.
 - An agent never loses for something that was due before the call reached them. They lose only if they had the call at some time from the trigger to the deadline, or the trigger was their own handoff. If they lose for steps that they took over, there was a second left for each one that was still owed.

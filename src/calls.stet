@@ -107,7 +107,7 @@ pub spec fn are_possible(legs: [Leg], length: Int) -> Bool {
 }
 
 // The legs and the tags can be in any order.
-pub fn Call.new(id: Str, length: Seconds, legs: [Leg], tags: [Tag]) -> Call {
+pub fn Call.new(id: Str, length: Seconds, legs: [Leg], tags: [Tag]) -> Call fails Problem {
   claim succeeds == (are_possible(legs, length) and every tag in tags { tag.at <= length })
 
   // No tag or leg is lost, and none is made up.

@@ -35,7 +35,7 @@ pub data Entry { at: Text, agent: Text, tag: Text, note: Text }
 pub Report is Json
 pub AgentReport is Json { writes_null = true }
 
-pub fn Report.new(rubric: Rubric, call: Call) -> Report {
+pub fn Report.new(rubric: Rubric, call: Call) -> Report fails scoring.UnknownTag {
   claim never panics
   claim fails == any name, _ in call.times { not rubric.tags.has(name) }
   claim if succeeds { result.call == call.id and result.rubric == rubric.name }
@@ -138,7 +138,7 @@ pub spec fn are_right_moments(moments: [Entry], rule: Rule, agent: Str, call: Ca
     }
 }
 
-pub spec fn Entry.shows(self, shown: Exhibit) -> Bool {
+spec fn Entry.shows(self, shown: Exhibit) -> Bool {
   @at == clock.show(shown.at)
     and @agent == shown.agent
     and @tag == shown.tag

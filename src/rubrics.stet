@@ -183,7 +183,7 @@ pub RuleProblem is Shown {
   }
 }
 
-pub fn Rubric.new(name: Str, tags: [Text], rules: [Rule], bands: [Band]) -> Rubric {
+pub fn Rubric.new(name: Str, tags: [Text], rules: [Rule], bands: [Band]) -> Rubric fails Problem {
   claim succeeds
     == ((every tag in tags { not is_built_in(tag) })
       and (every rule in rules { rule.is_usable(Set.of(tags)) })
