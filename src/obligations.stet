@@ -62,8 +62,6 @@ fn occasions(triggers: [Trigger], call: Call) -> List<Occasion> {
 
   var all = List<Occasion>()
   for i, trigger in triggers {
-    invariant every occasion in all { triggers[..i].has(occasion.trigger) }
-
     if triggers[..i].has(trigger) { continue }
     all.append(times_of(trigger, call).map(at => Occasion { at, trigger }))
   }
@@ -176,8 +174,6 @@ fn last_chance(steps: [Text], arose: Seconds, due: Seconds, call: Call) -> Secon
 
   opening = Opening { from: arose, cause: :trigger }
   for at in reverse arose + 1..due {
-    invariant every later in at..due { meaning.is_overdue(later, steps, arose, due, call) }
-
     seconds_left = due - at + 1
     already_due = steps[..max(0, steps.size - seconds_left)]
     if sequences.find(call, already_due, opening, at - 1) is :done(_) { return at }

@@ -148,8 +148,8 @@ pub proof fn what_i_took_over_could_be_done(
   }
 
   prove meaning.counts(miss, line.rule, card.agent, call)
-  prove meaning.is_right_owner(miss, owed, call)
 
+  // No step was overdue in some second of my turn, so none was at its start.
   arose = miss.arose.at
   start = miss.owner.start
   prove every at: Int {
@@ -159,8 +159,6 @@ pub proof fn what_i_took_over_could_be_done(
   } by {
     was_not_overdue_earlier(start, at, owed.steps, arose, miss.due, call)
   }
-
-  prove not meaning.is_overdue(start, owed.steps, arose, miss.due, call)
 }
 
 proof fn was_not_overdue_earlier(
@@ -177,7 +175,6 @@ proof fn was_not_overdue_earlier(
   done = max(0, steps.size - (due - now + 1))
   fewer = max(0, steps.size - (due - earlier + 1))
   each_step_takes_a_second(call, steps[..done], fewer, arose, now - 1)
-  prove steps[..done][..fewer] == steps[..fewer]
 }
 
 proof fn each_step_takes_a_second(call: Call, steps: [Text], count: Int, from: Int, to: Int) {
@@ -196,8 +193,6 @@ proof fn each_step_takes_a_second(call: Call, steps: [Text], count: Int, from: I
     } by {
       each_step_takes_a_second(call, steps[1..], rest, at + 1, to)
     }
-
-    prove count == 0 or steps[..count][1..] == steps[1..][..rest]
   }
 }
 

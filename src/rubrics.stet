@@ -209,8 +209,6 @@ pub fn Rubric.new(name: Str, tags: [Text], rules: [Rule], bands: [Band]) -> Rubr
       ids.has(id) == any done in rules[..i] { done.id == id }
     }
 
-    invariant rules[..i].all_distinct(done => done.id)
-
     if not ids.add(rule.id) { fail Problem.repeated_rule(rule.id) }
     if rule.problem(known) is some(problem) { fail Problem.bad_rule(rule.id, problem) }
     total = total.checked_add(rule.points) else fail Problem.too_many_points

@@ -203,6 +203,8 @@ fn scorecard(
   var lines = List<Line>(), earned = 0, possible = 0, has_failed = false
   for i, rule in rubric.rules {
     invariant are_right_lines(lines, agent, rubric.rules[..i], call)
+
+    // The totals are those of the rules so far.
     invariant possible == possible_for(agent, rubric.rules[..i], call)
     invariant earned == earned_by(agent, rubric.rules[..i], call)
     invariant 0 <= earned <= possible <= rubric.rules[..i].sum(done => done.points)

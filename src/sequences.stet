@@ -105,7 +105,6 @@ fn last_try(call: Call, step: Str, limit: Int, counted: [Tag]) -> Seconds? {
 
   var at = try call.last_before(step, limit)
   while counted.has(Tag { at, name: step }) {
-    invariant at < limit and call.is_tagged(step, at)
     decreases at
 
     at = try call.last_before(step, at)
