@@ -8,6 +8,9 @@ SPEC.md is a brief, so these were decided here. The owner may want them otherwis
 3. **A check and a disclosure are tagged in the same second. Which came first?** Nobody can tell, so the check doesn't cover the disclosure.
 4. **A rule arises several times for one agent. How often does it count?** Once, and it's earned only if it was met every time. Otherwise nine proper disclosures would nearly make up for one that came before the check.
 5. **The call ends before a time limit does. Is the step missed?** Yes, unless the rule names a tag that waives it, such as a dropped line.
+6. **Consent to a transfer is withdrawn in the transfer's own second. Does the agent who handed off lose?** Yes, since it may have come first, though that second otherwise belongs to the next agent. The alternative is to ignore it for a handoff.
+7. **A queue or a phone menu is listed as an agent. Should it answer for steps?** It does, like anyone else. So with `passes`, an agent who sends an unlogged complaint to a queue, where the call ends, loses nothing. And if a menu opens the call, no person answers for a `call_started` rule. The alternative is a way to mark a turn as nobody's.
+8. **Consent is withdrawn and then given again. Do the terms have to be read again?** Yes, since `undone_by` wipes out every step. The alternative is to undo only the last.
 
 ## Rules that must always hold
 1. An identity check never excuses a disclosure that came before it.
@@ -21,7 +24,7 @@ SPEC.md is a brief, so these were decided here. The owner may want them otherwis
 - A tag in the second of a transfer belongs to the agent who receives the call. The handoff itself belongs to the one who passes it on.
 - Each step of a sequence needs a later second than the one before it.
 - An `after` step counts in its trigger's own second and in its deadline's. With `falls_due`, the deadline is the second before the transfer.
-- A `before` step that's exactly `within` old still counts. A withdrawal in the trigger's own second undoes it.
+- A `before` step that's exactly `within` old still counts. A withdrawal in its own second, or in the trigger's, undoes it.
 - A step isn't used up: one check, or one consent, covers every trigger that it's in time for.
 - With `passes`, an agent who picks up in the very second of the deadline doesn't lose for it. Nor does one who picks up with more steps left than seconds. The miss goes to the last agent who had time, or else to the one who held the call at the trigger.
 - A waived obligation counts as one that never arose. If the steps were done in time anyway, it's met.

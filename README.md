@@ -19,7 +19,7 @@ The first report begins:
          1:10  fee_quoted needed fee_terms_read by 2:10
          2:45  fee_terms_read (Bo) came too late
 
-It exits with 0 if the call was scored, however badly, 1 if the rubric or the call is refused, 2 for a wrong command line or a file that can't be read, and 3 if the report can't be written.
+It exits with 0 if the call was scored, however badly, 1 if the rubric or the call is refused, 2 for a wrong command line or a file that can't be read, and 3 if the report can't be written, or 141 if that's because a pipe was closed.
 
 ## A call
 See [examples/call.json](examples/call.json). A call has an `id`, a `length`, its `agents` with the time that each took it, starting at 0:00, and its `tags`. Both lists can be in any order. Times are written `M:SS` or `H:MM:SS`. List a queue or a phone menu as an agent, so that nobody else answers for that time.
