@@ -5,7 +5,11 @@ import ./clock { Seconds }
 pub data Tag { at: Seconds, name: Text }
 
 // One agent's turn with the call. It lasts until the next leg starts or the call ends.
-pub data Leg { start: Seconds, agent: Text }
+pub data Leg {
+  start: Seconds,
+  agent: Text,
+  is_queue: Bool = false,  // a queue or a phone menu, and not a person
+}
 
 pub type Call {
   pub readonly id: Text,
@@ -13,7 +17,7 @@ pub type Call {
   pub readonly legs: List<Leg>,                  // in order, from 0:00
   pub readonly times: Map<Text, List<Seconds>>,  // when each tag was marked, in order
 }
-  claim are_in_turn(@legs, @length)
+  claim are_in_turn(@legs, @length) and are_named_apart(@legs)
   claim every _, marks in @times {
     marks.size > 0 and is_rising(marks) and every at in marks { at <= @length }
   }
@@ -25,6 +29,13 @@ pub spec fn are_in_turn(legs: [Leg], length: Int) -> Bool {
     and every j in 0..legs.size {
       every i in 0..j { legs[i].start < legs[j].start }
     }
+}
+
+// No name is both a queue's and a person's.
+pub spec fn are_named_apart(legs: [Leg]) -> Bool {
+  every leg in legs {
+    every other in legs { leg.agent != other.agent or leg.is_queue == other.is_queue }
+  }
 }
 
 pub spec fn is_rising(marks: [Seconds]) -> Bool {
@@ -70,6 +81,7 @@ spec fn Call.came_first(self, first: Str, second: Str) -> Bool {
 
 pub type Problem =
   | blank_agent(Seconds)
+  | queue_and_person(Text)
   | no_first_agent
   | two_agents_at_once(Seconds)
   | transfer_to_self(Seconds)
@@ -80,6 +92,7 @@ pub Problem is Shown {
   fn text(self) -> Text {
     match self {
       :blank_agent(at) => "the agent who takes the call at {clock.show(at)} has no name"
+      :queue_and_person(name) => "{name} is the name of both a queue and a person"
       :no_first_agent => "no agent holds the call at 0:00"
       :two_agents_at_once(at) => "two agents take the call at {clock.show(at)}"
       :transfer_to_self(at) => "the agent who takes the call at {clock.show(at)} already has it"
@@ -108,7 +121,10 @@ pub spec fn are_possible(legs: [Leg], length: Int) -> Bool {
 
 // The legs and the tags can be in any order.
 pub fn Call.new(id: Str, length: Seconds, legs: [Leg], tags: [Tag]) -> Call fails Problem {
-  claim succeeds == (are_possible(legs, length) and every tag in tags { tag.at <= length })
+  claim succeeds
+    == (are_possible(legs, length)
+      and are_named_apart(legs)
+      and every tag in tags { tag.at <= length })
 
   // No tag or leg is lost, and none is made up.
   claim if succeeds {
@@ -125,6 +141,7 @@ pub fn Call.new(id: Str, length: Seconds, legs: [Leg], tags: [Tag]) -> Call fail
     is_permutation(result.legs, legs) and result.length == length and result.id == id
   }
 
+  check_names(legs)
   var ordered = copy legs
   ordered.sort_by_int(leg => leg.start)
   proof permutation_distinct(ordered, legs, leg => leg.start)
@@ -132,6 +149,15 @@ pub fn Call.new(id: Str, length: Seconds, legs: [Leg], tags: [Tag]) -> Call fail
   check_legs(ordered, length)
   if tags.first_where(tag => tag.at > length) is some(tag) { fail Problem.tag_after_end(tag) }
   Call { id, length, legs: ordered, times: index_by_name(tags) }
+}
+
+fn check_names(legs: [Leg]) {
+  claim succeeds == are_named_apart(legs)
+
+  queues = Set.of(legs.filter(leg => leg.is_queue).map(leg => leg.agent))
+  if legs.first_where(leg => not leg.is_queue and queues.has(leg.agent)) is some(leg) {
+    fail Problem.queue_and_person(leg.agent)
+  }
 }
 
 fn check_legs(legs: [Leg], length: Seconds) {

@@ -1,4 +1,5 @@
 fn leg(start: Seconds, agent: Str) -> Leg { Leg { start, agent } }
+fn queue(start: Seconds, agent: Str) -> Leg { Leg { start, agent, is_queue: true } }
 fn tag(at: Seconds, name: Str) -> Tag { Tag { at, name } }
 
 test "the second of a transfer belongs to the agent who receives it" {
@@ -24,6 +25,17 @@ test "a call that doesn't say who held it is refused" {
   expect Call("c", 60, [ann, leg(0, "Bo")], []) fails :two_agents_at_once(0)
   expect Call("c", 60, [ann, leg(9, "Ann")], []) fails :transfer_to_self(9)
   expect Call("c", 60, [ann, leg(60, "Bo")], []) fails :transfer_after_end(60)
+}
+
+test "one name can't be both a queue's and a person's, even in turns that are side by side" {
+  expect Call("c", 60, [queue(0, "Loans"), leg(9, "Ann"), queue(20, "Loans")], []) succeeds
+  expect Call(
+    "c",
+    60,
+    [queue(0, "Loans"), leg(9, "Ann"), leg(20, "Loans")],
+    [],
+  ) fails :queue_and_person("Loans")
+  expect Call("c", 60, [leg(0, "Ann"), queue(9, "Ann")], []) fails :queue_and_person("Ann")
 }
 
 test "a tag after the end is refused" {

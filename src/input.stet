@@ -24,7 +24,7 @@ Time is FromText {
 }
 
 data CallJson is Json { id: Text, length: Time, agents: List<LegJson>, tags: List<TagJson> }
-data LegJson is Json { from: Time, name: Text }
+data LegJson is Json { from: Time, name: Text, queue: Bool = false }
 data TagJson is Json { at: Time, tag: Text }
 
 pub fn read_call(source: [u8]) -> Call {
@@ -34,7 +34,8 @@ pub fn read_call(source: [u8]) -> Call {
   }
 
   call = json.decode_strict<CallJson>(source)
-  legs = call.agents.map(leg => Leg { start: leg.from.seconds, agent: leg.name })
+  legs =
+    call.agents.map(leg => Leg { start: leg.from.seconds, agent: leg.name, is_queue: leg.queue })
   tags = call.tags.map(tag => Tag { at: tag.at.seconds, name: tag.tag })
   Call(call.id, call.length.seconds, legs, tags)
 }
@@ -45,7 +46,9 @@ spec fn is_call_as_written(call: Call, written: CallJson) -> Bool {
     and call.length == written.length.seconds
     and (every leg: Leg {
       call.legs.has(leg) == any listed in written.agents {
-        listed.from.seconds == leg.start and listed.name == leg.agent
+        listed.from.seconds == leg.start
+          and listed.name == leg.agent
+          and listed.queue == leg.is_queue
       }
     })
     and every name: Text, at: Int {

@@ -20,6 +20,17 @@ test "a call is read" {
   expect call.times.get("balance_disclosed") == [35, 185]
 }
 
+test "an agent is a queue only if it's marked as one" {
+  marked = call_file.replace(`"Bo"`, `"Bo", "queue": true`).replace(`"Cy"`, `"Cy", "queue": false`)
+  expect read_call(marked).legs.map(leg => leg.is_queue) == [false, true, false]
+}
+
+test "a queue's mark is true or false" {
+  expect call_error(`"Bo"`, `"Bo", "queue": null`) == `"agents[1].queue": is null`
+  value = each("1", "0", `"true"`, `""`, "[]", "[true]")
+  expect call_error(`"Bo"`, `"Bo", "queue": ` + value) == `"agents[1].queue": must be true or false`
+}
+
 test "every part of a rule is read" {
   rules = read_rubric(rubric_file).rules
   expect rules[3] == Rule {

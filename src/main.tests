@@ -119,6 +119,19 @@ test "a bad rubric or call exits with 1, and names its file" with scenarios {
   })
 }
 
+test "a name that's both a queue's and a person's is refused" with scenarios {
+  call = """
+    \{"id": "C-6", "length": "3:00", "tags": [\{"at": "0:43", "tag": "greeting"}], "agents": [
+      \{"from": "0:00", "name": "Mortgages", "queue": true}, \{"from": "0:40", "name": "Ann"},
+      \{"from": "2:00", "name": "Mortgages"}]}
+    """
+  with_tool(() => {
+    write_file("call", call)
+    expect run_command("rubric call")
+      == failure(1, "call: Mortgages is the name of both a queue and a person")
+  })
+}
+
 test "a missing file or operand exits with 2" with scenarios {
   with_tool(() => {
     expect run_command("rubric x") == failure(2, "x: no such file or folder")
