@@ -106,6 +106,60 @@ test "a call of several hours shows times and tries that are far apart" with sce
   })
 }
 
+// Rules for the calls below, as they'd be written in a rubric.
+const greeting = `
+  {"id": "greeting", "title": "Greet the customer within 15 seconds", "points": 5, "kind": "after",
+   "when": ["picked_up"], "steps": ["greeting"], "within": "0:15", "on_transfer": "falls_due"}
+  `
+const recording = `
+  {"id": "recording", "title": "Say that the call is recorded", "points": 10, "kind": "after",
+   "when": ["call_started"], "steps": ["recording_notice"], "within": "0:30"}
+  `
+const transfer = `
+  {"id": "transfer", "title": "Ask before transferring", "points": 5, "kind": "before",
+   "when": ["handed_off"], "steps": ["transfer_agreed"], "on_transfer": "resets"}
+  `
+const complaint = `
+  {"id": "complaint", "title": "Log a complaint before the call ends", "points": 10, "kind": "after",
+   "when": ["complaint_made"], "steps": ["complaint_logged"], "on_transfer": "passes"}
+  `
+
+const retail = `
+  {"name": "Retail", "rules": [RULES],
+   "bands": [{"name": "Meets", "from": 75}, {"name": "Needs coaching", "from": 0}],
+   "tags": ["greeting", "recording_notice", "transfer_agreed", "complaint_made", "complaint_logged",
+     "balance_disclosed", "identity_verified", "address_changed", "pin_requested",
+     "overdraft_enrolled", "overdraft_terms_read", "consent_given", "consent_withdrawn"]}
+  `
+
+fn expect_report(rules: [Text], call: Str, expected: Str, command: Str = "rubric call") {
+  with_tool(() => {
+    write_file("rubric", retail.replace("RULES", rules.join(", ")))
+    write_file("call", call)
+    expect run_command(command) == CommandResult { stdout: expected }
+  })
+}
+
+test "an agent doesn't escape a rule by sending the call to a queue" with scenarios {
+  call = `
+    {"id": "C-1", "length": "5:00",
+     "agents": [{"from": "0:00", "name": "Menu", "queue": true}, {"from": "0:40", "name": "Ann"},
+       {"from": "2:00", "name": "Queue", "queue": true}],
+     "tags": [{"at": "0:05", "tag": "recording_notice"}, {"at": "0:43", "tag": "greeting"},
+       {"at": "1:00", "tag": "complaint_made"}, {"at": "1:50", "tag": "transfer_agreed"}]}
+    `
+  expected = """
+    Call C-1, scored against Retail
+
+    Ann: 50%, Needs coaching (10 of 20 points)
+      Met: greeting, transfer
+      Lost 10 on complaint: Log a complaint before the call ends
+         1:00  complaint_made needed complaint_logged by 5:00
+
+    """
+  expect_report([greeting, recording, transfer, complaint], call, expected)
+}
+
 test "a bad rubric or call exits with 1, and names its file" with scenarios {
   with_tool(() => {
     write_file("bad", call_file.replace("address_changed", "adress_changed"))
