@@ -57,6 +57,10 @@ pub spec fn Call.is_held_by(self, leg: Leg, at: Int) -> Bool {
     and every other in @legs { other.start <= leg.start or other.start > at }
 }
 
+pub spec fn Call.is_person(self, name: Str) -> Bool {
+  any leg in @legs { leg.agent == name and not leg.is_queue }
+}
+
 // The names are those of the agents who held the call, once each, in the order of their first
 // turns.
 pub spec fn Call.is_roster(self, names: [Text]) -> Bool {

@@ -196,6 +196,39 @@ proof fn each_step_takes_a_second(call: Call, steps: [Text], count: Int, from: I
   }
 }
 
+// A queue has no scorecard to earn or lose anything on.
+pub proof fn a_queue_answers_for_nothing(cards: [Scorecard], call: Call, queue: Leg) {
+  require call.is_roster(cards.map(card => card.agent)), call.legs.has(queue), queue.is_queue
+  claim every card in cards { card.agent != queue.agent }
+}
+
+// What arose on a person's turn and wasn't waived is on exactly one scorecard, which is a person's,
+// wherever the call went next. `Rubric.new` accepts only rules that are usable.
+pub proof fn one_person_answers_for_it(
+  cards: [Scorecard],
+  rubric: Rubric,
+  call: Call,
+  rule: Rule,
+  obligation: Obligation,
+  holder: Leg,
+) {
+  require call.is_roster(cards.map(card => card.agent))
+  require every card in cards { is_right_card(card, rubric, call) }
+  require rubric.rules.has(rule), rule.is_usable(rubric.tags)
+  require meaning.is_right(obligation, rule, call), obligation.outcome is not :waived
+  require meaning.is_holder(holder, obligation.arose, call), not holder.is_queue
+  claim any i in 0..cards.size {
+    call.is_person(cards[i].agent)
+      and every j in 0..cards.size { is_on(cards[j], rule, obligation.arose) == (j == i) }
+  }
+}
+
+pub spec fn is_on(card: Scorecard, rule: Rule, arose: Occasion) -> Bool {
+  any line in card.lines {
+    line.rule == rule and any obligation in line.obligations { obligation.arose == arose }
+  }
+}
+
 // If something that fails a call was tagged while I had it, my report says 0%, whatever the rule's
 // points and whatever else I did.
 pub proof fn a_forbidden_tag_fails_its_agent(
