@@ -1,6 +1,6 @@
 # Bank call quality review
 
-Scores a tagged customer call against a rubric of required sequences, time limits and automatic failures. Each agent who held the call gets a score, a band and the moments behind any lost points. It's a Stet library with a small command.
+Scores a tagged customer call against a rubric of required sequences, time limits and automatic failures. Each person who held the call gets a score, a band and the moments behind any lost points. It's a Stet library with a small command.
 
     stet build
     tmp/main examples/rubric.json examples/call.json
@@ -22,7 +22,13 @@ The first report begins:
 It exits with 0 if the call was scored, however badly, 1 if the rubric or the call is refused, 2 for a wrong command line or a file that can't be read, and 3 if the report can't be written, or 141 if that's because a pipe was closed.
 
 ## A call
-See [examples/call.json](examples/call.json). A call has an `id`, a `length`, its `agents` with the time that each took it, starting at 0:00, and its `tags`. Both lists can be in any order. Times are written `M:SS` or `H:MM:SS`. List a queue or a phone menu as an agent, so that nobody else answers for that time.
+See [examples/call.json](examples/call.json). A call has an `id`, a `length`, its `agents` with the time that each took it, starting at 0:00, and its `tags`. Both lists can be in any order. Times are written `M:SS` or `H:MM:SS`.
+
+List a queue or a phone menu among the agents, with `"queue": true`. One name can't be both a queue's and a person's.
+- A queue has no scorecard, so a call that only queues held is reported with no agents.
+- Tags in its turn still count as steps, withdrawals and waivers, and are shown under its name.
+- Time limits keep running. Going into or out of a queue is a transfer, and a person who sends the call there has `handed_off`.
+- Without `passes`, an obligation that would be a queue's counts for nobody, even an automatic failure. So a `call_started` rule needs `passes` to reach the person behind a menu.
 
 ## A rubric
 See [examples/rubric.json](examples/rubric.json). A rubric has a `name`, the `tags` that reviewers may use, its `bands`, one of which starts at 0, and its `rules`.
@@ -40,14 +46,14 @@ Every rule has an `id`, a `title`, `points`, a `kind` and `when`, which lists it
 | `within` | No step may be older than this | The time limit for all the steps |
 | `undone_by` | Tags that wipe out the steps so far, as when consent is withdrawn | |
 | `waived_by` | | Tags that lift the rule, if they come between the trigger and the deadline |
-| `on_transfer` | `carries` (default): an earlier agent's steps count. `resets`: they don't | `stays` (default): a later agent can do the steps, but the one at the trigger answers for them. `falls_due`: they're due before the transfer. `passes`: whoever has the call when they're done or due answers for them, unless it reached them too late to finish |
+| `on_transfer` | `carries` (default): an earlier agent's steps count. `resets`: they don't | `stays` (default): a later agent can do the steps, but the one at the trigger answers for them. `falls_due`: they're due before the transfer. `passes`: the last person to have the call from the trigger until they're done or due answers for them, leaving out anyone it reached too late to finish |
 
 A rule counts once for each agent that it arose for, and earns its points only if they met it every time. The score is earned over possible points, as a percentage that's rounded down. An agent with no possible points and no automatic failure is "Not scored". [NOTES.md](NOTES.md) has the fine points.
 
 ## The library
 Add this folder to your project by `stet add DIR bank/call_review`. [call_review.stet](call_review.stet) lists what you can import.
 
-`review` takes a `Rubric` and a `Call`, and returns the scorecards. Make those two from values, as here, or from JSON by `read_rubric` and `read_call`. `Report(rubric, call)` reviews a call and adds the moments, and has `to_text` and `to_json`. Only the command touches files.
+`review` takes a `Rubric` and a `Call`, and returns the scorecards. Make those two from values, as here, or from JSON by `read_rubric` and `read_call`. A queue's `Leg` has `is_queue: true`. `Report(rubric, call)` reviews a call and adds the moments, and has `to_text` and `to_json`. Only the command touches files.
 
 ```stet
 import bank/call_review { Band, Call, Leg, Prerequisite, Rubric, Rule, Tag }
@@ -78,12 +84,14 @@ These are proved for every rubric and call. src/meaning.stet says what the rules
 - `Rubric(…)`, `Call(…)` and a review refuse what this page and NOTES.md say they do, and nothing else.
 
 **Scorecards,** from `review`
-- If a required check wasn't tagged before a disclosure, the agent who held the call loses that rule's points, whatever comes later.
+- If a required check wasn't tagged before a disclosure, the person who made it loses that rule's points, whatever comes later.
 - A rule that nothing triggered adds to nobody's earned or possible points.
 - An agent never loses for something that was due before the call reached them. They lose only if they had the call at some time from the trigger to the deadline, or the trigger was their own handoff. If they lose for steps that they took over, there was a second left for each one that was still owed.
 - A rule is met exactly when its steps were tagged in order and in time, and each agent's points, score and band follow from that.
 - An agent fails automatically exactly when they broke a rule that says so, even one that's worth no points.
-- Each agent who held the call has one scorecard, in the order of their first turns, and nobody else has any. It has each obligation that counts for them once.
+- Each person who held the call has one scorecard, in the order of their first turns. It has each obligation that counts for them once. Nobody else has any, and no queue does.
+- An obligation that arose on a person's turn and wasn't waived is on exactly one person's scorecard, wherever the call went next.
+- With `passes`, a queue's turn is passed over for the last person's, as NOTES.md says. That changes nothing in a call with no queue.
 
 **Reports,** from `Report(…)`
 - A report has those same agents, with the right points, score, band and automatic failure.

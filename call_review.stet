@@ -11,7 +11,8 @@ import ./src/rubrics
 import ./src/scoring
 import ./src/sequences
 
-// Returns a scorecard for each agent, in the order in which they first held the call.
+// Returns a scorecard for each person, in the order in which they first held the call. A queue has
+// none.
 pub fn review(rubric: Rubric, call: Call) -> List<Scorecard> fails UnknownTag {
   claim same as scoring.review
 

@@ -80,9 +80,10 @@ pub fn call_json(id: Str, seconds: [Second], edit rng: random.Rng) -> Text {
   var agents = List<Text>(), tags = List<Text>()
   for at, second in seconds {
     if at == 0 or model.is_transfer(seconds, at) {
-      agents.push(
-        object([text_field("from", time(at)), text_field("name", second.agent)], edit rng)
-      )
+      var turn: List<Text> = [text_field("from", time(at)), text_field("name", second.agent)]
+      is_queue = model.queues.has(second.agent)
+      if is_queue or rng.below(2) == 0 { turn.push(field("queue", "{is_queue}")) }
+      agents.push(object(turn, edit rng))
     }
 
     for name in second.tags {

@@ -61,17 +61,26 @@ pub spec fn Call.is_person(self, name: Str) -> Bool {
   any leg in @legs { leg.agent == name and not leg.is_queue }
 }
 
-// The names are those of the agents who held the call, once each, in the order of their first
+// Whether this is the last person's leg to hold the call at any time from `from` to `to`. If only
+// queues held it then, it's the one that did at `from`.
+pub spec fn Call.is_left_with(self, leg: Leg, from: Int, to: Int) -> Bool {
+  (@is_held_by(leg, from) or @legs.has(leg) and not leg.is_queue and from < leg.start <= to)
+    and every other in @legs { other.is_queue or not (leg.start < other.start <= to) }
+}
+
+// The names are those of the people who held the call, once each, in the order of their first
 // turns.
 pub spec fn Call.is_roster(self, names: [Text]) -> Bool {
-  (every leg in @legs { names.has(leg.agent) })
-    and (every name in names {
-      any leg in @legs { leg.agent == name }
-    })
+  (every leg in @legs { leg.is_queue or names.has(leg.agent) })
+    and (every name in names { @is_person(name) })
     and names.all_distinct(name => name)
-    and every j in 0..names.size {
-      every i in 0..j { @came_first(names[i], names[j]) }
-    }
+    and @are_by_first_turn(names)
+}
+
+spec fn Call.are_by_first_turn(self, names: [Text]) -> Bool {
+  every j in 0..names.size {
+    every i in 0..j { @came_first(names[i], names[j]) }
+  }
 }
 
 // Each turn of `second` comes after some turn of `first`.
@@ -207,11 +216,23 @@ fn index_by_name(tags: [Tag]) -> Map<Text, List<Seconds>> {
   index
 }
 
-// Returns each agent once, in the order in which they first held the call.
-pub fn Call.agents(self) -> List<Text> {
+// Returns each person once, in the order in which they first held the call.
+pub fn Call.people(self) -> List<Text> {
   claim @is_roster(result)
 
-  Set.of(@legs.map(leg => leg.agent)).keys()
+  var names = Set<Text>()
+  for i, leg in @legs {
+    invariant every done in 0..i { @legs[done].is_queue or names.has(@legs[done].agent) }
+    invariant every name in names {
+      any done in 0..i { @legs[done].agent == name and not @legs[done].is_queue }
+    }
+
+    invariant @are_by_first_turn(names.keys())
+
+    if not leg.is_queue { names.add(leg.agent) }
+  }
+
+  names.keys()
 }
 
 // Returns the leg that holds the call. The second of a transfer belongs to the agent who receives
@@ -219,8 +240,23 @@ pub fn Call.agents(self) -> List<Text> {
 pub fn Call.leg_at(self, at: Seconds) -> Leg {
   claim @is_held_by(result, at)
 
-  @legs[@legs.partition_point(leg => leg.start <= at) - 1]
+  @legs[@legs_started_by(at) - 1]
 }
+
+// Returns the last person's leg to hold the call at any time from `from` to `to`, inclusive.
+pub fn Call.last_person(self, from: Seconds, to: Seconds) -> Leg? {
+  require from <= to
+  claim if result is some(leg) { not leg.is_queue and @is_left_with(leg, from, to) }
+  claim if result is none {
+    every leg in @legs {
+      leg.is_queue or not (@is_held_by(leg, from) or from < leg.start <= to)
+    }
+  }
+
+  @legs[@legs_started_by(from) - 1..@legs_started_by(to)].last_where(leg => not leg.is_queue)
+}
+
+fn Call.legs_started_by(self, at: Seconds) -> Size { @legs.partition_point(leg => leg.start <= at) }
 
 // Returns the time of the first transfer that's strictly after `at`.
 pub fn Call.transfer_after(self, at: Seconds) -> Seconds? {
@@ -232,7 +268,7 @@ pub fn Call.transfer_after(self, at: Seconds) -> Seconds? {
     leg.start <= at or result is some(next) and next <= leg.start
   }
 
-  @legs.get(@legs.partition_point(leg => leg.start <= at))?.start
+  @legs.get(@legs_started_by(at))?.start
 }
 
 // Returns the first time, at or after `from`, that this tag was marked.

@@ -70,6 +70,12 @@ test "a follow-up that passed to another agent shows the transfer" {
     == "5 Ann cue needed a by 5:00; 9 Bo picked_up took over what was still owed"
 }
 
+test "an agent who takes the call back is shown taking over, from a queue as from a person" {
+  timeline = each("5 cue, 7 >Bo, 9 >Ann", "5 cue, 7 ~Hold, 9 >Ann")
+  expect story(:after(FollowUp { steps: ["a"], on_transfer: :passes }), timeline)
+    == "5 Ann cue needed a by 5:00; 9 Ann picked_up took over what was still owed"
+}
+
 expect story(:forbidden, "5 cue") == "5 Ann cue is never allowed"
 
 // A try at a step, which is shown as one of the moments behind a miss.

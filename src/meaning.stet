@@ -98,13 +98,13 @@ pub spec fn is_right_owner(obligation: Obligation, owed: FollowUp, call: Call) -
   if owed.on_transfer is not :passes { return call.is_held_by(obligation.owner, arose) }
   if obligation.outcome is :met {
     return any at: Int {
-      is_done_at(at, owed, arose, call) and call.is_held_by(obligation.owner, at)
+      is_done_at(at, owed, arose, call) and call.is_left_with(obligation.owner, arose, at)
     }
   }
 
   any at: Int {
     is_last_chance(at, owed.steps, arose, obligation.due, call)
-      and call.is_held_by(obligation.owner, at)
+      and call.is_left_with(obligation.owner, arose, at)
   }
 }
 
@@ -145,6 +145,7 @@ pub spec fn asks_for(demand: Demand, step: Str) -> Bool {
 pub spec fn counts(obligation: Obligation, rule: Rule, agent: Str, call: Call) -> Bool {
   is_right(obligation, rule, call)
     and obligation.owner.agent == agent
+    and not obligation.owner.is_queue
     and obligation.outcome is not :waived
 }
 

@@ -10,13 +10,15 @@ import ./scoring
 pub data Second { agent: Text, tags: List<Text> }
 
 pub const names: List<Text> = ["cue", "other_cue", "a", "b", "cancel"]
-const agents: List<Text> = ["Ann", "Bo", "Cy"]
+const people: List<Text> = ["Ann", "Bo", "Cy"]
+pub const queues: List<Text> = ["Menu", "Hold"]
 pub const bands: List<Band> = [Band { name: "High", from: 50 }, Band { name: "Low", from: 0 }]
 
 fn pick<T: Copy>(edit rng: random.Rng, choices: [T]) -> T { choices[rng.below(choices.size)] }
 
 pub fn random_seconds(edit rng: random.Rng) -> List<Second> {
-  var seconds = List<Second>(), agent = agents[0]
+  agents = if rng.below(2) == 0 { people } else { queues + people }
+  var seconds = List<Second>(), agent = pick(edit rng, agents)
   length = rng.below(14)
   for at in 0..=length {
     if at < length and rng.below(3) == 0 { agent = pick(edit rng, agents) }
@@ -68,7 +70,10 @@ pub fn is_transfer(seconds: [Second], at: Int) -> Bool {
 pub fn shuffled_call(seconds: [Second], edit rng: random.Rng) -> Call {
   var legs = List<Leg>(), tags = List<Tag>()
   for at, second in seconds {
-    if at == 0 or is_transfer(seconds, at) { legs.push(Leg { start: at, agent: second.agent }) }
+    if at == 0 or is_transfer(seconds, at) {
+      legs.push(Leg { start: at, agent: second.agent, is_queue: queues.has(second.agent) })
+    }
+
     for name in second.tags { tags.push(Tag { at, name }) }
   }
 
@@ -181,7 +186,7 @@ fn follow(owed: FollowUp, seconds: [Second], start: Int, cue: Entry) -> Mark? {
   end = min(seconds.size, start + (owed.within else seconds.size) + 1)
   for at in start..seconds.size {
     last = at
-    passes = owed.on_transfer is :passes
+    passes = owed.on_transfer is :passes and not queues.has(seconds[at].agent)
     can_finish = owed.steps.size - done <= end - at
     if seconds[at].tags.has(owed.steps[done]) { done += 1 }
     if done == owed.steps.size {
@@ -191,7 +196,7 @@ fn follow(owed: FollowUp, seconds: [Second], start: Int, cue: Entry) -> Mark? {
     if owed.waived_by.any(name => seconds[at].tags.has(name)) { is_waived = true }
     if owed.within == at - start or at == seconds.size - 1 { break }
     if owed.on_transfer is :falls_due and is_transfer(seconds, at + 1) { break }
-    if passes and can_finish and seconds[at].agent != agent {
+    if passes and can_finish and at > start and is_transfer(seconds, at) {
       agent = seconds[at].agent
       takeover = [moment(seconds, at, "picked_up", "took over what was still owed")]
     }
@@ -260,9 +265,13 @@ fn model(agent: Str, rules: [Rule], seconds: [Second]) -> Summary {
   Summary { ..unscored, score: earned * 100 / possible, band }
 }
 
+fn people_in_order(seconds: [Second]) -> List<Text> {
+  Set.of(seconds.map(second => second.agent)).keys().filter(agent => not queues.has(agent))
+}
+
 test "scorecards match the model's" (seed: u64) {
   var rng = random.new(seed)
-  for _ in 0..50 {
+  for _ in 0..100 {
     seconds = random_seconds(edit rng)
     rules: List<Rule> = [
       random_rule(edit rng, "1"),
@@ -280,8 +289,7 @@ test "scorecards match the model's" (seed: u64) {
       misses: card.lines.sum(line => line.obligations.count(each_one => each_one.is_broken())),
     })
 
-    in_order = Set.of(seconds.map(second => second.agent)).keys()
-    expect summaries == in_order.map(agent => model(agent, rules, seconds))
+    expect summaries == people_in_order(seconds).map(agent => model(agent, rules, seconds))
   }
 }
 
@@ -309,8 +317,7 @@ fn model_report(agent: Str, rules: [Rule], seconds: [Second]) -> AgentReport {
 }
 
 pub fn model_reports(rules: [Rule], seconds: [Second]) -> List<AgentReport> {
-  in_order = Set.of(seconds.map(second => second.agent)).keys()
-  in_order.map(agent => model_report(agent, rules, seconds))
+  people_in_order(seconds).map(agent => model_report(agent, rules, seconds))
 }
 
 pub fn random_rules(edit rng: random.Rng) -> List<Rule> {
@@ -321,7 +328,7 @@ pub fn random_rules(edit rng: random.Rng) -> List<Rule> {
 
 test "reports match the model's, down to each moment" (seed: u64) {
   var rng = random.new(seed)
-  for _ in 0..10 {
+  for _ in 0..20 {
     seconds = random_seconds(edit rng)
     rules = random_rules(edit rng)
     report = Report(Rubric("", names, rules, bands), shuffled_call(seconds, edit rng))

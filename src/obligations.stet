@@ -11,13 +11,16 @@ pub data Occasion { at: Seconds, trigger: Trigger }
 pub data Obligation {
   arose: Occasion,
   due: Seconds,
-  owner: Leg,  // the agent who answers for it, and when the call reached them
+  owner: Leg,  // the turn of the agent who answers for it. If that's a queue's, nobody does.
   outcome: Outcome,
 }
 
 pub type Outcome = met | waived | missed(Gap) | violated
 
 pub fn Obligation.is_broken(self) -> Bool { @outcome is :missed(_) | :violated }
+
+// One that's waived, or is a queue's, is treated as if it never arose.
+pub fn Obligation.is_counted(self) -> Bool { @outcome is not :waived and not @owner.is_queue }
 
 // They're in the order in which they arose, and no occasion comes twice.
 pub spec fn are_in_order(all: [Obligation]) -> Bool {
@@ -163,7 +166,8 @@ fn judge_follow_up(owed: FollowUp, arose: Occasion, call: Call) -> Obligation {
     last_chance(owed.steps, arose.at, due, call)
   }
 
-  Obligation { arose, due, owner: call.leg_at(settled), outcome }
+  owner = call.last_person(arose.at, settled) else call.leg_at(arose.at)
+  Obligation { arose, due, owner, outcome }
 }
 
 // Returns the last second in which the steps could pass to another agent, or else `arose`. One who

@@ -11,7 +11,8 @@ fn outcomes(rule: Rule, timeline: Str) -> Text {
       :violated => "violated"
     }
 
-    "{obligation.owner.agent} {obligation.due} {word}"
+    who = if obligation.owner.is_queue { "nobody" } else { obligation.owner.agent }
+    "{who} {obligation.due} {word}"
   })
 
   lines.join(", ")
@@ -121,4 +122,51 @@ test "a clock can start with the call, or each time that an agent picks up" {
   expect outcomes(samples.rule("call_started", greeting), "60 >Bo, 61 greet") == "Ann 15 missed"
   expect outcomes(samples.rule("picked_up", greeting), "60 >Bo, 61 greet")
     == "Ann 15 missed, Bo 75 met"
+}
+
+test "without `passes`, what arises in a queue is nobody's" {
+  owed = FollowUp { ..terms_in_a_minute(), on_transfer: each(:stays, :falls_due) }
+  expect outcomes(after_a_fee(owed), "5 ~Hold, 10 fee, 71 >Bo") == "nobody 70 missed"
+  expect outcomes(after_a_fee(terms_in_a_minute()), "5 ~Hold, 10 fee, 20 >Bo, 21 terms")
+    == "nobody 70 met"
+  expect outcomes(before_telling(id_check()), "5 ~Hold, 5 tell, 6 >Bo") == "nobody 5 missed"
+  expect outcomes(samples.rule("pin", :forbidden), "5 ~Hold, 5 pin") == "nobody 5 violated"
+}
+
+test "going into or out of a queue is a transfer" {
+  asking = samples.rule("handed_off", :before(Prerequisite { steps: ["ask"] }))
+  expect outcomes(asking, "5 ~Hold, 9 >Bo") == "Ann 5 missed, nobody 9 missed"
+  resetting = before_telling(Prerequisite { ..id_check(), on_transfer: :resets })
+  expect outcomes(resetting, "1 verify, 5 ~Hold, 6 verify, 9 >Ann, 10 tell") == "Ann 10 missed"
+  prompt = after_a_fee(FollowUp { ..terms_in_a_minute(), on_transfer: :falls_due })
+  expect outcomes(prompt, "1 fee, 5 ~Hold, 6 terms") == "Ann 4 missed"
+}
+
+test "a tag in a queue's turn is still a step, a withdrawal or a waiver" {
+  checked = before_telling(Prerequisite { ..id_check(), undone_by: ["doubt"] })
+  expect outcomes(checked, "5 ~Menu, 6 verify, 9 >Bo, 10 tell") == "Bo 10 met"
+  expect outcomes(checked, "1 verify, 5 ~Menu, 6 doubt, 9 >Bo, 10 tell") == "Bo 10 missed"
+  excused = after_a_fee(FollowUp { ..terms_in_a_minute(), waived_by: ["drop"] })
+  expect outcomes(excused, "10 fee, 20 ~Hold, 30 drop") == "Ann 70 waived"
+}
+
+test "steps that are done in a queue go to the last person since the trigger" {
+  rule = after_a_fee(FollowUp { ..terms_in_a_minute(), on_transfer: :passes })
+  expect outcomes(rule, "10 fee, 11 ~Hold, 30 terms, 31 >Bo") == "Ann 70 met"
+  expect outcomes(rule, "10 fee, 11 ~Hold, 30 terms, 30 >Bo") == "Bo 70 met"
+  expect outcomes(rule, "5 ~Hold, 10 fee, 20 >Bo, 25 ~Menu, 26 ~Hold, 30 terms") == "Bo 70 met"
+  expect outcomes(rule, "10 ~Hold, 10 fee, 30 terms, 31 >Bo") == "nobody 70 met"
+}
+
+test "steps that are missed in a queue go to the last person who had time" {
+  rule = after_a_fee(FollowUp { ..terms_in_a_minute(), on_transfer: :passes })
+  expect outcomes(rule, "10 fee, 20 >Bo, 30 ~Menu, 40 ~Hold") == "Bo 70 missed"
+  expect outcomes(rule, "10 fee, 20 ~Hold, 69 >Bo") == "Bo 70 missed"
+  expect outcomes(rule, "10 fee, 20 ~Hold, 70 >Bo") == "Ann 70 missed"
+  expect outcomes(rule, "10 ~Hold, 10 fee, 69 >Bo") == "Bo 70 missed"
+  expect outcomes(rule, "10 ~Hold, 10 fee, 70 >Bo") == "nobody 70 missed"
+
+  three = after_a_fee(FollowUp { steps: ["a", "b", "c"], within: 60, on_transfer: :passes })
+  expect outcomes(three, "10 fee, 20 ~Hold, 69 >Bo") == "Ann 70 missed"
+  expect outcomes(three, "10 fee, 20 ~Hold, 30 a, 69 >Bo") == "Bo 70 missed"
 }

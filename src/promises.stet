@@ -8,7 +8,7 @@ import ./rubrics { FollowUp, Rubric, Rule }
 import ./scoring { Line, Scorecard, is_right_card }
 import ./sequences { Gap, Opening }
 
-// If a step wasn't tagged before a disclosure, then the agent who held the call loses that rule,
+// If a step wasn't tagged before a disclosure, then the person who held the call loses that rule,
 // whatever happened later.
 pub proof fn a_late_check_excuses_nothing(
   card: Scorecard,
@@ -23,7 +23,7 @@ pub proof fn a_late_check_excuses_nothing(
   require rule.demand is :before(needed) and needed.steps.has(step)
   require disclosure.trigger is :tag(name) and call.is_tagged(name, disclosure.at)
   require rule.triggers.has(disclosure.trigger)
-  require call.is_held_by(holder, disclosure.at), holder.agent == card.agent
+  require call.is_held_by(holder, disclosure.at), holder.agent == card.agent, not holder.is_queue
   require every at: Int {
     if call.is_tagged(step, at) { at >= disclosure.at }
   }
@@ -108,6 +108,12 @@ pub proof fn nothing_was_due_before_my_turn(card: Scorecard, rubric: Rubric, cal
       }
     }
   }
+
+  prove every line in card.lines {
+    every obligation in line.obligations {
+      meaning.counts(obligation, line.rule, card.agent, call) and call.legs.has(obligation.owner)
+    }
+  }
 }
 
 // Having had the call at some other time isn't enough. If I lost for something, then I had the call
@@ -128,6 +134,7 @@ pub proof fn it_was_owed_on_my_turn(
     or miss.arose.trigger is :handed_off and call.is_held_by(miss.owner, miss.due - 1)
 
   prove meaning.counts(miss, line.rule, card.agent, call)
+  prove call.is_held_by(miss.owner, miss.owner.start)
 }
 
 // If I lost for steps that I took over, then I could have finished them. When I picked up, there
@@ -221,12 +228,54 @@ pub proof fn one_person_answers_for_it(
     call.is_person(cards[i].agent)
       and every j in 0..cards.size { is_on(cards[j], rule, obligation.arose) == (j == i) }
   }
+
+  owner = obligation.owner
+  prove call.legs.has(owner) and not owner.is_queue
+  prove every card in cards {
+    is_on(card, rule, obligation.arose) == (card.agent == owner.agent)
+  } by {
+    is_on_its_owners_card(card, rubric, call, rule, obligation)
+  }
+
+  prove any i in 0..cards.size { cards[i].agent == owner.agent }
+  prove every i in 0..cards.size {
+    every j in 0..cards.size { (cards[j].agent == cards[i].agent) == (j == i) }
+  }
+}
+
+proof fn is_on_its_owners_card(
+  card: Scorecard,
+  rubric: Rubric,
+  call: Call,
+  rule: Rule,
+  obligation: Obligation,
+) {
+  require is_right_card(card, rubric, call), rubric.rules.has(rule)
+  require meaning.counts(obligation, rule, obligation.owner.agent, call)
+  claim is_on(card, rule, obligation.arose) == (card.agent == obligation.owner.agent)
+
+  prove every line in card.lines {
+    every own in line.obligations {
+      if line.rule == rule and own.arose == obligation.arose {
+        card.agent == obligation.owner.agent
+      }
+    }
+  } by {
+    prove meaning.counts(own, rule, card.agent, call)
+    meaning.has_one_answer(own, obligation, rule, call)
+  }
 }
 
 pub spec fn is_on(card: Scorecard, rule: Rule, arose: Occasion) -> Bool {
   any line in card.lines {
     line.rule == rule and any obligation in line.obligations { obligation.arose == arose }
   }
+}
+
+// In a call with no queue, steps that pass on are simply those of whoever has the call.
+pub proof fn only_a_queue_is_passed_over(call: Call, owner: Leg, from: Int, to: Int) {
+  require 0 <= from <= to, every leg in call.legs { not leg.is_queue }
+  claim call.is_left_with(owner, from, to) == call.is_held_by(owner, to)
 }
 
 // If something that fails a call was tagged while I had it, my report says 0%, whatever the rule's
@@ -243,7 +292,8 @@ pub proof fn a_forbidden_tag_fails_its_agent(
   require rule.demand is :forbidden, rule.is_automatic_failure, rule.triggers.has(:tag(tag.name))
   require call.is_tagged(tag.name, tag.at),
     call.is_held_by(holder, tag.at),
-    holder.agent == shown.agent
+    holder.agent == shown.agent,
+    not holder.is_queue
   claim shown.automatic_failure and shown.score == 0
 
   arose = Occasion { at: tag.at, trigger: :tag(tag.name) }

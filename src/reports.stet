@@ -56,10 +56,10 @@ pub fn Report.new(rubric: Rubric, call: Call) -> Report fails scoring.UnknownTag
     }
   }
 
-  // No agent is left out, and nor is any rule that they broke.
+  // No person is left out, and nor is any rule that they broke.
   claim if succeeds {
     every leg in call.legs {
-      any shown in result.agents { shown.agent == leg.agent }
+      (any shown in result.agents { shown.agent == leg.agent }) == not leg.is_queue
     }
   }
 

@@ -71,7 +71,7 @@ pub type Handover =
   // A later agent can do them, but the one who held the call at the trigger answers for them.
   | stays
   | falls_due  // They have to be done before the transfer.
-  | passes     // Whoever holds the call when they're done, or fall due, answers for them.
+  | passes     // The last person to have the call by the time they're done, or due, answers.
 
 pub type Demand = before(Prerequisite) | after(FollowUp) | forbidden
 

@@ -3,7 +3,7 @@ import ./calls { Call, Leg, Tag }
 import ./rubrics { Demand, Points, Rule, Trigger }
 
 // Makes a call of 300 seconds that Ann answers. In "10 verified, 60 >Bo", she verifies the customer
-// after 10 seconds, and Bo takes the call after 60.
+// after 10 seconds, and Bo takes the call after 60. With "60 ~Hold", a queue would take it.
 pub fn call(timeline: Str) -> Call {
   var legs: List<Leg> = [Leg { start: 0, agent: "Ann" }], tags = List<Tag>()
   for entry in timeline.split_text(", ") {
@@ -12,6 +12,8 @@ pub fn call(timeline: Str) -> Call {
     at = digits.to_int() else panic("a time is a number")
     if name.strip_prefix(">") is some(agent) {
       legs.push(Leg { start: at, agent })
+    } else if name.strip_prefix("~") is some(agent) {
+      legs.push(Leg { start: at, agent, is_queue: true })
     } else {
       tags.push(Tag { at, name })
     }

@@ -49,13 +49,13 @@ pub UnknownTag is Shown {
   }
 }
 
-// Returns a scorecard for each agent, in the order in which they first held the call.
+// Returns a scorecard for each person, in the order in which they first held the call.
 pub fn review(rubric: Rubric, call: Call) -> List<Scorecard> {
   claim never panics
   claim fails == any name, _ in call.times { not rubric.tags.has(name) }
   claim if succeeds {
     every leg in call.legs {
-      any card in result { card.agent == leg.agent }
+      (any card in result { card.agent == leg.agent }) == not leg.is_queue
     }
   }
 
@@ -70,7 +70,7 @@ pub fn review(rubric: Rubric, call: Call) -> List<Scorecard> {
   }
 
   by_rule = rubric.rules.map(rule => counted_by_agent(rule, call))
-  call.agents().map(agent => scorecard(agent, rubric, by_rule, call))
+  call.people().map(agent => scorecard(agent, rubric, by_rule, call))
 }
 
 pub spec fn is_right_card(card: Scorecard, rubric: Rubric, call: Call) -> Bool {
@@ -144,7 +144,6 @@ spec fn is_right_split(split: Map<Text, List<Obligation>>, rule: Rule, call: Cal
   }
 }
 
-// A waived obligation is treated as if it never arose.
 fn counted_by_agent(rule: Rule, call: Call) -> Map<Text, List<Obligation>> {
   claim is_right_split(result, rule, call)
 
@@ -160,9 +159,9 @@ fn counted_by_agent(rule: Rule, call: Call) -> Map<Text, List<Obligation>> {
     meaning.has_one_answer(a, b, rule, call)
   }
 
-  counted = all.filter(obligation => obligation.outcome is not :waived)
+  counted = all.filter(obligation => obligation.is_counted())
   prove every right: Obligation {
-    if meaning.is_right(right, rule, call) and right.outcome is not :waived {
+    if meaning.is_right(right, rule, call) and right.is_counted() {
       any found in counted {
         found.arose == right.arose
           and found.owner == right.owner
@@ -176,7 +175,7 @@ fn counted_by_agent(rule: Rule, call: Call) -> Map<Text, List<Obligation>> {
     every found in own { counted.has(found) and found.owner.agent == agent }
   }
 
-  proof obligations.filter_keeps_order(all, obligation => obligation.outcome is not :waived)
+  proof obligations.filter_keeps_order(all, obligation => obligation.is_counted())
   prove every agent, own in split { obligations.are_in_order(own) } by {
     obligations.filter_keeps_order(counted, obligation => obligation.owner.agent == agent)
   }
