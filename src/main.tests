@@ -123,6 +123,21 @@ const complaint = `
   {"id": "complaint", "title": "Log a complaint before the call ends", "points": 10, "kind": "after",
    "when": ["complaint_made"], "steps": ["complaint_logged"], "on_transfer": "passes"}
   `
+const identity = `
+  {"id": "identity", "title": "Verify identity before a disclosure", "points": 30, "kind": "before",
+   "when": ["balance_disclosed"], "steps": ["identity_verified"]}
+  `
+const address = `
+  {"id": "address", "title": "Verify identity yourself before changing an address", "points": 30,
+   "kind": "before", "when": ["address_changed"], "steps": ["identity_verified"],
+   "within": "5:00", "on_transfer": "resets", "automatic_failure": true}
+  `
+const pin = `
+  {"id": "pin", "title": "Never ask for a PIN", "points": 0, "kind": "never",
+   "when": ["pin_requested"], "automatic_failure": true}
+  `
+
+fn passing(rule: Str) -> Text { rule.replace("}", `, "on_transfer": "passes"}`) }
 
 const retail = `
   {"name": "Retail", "rules": [RULES],
@@ -158,6 +173,92 @@ test "an agent doesn't escape a rule by sending the call to a queue" with scenar
 
     """
   expect_report([greeting, recording, transfer, complaint], call, expected)
+}
+
+test "a menu's tags count as steps, and only a rule that passes reaches past it" with scenarios {
+  call = `
+    {"id": "C-2", "length": "5:00",
+     "agents": [{"from": "0:00", "name": "Menu", "queue": true}, {"from": "0:20", "name": "Ann"},
+       {"from": "2:00", "name": "Queue", "queue": true}, {"from": "3:00", "name": "Bo"}],
+     "tags": [{"at": "0:03", "tag": "balance_disclosed"}, {"at": "0:05", "tag": "pin_requested"},
+       {"at": "0:15", "tag": "identity_verified"}, {"at": "1:00", "tag": "balance_disclosed"},
+       {"at": "3:30", "tag": "address_changed"}]}
+    `
+  expected = """
+    Call C-2, scored against Retail
+
+    Ann: 75%, Meets (30 of 40 points)
+      Met: identity
+      Lost 10 on recording: Say that the call is recorded
+         0:00  call_started (Menu) needed recording_notice by 0:30
+         0:20  picked_up took over what was still owed
+
+    Bo: 0%, Automatic failure (0 of 30 points)
+      Lost 30 on address, an automatic failure: Verify identity yourself before changing an address
+         3:30  address_changed needed identity_verified first
+         0:15  identity_verified (Menu) came before the transfer at 3:00
+
+    """
+  expect_report([passing(recording), identity, address, pin], call, expected)
+}
+
+test "a step that falls due in a queue isn't lost by whoever picks up next" with scenarios {
+  call = `
+    {"id": "C-3", "length": "6:00",
+     "agents": [{"from": "0:00", "name": "Menu", "queue": true}, {"from": "0:30", "name": "Ann"},
+       {"from": "1:30", "name": "Queue", "queue": true}, {"from": "4:00", "name": "Bo"}],
+     "tags": [{"at": "1:00", "tag": "complaint_made"}, {"at": "4:20", "tag": "complaint_logged"}]}
+    `
+  expected = """
+    Call C-3, scored against Retail
+
+    Ann: 0%, Needs coaching (0 of 10 points)
+      Lost 10 on complaint: Log a complaint within a minute
+         1:00  complaint_made needed complaint_logged by 2:00
+         4:20  complaint_logged (Bo) came too late
+
+    Bo: Not scored (no points were possible)
+
+    """
+  prompt = complaint.replace(`before the call ends"`, `within a minute", "within": "1:00"`)
+  expect_report([passing(recording), prompt], call, expected)
+}
+
+test "the JSON has no queue among its agents, and names one in its moments" with scenarios {
+  call = `
+    {"id": "C-4", "length": "6:00",
+     "agents": [{"from": "0:00", "name": "Ann"}, {"from": "1:30", "name": "Menu", "queue": true},
+       {"from": "2:00", "name": "Queue", "queue": true}, {"from": "4:00", "name": "Bo"},
+       {"from": "5:00", "name": "Queue", "queue": true}],
+     "tags": [{"at": "1:00", "tag": "complaint_made"}, {"at": "1:45", "tag": "complaint_logged"},
+       {"at": "2:30", "tag": "complaint_made"}]}
+    `
+  expected = `
+    {"call": "C-4", "rubric": "Retail", "agents": [
+      {"agent": "Ann", "score": 100, "band": "Meets", "automatic_failure": false,
+       "earned": 10, "possible": 10, "met": ["complaint"], "lost": []},
+      {"agent": "Bo", "score": 0, "band": "Needs coaching", "automatic_failure": false,
+       "earned": 0, "possible": 10, "met": [], "lost": [
+        {"rule": "complaint", "title": "Log a complaint before the call ends", "points": 10,
+         "automatic_failure": false, "moments": [
+          {"at": "2:30", "agent": "Queue", "tag": "complaint_made",
+           "note": "needed complaint_logged by 6:00"},
+          {"at": "4:00", "agent": "Bo", "tag": "picked_up",
+           "note": "took over what was still owed"},
+          {"at": "1:45", "agent": "Menu", "tag": "complaint_logged", "note": "came too early"}]}]}]}
+    `
+  expect_report([complaint], call, "{json.pretty(expected)}\n", "--json rubric call")
+}
+
+test "a call that only queues held has no agents" with scenarios {
+  call = `
+    {"id": "C-5", "length": "3:00",
+     "agents": [{"from": "0:00", "name": "Menu", "queue": true},
+       {"from": "0:40", "name": "Queue", "queue": true}],
+     "tags": [{"at": "1:00", "tag": "complaint_made"}]}
+    `
+  expected = "Call C-5, scored against Retail\n"
+  expect_report([greeting, passing(recording), complaint], call, expected)
 }
 
 test "a bad rubric or call exits with 1, and names its file" with scenarios {
