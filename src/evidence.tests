@@ -21,7 +21,9 @@ test "a prerequisite that's missed says why the step didn't count" {
 
   expect story(demand, "5 a, 9 cue") == ""
   expect story(demand, "9 cue") == "9 Ann cue needed a first"
-  expect story(demand, "9 cue, 9 a") == "9 Ann cue needed a first; 9 Ann a came too late"
+  expect story(demand, "9 cue, 9 a")
+    == "9 Ann cue needed a first; 9 Ann a came in the same second as cue"
+  expect story(demand, "9 cue, 10 a") == "9 Ann cue needed a first; 10 Ann a came too late"
   expect story(demand, "5 a, 70 cue") == "70 Ann cue needed a first; 5 Ann a was more than 1:00 old"
   expect story(demand, "5 a, 7 >Bo, 9 cue")
     == "9 Bo cue needed a first; 5 Ann a came before the transfer at 0:07"
@@ -32,6 +34,14 @@ test "a prerequisite that's missed says why the step didn't count" {
 test "a sequence says which step broke it" {
   expect story(:before(Prerequisite { steps: ["a", "b"] }), "3 b, 5 a, 9 cue")
     == "9 Ann cue needed b first, to follow a at 0:05; 3 Ann b was out of order"
+}
+
+test "a try in the second of the step ahead of it isn't called out of order" {
+  steps: List<Text> = ["a", "b"]
+  expect story(:before(Prerequisite { steps }), "5 a, 5 b, 9 cue")
+    == "9 Ann cue needed b first, to follow a at 0:05; 5 Ann b came in the same second as a"
+  expect story(:after(FollowUp { steps }), "5 cue, 5 a, 5 b")
+    == "5 Ann cue needed b by 5:00, to follow a at 0:05; 5 Ann b came in the same second as a"
 }
 
 test "a later step that was withdrawn, reset, stale or early isn't called out of order" {
