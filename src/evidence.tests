@@ -133,6 +133,25 @@ test "a try is out of order exactly when it would have counted as the only step"
   }
 }
 
+test "a note puts a try before or after something only if their seconds differ" (seed: u64) {
+  for attempt in random_attempts(seed) {
+    Attempt { shown, miss, rule, .. } = attempt
+    :missed(gap) = miss.outcome else panic("only a miss has tries")
+    if shown.note == "came too late" { expect shown.at > miss.due }
+    if shown.note == "came too early" { expect shown.at < miss.arose.at }
+    if shown.note == "was out of order" { expect gap.counted.any(step => shown.at < step.at) }
+    if shown.note.strip_prefix("came before the transfer at ") is some(time) {
+      expect clock.read(time) is some(transfer) and shown.at < transfer
+    }
+
+    if shown.note.strip_prefix("came in the same second as ") is some(name) {
+      other = Tag { at: shown.at, name }
+      trigger = Tag { at: miss.arose.at, name: model.name_of(miss.arose.trigger) }
+      expect gap.counted.last() == other or rule.demand is :before(_) and trigger == other
+    }
+  }
+}
+
 test "a try that's shown counted for nothing, so the agent gets as far without it" (seed: u64) {
   for attempt in random_attempts(seed) {
     tried = Tag { at: attempt.shown.at, name: attempt.shown.tag }
