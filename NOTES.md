@@ -1,7 +1,7 @@
 # Notes
 
 ## Open questions
-None.
+1. **A step is tagged in the same second as its withdrawal. What does its note say?** That it "was undone by" the withdrawal, even if that's the trigger's second too. Nobody can tell their order either, but the rule is that the withdrawal wins, and the note says so. The alternative is "came in the same second as".
 
 ## Rules that must always hold
 1. An identity check never excuses a disclosure that came before it.
@@ -33,6 +33,7 @@ None.
 - Agents are listed in the order in which they first held the call. Names of agents and tags are compared exactly, so "Ann" and "ann" are two people.
 - An automatic failure still shows the points that were earned.
 - A loss shows each miss in the order of time: its trigger, the transfer if it passed to this agent, and the nearest tries on either side at the first step that's missing. A try is "out of order" only if nothing else was wrong with it. A tag that counted as an earlier step isn't shown as a try.
+- A try "came in the same second as" the trigger if it's a `before` step in the trigger's second, or as the previous step if it's in the second in which that step counted. It isn't called late or out of order.
 - A tag that's marked twice in one second counts once.
 - A call is refused if it has a tag that the rubric doesn't list or that's after the end, an agent with no name, one name for both a queue and a person, two agents starting at once, a transfer to the agent who has the call, or a transfer at or after the end.
 - A rubric is refused if a rule names an unlisted tag, has no trigger or no steps, uses one tag in two roles (trigger, step, undoing or waiving), or has a trigger that its kind can't have. So is one with a repeated rule id, two bands with one start, a tag named like a built-in trigger, or more points than can be added up.

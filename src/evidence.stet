@@ -2,9 +2,9 @@
 import ./calls { Call }
 import ./clock { Seconds }
 import ./meaning
-import ./obligations { Obligation }
+import ./obligations { Obligation, Occasion }
 import ./rubrics { Demand }
-import ./sequences { Gap, Opening }
+import ./sequences { Gap }
 
 // Something that happened in the call, who held it then, and why it matters.
 pub data Exhibit { at: Seconds, agent: Text, tag: Text, note: Text }
@@ -64,10 +64,12 @@ pub fn exhibits(obligation: Obligation, demand: Demand, call: Call) -> List<Exhi
 
   if obligation.outcome is :missed(gap) {
     if gap.too_early is some(at) {
-      all.push(exhibit(call, at, gap.step, why_too_early(at, gap.opening)))
+      all.push(exhibit(call, at, gap.step, why_too_early(at, gap)))
     }
 
-    if gap.too_late is some(at) { all.push(exhibit(call, at, gap.step, "came too late")) }
+    if gap.too_late is some(at) {
+      all.push(exhibit(call, at, gap.step, why_too_late(at, arose)))
+    }
   }
 
   all
@@ -85,13 +87,22 @@ fn what_was_needed(gap: Gap, due: Seconds, demand: Demand) -> Text {
   note
 }
 
-fn why_too_early(tried: Seconds, opening: Opening) -> Text {
-  if tried >= opening.from { return "was out of order" }
-  match opening.cause {
+fn why_too_early(tried: Seconds, gap: Gap) -> Text {
+  if gap.counted.last() is some(previous) and tried == previous.at {
+    return "came in the same second as {previous.name}"
+  }
+
+  if tried >= gap.opening.from { return "was out of order" }
+  match gap.opening.cause {
     :call_start => panic("nothing is tagged before the call starts")
     :trigger => "came too early"
     :expiry(lifetime) => "was more than {clock.show(lifetime)} old"
     :transfer(at) => "came before the transfer at {clock.show(at)}"
     :undone(tag) => "was undone by {tag.name} at {clock.show(tag.at)}"
   }
+}
+
+// Only a `before` step can be late in its trigger's own second.
+fn why_too_late(tried: Seconds, arose: Occasion) -> Text {
+  if tried == arose.at { "came in the same second as {arose.trigger}" } else { "came too late" }
 }

@@ -44,6 +44,13 @@ test "a try in the second of the step ahead of it isn't called out of order" {
     == "5 Ann cue needed b by 5:00, to follow a at 0:05; 5 Ann b came in the same second as a"
 }
 
+test "a try keeps its note if a tie isn't what kept it from counting" {
+  expect story(:before(Prerequisite { steps: ["a", "b", "c"] }), "1 a, 1 c, 2 b, 9 cue")
+    == "9 Ann cue needed c first, to follow b at 0:02; 1 Ann c was out of order"
+  expect story(:before(Prerequisite { steps: ["a"], undone_by: ["no"] }), "9 a, 9 no, 9 cue")
+    == "9 Ann cue needed a first; 9 Ann a was undone by no at 0:09"
+}
+
 test "a later step that was withdrawn, reset, stale or early isn't called out of order" {
   steps: List<Text> = ["a", "b"]
   demand =
@@ -119,7 +126,7 @@ fn Attempt.replay(self, demand: Demand, keep: fn(Tag) -> Bool) -> obligations.Ou
   again.outcome
 }
 
-test "a try is out of order exactly when it would have counted as the only step" (seed: u64) {
+test "a try is out of order, or tied, exactly when it would have counted alone" (seed: u64) {
   for attempt in random_attempts(seed) {
     shown = attempt.shown
     alone: Demand = match attempt.rule.demand {
@@ -129,7 +136,12 @@ test "a try is out of order exactly when it would have counted as the only step"
     }
 
     outcome = attempt.replay(alone, tag => tag.name != shown.tag or tag.at == shown.at)
-    expect (shown.note == "was out of order") == (outcome is :met)
+    :missed(gap) = attempt.miss.outcome else panic("only a miss has tries")
+    if gap.counted.last() is some(previous) and previous.at == shown.at {
+      expect shown.note == "came in the same second as {previous.name}" and outcome is :met
+    } else {
+      expect (shown.note == "was out of order") == (outcome is :met)
+    }
   }
 }
 

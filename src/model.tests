@@ -134,6 +134,7 @@ fn shortfall(
   steps: [Text],
   window: Window,
   deadline: Str,
+  cue: Entry,
   seconds: [Second],
 ) -> (Text, List<Entry>) {
   var done = 0, first = window.first, unticked = copy seconds
@@ -149,18 +150,21 @@ fn shortfall(
   var note = "needed {step} {deadline}", tries = List<Entry>()
   if done > 0 { note += ", to follow {steps[done - 1]} at {time(first - 1)}" }
   if unticked[..first].find_last_where(second => second.tags.has(step)) is some(at) {
-    tries.push(
-      moment(
-        seconds,
-        at,
-        step,
-        if at >= window.first { "was out of order" } else { window.early_note },
-      )
-    )
+    why = if at < window.first {
+      window.early_note
+    } else if at == first - 1 {
+      "came in the same second as {steps[done - 1]}"
+    } else {
+      "was out of order"
+    }
+
+    tries.push(moment(seconds, at, step, why))
   }
 
   if seconds[first..].find_where(second => second.tags.has(step)) is some(offset) {
-    tries.push(moment(seconds, first + offset, step, "came too late"))
+    is_tie = time(first + offset) == cue.at
+    why = if is_tie { "came in the same second as {cue.tag}" } else { "came too late" }
+    tries.push(moment(seconds, first + offset, step, why))
   }
 
   (note, tries)
@@ -175,7 +179,7 @@ fn look_back(needed: Prerequisite, seconds: [Second], now: Int, cue: Entry) -> M
   }
 
   window = window_before(needed, seconds, now, is_handoff)
-  (note, tries) = shortfall(needed.steps, window, "first", seconds)
+  (note, tries) = shortfall(needed.steps, window, "first", cue, seconds)
   Mark { agent: cue.agent, is_met: false, moments: [Entry { ..cue, note }] + tries }
 }
 
@@ -204,7 +208,7 @@ fn follow(owed: FollowUp, seconds: [Second], start: Int, cue: Entry) -> Mark? {
 
   if is_waived { return none }
   window = Window { first: start, last, early_note: "came too early" }
-  (note, tries) = shortfall(owed.steps, window, "by {time(last)}", seconds)
+  (note, tries) = shortfall(owed.steps, window, "by {time(last)}", cue, seconds)
   Mark { agent, is_met: false, moments: [Entry { ..cue, note }] + takeover + tries }
 }
 
