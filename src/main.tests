@@ -132,6 +132,11 @@ const address = `
    "kind": "before", "when": ["address_changed"], "steps": ["identity_verified"],
    "within": "5:00", "on_transfer": "resets", "automatic_failure": true}
   `
+const consent = `
+  {"id": "consent", "title": "Read the terms, then get consent, then enroll", "points": 500,
+   "kind": "before", "when": ["overdraft_enrolled"],
+   "steps": ["overdraft_terms_read", "consent_given"], "undone_by": ["consent_withdrawn"]}
+  `
 const pin = `
   {"id": "pin", "title": "Never ask for a PIN", "points": 0, "kind": "never",
    "when": ["pin_requested"], "automatic_failure": true}
@@ -259,6 +264,36 @@ test "a call that only queues held has no agents" with scenarios {
     `
   expected = "Call C-5, scored against Retail\n"
   expect_report([greeting, passing(recording), complaint], call, expected)
+}
+
+test "points have no commas, and tags in one second have no order" with scenarios {
+  call = `
+    {"id": "C-7", "length": "2:00",
+     "agents": [{"from": "0:00", "name": "Ann"}],
+     "tags": [{"at": "0:03", "tag": "greeting"}, {"at": "0:35", "tag": "identity_verified"},
+       {"at": "0:35", "tag": "balance_disclosed"}, {"at": "1:00", "tag": "overdraft_terms_read"},
+       {"at": "1:00", "tag": "consent_given"}, {"at": "1:10", "tag": "overdraft_enrolled"}]}
+    `
+  expected = """
+    Call C-7, scored against Retail
+
+    Ann: 50%, Needs coaching (1500 of 3000 points)
+      Met: greeting
+      Lost 1000 on identity: Verify identity before a disclosure
+         0:35  balance_disclosed needed identity_verified first
+         0:35  identity_verified came in the same second as balance_disclosed
+      Lost 500 on consent: Read the terms, then get consent, then enroll
+         1:10  overdraft_enrolled needed consent_given first, to follow overdraft_terms_read at 1:00
+         1:00  consent_given came in the same second as overdraft_terms_read
+
+    """
+  rules: List<Text> = [
+    greeting.replace(`"points": 5`, `"points": 1500`),
+    identity.replace(`"points": 30`, `"points": 1000`),
+    consent,
+  ]
+
+  expect_report(rules, call, expected)
 }
 
 test "a bad rubric or call exits with 1, and names its file" with scenarios {
