@@ -76,3 +76,17 @@ test "a name can't add a line to the text" {
   expect report("9 >Bo\nAnn").to_text().lines().last()
     == "Bo\u{fffd}Ann: Not scored (no points were possible)"
 }
+
+test "points of any size are written as plain digits" (one: Points, other: Points) {
+  earned = min(one, other)
+  possible = max(one, other)
+  rules: List<Rule> = [
+    samples.rule("fee", :after(FollowUp { steps: ["terms"] }), earned),
+    Rule { ..samples.rule("pin", :forbidden, possible - earned), is_automatic_failure: true },
+  ]
+
+  rubric = Rubric("", ["fee", "terms", "pin"], rules, [Band { name: "Any", from: 0 }])
+  text = Report(rubric, samples.call("1 fee, 2 terms, 3 pin")).to_text()
+  expect text.contains("({earned} of {possible} point")
+  expect text.contains("Lost {possible - earned} on pin")
+}
