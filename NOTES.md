@@ -31,6 +31,7 @@
 - A `never` rule arises only when it's broken, so keeping it earns nothing.
 - An agent who gets the call back has one scorecard, but with `resets` they have to do the steps again.
 - Agents are listed in the order in which they first held the call. Names of agents and tags are compared exactly, so "Ann" and "ann" are two people.
+- Points are written without commas, as in "1500 of 3000 points".
 - An automatic failure still shows the points that were earned.
 - A loss shows each miss in the order of time: its trigger, the transfer if it passed to this agent, and the nearest tries on either side at the first step that's missing. A try is "out of order" only if nothing else was wrong with it. A tag that counted as an earlier step isn't shown as a try.
 - A try "came in the same second as" the trigger if it's a `before` step in the trigger's second, or as the previous step if it's in the second in which that step counted. It isn't called late or out of order.

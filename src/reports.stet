@@ -279,7 +279,8 @@ pub fn Report.to_text(self) -> Text {
 
 fn AgentReport.headline(self) -> Text {
   score = @score else return "{@agent}: {@band} (no points were possible)"
-  "{@agent}: {score}%, {@band} ({@earned} of {@possible.with_noun("point", "points")})"
+  unit = if @possible == 1 { "point" } else { "points" }
+  "{@agent}: {score}%, {@band} ({@earned} of {@possible} {unit})"
 }
 
 // A moment names its agent only if that's someone other than `owner`.
