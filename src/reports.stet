@@ -265,16 +265,39 @@ pub fn Report.to_json(self) -> Text {
 pub fn Report.to_text(self) -> Text {
   claim never panics
 
+  // After the title come all the lines of each agent in turn, and nothing else.
+  spec body = @agents.flat_map(agent => agent.lines())
+  spec printed = result.parts('\n')
+  claim printed.size == body.size + 2 and printed[body.size + 1].size == 0
+  claim every i, line in body { printed[1 + i] == printf.replace_control_chars(line).bytes }
+
   var lines: List<Text> = ["Call {@call}, scored against {@rubric}"]
-  for agent in @agents {
-    lines.push("")
-    lines.push(agent.headline())
-    if not agent.met.is_empty() { lines.push("  Met: {agent.met.join(", ")}") }
-    for lost in agent.lost { lines.append(lost.lines(agent.agent)) }
-  }
+  lines.append(@agents.flat_map(agent => agent.lines()))
 
   // A line break or an escape in a name could otherwise forge a line of the report.
-  lines.map(line => "{printf.replace_control_chars(line)}\n").join("")
+  safe = lines.map(line => printf.replace_control_chars(line))
+  proof splits_back(safe)
+  proof parts_join(safe.join("\n"), '\n', "")
+  "{safe.join("\n")}\n"
+}
+
+proof fn splits_back(lines: [Text]) {
+  require lines.size > 0, every line in lines { not line.has('\n') }
+  claim lines.join("\n").parts('\n') == lines.map(line => line.bytes)
+  decreases lines.size
+
+  above = lines[..lines.size - 1]
+  parts_join(above.join("\n"), '\n', lines[above.size])
+  if above.size > 0 { splits_back(above) }
+}
+
+fn AgentReport.lines(self) -> List<Text> {
+  claim result[1] == @headline()
+  claim result[if @met.is_empty() { 2 } else { 3 }..] == @lost.flat_map(lost => lost.lines(@agent))
+
+  var lines: List<Text> = ["", @headline()]
+  if not @met.is_empty() { lines.push("  Met: {@met.join(", ")}") }
+  lines + @lost.flat_map(lost => lost.lines(@agent))
 }
 
 fn AgentReport.headline(self) -> Text {
@@ -285,6 +308,10 @@ fn AgentReport.headline(self) -> Text {
 
 // A moment names its agent only if that's someone other than `owner`.
 fn Loss.lines(self, owner: Str) -> List<Text> {
+  claim result.size == 1 + @moments.size
+  claim result[0].starts_with("  Lost {@points} on {@rule}")
+  claim every i, moment in @moments { moment.is_told_by(result[1 + i], owner) }
+
   failure = if @automatic_failure { ", an automatic failure" } else { "" }
   var lines: List<Text> = ["  Lost {@points} on {@rule}{failure}: {@title}"]
   for moment in @moments {
@@ -293,4 +320,10 @@ fn Loss.lines(self, owner: Str) -> List<Text> {
   }
 
   lines
+}
+
+// After its indent, the line has all of the moment and nothing else.
+spec fn Entry.is_told_by(self, line: Str, owner: Str) -> Bool {
+  told = if @agent == owner { "{@at}  {@tag} {@note}" } else { "{@at}  {@tag} ({@agent}) {@note}" }
+  line.ends_with(told) and every i in 0..line.size - told.size { line[i] == ' ' }
 }
