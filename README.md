@@ -99,6 +99,7 @@ These are proved for every rubric and call. src/meaning.stet says what the rules
 - A loss shows the trigger of every time that the agent broke the rule.
 - Every moment that's shown really happened, at that time and under that agent. It's the trigger of one of those misses, the transfer that passed one on, or a tag for one of the rule's steps.
 - The text from `to_json` is JSON for exactly that report.
+- The text from `to_text` has each of an agent's losses under that agent's headline, with its rule and points. Under each loss is a line for every one of its moments, in order, with the time, the tag, the note, and the agent if that's someone else. Only characters that are unsafe to print are replaced.
 
 Reading, reviewing and writing a report never panic. The proofs rely on Stet's own libraries, such as its JSON reader, and suppose that memory doesn't run out.
 
@@ -106,6 +107,7 @@ Reading, reviewing and writing a report never panic. The proofs rely on Stet's o
 - The JSON's field names and defaults, and that unknown or missing fields are refused.
 - That `read_rubric` and `read_call` accept every good file, and the reason that a refusal gives.
 - Which tries at a step, and which transfers, a loss shows, the order of its moments, and the note beside each, including the times in it.
-- The printed text, and all of the command itself: what it reads and prints, its exit codes, and that it doesn't panic.
+- The rest of the printed text: its title, what a headline says, the rules that were met, and a loss's title and automatic failure mark.
+- All of the command itself: what it reads and prints, its exit codes, and that it doesn't panic.
 
-For those, the command is run on random files, and its text and JSON are compared with a model that replays each call second by second. Those calls last under 15 seconds, so a call of several hours is written out by hand, and the built command is run on one of 200,000 tags.
+For those, the command is run on random files, and its text and JSON are compared with a model that replays each call second by second. Those calls last under 15 seconds, so a call of several hours is written out by hand, and the built command is run on one of 200,000 tags and one of 20,000 queues.

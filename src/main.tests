@@ -296,6 +296,29 @@ test "points have no commas, and tags in one second have no order" with scenario
   expect_report(rules, call, expected)
 }
 
+test "a loss with many moments prints them all" with scenarios {
+  call = `
+    {"id": "C-8", "length": "13:00", "agents": [{"from": "0:00", "name": "Ann"}],
+     "tags": [DISCLOSURES {"at": "12:00", "tag": "identity_verified"}]}
+    `
+  var expected = """
+    Call C-8, scored against Retail
+
+    Ann: 0%, Needs coaching (0 of 30 points)
+      Lost 30 on identity: Verify identity before a disclosure
+
+    """
+  var disclosures = ""
+  for minute in 1..=11 {
+    at = "{minute}:00"
+    disclosures += `{"at": "AT", "tag": "balance_disclosed"},`.replace("AT", at)
+    expected += "{at.pad_start(9)}  balance_disclosed needed identity_verified first\n"
+    expected += "    12:00  identity_verified came too late\n"
+  }
+
+  expect_report([identity], call.replace("DISCLOSURES", disclosures), expected)
+}
+
 test "a bad rubric or call exits with 1, and names its file" with scenarios {
   with_tool(() => {
     write_file("bad", call_file.replace("address_changed", "adress_changed"))

@@ -90,3 +90,16 @@ test "points of any size are written as plain digits" (one: Points, other: Point
   expect text.contains("({earned} of {possible} point")
   expect text.contains("Lost {possible - earned} on pin")
 }
+
+type Repeats = Int where 1 <= it <= 2_000
+
+test "a moment is printed whatever its tag, and however many there are" (
+  tag: Text,
+  count: Repeats,
+) {
+  var shown = report("1 fee")
+  moment = Entry { at: "0:01", agent: "Bo", tag, note: "came too late" }
+  shown.agents[0].lost[0].moments = List.filled(count, moment)
+  line = "     0:01  {printf.replace_control_chars(tag)} (Bo) came too late\n"
+  expect shown.to_text().ends_with("Read the terms\n{line.repeat(count)}")
+}
