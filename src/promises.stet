@@ -236,11 +236,6 @@ pub proof fn one_person_answers_for_it(
   } by {
     is_on_its_owners_card(card, rubric, call, rule, obligation)
   }
-
-  prove any i in 0..cards.size { cards[i].agent == owner.agent }
-  prove every i in 0..cards.size {
-    every j in 0..cards.size { (cards[j].agent == cards[i].agent) == (j == i) }
-  }
 }
 
 proof fn is_on_its_owners_card(

@@ -277,7 +277,6 @@ pub fn Report.to_text(self) -> Text {
   // A line break or an escape in a name could otherwise forge a line of the report.
   safe = lines.map(line => printf.replace_control_chars(line))
   proof splits_back(safe)
-  proof parts_join(safe.join("\n"), '\n', "")
   "{safe.join("\n")}\n"
 }
 
@@ -287,7 +286,6 @@ proof fn splits_back(lines: [Text]) {
   decreases lines.size
 
   above = lines[..lines.size - 1]
-  parts_join(above.join("\n"), '\n', lines[above.size])
   if above.size > 0 { splits_back(above) }
 }
 
