@@ -84,7 +84,7 @@ These are proved for every rubric and call. src/meaning.stet says what the rules
 - `Rubric(…)`, `Call(…)` and a review refuse what this page and NOTES.md say they do, and nothing else.
 
 **Scorecards,** from `review`
-- If a required check wasn't tagged before a disclosure, the person who made it loses that rule's points, whatever comes later.
+- If a required check wasn't tagged before a disclosure on a person's turn, they lose that rule's points, whatever comes later.
 - A rule that nothing triggered adds to nobody's earned or possible points.
 - An agent never loses for something that was due before the call reached them. They lose only if they had the call at some time from the trigger to the deadline, or the trigger was their own handoff. If they lose for steps that they took over, there was a second left for each one that was still owed.
 - A rule is met exactly when its steps were tagged in order and in time, and each agent's points, score and band follow from that.
