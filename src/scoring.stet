@@ -217,7 +217,9 @@ fn scorecard(
     // Without these two steps, the first invariant needs the longer search.
     proof filter_join(rubric.rules[..i], [rule], done => arose_for(done, agent, call))
     prove if by_rule[i].get(agent) is some(found) {
-      are_own(found, rule, agent, call) and arose_for(rule, agent, call)
+      are_own(found, rule, agent, call)
+        and meaning.counts(found[0], rule, agent, call)
+        and arose_for(rule, agent, call)
     } else {
       not arose_for(rule, agent, call)
     }
