@@ -1,7 +1,7 @@
 # Notes
 
 ## Open questions
-1. **A step is tagged in the same second as its withdrawal. What does its note say?** That it "was undone by" the withdrawal, even if that's the trigger's second too. Nobody can tell their order either, but the rule is that the withdrawal wins, and the note says so. The alternative is "came in the same second as".
+1. **With `--summary`, the rubric is bad and so are some call files. Which are reported?** All of them, the rubric first, and the exit code is 2 if any file can't be read. Only a tag that the rubric doesn't list goes unnoticed then. The alternative is to stop at the rubric.
 
 ## Rules that must always hold
 1. An identity check never excuses a disclosure that came before it.
@@ -13,6 +13,9 @@
 7. A queue never earns or loses anything.
 8. An obligation that arose on a person's turn counts for exactly one person, unless it's waived.
 9. The rules for queues change no score in a call that has no queue marked.
+10. In a summary, each of my calls counts exactly once. My lost and forfeited points add up to those that I didn't earn, and each is traced to its call.
+11. No number of good calls lifts me out of "Automatic failure", and nobody else's failure puts me there.
+12. The order in which the calls are given never changes the summary.
 
 ## Other rules that a user would notice
 - A `before` step falls due at its trigger. So if the first agent skips the identity check and the second reads out a balance, the second loses.
@@ -21,6 +24,7 @@
 - Each step of a sequence needs a later second than the one before it.
 - An `after` step counts in its trigger's own second and in its deadline's. With `falls_due`, the deadline is the second before the transfer.
 - A `before` step that's exactly `within` old still counts. A withdrawal in its own second, or in the trigger's, undoes it. That holds for a handoff too, though its second otherwise belongs to the next agent.
+- A step in the same second as its withdrawal "was undone by" it, even if that's the trigger's second too.
 - A withdrawal wipes out every step so far, so the terms have to be read again before a new consent.
 - If the call ends before a time limit does, the step is missed, unless the rule names a tag that waives it, such as a dropped line.
 - A step isn't used up: one check, or one consent, covers every trigger that it's in time for.
@@ -30,12 +34,19 @@
 - A waived obligation counts as one that never arose. If the steps were done in time anyway, it's met.
 - A `never` rule arises only when it's broken, so keeping it earns nothing.
 - An agent who gets the call back has one scorecard, but with `resets` they have to do the steps again.
-- Agents are listed in the order in which they first held the call. Names of agents and tags are compared exactly, so "Ann" and "ann" are two people.
-- Points are written without commas, as in "1500 of 3000 points".
-- An automatic failure still shows the points that were earned.
+- A call's report lists agents in the order in which they first held the call. Names of agents and tags are compared exactly, so "Ann" and "ann" are two people.
+- Points and counts are written without commas, as in "1500 of 3000 points" and "10000 calls".
+- In a call's report, an automatic failure still shows the points that were earned.
 - A loss shows each miss in the order of time: its trigger, the transfer if it passed to this agent, and the nearest tries on either side at the first step that's missing. A try is "out of order" only if nothing else was wrong with it. A tag that counted as an earlier step isn't shown as a try.
 - A try "came in the same second as" the trigger if it's a `before` step in the trigger's second, or as the previous step if it's in the second in which that step counted. It isn't called late or out of order.
 - A tag that's marked twice in one second counts once.
 - A call is refused if it has a tag that the rubric doesn't list or that's after the end, an agent with no name, one name for both a queue and a person, two agents starting at once, a transfer to the agent who has the call, or a transfer at or after the end.
 - A rubric is refused if a rule names an unlisted tag, has no trigger or no steps, uses one tag in two roles (trigger, step, undoing or waiving), or has a trigger that its kind can't have. So is one with a repeated rule id, two bands with one start, a tag named like a built-in trigger, or more points than can be added up.
 - A JSON field that isn't known is refused, in either file.
+- In a summary, a person's forfeits come after their losses, one for each call, by id.
+- A call in which only rules worth no points arose for a person isn't a scored call, unless they failed it automatically. Those rules are still listed as met or lost, even under "Not scored".
+- A call that only queues held counts among a summary's calls.
+- Bad call files are named in the order in which they were given. A file that's given twice is two calls with one id.
+- If every file is good, a summary is refused for one reason: a repeated id, or else a name that's a queue's and a person's, or else its totals. Of several ids or names, it gives the first, going through the calls by id.
+- A summary's totals are too large only if one that it shows would pass 2^63 - 1: a person's possible points, or what the team lost on one rule. `--min-calls` can't be larger than that either.
+- The library's summary of no calls is empty, and isn't refused.
