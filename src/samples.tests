@@ -4,7 +4,7 @@ import ./rubrics { Demand, Points, Rule, Trigger }
 
 // Makes a call of 300 seconds that Ann answers. In "10 verified, 60 >Bo", she verifies the customer
 // after 10 seconds, and Bo takes the call after 60. With "60 ~Hold", a queue would take it.
-pub fn call(timeline: Str) -> Call {
+pub fn call(timeline: Str, id: Str = "sample") -> Call {
   var legs: List<Leg> = [Leg { start: 0, agent: "Ann" }], tags = List<Tag>()
   for entry in timeline.split_text(", ") {
     if entry.is_empty() { continue }
@@ -19,7 +19,15 @@ pub fn call(timeline: Str) -> Call {
     }
   }
 
-  Call("sample", 300, legs, tags)
+  Call(id, 300, legs, tags)
+}
+
+// Each entry has an id and a timeline, as in "C-1: 10 verified".
+pub fn month(entries: [Str]) -> List<Call> {
+  entries.map(entry => {
+    (id, some(timeline)) = entry.cut(':') else panic("an entry has an id and a timeline")
+    call(timeline.trim(), id)
+  })
 }
 
 // `triggers` has names with spaces between them, and is the rule's id too.

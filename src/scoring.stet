@@ -65,12 +65,16 @@ pub fn review(rubric: Rubric, call: Call) -> List<Scorecard> {
     every card in result { is_right_card(card, rubric, call) }
   }
 
+  check_tags(rubric, call)
+  by_rule = rubric.rules.map(rule => counted_by_agent(rule, call))
+  call.people().map(agent => scorecard(agent, rubric, by_rule, call))
+}
+
+// This is the only way that a review can fail.
+pub fn check_tags(rubric: Rubric, call: Call) fails UnknownTag {
   for name, times in call.times {
     if not rubric.tags.has(name) { fail UnknownTag { tag: Tag { at: times[0], name } } }
   }
-
-  by_rule = rubric.rules.map(rule => counted_by_agent(rule, call))
-  call.people().map(agent => scorecard(agent, rubric, by_rule, call))
 }
 
 pub spec fn is_right_card(card: Scorecard, rubric: Rubric, call: Call) -> Bool {
