@@ -7,6 +7,7 @@ pub type Problem =
   | repeated_call(id: Text)
   | unknown_tag(call: Text, UnknownTag)
   | queue_and_person(name: Text, queue_in: Text, person_in: Text)
+  | too_many_points
 
 pub Problem is Shown {
   fn text(self) -> Text {
@@ -15,6 +16,7 @@ pub Problem is Shown {
       :unknown_tag(call, unknown) => "call {call}: {unknown}"
       :queue_and_person(name, queue_in, person_in) =>
         "{name} is the name of a queue in call {queue_in} and of a person in call {person_in}"
+      :too_many_points => "the calls' points are too many to add up"
     }
   }
 }

@@ -245,7 +245,7 @@ fn scorecard(
 }
 
 // The score is rounded down, so that rounding never lifts an agent into a higher band.
-fn grade_for(earned: Points, possible: Points, rubric: Rubric) -> Grade {
+pub fn grade_for(earned: Points, possible: Points, rubric: Rubric) -> Grade {
   proved require earned <= possible
   claim never panics
   claim is_right_grade(result, earned, possible, rubric)
