@@ -1,7 +1,7 @@
 // Takes each call's report apart into scorecards, in the form that a summary adds up.
 import ./calls { Call }
-import ./reports { AgentReport, Report }
-import ./rubrics { Points, Rubric }
+import ./reports { AgentReport, Entry, Report }
+import ./rubrics { Points, Rubric, Rule }
 
 // One person in one call.
 pub data Card {
@@ -10,9 +10,13 @@ pub data Card {
   forfeited: Points,  // what would have been earned, but for an automatic failure
   possible: Points,
   has_failed: Bool,
+  met: Set<Text>,                // by the rule's id
+  lost: Map<Text, List<Entry>>,  // the moments, by the rule's id
 }
 
 pub fn Card.is_scored(self) -> Bool { @possible > 0 or @has_failed }
+pub fn Card.broke(self, rule: Rule) -> Bool { @lost.has(rule.id) }
+pub fn Card.answered_for(self, rule: Rule) -> Bool { @met.has(rule.id) or @broke(rule) }
 
 fn card(call: Str, shown: AgentReport) -> Card {
   Card {
@@ -21,6 +25,8 @@ fn card(call: Str, shown: AgentReport) -> Card {
     forfeited: if shown.automatic_failure { shown.earned } else { 0 },
     possible: shown.possible,
     has_failed: shown.automatic_failure,
+    met: Set.of(shown.met),
+    lost: Map.of(shown.lost, lost => (lost.rule, lost.moments)),
   }
 }
 

@@ -69,4 +69,43 @@ test "a person's points are refused only once they can't be added up" {
   expect Summary(most, samples.month(entries) + samples.month(["C: 1 rude"])) fails :too_many_points
 }
 
+fn listed(totals: [RuleTotal]) -> Text {
+  totals.map(total => "{total.rule} {total.points} in {total.broken}/{total.arose}").join(", ")
+}
+
+test "a rule is met only if it was never broken, and is listed in the rubric's order" {
+  expect summary(["A: 1 verify, 2 tell", "B: 1 fee, 2 terms"]).agents[0].met == ["fee", "tell"]
+  expect summary(["A: 1 verify, 2 tell", "B: 1 fee, 2 terms, 3 tell"]).agents[0].met == ["fee"]
+}
+
+test "losses go by automatic failure, then by points, and then in the rubric's order" {
+  entries = ["A: 1 slang, 2 rude, 3 tell", "B: 1 rude, 2 fee", "C: 1 rude, 2 pin", "D: 1 rude"]
+  shown = summary(entries)
+  expected = "pin 0 in 1/1, tell 20 in 1/1, rude 20 in 4/4, fee 10 in 1/1, slang 0 in 1/1"
+  expect listed(shown.agents[0].lost.map(lost => lost.total.value)) == expected
+  expect listed(shown.team) == expected
+}
+
+test "a loss has each call once, by id, with the moments of its own report" {
+  calls = samples.month(["C-9: 1 tell, 2 tell, 3 verify", "C-2: 1 verify, 2 tell", "C-10: 7 tell"])
+  [lost] = Summary(rubric(), calls).agents[0].lost else panic("one rule was broken")
+  expect listed([lost.total.value]) == "tell 40 in 2/3"
+  expect lost.calls == [calls[2], calls[0]].map(call => CallMoments {
+    call: call.id,
+    moments: reports.Report(rubric(), call).agents[0].lost[0].moments,
+  })
+}
+
+test "the team counts one scorecard for each person in each call" {
+  entries = ["A: 1 tell, 5 >Bo, 6 tell, 7 >Ann, 8 tell", "B: 1 verify, 2 tell, 3 ~Hold, 4 rude"]
+  expect listed(summary(entries).team) == "tell 40 in 2/3"
+}
+
+test "the team's loss on a rule can be too large, though nobody's own totals are" {
+  half = Int.max_value() / 2
+  calls = samples.month(["A: 1 tell, 5 >Bo, 6 tell, 7 fee"])
+  expect Summary(rubric(half), calls).team[0].points == half * 2
+  expect Summary(rubric(half + 1), calls) fails :too_many_points
+}
+
 expect summary([]).agents.is_empty()
