@@ -1,15 +1,17 @@
-// Scores a tagged customer call against a rubric. This is all that other projects can import.
+// Scores tagged customer calls against a rubric. This is all that other projects can import.
 pub module
 
 import json
 import ./src/calls
 import ./src/clock
 import ./src/input
+import ./src/months
 import ./src/obligations
 import ./src/reports
 import ./src/rubrics
 import ./src/scoring
 import ./src/sequences
+import ./src/summaries
 
 // Returns a scorecard for each person, in the order in which they first held the call. A queue has
 // none.
@@ -72,3 +74,13 @@ pub type Report = reports.Report
 pub type AgentReport = reports.AgentReport
 pub type Loss = reports.Loss
 pub type Entry = reports.Entry
+
+// Summaries
+pub type Summary = summaries.Summary
+pub type AgentSummary = summaries.AgentSummary
+pub type AgentLoss = summaries.AgentLoss
+pub type RuleTotal = summaries.RuleTotal
+pub type CallMoments = summaries.CallMoments
+pub type Forfeit = summaries.Forfeit
+pub type MinCalls = summaries.MinCalls
+pub type SummaryProblem = months.Problem

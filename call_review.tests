@@ -14,3 +14,14 @@ test "a refusal reaches the caller" {
   misspelled = read_call(call_file.replace("address_changed", "adress_changed"))
   expect review(read_rubric(rubric_file), misspelled) fails UnknownTag { .. }
 }
+
+test "a summary is offered as values, text and JSON" {
+  rubric = read_rubric(rubric_file)
+  first = read_call(call_file)
+  second = read_call(call_file.replace("C-1042", "C-1043"))
+  summary = Summary(rubric, [first, second], min_calls: 3)
+  expect summary.agents.map(shown => shown.earned) == [40, 120, 0]
+  expect summary.to_text().contains("Bo: 92%, Too few calls (120 of 130 points, 2 scored calls)")
+  expect json.parse(summary.to_json()).at("calls").int() == 2
+  expect Summary(rubric, [first, first]) fails SummaryProblem.repeated_call("C-1042")
+}

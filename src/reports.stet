@@ -273,8 +273,16 @@ pub fn Report.to_text(self) -> Text {
 
   var lines: List<Text> = ["Call {@call}, scored against {@rubric}"]
   lines.append(@agents.flat_map(agent => agent.lines()))
+  safe_text(lines)
+}
 
-  // A line break or an escape in a name could otherwise forge a line of the report.
+// A line break or an escape in a name could otherwise forge a line of the report.
+pub fn safe_text(lines: [Text]) -> Text {
+  proved require lines.size > 0
+  spec printed = result.parts('\n')
+  claim printed.size == lines.size + 1 and printed[lines.size].size == 0
+  claim every i, line in lines { printed[i] == printf.replace_control_chars(line).bytes }
+
   safe = lines.map(line => printf.replace_control_chars(line))
   proof splits_back(safe)
   "{safe.join("\n")}\n"
@@ -304,7 +312,6 @@ fn AgentReport.headline(self) -> Text {
   "{@agent}: {score}%, {@band} ({@earned} of {@possible} {unit})"
 }
 
-// A moment names its agent only if that's someone other than `owner`.
 fn Loss.lines(self, owner: Str) -> List<Text> {
   claim result.size == 1 + @moments.size
   claim result[0].starts_with("  Lost {@points} on {@rule}")
@@ -312,12 +319,14 @@ fn Loss.lines(self, owner: Str) -> List<Text> {
 
   failure = if @automatic_failure { ", an automatic failure" } else { "" }
   var lines: List<Text> = ["  Lost {@points} on {@rule}{failure}: {@title}"]
-  for moment in @moments {
-    who = if moment.agent == owner { "" } else { " ({moment.agent})" }
-    lines.push("  {moment.at.pad_start(7)}  {moment.tag}{who} {moment.note}")
-  }
-
+  for moment in @moments { lines.push(moment.line("  ", owner)) }
   lines
+}
+
+// A moment names its agent only if that's someone other than `owner`.
+pub fn Entry.line(self, indent: Str, owner: Str) -> Text {
+  who = if @agent == owner { "" } else { " ({@agent})" }
+  "{indent}{@at.pad_start(7)}  {@tag}{who} {@note}"
 }
 
 // After its indent, the line has all of the moment and nothing else.

@@ -1,5 +1,8 @@
 // Each person's score over many calls, and what the whole team lost.
+part summary_text
+
 import format { Flat }
+import json { Json }
 import ./calls { Call }
 import ./cards { Card }
 import ./months { Problem }
@@ -43,6 +46,10 @@ pub data CallMoments { call: Text, moments: List<Entry> }
 
 // What a person had earned in a call that they failed automatically.
 pub data Forfeit { call: Text, points: Points }
+
+pub Summary is Json
+pub AgentSummary is Json { writes_null = true }
+pub RuleTotal is Json { skip is_never }
 
 // The calls can be in any order.
 pub fn Summary.new(rubric: Rubric, calls: [Call], min_calls: MinCalls = 1) -> Summary

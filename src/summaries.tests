@@ -11,7 +11,7 @@ fn rubric(tell_points: Points = 20) -> Rubric {
       samples.rule("rude", :forbidden, 5),
       samples.rule("slang", :forbidden, 0),
       Rule { ..samples.rule("pin", :forbidden, 0), is_automatic_failure: true },
-    ],
+    ].map(rule => Rule { ..rule, title: "Rule {rule.id}" }),
     [Band { name: "Low", from: 0 }, Band { name: "High", from: 67 }],
   )
 }
@@ -106,6 +106,53 @@ test "the team's loss on a rule can be too large, though nobody's own totals are
   calls = samples.month(["A: 1 tell, 5 >Bo, 6 tell, 7 fee"])
   expect Summary(rubric(half), calls).team[0].points == half * 2
   expect Summary(rubric(half + 1), calls) fails :too_many_points
+}
+
+test "a noun after 1 is singular, and a `never` rule doesn't say how often it arose" {
+  calls = samples.month(["A: 1 tell, 5 >Bo, 6 slang"])
+  expect Summary(rubric(1), calls).to_text() == """
+    1 call, scored against Sample
+
+    Ann: 0%, Low (0 of 1 point, 1 scored call)
+      Lost 1 on tell, in 1 of 1 call: Rule tell
+        Call A
+           0:01  tell needed verify first
+
+    Bo: Not scored (no points were possible)
+      Lost 0 on slang, in 1 call: Rule slang
+        Call A
+           0:06  slang is never allowed
+
+    Team
+      Lost 1 on tell, in 1 of 1 scorecard: Rule tell
+      Lost 0 on slang, in 1 scorecard: Rule slang
+
+    """
+  text = summary(["A: 1 rude", "B: 1 rude"]).to_text()
+  expect text.contains("rude, in 2 calls:") and text.contains("rude, in 2 scorecards:")
+}
+
+test "a name or an id can't add a line to the text" {
+  lines = summary(["A\nTeam: 5 >Bo\u{1b}, 6 fee, 7 terms, 8 pin"]).to_text().lines()
+  expect lines.has("Bo\u{fffd}: 0%, Automatic failure (0 of 10 points, 1 scored call)")
+  expect lines.has("    Call A\u{fffd}Team")
+  expect lines.has("  Forfeited 10 in call A\u{fffd}Team, for an automatic failure")
+}
+
+test "the JSON has null for no score, and no mark for a `never` rule" {
+  expected = `
+    {"rubric": "Sample", "calls": 1, "agents": [
+      {"agent": "Ann", "score": null, "band": "Not scored", "automatic_failure": false,
+       "earned": 0, "possible": 0, "scored_calls": 0, "met": [], "lost": [
+        {"rule": "slang", "title": "Rule slang", "points": 0, "automatic_failure": false,
+         "broken": 1, "arose": 1, "calls": [{"call": "A", "moments": [
+          {"at": "0:01", "agent": "Ann", "tag": "slang", "note": "is never allowed"}]}]}],
+       "forfeited": []}],
+     "team": [
+      {"rule": "slang", "title": "Rule slang", "points": 0, "automatic_failure": false,
+       "broken": 1, "arose": 1}]}
+    `
+  expect summary(["A: 1 slang"]).to_json() == "{json.pretty(expected)}\n"
 }
 
 expect summary([]).agents.is_empty()
