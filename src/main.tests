@@ -149,6 +149,7 @@ const retail = `
    "bands": [{"name": "Meets", "from": 75}, {"name": "Needs coaching", "from": 0}],
    "tags": ["greeting", "recording_notice", "transfer_agreed", "complaint_made", "complaint_logged",
      "balance_disclosed", "identity_verified", "address_changed", "pin_requested",
+     "fee_quoted", "fee_terms_read",
      "overdraft_enrolled", "overdraft_terms_read", "consent_given", "consent_withdrawn"]}
   `
 
@@ -359,4 +360,268 @@ test "a reader that goes away ends the tool with 141" with scenarios {
     process.close_output()
     expect process.wait_for_exit(1m) == 141
   })
+}
+
+// Summaries
+const short_greeting: Text = greeting.replace(" within 15 seconds", "")
+const short_complaint: Text = complaint.replace(" before the call ends", "")
+
+const short_address: Text =
+  address.replace(" identity yourself", "").replace(`"within": "5:00",`, "")
+
+const fee_terms = `
+  {"id": "fee-terms", "title": "Read the terms of a fee", "points": 15, "kind": "after",
+   "when": ["fee_quoted"], "steps": ["fee_terms_read"], "within": "1:00"}
+  `
+
+// The calls are in files named 1, 2 and so on.
+fn expect_summary(rules: [Text], month: [Text], expected: CommandResult, options: Str = "") {
+  with_tool(() => {
+    write_file("rubric", retail.replace("RULES", rules.join(", ")))
+    var command = "{options} --summary rubric"
+    for i, call in month {
+      write_file("{i + 1}", call)
+      command += " {i + 1}"
+    }
+
+    expect run_command(command.trim()) == expected
+  })
+}
+
+test "a summary totals points, and traces each loss to its call" with scenarios {
+  month: List<Text> = [
+    `
+      {"id": "C-9", "length": "3:00",
+       "agents": [{"from": "0:00", "name": "Bo"}, {"from": "1:00", "name": "Ann"}],
+       "tags": [{"at": "0:04", "tag": "greeting"}, {"at": "0:40", "tag": "fee_quoted"},
+         {"at": "1:05", "tag": "greeting"}, {"at": "1:50", "tag": "fee_terms_read"},
+         {"at": "2:00", "tag": "balance_disclosed"}]}
+      `,
+    `
+      {"id": "C-2", "length": "2:00",
+       "agents": [{"from": "0:00", "name": "Ann"}],
+       "tags": [{"at": "0:03", "tag": "greeting"}, {"at": "0:10", "tag": "identity_verified"},
+         {"at": "0:30", "tag": "balance_disclosed"}, {"at": "0:50", "tag": "fee_quoted"},
+         {"at": "1:10", "tag": "fee_terms_read"}]}
+      `,
+    `
+      {"id": "C-10", "length": "2:00",
+       "agents": [{"from": "0:00", "name": "Ann"}],
+       "tags": [{"at": "0:05", "tag": "greeting"}, {"at": "0:20", "tag": "fee_quoted"},
+         {"at": "0:35", "tag": "balance_disclosed"}, {"at": "0:40", "tag": "balance_disclosed"},
+         {"at": "0:50", "tag": "identity_verified"}]}
+      `,
+    `
+      {"id": "C-3", "length": "0:40",
+       "agents": [{"from": "0:00", "name": "Bo"}],
+       "tags": [{"at": "0:02", "tag": "greeting"}]}
+      `,
+  ]
+
+  expected = """
+    4 calls, scored against Retail
+
+    Ann: 44%, Needs coaching (60 of 135 points, 3 scored calls)
+      Met: greeting
+      Lost 60 on identity, in 2 of 3 calls: Verify identity before a disclosure
+        Call C-10
+           0:35  balance_disclosed needed identity_verified first
+           0:50  identity_verified came too late
+           0:40  balance_disclosed needed identity_verified first
+           0:50  identity_verified came too late
+        Call C-9
+           2:00  balance_disclosed needed identity_verified first
+      Lost 15 on fee-terms, in 1 of 2 calls: Read the terms of a fee
+        Call C-10
+           0:20  fee_quoted needed fee_terms_read by 1:20
+
+    Bo: 40%, Needs coaching (10 of 25 points, 2 scored calls)
+      Met: greeting
+      Lost 15 on fee-terms, in 1 of 1 call: Read the terms of a fee
+        Call C-9
+           0:40  fee_quoted needed fee_terms_read by 1:40
+           1:50  fee_terms_read (Ann) came too late
+
+    Team
+      Lost 60 on identity, in 2 of 3 scorecards: Verify identity before a disclosure
+      Lost 30 on fee-terms, in 2 of 3 scorecards: Read the terms of a fee
+
+    """
+  expect_summary([short_greeting, fee_terms, identity], month, CommandResult { stdout: expected })
+}
+
+test "an automatic failure forfeits its call, and sets the band for the month" with scenarios {
+  month: List<Text> = [
+    `
+      {"id": "C-1", "length": "1:00",
+       "agents": [{"from": "0:00", "name": "Ann"}],
+       "tags": [{"at": "0:03", "tag": "greeting"}, {"at": "0:10", "tag": "identity_verified"},
+         {"at": "0:30", "tag": "balance_disclosed"}]}
+      `,
+    `
+      {"id": "C-2", "length": "1:00",
+       "agents": [{"from": "0:00", "name": "Ann"}],
+       "tags": [{"at": "0:03", "tag": "greeting"}, {"at": "0:10", "tag": "identity_verified"},
+         {"at": "0:30", "tag": "balance_disclosed"}, {"at": "0:45", "tag": "address_changed"}]}
+      `,
+    `
+      {"id": "C-3", "length": "2:00",
+       "agents": [{"from": "0:00", "name": "Ann"}, {"from": "1:00", "name": "Bo"}],
+       "tags": [{"at": "0:03", "tag": "greeting"}, {"at": "0:10", "tag": "identity_verified"},
+         {"at": "0:30", "tag": "balance_disclosed"}, {"at": "0:40", "tag": "pin_requested"},
+         {"at": "1:30", "tag": "address_changed"}]}
+      `,
+    `
+      {"id": "C-4", "length": "1:00",
+       "agents": [{"from": "0:00", "name": "Ann"}],
+       "tags": [{"at": "0:20", "tag": "greeting"}, {"at": "0:25", "tag": "identity_verified"},
+         {"at": "0:30", "tag": "balance_disclosed"}]}
+      `,
+  ]
+
+  expected = """
+    4 calls, scored against Retail
+
+    Ann: 76%, Automatic failure (130 of 170 points, 4 scored calls)
+      Met: identity, address
+      Lost 0 on pin, an automatic failure, in 1 call: Never ask for a PIN
+        Call C-3
+           0:40  pin_requested is never allowed
+      Lost 5 on greeting, in 1 of 4 calls: Greet the customer
+        Call C-4
+           0:00  picked_up needed greeting by 0:15
+           0:20  greeting came too late
+      Forfeited 35 in call C-3, for an automatic failure
+
+    Bo: 0%, Automatic failure (0 of 35 points, 1 scored call)
+      Lost 30 on address, an automatic failure, in 1 of 1 call: Verify before changing an address
+        Call C-3
+           1:30  address_changed needed identity_verified first
+           0:10  identity_verified (Ann) came before the transfer at 1:00
+      Lost 5 on greeting, in 1 of 1 call: Greet the customer
+        Call C-3
+           1:00  picked_up needed greeting by 1:15
+           0:03  greeting (Ann) came too early
+
+    Team
+      Lost 30 on address, an automatic failure, in 1 of 2 scorecards: Verify before changing an address
+      Lost 0 on pin, an automatic failure, in 1 scorecard: Never ask for a PIN
+      Lost 10 on greeting, in 2 of 5 scorecards: Greet the customer
+
+    """
+  expect_summary([short_greeting, identity, pin, short_address], month, CommandResult {
+    stdout: expected,
+  })
+}
+
+test "--min-calls counts only scored calls, and queues aren't listed" with scenarios {
+  month: List<Text> = [
+    `
+      {"id": "C-1", "length": "3:00",
+       "agents": [{"from": "0:00", "name": "Menu", "queue": true},
+         {"from": "0:30", "name": "Ann"}, {"from": "1:00", "name": "Bo"},
+         {"from": "2:00", "name": "Ann"}],
+       "tags": [{"at": "0:20", "tag": "identity_verified"},
+         {"at": "0:40", "tag": "balance_disclosed"}, {"at": "1:30", "tag": "balance_disclosed"},
+         {"at": "2:30", "tag": "balance_disclosed"}]}
+      `,
+    `
+      {"id": "C-2", "length": "2:00",
+       "agents": [{"from": "0:00", "name": "Bo"}, {"from": "1:00", "name": "Queue", "queue": true}],
+       "tags": [{"at": "0:30", "tag": "complaint_made"}]}
+      `,
+    `
+      {"id": "C-3", "length": "1:00",
+       "agents": [{"from": "0:00", "name": "Menu", "queue": true}],
+       "tags": [{"at": "0:10", "tag": "balance_disclosed"}]}
+      `,
+    `
+      {"id": "C-4", "length": "2:00",
+       "agents": [{"from": "0:00", "name": "Di"}, {"from": "0:30", "name": "Ann"},
+         {"from": "1:00", "name": "Cy"}],
+       "tags": [{"at": "1:20", "tag": "pin_requested"}]}
+      `,
+  ]
+
+  expected = """
+    4 calls, scored against Retail
+
+    Ann: 100%, Too few calls (30 of 30 points, 1 scored call)
+      Met: identity
+
+    Bo: 75%, Meets (30 of 40 points, 2 scored calls)
+      Met: identity
+      Lost 10 on complaint, in 1 of 1 call: Log a complaint
+        Call C-2
+           0:30  complaint_made needed complaint_logged by 2:00
+
+    Cy: 0%, Automatic failure (0 of 0 points, 1 scored call)
+      Lost 0 on pin, an automatic failure, in 1 call: Never ask for a PIN
+        Call C-4
+           1:20  pin_requested is never allowed
+
+    Di: Not scored (no points were possible)
+
+    Team
+      Lost 0 on pin, an automatic failure, in 1 scorecard: Never ask for a PIN
+      Lost 10 on complaint, in 1 of 1 scorecard: Log a complaint
+
+    """
+  expect_summary(
+    [identity, short_complaint, pin],
+    month,
+    CommandResult { stdout: expected },
+    "--min-calls 2",
+  )
+}
+
+test "--json prints the summary" with scenarios {
+  month: List<Text> = [
+    `
+      {"id": "C-2", "length": "2:00",
+       "agents": [{"from": "0:00", "name": "Ann"}, {"from": "1:30", "name": "Bo"}],
+       "tags": [{"at": "0:10", "tag": "identity_verified"},
+         {"at": "0:30", "tag": "balance_disclosed"}, {"at": "0:40", "tag": "pin_requested"}]}
+      `,
+    `
+      {"id": "C-1", "length": "1:00",
+       "agents": [{"from": "0:00", "name": "Ann"}],
+       "tags": [{"at": "0:30", "tag": "balance_disclosed"}]}
+      `,
+    `
+      {"id": "C-3", "length": "1:00",
+       "agents": [{"from": "0:00", "name": "Cy"}],
+       "tags": [{"at": "0:10", "tag": "identity_verified"},
+         {"at": "0:30", "tag": "balance_disclosed"}]}
+      `,
+  ]
+
+  expected = `
+    {"rubric": "Retail", "calls": 3, "agents": [
+      {"agent": "Ann", "score": 0, "band": "Automatic failure", "automatic_failure": true,
+       "earned": 0, "possible": 60, "scored_calls": 2, "met": [], "lost": [
+        {"rule": "pin", "title": "Never ask for a PIN", "points": 0, "automatic_failure": true,
+         "broken": 1, "arose": 1, "calls": [{"call": "C-2", "moments": [
+          {"at": "0:40", "agent": "Ann", "tag": "pin_requested", "note": "is never allowed"}]}]},
+        {"rule": "identity", "title": "Verify identity before a disclosure", "points": 30,
+         "automatic_failure": false, "broken": 1, "arose": 2, "calls": [{"call": "C-1", "moments": [
+          {"at": "0:30", "agent": "Ann", "tag": "balance_disclosed",
+           "note": "needed identity_verified first"}]}]}],
+       "forfeited": [{"call": "C-2", "points": 30}]},
+      {"agent": "Bo", "score": null, "band": "Not scored", "automatic_failure": false,
+       "earned": 0, "possible": 0, "scored_calls": 0, "met": [], "lost": [], "forfeited": []},
+      {"agent": "Cy", "score": 100, "band": "Meets", "automatic_failure": false, "earned": 30,
+       "possible": 30, "scored_calls": 1, "met": ["identity"], "lost": [], "forfeited": []}],
+     "team": [
+      {"rule": "pin", "title": "Never ask for a PIN", "points": 0, "automatic_failure": true,
+       "broken": 1, "arose": 1},
+      {"rule": "identity", "title": "Verify identity before a disclosure", "points": 30,
+       "automatic_failure": false, "broken": 1, "arose": 3}]}
+    `
+  expect_summary(
+    [identity, pin],
+    month,
+    CommandResult { stdout: "{json.pretty(expected)}\n" },
+    "--json",
+  )
 }
