@@ -625,3 +625,116 @@ test "--json prints the summary" with scenarios {
     "--json",
   )
 }
+
+// A call of a minute in which the agent greets, checks and discloses in time.
+fn good_call(id: Str, agents: Str = `{"from": "0:00", "name": "Ann"}`) -> Text {
+  call = `
+    {"id": "ID", "length": "1:00", "agents": [AGENTS],
+     "tags": [{"at": "0:03", "tag": "greeting"}, {"at": "0:10", "tag": "identity_verified"},
+       {"at": "0:30", "tag": "balance_disclosed"}]}
+    `
+  call.replace("ID", id).replace("AGENTS", agents)
+}
+
+test "a summary of one good call says that nothing was lost" with scenarios {
+  expected = """
+    1 call, scored against Retail
+
+    Ann: 100%, Meets (35 of 35 points, 1 scored call)
+      Met: greeting, identity
+
+    Team
+      Nothing lost
+
+    """
+  expect_summary([greeting, identity], [good_call("C-1")], CommandResult { stdout: expected })
+}
+
+test "two calls with one id are refused" with scenarios {
+  month = [good_call("C-77"), good_call("C-2"), good_call("C-77").replace("Ann", "Cy")]
+  expect_summary([greeting, identity], month, failure(1, "two calls have the id C-77"))
+}
+
+test "a name that's a queue's in one call and a person's in another is refused" with scenarios {
+  month = [
+    good_call(
+      "C-1",
+      `{"from": "0:00", "name": "Lobby", "queue": true}, {"from": "0:02", "name": "Ann"}`,
+    ),
+    good_call("C-2", `{"from": "0:00", "name": "Lobby"}, {"from": "0:02", "name": "Bo"}`),
+  ]
+
+  message = "Lobby is the name of a queue in call C-1 and of a person in call C-2"
+  expect_summary([greeting, identity], month, failure(1, message))
+}
+
+test "totals that are too large are refused" with scenarios {
+  huge = identity.replace(`"points": 30`, `"points": 5000000000000000000`)
+  month = [good_call("C-1"), good_call("C-2")]
+  expect_summary([huge], month, failure(1, "the calls' points are too many to add up"))
+}
+
+fn failures(exit_code: Int, messages: [Str]) -> CommandResult {
+  CommandResult { exit_code, stderr: messages.map(message => "call-review: {message}\n").join("") }
+}
+
+test "every refused call is named, and a repeated id isn't looked for" with scenarios {
+  month = [
+    good_call("C-1").replace("greeting", "greting"),
+    good_call("C-2"),
+    good_call("C-3").replace("0:03", "1:30"),
+    good_call("C-2"),
+    good_call("C-5").replace("greeting", `a\nb`),
+  ]
+
+  expected = failures(1, [
+    "1: greting at 0:03 isn't one of the rubric's tags",
+    "3: greeting at 1:30 is after the end of the call",
+    `5: a\x0ab at 0:03 isn't one of the rubric's tags`,
+  ])
+  expect_summary([greeting, identity], month, expected)
+}
+
+test "a call that can't be read makes the exit code 2, wherever it comes" with scenarios {
+  missing = "x: no such file or folder"
+  refused = "bad: two agents take the call at 0:00"
+  with_tool(() => {
+    write_file("bad", call_file.replace("2:30", "0:00"))
+    expect run_command("--summary rubric x call bad") == failures(2, [missing, refused])
+    expect run_command("--summary --json rubric bad call x") == failures(2, [refused, missing])
+  })
+}
+
+test "a summary reports a bad rubric as a report does, and then any bad calls" with scenarios {
+  with_tool(() => {
+    write_file("bad", rubric_file.replace(`["pin_requested"]`, `["pin"]`))
+    expect run_command("--summary bad call") == run_command("bad call")
+    expect run_command("--summary x call") == run_command("x call")
+    expect run_command("--summary bad call x") == failures(2, [
+      "bad: rule pin: pin isn't one of the rubric's tags",
+      "x: no such file or folder",
+    ])
+  })
+}
+
+test "--min-calls takes a whole number from 1, and only with --summary" with scenarios {
+  with_tool(() => {
+    for count in ["0", "-1", "1.5", "two"] {
+      refusal = run_command("--summary --min-calls {count} rubric call")
+      expect refusal.exit_code == 2 and refusal.stdout == ""
+    }
+
+    expect run_command("--summary --min-calls 1 rubric call")
+      == run_command("--summary rubric call")
+    expect run_command("--min-calls 1 rubric call")
+      == failure(2, "--min-calls needs --summary (see --help)")
+  })
+}
+
+test "a summary needs a call, and a report takes only one" with scenarios {
+  with_tool(() => {
+    expect run_command("--summary rubric").exit_code == 2
+    expect run_command("rubric call call")
+      == failure(2, "too many arguments for RUBRIC CALL: expected 2 (see --help)")
+  })
+}
