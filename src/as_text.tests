@@ -5,6 +5,7 @@ import random
 import ./model { Second, time }
 import ./reports { AgentReport }
 import ./rubrics { Rule }
+import ./summaries { AgentSummary, RuleTotal, Summary }
 
 fn field(name: Str, value: Str) -> Text { "\"{name}\": {value}" }
 fn text_field(name: Str, value: Str) -> Text { field(name, json.quote(value)) }
@@ -126,4 +127,53 @@ pub fn section(shown: AgentReport) -> Text {
   }
 
   text
+}
+
+fn plural(count: Int) -> Str {
+  if count == 1 { "" } else { "s" }
+}
+
+fn total_line(total: RuleTotal, noun: Str) -> Text {
+  var text = "  Lost {total.points} on {total.rule}, "
+  if total.automatic_failure { text += "an automatic failure, " }
+  text += "in "
+  if not total.is_never { text += "{total.broken} of " }
+  text + "{total.arose} {noun}{plural(total.arose)}: {total.title}\n"
+}
+
+fn summary_section(shown: AgentSummary) -> Text {
+  var text = "\n{shown.agent}: "
+  if shown.score is some(score) {
+    text += "{score}%, {shown.band} ({shown.earned} of {shown.possible} point"
+    text += "{plural(shown.possible)}, {shown.scored_calls} scored call{plural(shown.scored_calls)})\n"
+  } else {
+    text += "Not scored (no points were possible)\n"
+  }
+
+  if shown.met.size > 0 { text += "  Met: {shown.met.join(", ")}\n" }
+  for lost in shown.lost {
+    text += total_line(lost.total.value, "call")
+    for call in lost.calls {
+      text += "    Call {call.call}\n"
+      for moment in call.moments {
+        text += "       {moment.at}  {moment.tag} "
+        if moment.agent != shown.agent { text += "({moment.agent}) " }
+        text += "{moment.note}\n"
+      }
+    }
+  }
+
+  for forfeit in shown.forfeited {
+    text += "  Forfeited {forfeit.points} in call {forfeit.call}, for an automatic failure\n"
+  }
+
+  text
+}
+
+pub fn summary(shown: Summary) -> Text {
+  var text = "{shown.calls} call{plural(shown.calls)}, scored against {shown.rubric}\n"
+  for agent in shown.agents { text += summary_section(agent) }
+  text += "\nTeam\n"
+  for total in shown.team { text += total_line(total, "scorecard") }
+  if shown.team.is_empty() { text + "  Nothing lost\n" } else { text }
 }

@@ -4,6 +4,7 @@ import random
 import server/scenarios { CommandResult, run_command, start_command, write_file }
 import ./as_text
 import ./model
+import ./summary_model
 
 const rubric_file: [u8] = embed "../examples/rubric.json"
 const call_file: [u8] = embed "../examples/call.json"
@@ -736,5 +737,25 @@ test "a summary needs a call, and a report takes only one" with scenarios {
     expect run_command("--summary rubric").exit_code == 2
     expect run_command("rubric call call")
       == failure(2, "too many arguments for RUBRIC CALL: expected 2 (see --help)")
+  })
+}
+
+test "random files in any order get the model's summary" (seed: u64) with scenarios {
+  var rng = random.new(seed)
+  rules = model.random_rules(edit rng)
+  month = summary_model.random_month(edit rng)
+  min_calls = 1 + rng.below(4)
+  expected = summary_model.model_summary("Random", rules, month, min_calls)
+  var ids = month.map(call => call.id)
+  rng.shuffle(edit ids)
+  command = "--summary --min-calls {min_calls} rubric {ids.join(" ")}"
+  with_tool(() => {
+    write_file("rubric", as_text.rubric_json("Random", rules, edit rng))
+    for call in month {
+      write_file(call.id, as_text.call_json(call.id, call.seconds, edit rng))
+    }
+
+    expect run_command(command) == CommandResult { stdout: as_text.summary(expected) }
+    expect run_command("--json {command}") == CommandResult { stdout: expected.to_json() }
   })
 }

@@ -67,7 +67,7 @@ pub fn is_transfer(seconds: [Second], at: Int) -> Bool {
   0 < at < seconds.size and seconds[at].agent != seconds[at - 1].agent
 }
 
-pub fn shuffled_call(seconds: [Second], edit rng: random.Rng) -> Call {
+pub fn shuffled_call(seconds: [Second], edit rng: random.Rng, id: Str = "") -> Call {
   var legs = List<Leg>(), tags = List<Tag>()
   for at, second in seconds {
     if at == 0 or is_transfer(seconds, at) {
@@ -79,7 +79,7 @@ pub fn shuffled_call(seconds: [Second], edit rng: random.Rng) -> Call {
 
   rng.shuffle(edit legs)
   rng.shuffle(edit tags)
-  Call("", seconds.size - 1, legs, tags)
+  Call(id, seconds.size - 1, legs, tags)
 }
 
 // Walks back in time from the trigger, and ticks off the steps from the last to the first.
