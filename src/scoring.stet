@@ -72,9 +72,15 @@ pub fn review(rubric: Rubric, call: Call) -> List<Scorecard> {
 
 // This is the only way that a review can fail.
 pub fn check_tags(rubric: Rubric, call: Call) fails UnknownTag {
+  claim succeeds == are_tags_listed(rubric, call)
+
   for name, times in call.times {
     if not rubric.tags.has(name) { fail UnknownTag { tag: Tag { at: times[0], name } } }
   }
+}
+
+pub spec fn are_tags_listed(rubric: Rubric, call: Call) -> Bool {
+  every name, _ in call.times { rubric.tags.has(name) }
 }
 
 pub spec fn is_right_card(card: Scorecard, rubric: Rubric, call: Call) -> Bool {
