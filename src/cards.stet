@@ -1,7 +1,10 @@
 // Takes each call's report apart into scorecards, in the form that a summary adds up.
 import ./calls { Call }
+import ./meaning
 import ./reports { AgentReport, Entry, Report }
 import ./rubrics { Points, Rubric, Rule }
+import ./scoring
+import ./summary_meaning { earned_in, failed_in, forfeited_in, held_by }
 
 // One person in one call.
 pub data Card {
@@ -18,9 +21,51 @@ pub fn Card.is_scored(self) -> Bool { @possible > 0 or @has_failed }
 pub fn Card.broke(self, rule: Rule) -> Bool { @lost.has(rule.id) }
 pub fn Card.answered_for(self, rule: Rule) -> Bool { @met.has(rule.id) or @broke(rule) }
 
-fn card(call: Str, shown: AgentReport) -> Card {
-  Card {
-    call,
+pub spec fn Card.has_points_of(self, agent: Str, rules: [Rule], call: Call) -> Bool {
+  @call == call.id
+    and @earned == earned_in(call, agent, rules)
+    and @forfeited == forfeited_in(call, agent, rules)
+    and @possible == scoring.possible_for(agent, rules, call)
+    and @has_failed == failed_in(call, agent, rules)
+    and @earned <= @possible
+}
+
+pub spec fn Card.is_right_about(self, rule: Rule, agent: Str, call: Call) -> Bool {
+  @answered_for(rule) == meaning.arose_for(rule, agent, call)
+    and @broke(rule) == meaning.is_broken_by(rule, agent, call)
+    and if @lost.get(rule.id) is some(moments) {
+      reports.are_right_moments(moments, rule, agent, call)
+    } else {
+      true
+    }
+}
+
+pub spec fn Card.is_right(self, agent: Str, rules: [Rule], call: Call) -> Bool {
+  opaque
+
+  @has_points_of(agent, rules, call) and every rule in rules { @is_right_about(rule, agent, call) }
+}
+
+// There's one card for each of the calls, in the same order.
+pub spec fn are_right(own: [Card], agent: Str, rules: [Rule], held: [Call]) -> Bool {
+  own.size == held.size and every i, card in own { card.is_right(agent, rules, held[i]) }
+}
+
+// Only the claims read `rubric`.
+fn card(shown: AgentReport, rubric: Rubric, call: Call) -> Card {
+  proved require reports.has_right_score(shown, rubric, call)
+  proved require reports.has_right_rules(shown, rubric, call)
+  proved require every lost in shown.lost {
+    any rule in rubric.rules {
+      reports.is_about(lost, rule)
+        and reports.are_right_moments(lost.moments, rule, shown.agent, call)
+    }
+  }
+
+  claim result.is_right(shown.agent, rubric.rules, call)
+
+  made = Card {
+    call: call.id,
     earned: if shown.automatic_failure { 0 } else { shown.earned },
     forfeited: if shown.automatic_failure { shown.earned } else { 0 },
     possible: shown.possible,
@@ -28,17 +73,103 @@ fn card(call: Str, shown: AgentReport) -> Card {
     met: Set.of(shown.met),
     lost: Map.of(shown.lost, lost => (lost.rule, lost.moments)),
   }
+
+  prove made.has_points_of(shown.agent, rubric.rules, call)
+  prove every rule in rubric.rules { made.is_right_about(rule, shown.agent, call) } by {
+    lists_by_id(shown, rubric, call, rule)
+  }
+
+  made
 }
 
-// Returns each person's cards, in the order of the calls. Their tags have been checked.
-pub fn by_person(rubric: Rubric, calls: [Call]) -> Map<Text, List<Card>> {
-  var cards = Map<Text, List<Card>>()
-  for call in calls {
-    report = Report(rubric, call) catch _ { panic("the rubric lists the call's tags") }
-    for shown in report.agents {
-      cards.get_or_insert(shown.agent, []).push(card(call.id, shown))
+// No two rules have one id, so a report's ids say which rules were met and lost.
+proof fn lists_by_id(shown: AgentReport, rubric: Rubric, call: Call, rule: Rule) {
+  require reports.has_right_rules(shown, rubric, call), rubric.rules.has(rule)
+
+  spec arose = meaning.arose_for(rule, shown.agent, call)
+  spec is_broken = meaning.is_broken_by(rule, shown.agent, call)
+  claim shown.met.has(rule.id) == (arose and not is_broken)
+  claim (any lost in shown.lost { lost.rule == rule.id }) == is_broken
+  claim arose or not is_broken
+
+  arisen = rubric.rules.filter(other => meaning.arose_for(other, shown.agent, call))
+  broken = arisen.filter(other => meaning.is_broken_by(other, shown.agent, call))
+  prove arose or not is_broken
+  prove shown.lost.map(lost => lost.rule) == broken.map(other => other.id)
+  picks_by_id(
+    rubric.rules,
+    other => meaning.arose_for(other, shown.agent, call),
+    other => meaning.is_broken_by(other, shown.agent, call),
+    rule,
+  )
+  picks_by_id(
+    rubric.rules,
+    other => meaning.arose_for(other, shown.agent, call),
+    other => not meaning.is_broken_by(other, shown.agent, call),
+    rule,
+  )
+}
+
+proof fn picks_by_id(rules: [Rule], first: fn(Rule) -> Bool, second: fn(Rule) -> Bool, rule: Rule) {
+  require rules.all_distinct(other => other.id), rules.has(rule)
+  claim rules.filter(first).filter(second).map(other => other.id).has(rule.id)
+    == (first(rule) and second(rule))
+}
+
+// Returns each person's card, by their name.
+fn of_call(rubric: Rubric, call: Call) -> Map<Text, Card> {
+  proved require scoring.are_tags_listed(rubric, call)
+  claim every agent: Text { result.has(agent) == call.is_person(agent) }
+  claim every agent, found in result { found.is_right(agent, rubric.rules, call) }
+
+  report = Report(rubric, call) catch _ { panic("the rubric lists the call's tags") }
+  Map.of(report.agents, shown => (shown.agent, card(shown, rubric, call)))
+}
+
+pub spec fn are_split(cards: Map<Text, List<Card>>, rules: [Rule], month: [Call]) -> Bool {
+  every agent: Text {
+    if cards.get(agent) is some(own) {
+      own.size > 0 and are_right(own, agent, rules, held_by(agent, month))
+    } else {
+      held_by(agent, month).size == 0
     }
+  }
+}
+
+// Returns each person's cards, in the order of the calls.
+pub fn by_person(rubric: Rubric, calls: [Call]) -> Map<Text, List<Card>> {
+  proved require every call in calls { scoring.are_tags_listed(rubric, call) }
+  claim are_split(result, rubric.rules, calls)
+
+  var cards = Map<Text, List<Card>>()
+  for i, call in calls {
+    invariant are_split(cards, rubric.rules, calls[..i])
+
+    prove every agent: Text {
+      identical(
+        held_by(agent, calls[..i + 1]),
+        if call.is_person(agent) {
+          held_by(agent, calls[..i]) + [call]
+        } else {
+          held_by(agent, calls[..i])
+        },
+      )
+    }
+
+    add_each(edit cards, of_call(rubric, call))
   }
 
   cards
+}
+
+fn add_each(edit cards: Map<Text, List<Card>>, added: Map<Text, Card>) {
+  claim every agent: Text {
+    if added.get(agent) is some(last) {
+      cards.get(agent) is some(own) and identical(own, ((old cards).get(agent) else []) + [last])
+    } else {
+      identical(cards.get(agent), (old cards).get(agent))
+    }
+  }
+
+  for agent, last in added { cards.get_or_insert(agent, []).push(last) }
 }

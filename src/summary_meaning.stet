@@ -1,0 +1,142 @@
+// What a summary has to say, in terms of what happened in each call. None of it runs.
+import ./calls { Call }
+import ./meaning { arose_for, is_broken_by }
+import ./reports
+import ./rubrics { Rubric, Rule }
+import ./scoring { earned_by, possible_for }
+import ./summaries { AgentLoss, AgentSummary, RuleTotal }
+
+// The calls that are this person's, however many turns they had in each.
+pub spec fn held_by(agent: Str, month: [Call]) -> [Call] {
+  month.filter(call => call.is_person(agent))
+}
+
+pub spec fn failed_in(call: Call, agent: Str, rules: [Rule]) -> Bool {
+  any rule in rules {
+    rule.is_automatic_failure and is_broken_by(rule, agent, call)
+  }
+}
+
+pub spec fn earned_in(call: Call, agent: Str, rules: [Rule]) -> Int {
+  if failed_in(call, agent, rules) { 0 } else { earned_by(agent, rules, call) }
+}
+
+pub spec fn forfeited_in(call: Call, agent: Str, rules: [Rule]) -> Int {
+  if failed_in(call, agent, rules) { earned_by(agent, rules, call) } else { 0 }
+}
+
+pub spec fn is_scored(call: Call, agent: Str, rules: [Rule]) -> Bool {
+  possible_for(agent, rules, call) > 0 or failed_in(call, agent, rules)
+}
+
+pub spec fn has_right_totals(shown: AgentSummary, rules: [Rule], held: [Call]) -> Bool {
+  shown.possible == held.sum(call => possible_for(shown.agent, rules, call))
+    and shown.earned == held.sum(call => earned_in(call, shown.agent, rules))
+    and shown.scored_calls == held.count(call => is_scored(call, shown.agent, rules))
+    and shown.automatic_failure == any call in held { failed_in(call, shown.agent, rules) }
+}
+
+// The score and the band follow from the totals.
+pub spec fn has_right_grade(shown: AgentSummary, rubric: Rubric, min_calls: Int) -> Bool {
+  if shown.scored_calls == 0 { return shown.score is none and shown.band == "Not scored" }
+  percent = shown.score else return false
+  is_rounded_down = if shown.possible == 0 {
+    percent == 0
+  } else {
+    percent * shown.possible <= shown.earned * 100 < (percent + 1) * shown.possible
+  }
+
+  is_rounded_down
+    and if shown.automatic_failure {
+      shown.band == "Automatic failure"
+    } else if shown.scored_calls < min_calls {
+      shown.band == "Too few calls"
+    } else {
+      any band in rubric.bands {
+        band.name == shown.band and rubric.is_band_for(band, percent)
+      }
+    }
+}
+
+// Each call in which points were forfeited is listed once, with those points.
+pub spec fn has_right_forfeits(shown: AgentSummary, rules: [Rule], held: [Call]) -> Bool {
+  failed = held.filter(call => forfeited_in(call, shown.agent, rules) > 0)
+  shown.forfeited.size == failed.size and every i, forfeit in shown.forfeited {
+    forfeit.call == failed[i].id and forfeit.points == forfeited_in(failed[i], shown.agent, rules)
+  }
+}
+
+pub spec fn was_kept(rule: Rule, agent: Str, held: [Call]) -> Bool {
+  (any call in held { arose_for(rule, agent, call) }) and not was_broken(rule, agent, held)
+}
+
+pub spec fn was_broken(rule: Rule, agent: Str, held: [Call]) -> Bool {
+  any call in held { is_broken_by(rule, agent, call) }
+}
+
+pub spec fn times_broken(rule: Rule, agent: Str, held: [Call]) -> Int {
+  held.count(call => is_broken_by(rule, agent, call))
+}
+
+pub spec fn times_arisen(rule: Rule, agent: Str, held: [Call]) -> Int {
+  held.count(call => arose_for(rule, agent, call))
+}
+
+pub spec fn is_total_of(total: RuleTotal, rule: Rule, broken: Int, arose: Int) -> Bool {
+  total.rule == rule.id
+    and total.title == rule.title
+    and total.automatic_failure == rule.is_automatic_failure
+    and total.is_never == (rule.demand is :forbidden)
+    and total.points == rule.points * broken
+    and total.broken == broken
+    and total.arose == arose
+}
+
+// Each call in which the rule was broken is listed once, with the moments behind it.
+pub spec fn is_traced(lost: AgentLoss, rule: Rule, agent: Str, held: [Call]) -> Bool {
+  broken = held.filter(call => is_broken_by(rule, agent, call))
+  lost.calls.size == broken.size and every i, shown in lost.calls {
+    shown.call == broken[i].id and reports.are_right_moments(shown.moments, rule, agent, broken[i])
+  }
+}
+
+// Each rule that the person broke is listed once, and no other is.
+pub spec fn has_right_losses(shown: AgentSummary, rules: [Rule], held: [Call]) -> Bool {
+  agent = shown.agent
+  shown.lost.all_distinct(lost => lost.total.value.rule)
+    and (every rule in rules {
+      if was_broken(rule, agent, held) {
+        any lost in shown.lost { lost.total.value.rule == rule.id }
+      }
+    })
+    and (every lost in shown.lost {
+      any rule in rules {
+        was_broken(rule, agent, held)
+          and is_total_of(
+            lost.total.value,
+            rule,
+            times_broken(rule, agent, held),
+            times_arisen(rule, agent, held),
+          )
+          and is_traced(lost, rule, agent, held)
+      }
+    })
+    and shown.lost.sum(lost => lost.total.value.points)
+      == rules.sum(rule => rule.points * times_broken(rule, agent, held))
+}
+
+pub spec fn is_right_agent(
+  shown: AgentSummary,
+  rubric: Rubric,
+  held: [Call],
+  min_calls: Int,
+) -> Bool {
+  opaque
+
+  has_right_totals(shown, rubric.rules, held)
+    and has_right_grade(shown, rubric, min_calls)
+    and has_right_forfeits(shown, rubric.rules, held)
+    and shown.met
+      == rubric.rules.filter(rule => was_kept(rule, shown.agent, held)).map(rule => rule.id)
+    and has_right_losses(shown, rubric.rules, held)
+}
