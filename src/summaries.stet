@@ -1,5 +1,5 @@
 // Each person's score over many calls, and what the whole team lost.
-part summary_text
+part summary_lemmas, summary_text
 
 import format { Flat }
 import json { Json }
@@ -9,6 +9,10 @@ import ./months { Problem }
 import ./reports { Entry }
 import ./rubrics { Percent, Points, Rubric, Rule }
 import ./scoring
+import ./meaning
+import ./summary_meaning {
+  held_by, is_right_agent, is_total_of, times_arisen, times_broken, was_broken,
+}
 
 // The fewest scored calls that earn one of the rubric's bands.
 pub type MinCalls = Int where 1 <= it, "has to be at least 1"
@@ -54,14 +58,52 @@ pub RuleTotal is Json { skip is_never }
 // The calls can be in any order.
 pub fn Summary.new(rubric: Rubric, calls: [Call], min_calls: MinCalls = 1) -> Summary
     fails Problem {
-  by_person = cards.by_person(rubric, months.in_order(rubric, calls))
-  names = by_person.keys().sorted()
-  agents = names.map(agent => agent_summary(agent, by_person[agent], rubric, min_calls))
-  team = rule_totals(rubric.rules, names.flat_map(agent => by_person[agent]))
-  Summary { rubric: rubric.name, calls: calls.size, agents, team }
+  claim never panics
+  claim if succeeds {
+    months.in_order(rubric, calls) returns month
+      and summary_meaning.is_right(result, rubric, month, min_calls)
+  }
+
+  of_month(rubric, months.in_order(rubric, calls), min_calls)
 }
 
-fn agent_summary(agent: Str, own: [Card], rubric: Rubric, min_calls: MinCalls) -> AgentSummary {
+fn of_month(rubric: Rubric, month: [Call], min_calls: MinCalls) -> Summary {
+  proved require every call in month { scoring.are_tags_listed(rubric, call) }
+  claim never panics
+  claim if succeeds { summary_meaning.is_right(result, rubric, month, min_calls) }
+
+  by_person = cards.by_person(rubric, month)
+  names = by_person.keys().sorted()
+  prove every agent: Text { names.has(agent) == by_person.has(agent) }
+  prove every agent: Text {
+    names.has(agent) == any call in month { call.is_person(agent) }
+  } by {
+    prove (held_by(agent, month).size > 0) == any call in month { call.is_person(agent) }
+  }
+
+  prove summary_meaning.are_people_of(names, month)
+  agents = names.map(agent => agent_summary(agent, by_person[agent], rubric, month, min_calls))
+  prove agents.map(shown => shown.agent) == names
+  team = rule_totals(rubric.rules, names.flat_map(agent => by_person[agent]))
+  Summary { rubric: rubric.name, calls: month.size, agents, team }
+}
+
+// Only the claims read `month`.
+fn agent_summary(
+  agent: Str,
+  own: [Card],
+  rubric: Rubric,
+  month: [Call],
+  min_calls: MinCalls,
+) -> AgentSummary {
+  spec held = held_by(agent, month)
+  proved require cards.are_right(own, agent, rubric.rules, held)
+  claim never panics
+  claim if succeeds {
+    result.agent == agent and is_right_agent(result, rubric, held, min_calls)
+  }
+
+  proof cards_add_up(own, agent, rubric.rules, held)
   possible = total_possible(own)
   earned = own.sum(card => card.earned)
   scored_calls = own.count(card => card.is_scored())
@@ -75,7 +117,8 @@ fn agent_summary(agent: Str, own: [Card], rubric: Rubric, min_calls: MinCalls) -
     grade.band()
   }
 
-  AgentSummary {
+  totals = rule_totals(rubric.rules, own)
+  shown = AgentSummary {
     agent,
     score: if has_failed and possible == 0 { 0 } else { grade.score() },
     band,
@@ -84,15 +127,25 @@ fn agent_summary(agent: Str, own: [Card], rubric: Rubric, min_calls: MinCalls) -
     possible,
     scored_calls,
     met: rubric.rules.filter(rule => is_kept(rule, own)).map(rule => rule.id),
-    lost: rule_totals(rubric.rules, own).map(total => agent_loss(total, own)),
+    lost: totals.map(total => agent_loss(total, own)),
     forfeited: own
       .filter(card => card.forfeited > 0)
       .map(card => Forfeit { call: card.call, points: card.forfeited }),
   }
+
+  prove summary_meaning.has_right_totals(shown, rubric.rules, held)
+  prove summary_meaning.has_right_grade(shown, rubric, min_calls)
+  proof forfeits_are_right(shown, own, rubric.rules, held)
+  proof met_rules_are_right(own, agent, rubric.rules, held)
+  proof losses_are_right(shown, totals, own, rubric.rules, held)
+  shown
 }
 
 // A person's other totals are no larger than this one.
 fn total_possible(own: [Card]) -> Points {
+  claim succeeds == (own.sum(card => card.possible) <= Int.max_value())
+  claim if succeeds { result == own.sum(card => card.possible) }
+
   var total = 0
   for card in own {
     total = total.checked_add(card.possible) else fail Problem.too_many_points
@@ -108,12 +161,28 @@ fn is_kept(rule: Rule, own: [Card]) -> Bool {
 // Returns the rules that were broken: automatic failures first, and then by most points lost. The
 // sort is stable, so ties stay in the rubric's order.
 fn rule_totals(rules: [Rule], all: [Card]) -> List<RuleTotal> {
+  proved require rules.all_distinct(rule => rule.id)
+  claim never panics
+  claim succeeds == every rule in rules {
+    rule.points * all.count(card => card.broke(rule)) <= Int.max_value()
+  }
+
+  claim if succeeds {
+    are_totals_over(result, rules, all) and summary_meaning.are_worst_first(result)
+  }
+
   broken = rules.filter(rule => all.any(card => card.broke(rule)))
   totals = broken.map(rule => rule_total(rule, all))
-  totals.sorted_by(total => (not total.automatic_failure, -total.points))
+  spec unsorted = totals
+  ordered = totals.sorted_by(total => (not total.automatic_failure, -total.points))
+  proof totals_survive_sorting(ordered, unsorted, rules, all)
+  ordered
 }
 
 fn rule_total(rule: Rule, all: [Card]) -> RuleTotal {
+  claim succeeds == (rule.points * all.count(card => card.broke(rule)) <= Int.max_value())
+  claim if succeeds { is_total_over(result, rule, all) }
+
   broken = all.count(card => card.broke(rule))
   points = rule.points.checked_mul(broken) else fail Problem.too_many_points
   RuleTotal {
@@ -128,6 +197,9 @@ fn rule_total(rule: Rule, all: [Card]) -> RuleTotal {
 }
 
 fn agent_loss(total: RuleTotal, own: [Card]) -> AgentLoss {
+  claim never panics
+  claim result.total.value == total and lists_calls(result, own)
+
   calls = own
     .filter(card => card.lost.has(total.rule))
     .map(card => CallMoments { call: card.call, moments: card.lost[total.rule] })

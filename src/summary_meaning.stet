@@ -4,7 +4,7 @@ import ./meaning { arose_for, is_broken_by }
 import ./reports
 import ./rubrics { Rubric, Rule }
 import ./scoring { earned_by, possible_for }
-import ./summaries { AgentLoss, AgentSummary, RuleTotal }
+import ./summaries { AgentLoss, AgentSummary, RuleTotal, Summary }
 
 // The calls that are this person's, however many turns they had in each.
 pub spec fn held_by(agent: Str, month: [Call]) -> [Call] {
@@ -139,4 +139,37 @@ pub spec fn is_right_agent(
     and shown.met
       == rubric.rules.filter(rule => was_kept(rule, shown.agent, held)).map(rule => rule.id)
     and has_right_losses(shown, rubric.rules, held)
+    and are_worst_first(shown.lost.map(lost => lost.total.value))
+}
+
+// Automatic failures come first, and then the most points lost.
+pub spec fn are_worst_first(totals: [RuleTotal]) -> Bool {
+  every j in 0..totals.size {
+    every i in 0..j {
+      if totals[i].automatic_failure == totals[j].automatic_failure {
+        totals[i].points >= totals[j].points
+      } else {
+        totals[i].automatic_failure
+      }
+    }
+  }
+}
+
+// The names are those of the people who held any of the calls, once each, in order.
+pub spec fn are_people_of(names: [Text], month: [Call]) -> Bool {
+  (every name: Text {
+    names.has(name) == any call in month { call.is_person(name) }
+  })
+    and every j in 0..names.size {
+      every i in 0..j { names[i] < names[j] }
+    }
+}
+
+pub spec fn is_right(summary: Summary, rubric: Rubric, month: [Call], min_calls: Int) -> Bool {
+  summary.rubric == rubric.name
+    and summary.calls == month.size
+    and are_people_of(summary.agents.map(shown => shown.agent), month)
+    and every shown in summary.agents {
+      is_right_agent(shown, rubric, held_by(shown.agent, month), min_calls)
+    }
 }

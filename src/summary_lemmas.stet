@@ -1,0 +1,208 @@
+// Why adding up the cards gives what summary_meaning asks of the calls. None of it runs.
+part of summaries
+
+spec fn is_total_over(total: RuleTotal, rule: Rule, all: [Card]) -> Bool {
+  is_total_of(
+    total,
+    rule,
+    all.count(card => card.broke(rule)),
+    all.count(card => card.answered_for(rule)),
+  )
+}
+
+spec fn are_totals_over(totals: [RuleTotal], rules: [Rule], all: [Card]) -> Bool {
+  totals.all_distinct(total => total.rule)
+    and (every rule in rules {
+      if all.count(card => card.broke(rule)) > 0 {
+        any total in totals { total.rule == rule.id }
+      }
+    })
+    and (every total in totals {
+      total.broken > 0 and any rule in rules { is_total_over(total, rule, all) }
+    })
+    and totals.sum(total => total.points)
+      == rules.sum(rule => rule.points * all.count(card => card.broke(rule)))
+}
+
+spec fn lists_calls(lost: AgentLoss, own: [Card]) -> Bool {
+  id = lost.total.value.rule
+  broken = own.filter(card => card.lost.has(id))
+  lost.calls.size == broken.size and every i, shown in lost.calls {
+    shown.call == broken[i].call and broken[i].lost.get(id) == shown.moments
+  }
+}
+
+// Filtering the cards and their calls alike leaves them side by side.
+proof fn stay_paired(
+  own: [Card],
+  held: [Call],
+  agent: Str,
+  rules: [Rule],
+  by_card: fn(Card) -> Bool,
+  by_call: fn(Call) -> Bool,
+) {
+  require cards.are_right(own, agent, rules, held)
+  require every i, card in own { by_card(card) == by_call(held[i]) }
+  claim cards.are_right(own.filter(by_card), agent, rules, held.filter(by_call))
+  decreases own.size
+
+  last = own.size - 1
+  if last >= 0 {
+    stay_paired(own[..last], held[..last], agent, rules, by_card, by_call)
+  }
+}
+
+proof fn cards_add_up(own: [Card], agent: Str, rules: [Rule], held: [Call]) {
+  require cards.are_right(own, agent, rules, held)
+  claim own.sum(card => card.possible) == held.sum(call => scoring.possible_for(agent, rules, call))
+  claim own.sum(card => card.earned)
+    == held.sum(call => summary_meaning.earned_in(call, agent, rules))
+  claim own.count(card => card.is_scored())
+    == held.count(call => summary_meaning.is_scored(call, agent, rules))
+  claim own.any(card => card.has_failed)
+    == any call in held { summary_meaning.failed_in(call, agent, rules) }
+  claim 0 <= own.sum(card => card.earned) <= own.sum(card => card.possible)
+  claim (own.count(card => card.is_scored()) > 0)
+    == (own.sum(card => card.possible) > 0 or own.any(card => card.has_failed))
+
+  prove every i, card in own { card.has_points_of(agent, rules, held[i]) }
+}
+
+proof fn cards_count_a_rule(own: [Card], agent: Str, rules: [Rule], held: [Call], rule: Rule) {
+  require cards.are_right(own, agent, rules, held), rules.has(rule)
+  claim own.count(card => card.broke(rule)) == times_broken(rule, agent, held)
+  claim own.count(card => card.answered_for(rule)) == times_arisen(rule, agent, held)
+  claim (times_broken(rule, agent, held) > 0) == was_broken(rule, agent, held)
+  claim is_kept(rule, own) == summary_meaning.was_kept(rule, agent, held)
+
+  prove every i, card in own { card.is_right_about(rule, agent, held[i]) }
+}
+
+proof fn met_rules_are_right(own: [Card], agent: Str, rules: [Rule], held: [Call]) {
+  require cards.are_right(own, agent, rules, held)
+  claim identical(
+    rules.filter(rule => is_kept(rule, own)),
+    rules.filter(rule => summary_meaning.was_kept(rule, agent, held)),
+  )
+
+  prove every rule in rules {
+    is_kept(rule, own) == summary_meaning.was_kept(rule, agent, held)
+  } by {
+    cards_count_a_rule(own, agent, rules, held, rule)
+  }
+}
+
+proof fn forfeits_are_right(shown: AgentSummary, own: [Card], rules: [Rule], held: [Call]) {
+  require cards.are_right(own, shown.agent, rules, held)
+  require shown.forfeited == own
+    .filter(card => card.forfeited > 0)
+    .map(card => Forfeit { call: card.call, points: card.forfeited })
+  claim summary_meaning.has_right_forfeits(shown, rules, held)
+
+  agent = shown.agent
+  prove every i, card in own { card.has_points_of(agent, rules, held[i]) }
+  stay_paired(
+    own,
+    held,
+    agent,
+    rules,
+    card => card.forfeited > 0,
+    call => summary_meaning.forfeited_in(call, agent, rules) > 0,
+  )
+  failed = held.filter(call => summary_meaning.forfeited_in(call, agent, rules) > 0)
+  prove every i, card in own.filter(each_one => each_one.forfeited > 0) {
+    card.has_points_of(agent, rules, failed[i])
+  }
+}
+
+proof fn totals_survive_sorting(
+  ordered: [RuleTotal],
+  totals: [RuleTotal],
+  rules: [Rule],
+  all: [Card],
+) {
+  spec broken = rules.filter(rule => all.any(card => card.broke(rule)))
+
+  require rules.all_distinct(rule => rule.id), is_permutation(ordered, totals)
+  require totals.size == broken.size,
+    every i, total in totals { is_total_over(total, broken[i], all) }
+
+  claim are_totals_over(ordered, rules, all)
+
+  prove every rule in rules {
+    all.any(card => card.broke(rule)) == (all.count(card => card.broke(rule)) > 0)
+  }
+
+  prove broken.all_distinct(rule => rule.id)
+  prove totals.all_distinct(total => total.rule)
+  permutation_distinct(ordered, totals, total => total.rule)
+  prove totals.sum(total => total.points)
+    == broken.sum(rule => rule.points * all.count(card => card.broke(rule)))
+  filter_sum(
+    rules,
+    rule => all.any(card => card.broke(rule)),
+    rule => rule.points * all.count(card => card.broke(rule)),
+  )
+  prove are_totals_over(totals, rules, all)
+}
+
+proof fn loss_is_traced(
+  lost: AgentLoss,
+  own: [Card],
+  agent: Str,
+  rules: [Rule],
+  held: [Call],
+  rule: Rule,
+) {
+  require cards.are_right(own, agent, rules, held), rules.has(rule)
+  require lost.total.value.rule == rule.id, lists_calls(lost, own)
+  claim summary_meaning.is_traced(lost, rule, agent, held)
+
+  prove every i, card in own { card.is_right_about(rule, agent, held[i]) }
+
+  stay_paired(
+    own,
+    held,
+    agent,
+    rules,
+    card => card.lost.has(rule.id),
+    call => meaning.is_broken_by(rule, agent, call),
+  )
+  broken = held.filter(call => meaning.is_broken_by(rule, agent, call))
+  prove every i, card in own.filter(each_one => each_one.lost.has(rule.id)) {
+    card.has_points_of(agent, rules, broken[i]) and card.is_right_about(rule, agent, broken[i])
+  }
+}
+
+proof fn losses_are_right(
+  shown: AgentSummary,
+  totals: [RuleTotal],
+  own: [Card],
+  rules: [Rule],
+  held: [Call],
+) {
+  require cards.are_right(own, shown.agent, rules, held), are_totals_over(totals, rules, own)
+  require shown.lost.size == totals.size
+  require every i, lost in shown.lost { lost.total.value == totals[i] and lists_calls(lost, own) }
+  claim summary_meaning.has_right_losses(shown, rules, held)
+  claim identical(shown.lost.map(lost => lost.total.value), totals)
+
+  agent = shown.agent
+  prove every rule in rules {
+    own.count(card => card.broke(rule)) == times_broken(rule, agent, held)
+      and own.count(card => card.answered_for(rule)) == times_arisen(rule, agent, held)
+      and (times_broken(rule, agent, held) > 0) == was_broken(rule, agent, held)
+  } by {
+    cards_count_a_rule(own, agent, rules, held, rule)
+  }
+
+  prove every lost in shown.lost {
+    every rule in rules {
+      if lost.total.value.rule == rule.id { summary_meaning.is_traced(lost, rule, agent, held) }
+    }
+  } by {
+    loss_is_traced(lost, own, agent, rules, held, rule)
+  }
+
+  prove shown.lost.sum(lost => lost.total.value.points) == totals.sum(total => total.points)
+}
