@@ -1,0 +1,166 @@
+// The harms that a summary must never do, in the words of those they'd hurt.
+import ./calls { Call }
+import ./meaning { arose_for, is_broken_by }
+import ./months
+import ./rubrics { Rubric, Rule }
+import ./scoring { earned_by, possible_for }
+import ./summaries { AgentSummary, MinCalls, Summary }
+import ./summary_meaning { earned_in, forfeited_in, held_by, is_right_agent, times_broken }
+
+// Of the calls that were given, each one that I held counts once, and no other does.
+pub proof fn each_of_my_calls_counts_once(
+  shown: AgentSummary,
+  rubric: Rubric,
+  month: [Call],
+  min_calls: Int,
+  given: [Call],
+) {
+  require is_permutation(month, given)
+  require is_right_agent(shown, rubric, held_by(shown.agent, month), min_calls)
+  claim summary_meaning.has_right_totals(shown, rubric.rules, held_by(shown.agent, given))
+
+  permutation_filter(month, given, call => call.is_person(shown.agent))
+}
+
+// What I lost and forfeited accounts for every point that I didn't earn, and for no more.
+pub proof fn my_month_adds_up(shown: AgentSummary, rubric: Rubric, held: [Call], min_calls: Int) {
+  require is_right_agent(shown, rubric, held, min_calls)
+  claim shown.lost.sum(lost => lost.total.value.points)
+      + shown.forfeited.sum(forfeit => forfeit.points)
+    == shown.possible - shown.earned
+
+  agent = shown.agent
+  rules = rubric.rules
+  prove summary_meaning.has_right_totals(shown, rules, held)
+  prove summary_meaning.has_right_losses(shown, rules, held)
+  prove summary_meaning.has_right_forfeits(shown, rules, held)
+  forfeits_add_up(shown, rules, held)
+  losses_by_rule_or_by_call(agent, rules, held)
+}
+
+proof fn forfeits_add_up(shown: AgentSummary, rules: [Rule], held: [Call]) {
+  require summary_meaning.has_right_forfeits(shown, rules, held)
+  claim shown.forfeited.sum(forfeit => forfeit.points)
+    == held.sum(call => forfeited_in(call, shown.agent, rules))
+
+  prove every call in held { forfeited_in(call, shown.agent, rules) >= 0 }
+
+  filter_sum(
+    held,
+    call => forfeited_in(call, shown.agent, rules) > 0,
+    call => forfeited_in(call, shown.agent, rules),
+  )
+}
+
+spec fn lost_on(rule: Rule, agent: Str, call: Call) -> Int {
+  if is_broken_by(rule, agent, call) { rule.points } else { 0 }
+}
+
+proof fn losses_by_rule_or_by_call(agent: Str, rules: [Rule], held: [Call]) {
+  claim rules.sum(rule => rule.points * times_broken(rule, agent, held))
+      + held.sum(call => forfeited_in(call, agent, rules))
+    == held.sum(call => possible_for(agent, rules, call))
+      - held.sum(call => earned_in(call, agent, rules))
+
+  prove every rule in rules {
+    rule.points * times_broken(rule, agent, held) == held.sum(call => lost_on(rule, agent, call))
+  } by {
+    lost_on_a_rule(rule, agent, held)
+  }
+
+  prove every call in held {
+    possible_for(agent, rules, call) - earned_by(agent, rules, call)
+      == rules.sum(rule => lost_on(rule, agent, call))
+  } by {
+    lost_in_a_call(agent, rules, call)
+  }
+
+  sum_by_rows_or_columns(
+    rules,
+    held,
+    (rule, call) => lost_on(rule, agent, call),
+    rule => rule.points * times_broken(rule, agent, held),
+    call => possible_for(agent, rules, call) - earned_by(agent, rules, call),
+  )
+}
+
+proof fn lost_on_a_rule(rule: Rule, agent: Str, held: [Call]) {
+  claim rule.points * times_broken(rule, agent, held)
+    == held.sum(call => lost_on(rule, agent, call))
+  decreases held.size
+
+  if held.size > 0 { lost_on_a_rule(rule, agent, held[..held.size - 1]) }
+}
+
+proof fn lost_in_a_call(agent: Str, rules: [Rule], call: Call) {
+  claim possible_for(agent, rules, call) - earned_by(agent, rules, call)
+    == rules.sum(rule => lost_on(rule, agent, call))
+  decreases rules.size
+
+  if rules.size > 0 { lost_in_a_call(agent, rules[..rules.size - 1], call) }
+}
+
+// If I failed any one of the calls, that's my band, whatever the others hold.
+pub proof fn good_calls_dont_lift_a_failure(
+  shown: AgentSummary,
+  rubric: Rubric,
+  month: [Call],
+  min_calls: Int,
+  at: Int,
+  rule: Rule,
+) {
+  require is_right_agent(shown, rubric, held_by(shown.agent, month), min_calls)
+  require 0 <= at < month.size, rubric.rules.has(rule)
+  require rule.is_automatic_failure, is_broken_by(rule, shown.agent, month[at])
+  claim shown.automatic_failure and shown.band == "Automatic failure"
+
+  agent = shown.agent
+  held = held_by(agent, month)
+  prove month[at].is_person(agent)
+  prove summary_meaning.failed_in(month[at], agent, rubric.rules)
+  prove any call in held { summary_meaning.failed_in(call, agent, rubric.rules) }
+  prove summary_meaning.has_right_totals(shown, rubric.rules, held)
+  prove shown.automatic_failure and shown.scored_calls > 0
+}
+
+// If I broke no such rule myself, I haven't failed and I forfeit nothing, whoever else did. A
+// rubric could give one of its own bands that name.
+pub proof fn only_my_own_failure_fails_me(
+  shown: AgentSummary,
+  rubric: Rubric,
+  month: [Call],
+  min_calls: Int,
+) {
+  require is_right_agent(shown, rubric, held_by(shown.agent, month), min_calls)
+  require every call in month {
+    every rule in rubric.rules {
+      not (rule.is_automatic_failure and is_broken_by(rule, shown.agent, call))
+    }
+  }
+
+  claim not shown.automatic_failure and shown.forfeited.size == 0
+  claim shown.band != "Automatic failure" or any band in rubric.bands { band.name == shown.band }
+
+  prove every call in held_by(shown.agent, month) {
+    not summary_meaning.failed_in(call, shown.agent, rubric.rules)
+  }
+}
+
+// If the calls get a summary in one order, they get that same summary in any other.
+pub proof fn the_order_of_calls_changes_nothing(
+  rubric: Rubric,
+  given: [Call],
+  shuffled: [Call],
+  min_calls: MinCalls,
+) {
+  require is_permutation(given, shuffled)
+  claim if Summary.new(rubric, given, min_calls) returns summary {
+    Summary.new(rubric, shuffled, min_calls) == summary
+  }
+
+  permutation_distinct(given, shuffled, call => call.id)
+  prove months.fit_together(rubric, given) == months.fit_together(rubric, shuffled)
+  if months.in_order(rubric, given) returns a and months.in_order(rubric, shuffled) returns b {
+    months.have_one_order(a, b, given, shuffled)
+  }
+}
