@@ -59,6 +59,12 @@ pub RuleTotal is Json { skip is_never }
 pub fn Summary.new(rubric: Rubric, calls: [Call], min_calls: MinCalls = 1) -> Summary
     fails Problem {
   claim never panics
+  claim if not months.fit_together(rubric, calls) { fails }
+  claim if fails and months.fit_together(rubric, calls) {
+    months.in_order(rubric, calls) returns month
+      and summary_meaning.has_too_many_points(rubric.rules, month)
+  }
+
   claim if succeeds {
     months.in_order(rubric, calls) returns month
       and summary_meaning.is_right(result, rubric, month, min_calls)
@@ -70,6 +76,7 @@ pub fn Summary.new(rubric: Rubric, calls: [Call], min_calls: MinCalls = 1) -> Su
 fn of_month(rubric: Rubric, month: [Call], min_calls: MinCalls) -> Summary {
   proved require every call in month { scoring.are_tags_listed(rubric, call) }
   claim never panics
+  claim if fails { summary_meaning.has_too_many_points(rubric.rules, month) }
   claim if succeeds { summary_meaning.is_right(result, rubric, month, min_calls) }
 
   by_person = cards.by_person(rubric, month)
@@ -82,9 +89,31 @@ fn of_month(rubric: Rubric, month: [Call], min_calls: MinCalls) -> Summary {
   }
 
   prove summary_meaning.are_people_of(names, month)
+  all = names.flat_map(agent => by_person[agent])
+  prove every rule in rubric.rules {
+    all.count(card => card.broke(rule)) == summary_meaning.team_broke(rule, names, month)
+      and all.count(card => card.answered_for(rule))
+        == summary_meaning.team_answered_for(rule, names, month)
+  } by {
+    team_counts_a_rule(names, by_person, rubric.rules, month, rule)
+  }
+
+  prove every agent in names {
+    if summary_meaning.is_too_large(rubric.rules, [agent], month) {
+      summary_meaning.is_too_large(rubric.rules, names, month)
+    }
+  } by {
+    too_large_for_one(agent, rubric.rules, names, month)
+  }
+
+  prove if summary_meaning.is_too_large(rubric.rules, names, month) {
+    summary_meaning.has_too_many_points(rubric.rules, month)
+  }
+
   agents = names.map(agent => agent_summary(agent, by_person[agent], rubric, month, min_calls))
   prove agents.map(shown => shown.agent) == names
-  team = rule_totals(rubric.rules, names.flat_map(agent => by_person[agent]))
+  team = rule_totals(rubric.rules, all)
+  prove summary_meaning.is_right_team(team, rubric.rules, names, month)
   Summary { rubric: rubric.name, calls: month.size, agents, team }
 }
 
@@ -104,6 +133,12 @@ fn agent_summary(
   }
 
   proof cards_add_up(own, agent, rubric.rules, held)
+  prove every rule in rubric.rules {
+    own.count(card => card.broke(rule)) == summary_meaning.team_broke(rule, [agent], month)
+  } by {
+    cards_count_a_rule(own, agent, rubric.rules, held, rule)
+  }
+
   possible = total_possible(own)
   earned = own.sum(card => card.earned)
   scored_calls = own.count(card => card.is_scored())

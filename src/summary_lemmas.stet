@@ -206,3 +206,37 @@ proof fn losses_are_right(
 
   prove shown.lost.sum(lost => lost.total.value.points) == totals.sum(total => total.points)
 }
+
+proof fn team_counts_a_rule(
+  names: [Text],
+  by_person: Map<Text, List<Card>>,
+  rules: [Rule],
+  month: [Call],
+  rule: Rule,
+) {
+  require cards.are_split(by_person, rules, month), rules.has(rule)
+  require every name in names { by_person.has(name) }
+
+  spec all = names.flat_map(name => by_person[name])
+  claim all.count(card => card.broke(rule)) == summary_meaning.team_broke(rule, names, month)
+  claim all.count(card => card.answered_for(rule))
+    == summary_meaning.team_answered_for(rule, names, month)
+
+  decreases names.size
+
+  if names.last() is some(last) {
+    team_counts_a_rule(names[..names.size - 1], by_person, rules, month, rule)
+    cards_count_a_rule(by_person[last], last, rules, held_by(last, month), rule)
+  }
+}
+
+// The team lost at least what any one person did.
+proof fn too_large_for_one(agent: Text, rules: [Rule], names: [Text], month: [Call]) {
+  require names.has(agent), summary_meaning.is_too_large(rules, [agent], month)
+  claim summary_meaning.is_too_large(rules, names, month)
+
+  prove every rule in rules {
+    summary_meaning.team_broke(rule, [agent], month)
+      <= summary_meaning.team_broke(rule, names, month)
+  }
+}

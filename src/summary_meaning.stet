@@ -165,10 +165,57 @@ pub spec fn are_people_of(names: [Text], month: [Call]) -> Bool {
     }
 }
 
+// The scorecards on which the rule was broken, among all these people's.
+pub spec fn team_broke(rule: Rule, names: [Text], month: [Call]) -> Int {
+  names.sum(name => times_broken(rule, name, held_by(name, month)))
+}
+
+pub spec fn team_answered_for(rule: Rule, names: [Text], month: [Call]) -> Int {
+  names.sum(name => times_arisen(rule, name, held_by(name, month)))
+}
+
+// Each rule that anyone broke is listed once, and no other is.
+pub spec fn is_right_team(team: [RuleTotal], rules: [Rule], names: [Text], month: [Call]) -> Bool {
+  team.all_distinct(total => total.rule)
+    and (every rule in rules {
+      if team_broke(rule, names, month) > 0 {
+        any total in team { total.rule == rule.id }
+      }
+    })
+    and (every total in team {
+      total.broken > 0 and any rule in rules {
+        is_total_of(
+          total,
+          rule,
+          team_broke(rule, names, month),
+          team_answered_for(rule, names, month),
+        )
+      }
+    })
+    and are_worst_first(team)
+}
+
+// Someone's possible points, or what the team lost on one rule, won't fit in an Int.
+pub spec fn is_too_large(rules: [Rule], names: [Text], month: [Call]) -> Bool {
+  (any name in names {
+    held_by(name, month).sum(call => possible_for(name, rules, call)) > Int.max_value()
+  })
+    or any rule in rules {
+      rule.points * team_broke(rule, names, month) > Int.max_value()
+    }
+}
+
+pub spec fn has_too_many_points(rules: [Rule], month: [Call]) -> Bool {
+  any names: List<Text> {
+    are_people_of(names, month) and is_too_large(rules, names, month)
+  }
+}
+
 pub spec fn is_right(summary: Summary, rubric: Rubric, month: [Call], min_calls: Int) -> Bool {
   summary.rubric == rubric.name
     and summary.calls == month.size
     and are_people_of(summary.agents.map(shown => shown.agent), month)
+    and is_right_team(summary.team, rubric.rules, summary.agents.map(shown => shown.agent), month)
     and every shown in summary.agents {
       is_right_agent(shown, rubric, held_by(shown.agent, month), min_calls)
     }
