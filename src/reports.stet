@@ -330,7 +330,7 @@ pub fn Entry.line(self, indent: Str, owner: Str) -> Text {
 }
 
 // After its indent, the line has all of the moment and nothing else.
-spec fn Entry.is_told_by(self, line: Str, owner: Str) -> Bool {
+pub spec fn Entry.is_told_by(self, line: Str, owner: Str) -> Bool {
   told = if @agent == owner { "{@at}  {@tag} {@note}" } else { "{@at}  {@tag} ({@agent}) {@note}" }
   line.ends_with(told) and every i in 0..line.size - told.size { line[i] == ' ' }
 }

@@ -3,6 +3,7 @@ part summary_lemmas, summary_text
 
 import format { Flat }
 import json { Json }
+import printf
 import ./calls { Call }
 import ./cards { Card }
 import ./months { Problem }

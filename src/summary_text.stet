@@ -1,9 +1,21 @@
 // A summary as it's handed out: text for people, or JSON for programs.
 part of summaries
 
-pub fn Summary.to_json(self) -> Text { "{json.pretty(json.encode(self))}\n" }
+pub fn Summary.to_json(self) -> Text {
+  claim never panics
+
+  "{json.pretty(json.encode(self))}\n"
+}
 
 pub fn Summary.to_text(self) -> Text {
+  claim never panics
+
+  // After the title come all the lines of each person in turn.
+  spec body = @agents.flat_map(agent => agent.lines())
+  spec printed = result.parts('\n')
+  claim printed.size == body.size + max(1, @team.size) + 4
+  claim every i, line in body { printed[1 + i] == printf.replace_control_chars(line).bytes }
+
   var lines: List<Text> = ["{counted(@calls, "call")}, scored against {@rubric}"]
   lines.append(@agents.flat_map(agent => agent.lines()))
   lines.append(["", "Team"])
@@ -13,6 +25,10 @@ pub fn Summary.to_text(self) -> Text {
 }
 
 fn AgentSummary.lines(self) -> List<Text> {
+  claim result[1] == @headline()
+  claim result[if @met.is_empty() { 2 } else { 3 }..]
+    == @lost.flat_map(lost => lost.lines(@agent)) + @forfeited.map(forfeit => forfeit.line())
+
   var lines: List<Text> = ["", @headline()]
   if not @met.is_empty() { lines.push("  Met: {@met.join(", ")}") }
   lines + @lost.flat_map(lost => lost.lines(@agent)) + @forfeited.map(forfeit => forfeit.line())
@@ -25,10 +41,16 @@ fn AgentSummary.headline(self) -> Text {
 }
 
 fn AgentLoss.lines(self, owner: Str) -> List<Text> {
+  claim result[0].starts_with("  Lost {@total.value.points} on {@total.value.rule}")
+  claim result[1..] == @calls.flat_map(call => call.lines(owner))
+
   [@total.value.line("call")] + @calls.flat_map(call => call.lines(owner))
 }
 
 fn CallMoments.lines(self, owner: Str) -> List<Text> {
+  claim result.size == 1 + @moments.size and result[0] == "    Call {@call}"
+  claim every i, moment in @moments { moment.is_told_by(result[1 + i], owner) }
+
   ["    Call {@call}"] + @moments.map(moment => moment.line("    ", owner))
 }
 
