@@ -94,7 +94,6 @@ proof fn lists_by_id(shown: AgentReport, rubric: Rubric, call: Call, rule: Rule)
 
   arisen = rubric.rules.filter(other => meaning.arose_for(other, shown.agent, call))
   broken = arisen.filter(other => meaning.is_broken_by(other, shown.agent, call))
-  prove arose or not is_broken
   prove shown.lost.map(lost => lost.rule) == broken.map(other => other.id)
   picks_by_id(
     rubric.rules,

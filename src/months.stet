@@ -51,7 +51,6 @@ pub fn in_order(rubric: Rubric, calls: [Call]) -> List<Call> fails Problem {
   claim if succeeds { is_permutation(result, calls) and are_by_id(result) }
 
   ordered = calls.sorted_by(call => call.id[..])
-  proof permutation_distinct(ordered, calls, call => call.id)
   check_ids(ordered)
   for call in ordered {
     scoring.check_tags(rubric, call) catch e { fail Problem.unknown_tag(call.id, e) }
@@ -102,17 +101,7 @@ fn first_as_queue(calls: [Call]) -> Map<Text, Text> {
   }
 
   var queues = Map<Text, Text>()
-  for i, call in calls {
-    invariant every done in calls[..i] {
-      every leg in done.legs { not leg.is_queue or queues.has(leg.agent) }
-    }
-
-    invariant every name, _ in queues {
-      any held in calls {
-        any leg in held.legs { leg.is_queue and leg.agent == name }
-      }
-    }
-
+  for call in calls {
     for leg in call.legs {
       if leg.is_queue and not queues.has(leg.agent) { queues[leg.agent] = call.id }
     }

@@ -83,12 +83,6 @@ fn of_month(rubric: Rubric, month: [Call], min_calls: MinCalls) -> Summary {
   by_person = cards.by_person(rubric, month)
   names = by_person.keys().sorted()
   prove every agent: Text { names.has(agent) == by_person.has(agent) }
-  prove every agent: Text {
-    names.has(agent) == any call in month { call.is_person(agent) }
-  } by {
-    prove (held_by(agent, month).size > 0) == any call in month { call.is_person(agent) }
-  }
-
   prove summary_meaning.are_people_of(names, month)
   all = names.flat_map(agent => by_person[agent])
   prove every rule in rubric.rules {
@@ -114,7 +108,6 @@ fn of_month(rubric: Rubric, month: [Call], min_calls: MinCalls) -> Summary {
   agents = names.map(agent => agent_summary(agent, by_person[agent], rubric, month, min_calls))
   prove agents.map(shown => shown.agent) == names
   team = rule_totals(rubric.rules, all)
-  prove summary_meaning.is_right_team(team, rubric.rules, names, month)
   Summary { rubric: rubric.name, calls: month.size, agents, team }
 }
 

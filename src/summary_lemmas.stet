@@ -100,7 +100,6 @@ proof fn forfeits_are_right(shown: AgentSummary, own: [Card], rules: [Rule], hel
   claim summary_meaning.has_right_forfeits(shown, rules, held)
 
   agent = shown.agent
-  prove every i, card in own { card.has_points_of(agent, rules, held[i]) }
   stay_paired(
     own,
     held,
@@ -109,10 +108,6 @@ proof fn forfeits_are_right(shown: AgentSummary, own: [Card], rules: [Rule], hel
     card => card.forfeited > 0,
     call => summary_meaning.forfeited_in(call, agent, rules) > 0,
   )
-  failed = held.filter(call => summary_meaning.forfeited_in(call, agent, rules) > 0)
-  prove every i, card in own.filter(each_one => each_one.forfeited > 0) {
-    card.has_points_of(agent, rules, failed[i])
-  }
 }
 
 proof fn totals_survive_sorting(

@@ -31,9 +31,6 @@ pub proof fn my_month_adds_up(shown: AgentSummary, rubric: Rubric, held: [Call],
 
   agent = shown.agent
   rules = rubric.rules
-  prove summary_meaning.has_right_totals(shown, rules, held)
-  prove summary_meaning.has_right_losses(shown, rules, held)
-  prove summary_meaning.has_right_forfeits(shown, rules, held)
   forfeits_add_up(shown, rules, held)
   losses_by_rule_or_by_call(agent, rules, held)
 }
@@ -42,8 +39,6 @@ proof fn forfeits_add_up(shown: AgentSummary, rules: [Rule], held: [Call]) {
   require summary_meaning.has_right_forfeits(shown, rules, held)
   claim shown.forfeited.sum(forfeit => forfeit.points)
     == held.sum(call => forfeited_in(call, shown.agent, rules))
-
-  prove every call in held { forfeited_in(call, shown.agent, rules) >= 0 }
 
   filter_sum(
     held,
@@ -68,13 +63,6 @@ proof fn losses_by_rule_or_by_call(agent: Str, rules: [Rule], held: [Call]) {
     lost_on_a_rule(rule, agent, held)
   }
 
-  prove every call in held {
-    possible_for(agent, rules, call) - earned_by(agent, rules, call)
-      == rules.sum(rule => lost_on(rule, agent, call))
-  } by {
-    lost_in_a_call(agent, rules, call)
-  }
-
   sum_by_rows_or_columns(
     rules,
     held,
@@ -90,14 +78,6 @@ proof fn lost_on_a_rule(rule: Rule, agent: Str, held: [Call]) {
   decreases held.size
 
   if held.size > 0 { lost_on_a_rule(rule, agent, held[..held.size - 1]) }
-}
-
-proof fn lost_in_a_call(agent: Str, rules: [Rule], call: Call) {
-  claim possible_for(agent, rules, call) - earned_by(agent, rules, call)
-    == rules.sum(rule => lost_on(rule, agent, call))
-  decreases rules.size
-
-  if rules.size > 0 { lost_in_a_call(agent, rules[..rules.size - 1], call) }
 }
 
 // If I failed any one of the calls, that's my band, whatever the others hold.
@@ -117,7 +97,6 @@ pub proof fn good_calls_dont_lift_a_failure(
   agent = shown.agent
   held = held_by(agent, month)
   prove month[at].is_person(agent)
-  prove summary_meaning.failed_in(month[at], agent, rubric.rules)
   prove any call in held { summary_meaning.failed_in(call, agent, rubric.rules) }
   prove summary_meaning.has_right_totals(shown, rubric.rules, held)
   prove shown.automatic_failure and shown.scored_calls > 0
@@ -158,8 +137,6 @@ pub proof fn the_order_of_calls_changes_nothing(
     Summary.new(rubric, shuffled, min_calls) == summary
   }
 
-  permutation_distinct(given, shuffled, call => call.id)
-  prove months.fit_together(rubric, given) == months.fit_together(rubric, shuffled)
   if months.in_order(rubric, given) returns a and months.in_order(rubric, shuffled) returns b {
     months.have_one_order(a, b, given, shuffled)
   }
