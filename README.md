@@ -1,6 +1,6 @@
 # Bank call quality review
 
-Scores a tagged customer call against a rubric of required sequences, time limits and automatic failures. Each person who held the call gets a score, a band and the moments behind any lost points. It's a Stet library with a small command.
+Scores a tagged customer call against a rubric of required sequences, time limits and automatic failures. Each person who held the call gets a score, a band and the moments behind any lost points. It can also total each person's scores over a month of calls. It's a Stet library with a small command.
 
     stet build
     tmp/main examples/rubric.json examples/call.json
@@ -50,10 +50,41 @@ Every rule has an `id`, a `title`, `points`, a `kind` and `when`, which lists it
 
 A rule counts once for each agent that it arose for, and earns its points only if they met it every time. The score is earned over possible points, as a percentage that's rounded down. An agent with no possible points and no automatic failure is "Not scored". [NOTES.md](NOTES.md) has the fine points.
 
+## A summary
+    tmp/main --summary [--json] [--min-calls N] RUBRIC CALL...
+
+This scores each call as it's scored alone, and lists everyone who held any of them. Queues aren't listed.
+
+    4 calls, scored against Retail
+
+    Ann: 76%, Automatic failure (130 of 170 points, 4 scored calls)
+      Met: identity, address
+      Lost 0 on pin, an automatic failure, in 1 call: Never ask for a PIN
+        Call C-3
+           0:40  pin_requested is never allowed
+      Lost 5 on greeting, in 1 of 4 calls: Greet the customer
+        Call C-4
+           0:00  picked_up needed greeting by 0:15
+           0:20  greeting came too late
+      Forfeited 35 in call C-3, for an automatic failure
+
+    Team
+      Lost 0 on pin, an automatic failure, in 1 scorecard: Never ask for a PIN
+      Lost 5 on greeting, in 1 of 4 scorecards: Greet the customer
+
+- A person's points are totaled, and the score is earned over possible, rounded down once.
+- A call that they failed automatically adds its possible points, and what they had earned in it is forfeited. Their band is then "Automatic failure", whatever the score, which is 0 if no points were possible.
+- A scored call is one in which they had possible points or an automatic failure. With none they're "Not scored". With fewer than `--min-calls`, which is 1 by default, the band is "Too few calls", unless it's "Automatic failure".
+- "Met" has the rules that arose for them and that they never broke, in the rubric's order. Each rule that they broke says in how many calls, of those in which it arose for them. A `never` rule gives just the first number.
+- "Team" totals each broken rule over all scorecards, or says "Nothing lost". A scorecard is one person in one call.
+- Losses come with automatic failures first, then by most points lost, and then in the rubric's order. People go by name and calls by id, comparing character codes, so C-10 precedes C-9.
+
+A refused run prints no summary. Each bad file is named on its own line, and the exit code is 2 if any can't be read, or else 1. It's also 1 for two calls with one id, a name that's a queue's in one call and a person's in another, or totals too large to add up. `--min-calls` below 1, or without `--summary`, exits with 2.
+
 ## The library
 Add this folder to your project by `stet add DIR bank/call_review`. [call_review.stet](call_review.stet) lists what you can import.
 
-`review` takes a `Rubric` and a `Call`, and returns the scorecards. Make those two from values, as here, or from JSON by `read_rubric` and `read_call`. A queue's `Leg` has `is_queue: true`. `Report(rubric, call)` reviews a call and adds the moments, and has `to_text` and `to_json`. Only the command touches files.
+`review` takes a `Rubric` and a `Call`, and returns the scorecards. Make those two from values, as here, or from JSON by `read_rubric` and `read_call`. A queue's `Leg` has `is_queue: true`. `Report(rubric, call)` reviews a call and adds the moments, and has `to_text` and `to_json`. So does `Summary(rubric, calls, min_calls: 1)`, which fails with a `SummaryProblem`. A person's loss there has its figures in `total.value`, a `RuleTotal` like the team's. Only the command touches files.
 
 ```stet
 import bank/call_review { Band, Call, Leg, Prerequisite, Rubric, Rule, Tag }
@@ -72,11 +103,12 @@ test "a check that comes after the disclosure earns nothing" {
   tags = [Tag { at: 35, name: "disclosed" }, Tag { at: 50, name: "verified" }]
   call = Call("C-1", 300, [Leg { start: 0, agent: "Ann" }], tags)
   expect call_review.review(rubric, call)[0].grade == :scored(0, "Coach")
+  expect call_review.Summary(rubric, [call]).agents[0].lost[0].total.value.points == 30
 }
 ```
 
 ## What's proved, and what's tested
-These are proved for every rubric and call. src/meaning.stet says what the rules mean, and src/promises.stet has the harms that can't happen.
+These are proved for every rubric and call. src/meaning.stet says what the rules mean, and src/promises.stet has the harms that can't happen. src/summary_meaning.stet and src/summary_promises.stet do the same for summaries.
 
 **Reading**
 - Once a file's JSON is decoded, the rubric has exactly its name, tags, bands and rules, with every trigger, step, option and automatic failure. The call has exactly its id, length, agents and tags.
@@ -101,13 +133,25 @@ These are proved for every rubric and call. src/meaning.stet says what the rules
 - The text from `to_json` is JSON for exactly that report.
 - The text from `to_text` has each of an agent's losses under that agent's headline, with its rule and points. Under each loss is a line for every one of its moments, in order, with the time, the tag, the note, and the agent if that's someone else. Only characters that are unsafe to print are replaced.
 
-Reading, reviewing and writing a report never panic. The proofs rely on Stet's own libraries, such as its JSON reader, and suppose that memory doesn't run out.
+**Summaries,** from `Summary(…)`
+- Everyone who held any call is listed once, by name, and nobody else is.
+- Each of a person's calls counts exactly once. Their points, scored calls, score, band and met rules are as this page says.
+- Each rule that they broke is listed once, with the right points and counts. Under it is each call in which they broke it, by id, with the trigger of every miss, and only moments that really happened and bear on one.
+- Each call in which they forfeited points is listed once, with those points. Their lost and forfeited points add up to those that they didn't earn.
+- One automatic failure makes their band "Automatic failure", whatever their other calls hold. Without one of their own they haven't failed and forfeit nothing.
+- The team has each rule that anyone broke once, with the right points and counts. There and for each person, automatic failures come first, and then the most points lost.
+- Calls that get a summary in one order get the same summary in any other.
+- It's refused exactly for a repeated id, an unlisted tag, a name that's both a queue's and a person's, or a total that's too large.
+- The text from `to_text` has each of a person's losses under their headline, with its rule and points, and under that each of its calls and every moment.
+
+Reading, reviewing, summarizing and writing a report or a summary never panic. The proofs rely on Stet's own libraries, such as its JSON reader, and suppose that memory doesn't run out.
 
 **Only tested**
 - The JSON's field names and defaults, and that unknown or missing fields are refused.
 - That `read_rubric` and `read_call` accept every good file, and the reason that a refusal gives.
 - Which tries at a step, and which transfers, a loss shows, the order of its moments, and the note beside each, including the times in it.
 - The rest of the printed text: its title, what a headline says, the rules that were met, and a loss's title and automatic failure mark.
+- In a summary: that a call's moments are just those of its own report, that tied losses are in the rubric's order, and the reason that a refusal gives. So are its JSON, and the wording of its title, headlines, met rules, counts, forfeits and team.
 - All of the command itself: what it reads and prints, its exit codes, and that it doesn't panic.
 
-For those, the command is run on random files, and its text and JSON are compared with a model that replays each call second by second. Those calls last under 15 seconds, so a call of several hours is written out by hand, and the built command is run on one of 200,000 tags and one of 20,000 queues.
+For those, the command is run on random files, and its text and JSON are compared with a model that replays each call second by second, and adds up months of up to six calls. Those calls last under 15 seconds, so a call of several hours is written out by hand, and the built command is run on one of 200,000 tags, one of 20,000 queues, and a month of 10,000 calls.

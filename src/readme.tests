@@ -15,4 +15,5 @@ test "a check that comes after the disclosure earns nothing" {
   tags = [Tag { at: 35, name: "disclosed" }, Tag { at: 50, name: "verified" }]
   call = Call("C-1", 300, [Leg { start: 0, agent: "Ann" }], tags)
   expect call_review.review(rubric, call)[0].grade == :scored(0, "Coach")
+  expect call_review.Summary(rubric, [call]).agents[0].lost[0].total.value.points == 30
 }
