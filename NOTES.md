@@ -1,7 +1,8 @@
 # Notes
 
 ## Open questions
-1. **With `--summary`, the rubric is bad and so are some call files. Which are reported?** All of them, the rubric first, and the exit code is 2 if any file can't be read. Only a tag that the rubric doesn't list goes unnoticed then. The alternative is to stop at the rubric.
+1. **Should grace forgive a `before` step that's tagged just after a tag that triggers it?** The ticket on grace reads that way, but an identity check at 0:37 would then excuse a disclosure at 0:35, against SPEC.md and rule 1 below. The rule is kept. A rubric doesn't say which tags are disclosures, so no `before` step gets grace when its trigger is a tag, not even a consent. It does when the trigger is `handed_off`, which discloses nothing. To forgive the others, a rubric would need a way to mark them.
+2. **A step is tagged in the grace after a handoff, and withdrawn in a later second of that grace. Is it forgiven?** Yes, if all the steps were done by then, just as a withdrawal after the handoff doesn't undo steps that were on time. The alternative is that any withdrawal in the grace undoes them, but then a longer grace could score lower than a shorter one.
 
 ## Rules that must always hold
 1. An identity check never excuses a disclosure that came before it.
@@ -16,10 +17,12 @@
 10. In a summary, each of my calls counts exactly once. My lost and forfeited points add up to those that I didn't earn, and each is traced to its call.
 11. No number of good calls lifts me out of "Automatic failure", and nobody else's failure puts me there.
 12. The order in which the calls are given never changes the summary.
+13. Grace never lowers my score, and never changes my possible points.
+14. With no grace, or 0:00, nothing is forgiven, so every report and summary is as it was before there was grace.
 
 ## Other rules that a user would notice
 - A `before` step falls due at its trigger. So if the first agent skips the identity check and the second reads out a balance, the second loses.
-- A `before` step in its trigger's own second doesn't count, since nobody can tell which came first.
+- A `before` step in its trigger's own second doesn't count, since nobody can tell which came first. For a handoff, any grace above 0:00 forgives it.
 - A tag in the second of a transfer belongs to the agent who receives the call. The handoff itself belongs to the one who passes it on.
 - Each step of a sequence needs a later second than the one before it.
 - An `after` step counts in its trigger's own second and in its deadline's. With `falls_due`, the deadline is the second before the transfer.
@@ -32,6 +35,10 @@
 - With `passes`, an obligation that's met goes to the last person who held the call at any time from its trigger to the second in which its steps were done.
 - Both of those apply when the trigger is in a queue's turn too. If there's no such person, the obligation counts for nobody.
 - A waived obligation counts as one that never arose. If the steps were done in time anyway, it's met.
+- Grace only turns a miss into a met obligation. Who answers for it, its deadline and whether it's waived are settled as if there were no grace, even with `passes`.
+- The grace for a handoff at 1:00 runs from 1:00, so 0:03 of it reaches 1:03, even with `resets`. A step's age is still measured at the handoff. A withdrawal in the grace wipes out the steps so far, unless they were all done in an earlier second.
+- A try that was too early, too old or undone doesn't stop a new one in the grace from being forgiven.
+- Someone whose only rule was an automatic failure worth no points is "Not scored" once it's forgiven, as if they had been on time.
 - A `never` rule arises only when it's broken, so keeping it earns nothing.
 - An agent who gets the call back has one scorecard, but with `resets` they have to do the steps again.
 - A call's report lists agents in the order in which they first held the call. Names of agents and tags are compared exactly, so "Ann" and "ann" are two people.
@@ -46,6 +53,7 @@
 - In a summary, a person's forfeits come after their losses, one for each call, by id.
 - A call in which only rules worth no points arose for a person isn't a scored call, unless they failed it automatically. Those rules are still listed as met or lost, even under "Not scored".
 - A call that only queues held counts among a summary's calls.
+- A summary names a bad rubric first, and then every bad call file, and exits with 2 if any of them can't be read. Only a tag that the rubric doesn't list goes unnoticed then.
 - Bad call files are named in the order in which they were given. A file that's given twice is two calls with one id.
 - If every file is good, a summary is refused for one reason: a repeated id, or else a name that's a queue's and a person's, or else its totals. Of several ids or names, it gives the first, going through the calls by id.
 - A summary's totals are too large only if one that it shows would pass 2^63 - 1: a person's possible points, or what the team lost on one rule. `--min-calls` can't be larger than that either.
