@@ -57,7 +57,13 @@ spec fn is_call_as_written(call: Call, written: CallJson) -> Bool {
     }
 }
 
-data RubricJson is Json { name: Text, tags: List<Text>, bands: List<Band>, rules: List<RuleJson> }
+data RubricJson is Json {
+  name: Text,
+  tags: List<Text>,
+  bands: List<Band>,
+  rules: List<RuleJson>,
+  grace: Time = Time { seconds: 0 },
+}
 
 data RuleJson is Json {
   id: Text,
@@ -105,7 +111,7 @@ pub fn read_rubric(source: [u8]) -> Rubric {
     demand: rule.demand.value.convert(),
   })
 
-  Rubric(rubric.name, rubric.tags, rules, rubric.bands)
+  Rubric(rubric.name, rubric.tags, rules, rubric.bands, rubric.grace.seconds)
 }
 
 fn DemandJson.convert(self) -> Demand {
@@ -124,6 +130,7 @@ fn DemandJson.convert(self) -> Demand {
 spec fn is_rubric_as_written(rubric: Rubric, written: RubricJson) -> Bool {
   rubric.name == written.name
     and rubric.bands == written.bands
+    and rubric.grace == written.grace.seconds
     and (every name: Text { rubric.tags.has(name) == written.tags.has(name) })
     and rubric.rules.size == written.rules.size
     and every i, rule in rubric.rules { is_rule_as_written(rule, written.rules[i]) }

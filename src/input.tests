@@ -137,6 +137,32 @@ test "a rubric that can't be used is refused, with the reason" {
     == "rule pin: picked_up can't trigger this kind of rule"
 }
 
+test "a grace is read, and is 0:00 if it's left out" {
+  expect read_rubric(rubric_file).grace == 0
+  grace = each(0..=10)
+  written = rubric_file.replace(`"bands"`, "\"grace\": \"0:{grace.zero_pad(2)}\", \"bands\"")
+  expect read_rubric(written).grace == grace
+}
+
+fn grace_error(value: Str) -> Text { rubric_error(`"bands"`, `"grace": ` + value + `, "bands"`) }
+
+test "any other grace is refused by name" {
+  for value in [`"0:11"`, `"1:00"`, `"1:00:05"`] {
+    expect grace_error(value) == "grace can't be more than 0:10"
+  }
+
+  for value in [`"-0:01"`, `"0:3"`, `"3"`, `""`] {
+    expect grace_error(value) == `"grace": must be a time such as 1:05 or 1:02:30`
+  }
+
+  for value in ["3", "true", `["0:03"]`, `{"seconds": 3}`] {
+    expect grace_error(value) == `"grace": must be a string`
+  }
+
+  expect grace_error("null") == `"grace": is null`
+  expect grace_error(`"0:03", "grace": "0:03"`) == `"grace": appears twice`
+}
+
 test "damaged input is scored or refused" (position: u16, new_byte: u8?, is_rubric: Bool) {
   var rubric = copy rubric_file, call = copy call_file
   edit damaged = if is_rubric { rubric } else { call }

@@ -103,11 +103,14 @@ pub data Rule {
 // A band takes the scores from `from` up to where the next band starts.
 pub data Band { name: Text, from: Percent }
 
+const max_grace = 10
+
 pub type Rubric {
   pub readonly name: Text,
   pub readonly tags: Set<Text>,  // all that a reviewer can mark
   pub readonly rules: List<Rule>,
   pub readonly bands: List<Band>,
+  pub readonly grace: Seconds,  // how late a step can be tagged, and still be forgiven
 }
   claim @rules.all_distinct(rule => rule.id)
   claim @rules.sum(rule => rule.points) <= Int.max_value()
@@ -150,6 +153,7 @@ pub type Problem =
   | too_many_points
   | repeated_band(Percent)
   | no_lowest_band
+  | too_much_grace
 
 pub type RuleProblem =
   | no_trigger
@@ -167,6 +171,7 @@ pub Problem is Shown {
       :too_many_points => "the rules' points are too many to add up"
       :repeated_band(from) => "two bands start at {from}"
       :no_lowest_band => "no band starts at 0"
+      :too_much_grace => "grace can't be more than {clock.show(max_grace)}"
     }
   }
 }
@@ -183,15 +188,25 @@ pub RuleProblem is Shown {
   }
 }
 
-pub fn Rubric.new(name: Str, tags: [Text], rules: [Rule], bands: [Band]) -> Rubric fails Problem {
+pub fn Rubric.new(
+  name: Str,
+  tags: [Text],
+  rules: [Rule],
+  bands: [Band],
+  grace: Seconds = 0,
+) -> Rubric fails Problem {
   claim succeeds
     == ((every tag in tags { not is_built_in(tag) })
       and (every rule in rules { rule.is_usable(Set.of(tags)) })
       and rules.all_distinct(rule => rule.id)
       and rules.sum(rule => rule.points) <= Int.max_value()
-      and are_complete(bands))
+      and are_complete(bands)
+      and grace <= 10)
   claim if succeeds {
-    result.name == name and result.rules == rules and result.bands == bands
+    result.name == name
+      and result.rules == rules
+      and result.bands == bands
+      and result.grace == grace
   }
 
   claim if succeeds {
@@ -215,7 +230,8 @@ pub fn Rubric.new(name: Str, tags: [Text], rules: [Rule], bands: [Band]) -> Rubr
   }
 
   check_bands(bands)
-  Rubric { name, tags: known, rules, bands }
+  if grace > max_grace { fail Problem.too_much_grace }
+  Rubric { name, tags: known, rules, bands, grace }
 }
 
 fn Rule.problem(self, known: Set<Text>) -> RuleProblem? {

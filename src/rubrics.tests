@@ -66,4 +66,11 @@ test "points that can't be added up are refused" {
   expect with_rules([plain, huge]) fails :too_many_points
 }
 
+test "a grace is optional, and at most ten seconds" {
+  bands = [Band { name: "All", from: 0 }]
+  expect Rubric("", [], [], bands).grace == 0
+  expect Rubric("", [], [], bands, grace: 10).grace == 10
+  expect Rubric("", [], [], bands, grace: 11) fails :too_much_grace
+}
+
 expect Rubric("", ["picked_up"], [], []) fails :reserved_tag("picked_up")
