@@ -6,7 +6,7 @@ import ./samples
 
 fn story(demand: Demand, timeline: Str) -> Text {
   call = samples.call(timeline)
-  found = obligations.of_rule(samples.rule("cue", demand), call)
+  found = obligations.of_rule(samples.rule("cue", demand), call, grace: 0)
   all = found.flat_map(obligation => exhibits(obligation, demand, call))
   all.map(shown => "{shown.at} {shown.agent} {shown.tag} {shown.note}").join("; ")
 }
@@ -104,7 +104,7 @@ fn random_attempts(seed: u64) -> List<Attempt> {
     seconds = model.random_seconds(edit rng)
     call = model.shuffled_call(seconds, edit rng)
     for rule in model.random_rules(edit rng) {
-      for miss in obligations.of_rule(rule, call) {
+      for miss in obligations.of_rule(rule, call, grace: 0) {
         :missed(gap) = miss.outcome else continue
         for shown in exhibits(miss, rule.demand, call) {
           if shown.tag == gap.step { all.push(Attempt { shown, miss, rule, call }) }
@@ -121,7 +121,7 @@ fn Attempt.replay(self, demand: Demand, keep: fn(Tag) -> Bool) -> obligations.Ou
   var tags = List<Tag>()
   for name, times in @call.times { tags.append(times.map(at => Tag { at, name })) }
   call = Call("", @call.length, @call.legs, tags.filter(keep))
-  all = obligations.of_rule(Rule { ..@rule, demand }, call)
+  all = obligations.of_rule(Rule { ..@rule, demand }, call, grace: 0)
   again = all.first_where(found => found.arose == @miss.arose) else panic("the trigger is kept")
   again.outcome
 }

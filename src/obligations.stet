@@ -2,7 +2,7 @@
 import ./calls { Call, Leg, Tag }
 import ./clock { Seconds }
 import ./meaning
-import ./rubrics { FollowUp, Prerequisite, Rule, Trigger }
+import ./rubrics { Demand, FollowUp, Prerequisite, Rule, Trigger }
 import ./sequences { Gap, Opening }
 
 // One time that a trigger happened.
@@ -40,7 +40,7 @@ pub proof fn filter_keeps_order(all: [Obligation], keep: fn(Obligation) -> Bool)
 }
 
 // Returns the rule's obligations, in the order in which they arose.
-pub fn of_rule(rule: Rule, call: Call) -> List<Obligation> {
+pub fn of_rule(rule: Rule, call: Call, grace: Seconds) -> List<Obligation> {
   claim are_in_order(result)
   claim every obligation in result { meaning.is_right(obligation, rule, call) }
   claim every obligation in result { meaning.has_true_evidence(obligation, rule.demand, call) }
@@ -50,7 +50,7 @@ pub fn of_rule(rule: Rule, call: Call) -> List<Obligation> {
     }
   }
 
-  occasions(rule.triggers, call).map(occasion => judge(rule, occasion, call))
+  occasions(rule.triggers, call).map(occasion => judge(rule, occasion, call, grace))
 }
 
 fn occasions(triggers: [Trigger], call: Call) -> List<Occasion> {
@@ -92,7 +92,32 @@ pub fn holder(occasion: Occasion, call: Call) -> Leg {
   call.leg_at(if occasion.trigger is :handed_off { occasion.at - 1 } else { occasion.at })
 }
 
-fn judge(rule: Rule, arose: Occasion, call: Call) -> Obligation {
+// Grace changes only the outcome of a miss, so it can't move an obligation or bring a waived one
+// back.
+fn judge(rule: Rule, arose: Occasion, call: Call, grace: Seconds) -> Obligation {
+  var obligation = judge_strictly(rule, arose, call)
+  if obligation.outcome is :missed(_) and is_in_grace(obligation, rule.demand, call, grace) {
+    obligation.outcome = :met
+  }
+
+  obligation
+}
+
+// Whether the steps were all tagged by the end of the grace.
+fn is_in_grace(miss: Obligation, demand: Demand, call: Call, grace: Seconds) -> Bool {
+  if grace == 0 { return false }
+  arose = miss.arose
+  match demand {
+    :after(owed) => {
+      opening = Opening { from: arose.at, cause: :trigger }
+      last_second = min(miss.due + grace, cutoff(owed, arose.at, call))
+      sequences.find(call, owed.steps, opening, last_second) is :done(_)
+    }
+    :before(_) | :forbidden => false
+  }
+}
+
+fn judge_strictly(rule: Rule, arose: Occasion, call: Call) -> Obligation {
   claim result.arose == arose and meaning.has_true_evidence(result, rule.demand, call)
   claim if meaning.triggers(arose, rule.triggers, call) { meaning.is_right(result, rule, call) }
 
@@ -190,11 +215,12 @@ fn last_chance(steps: [Text], arose: Seconds, due: Seconds, call: Call) -> Secon
 fn deadline(owed: FollowUp, arose: Seconds, call: Call) -> Seconds {
   claim meaning.is_deadline(result, owed, arose, call)
 
-  var due = call.length
-  if owed.within is some(limit) { due = min(due, arose + limit) }
-  if owed.on_transfer is :falls_due and call.transfer_after(arose) is some(at) {
-    due = min(due, at - 1)
-  }
+  last_second = cutoff(owed, arose, call)
+  if owed.within is some(limit) { min(last_second, arose + limit) } else { last_second }
+}
 
-  due
+// Returns the second that neither a time limit nor grace runs past.
+fn cutoff(owed: FollowUp, arose: Seconds, call: Call) -> Seconds {
+  if owed.on_transfer is :falls_due and call.transfer_after(arose) is some(at) { return at - 1 }
+  call.length
 }

@@ -2,8 +2,8 @@ import ./rubrics { Demand }
 import ./samples
 
 // Gives each obligation as its agent, the second that it was due and its outcome.
-fn outcomes(rule: Rule, timeline: Str) -> Text {
-  lines = of_rule(rule, samples.call(timeline)).map(obligation => {
+fn outcomes(rule: Rule, timeline: Str, grace: Seconds = 0) -> Text {
+  lines = of_rule(rule, samples.call(timeline), grace).map(obligation => {
     word = match obligation.outcome {
       :met => "met"
       :waived => "waived"
@@ -169,4 +169,44 @@ test "steps that are missed in a queue go to the last person who had time" {
   three = after_a_fee(FollowUp { steps: ["a", "b", "c"], within: 60, on_transfer: :passes })
   expect outcomes(three, "10 fee, 20 ~Hold, 69 >Bo") == "Ann 70 missed"
   expect outcomes(three, "10 fee, 20 ~Hold, 30 a, 69 >Bo") == "Bo 70 missed"
+}
+
+test "a follow-up is forgiven up to the last second of the grace" {
+  rule = after_a_fee(terms_in_a_minute())
+  expect outcomes(rule, each("10 fee, 71 terms", "10 fee, 73 terms"), grace: 3) == "Ann 70 met"
+  expect outcomes(rule, each("10 fee, 74 terms", "9 terms, 10 fee"), grace: 3) == "Ann 70 missed"
+  expect outcomes(rule, "239 fee, 300 terms", grace: 3) == "Ann 299 met"
+}
+
+test "a sequence gets one grace, and still has to be in order" {
+  rule = after_a_fee(FollowUp { steps: ["a", "b"], within: 60 })
+  expect outcomes(rule, "10 fee, 71 a, 73 b", grace: 3) == "Ann 70 met"
+  tries = each("72 a, 74 b", "71 b, 72 a", "71 a, 71 b")
+  expect outcomes(rule, "10 fee, {tries}", grace: 3) == "Ann 70 missed"
+}
+
+test "grace runs on across a transfer, unless the steps fall due at it" {
+  expect outcomes(after_a_fee(terms_in_a_minute()), "10 fee, 71 >Bo, 72 terms", grace: 3)
+    == "Ann 70 met"
+  rule = after_a_fee(FollowUp { ..terms_in_a_minute(), on_transfer: :falls_due })
+  expect outcomes(rule, "10 fee, 71 terms, 72 >Bo", grace: 3) == "Ann 70 met"
+  expect outcomes(rule, "10 fee, 72 terms, 72 >Bo", grace: 3) == "Ann 70 missed"
+  expect outcomes(rule, "10 fee, 30 terms, 30 ~Hold", grace: 3) == "Ann 29 missed"
+}
+
+test "a forgiven follow-up is met for whoever would have lost for it" {
+  rule = after_a_fee(FollowUp { ..terms_in_a_minute(), on_transfer: :passes })
+  expect outcomes(rule, "10 fee, 69 >Bo, 71 >Cy, 72 terms", grace: 3) == "Bo 70 met"
+  expect outcomes(rule, "10 fee, 70 >Bo, 71 terms", grace: 3) == "Ann 70 met"
+  expect outcomes(rule, "5 ~Hold, 10 fee, 71 >Bo, 72 terms", grace: 3) == "nobody 70 met"
+
+  three = after_a_fee(FollowUp { steps: ["a", "b", "c"], within: 60, on_transfer: :passes })
+  expect outcomes(three, "10 fee, 69 >Bo, 69 a, 70 b, 71 c", grace: 3) == "Ann 70 met"
+}
+
+test "a waiver gets no grace, and grace doesn't take one away" {
+  rule = after_a_fee(FollowUp { ..terms_in_a_minute(), waived_by: ["drop"] })
+  expect outcomes(rule, "10 fee, 71 drop", grace: 3) == "Ann 70 missed"
+  expect outcomes(rule, "10 fee, 70 drop, 71 terms", grace: 3) == "Ann 70 waived"
+  expect outcomes(rule, "10 fee, 71 drop, 72 terms", grace: 3) == "Ann 70 met"
 }

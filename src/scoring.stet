@@ -1,6 +1,6 @@
 // The library's entry point: `review` scores a call against a rubric.
 import ./calls { Call, Tag }
-import ./clock
+import ./clock { Seconds }
 import ./meaning { arose_for, is_broken_by }
 import ./obligations { Obligation }
 import ./rubrics { Percent, Points, Rubric, Rule }
@@ -66,7 +66,7 @@ pub fn review(rubric: Rubric, call: Call) -> List<Scorecard> {
   }
 
   check_tags(rubric, call)
-  by_rule = rubric.rules.map(rule => counted_by_agent(rule, call))
+  by_rule = rubric.rules.map(rule => counted_by_agent(rule, call, rubric.grace))
   call.people().map(agent => scorecard(agent, rubric, by_rule, call))
 }
 
@@ -154,10 +154,10 @@ spec fn is_right_split(split: Map<Text, List<Obligation>>, rule: Rule, call: Cal
   }
 }
 
-fn counted_by_agent(rule: Rule, call: Call) -> Map<Text, List<Obligation>> {
+fn counted_by_agent(rule: Rule, call: Call, grace: Seconds) -> Map<Text, List<Obligation>> {
   claim is_right_split(result, rule, call)
 
-  all = obligations.of_rule(rule, call)
+  all = obligations.of_rule(rule, call, grace)
   prove every a: Obligation, b: Obligation {
     if meaning.is_right(a, rule, call) and meaning.is_right(b, rule, call) and a.arose == b.arose {
       a.owner == b.owner
