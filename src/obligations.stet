@@ -108,13 +108,25 @@ fn is_in_grace(miss: Obligation, demand: Demand, call: Call, grace: Seconds) -> 
   if grace == 0 { return false }
   arose = miss.arose
   match demand {
+    // Any tag may be a disclosure, which a later check must never excuse. A handoff isn't one.
+    :before(needed) => arose.trigger is :handed_off and is_prepared_late(needed, miss, call, grace)
     :after(owed) => {
       opening = Opening { from: arose.at, cause: :trigger }
       last_second = min(miss.due + grace, cutoff(owed, arose.at, call))
       sequences.find(call, owed.steps, opening, last_second) is :done(_)
     }
-    :before(_) | :forbidden => false
+    :forbidden => false
   }
+}
+
+// Tries each second of the grace, since a withdrawal only wipes out steps that aren't yet complete.
+fn is_prepared_late(needed: Prerequisite, miss: Obligation, call: Call, grace: Seconds) -> Bool {
+  for now in miss.due..=min(miss.due + grace, call.length) {
+    opening = earliest_valid(needed, miss.due, now, miss.owner, call)
+    if sequences.find(call, needed.steps, opening, now) is :done(_) { return true }
+  }
+
+  false
 }
 
 fn judge_strictly(rule: Rule, arose: Occasion, call: Call) -> Obligation {
@@ -138,7 +150,7 @@ fn judge_prerequisite(needed: Prerequisite, arose: Occasion, call: Call) -> Obli
   claim meaning.has_true_evidence(result, :before(needed), call)
 
   owner = holder(arose, call)
-  opening = earliest_valid(needed, arose.at, owner, call)
+  opening = earliest_valid(needed, arose.at, arose.at, owner, call)
 
   // A step in the trigger's own second may have come after it, so it doesn't count.
   outcome: Outcome = match sequences.find(call, needed.steps, opening, arose.at - 1) {
@@ -149,8 +161,14 @@ fn judge_prerequisite(needed: Prerequisite, arose: Occasion, call: Call) -> Obli
   Obligation { arose, due: arose.at, owner, outcome }
 }
 
-// Returns how far back a step can be, and still be good at `now`.
-fn earliest_valid(needed: Prerequisite, now: Seconds, owner: Leg, call: Call) -> Opening {
+// Returns how far back a step can be, and still be good at `now`. It stops aging when it's due.
+fn earliest_valid(
+  needed: Prerequisite,
+  due: Seconds,
+  now: Seconds,
+  owner: Leg,
+  call: Call,
+) -> Opening {
   claim if call.legs.has(owner) { result.is_true(call) }
   claim meaning.stays_good(needed, result.from, now, owner, call)
   claim every from: Int {
@@ -158,7 +176,7 @@ fn earliest_valid(needed: Prerequisite, now: Seconds, owner: Leg, call: Call) ->
   }
 
   var opening = Opening { from: 0, cause: :call_start }
-  if needed.within is some(lifetime) { opening.delay(now - lifetime, :expiry(lifetime)) }
+  if needed.within is some(lifetime) { opening.delay(due - lifetime, :expiry(lifetime)) }
   if needed.on_transfer is :resets { opening.delay(owner.start, :transfer(owner.start)) }
   for name in needed.undone_by {
     // A withdrawal in this very second may have come first, so it counts.

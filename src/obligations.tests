@@ -210,3 +210,38 @@ test "a waiver gets no grace, and grace doesn't take one away" {
   expect outcomes(rule, "10 fee, 70 drop, 71 terms", grace: 3) == "Ann 70 waived"
   expect outcomes(rule, "10 fee, 71 drop, 72 terms", grace: 3) == "Ann 70 met"
 }
+
+test "grace never lets a check excuse a disclosure that came before it" {
+  at = each(10..=20)
+  expect outcomes(before_telling(id_check()), "10 tell, {at} verify", grace: 10) == "Ann 10 missed"
+}
+
+test "a step that was due at a handoff is forgiven, whoever has the call by then" {
+  needed = Prerequisite { steps: ["ask"], on_transfer: each(:carries, :resets) }
+  rule = samples.rule("handed_off", :before(needed))
+  expect outcomes(rule, each("60 >Bo, 60 ask", "60 ~Hold, 63 ask"), grace: 3) == "Ann 60 met"
+  expect outcomes(rule, "60 >Bo, 64 ask", grace: 3) == "Ann 60 missed"
+  expect outcomes(rule, "60 >Bo, 60 ask", grace: 0) == "Ann 60 missed"
+  expect outcomes(rule, "299 >Bo, 300 ask", grace: 3) == "Ann 299 met"
+}
+
+test "a rule with both triggers has grace for its handoffs alone" {
+  rule = samples.rule("tell handed_off", :before(id_check()))
+  expect outcomes(rule, "59 tell, 60 >Bo, 61 verify", grace: 3) == "Ann 59 missed, Ann 60 met"
+}
+
+test "grace after a handoff doesn't revive a step that was too old, or age one that wasn't" {
+  needed = Prerequisite { steps: ["a", "b"], within: 30, on_transfer: :resets }
+  rule = samples.rule("handed_off", :before(needed))
+  expect outcomes(rule, "29 a, 60 >Bo, 61 b", grace: 3) == "Ann 60 missed"
+  expect outcomes(rule, "30 a, 60 >Bo, 63 b", grace: 3) == "Ann 60 met"
+  expect outcomes(rule, "49 a, 50 >Bo, 60 >Cy, 61 b", grace: 3) == "Ann 50 missed, Bo 60 missed"
+}
+
+test "a withdrawal in the grace undoes the steps, unless they were all done before it" {
+  rule = samples.rule("handed_off", :before(Prerequisite { steps: ["a", "b"], undone_by: ["no"] }))
+  undone = each("50 a, 51 b, 60 no", "50 a, 61 no, 62 b", "50 a, 62 no, 62 b")
+  expect outcomes(rule, "60 >Bo, {undone}", grace: 3) == "Ann 60 missed"
+  done = each("50 a, 61 no, 62 a, 63 b", "50 a, 61 b, 62 no")
+  expect outcomes(rule, "60 >Bo, {done}", grace: 3) == "Ann 60 met"
+}
