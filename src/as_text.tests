@@ -60,20 +60,21 @@ fn rule_json(rule: Rule, edit rng: random.Rng) -> Text {
   object(fields, edit rng)
 }
 
-pub fn rubric_json(name: Str, rules: [Rule], edit rng: random.Rng) -> Text {
+pub fn rubric_json(name: Str, rules: [Rule], grace: Int, edit rng: random.Rng) -> Text {
   var bands = List<Text>(), written = List<Text>()
   for band in model.bands {
     bands.push(object([text_field("name", band.name), field("from", "{band.from}")], edit rng))
   }
 
   for rule in rules { written.push(rule_json(rule, edit rng)) }
-  fields: List<Text> = [
+  var fields: List<Text> = [
     text_field("name", name),
     names_field("tags", model.names),
     list_field("bands", bands),
     list_field("rules", written),
   ]
 
+  if grace > 0 or rng.below(2) == 0 { fields.push(text_field("grace", time(grace))) }
   object(fields, edit rng)
 }
 

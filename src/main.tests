@@ -65,9 +65,10 @@ test "random files get the model's report, as text and as JSON" (seed: u64) with
   var rng = random.new(seed)
   seconds = model.random_seconds(edit rng)
   rules = model.random_rules(edit rng)
-  rubric = as_text.rubric_json("Random", rules, edit rng)
+  grace = model.random_grace(edit rng)
+  rubric = as_text.rubric_json("Random", rules, grace, edit rng)
   call = as_text.call_json("C-1", seconds, edit rng)
-  agents = model.model_reports(rules, seconds)
+  agents = model.model_reports(rules, seconds, grace)
   sections = agents.map(agent => as_text.section(agent)).join("")
   with_tool(() => {
     write_file("rubric", rubric)
@@ -743,14 +744,15 @@ test "a summary needs a call, and a report takes only one" with scenarios {
 test "random files in any order get the model's summary" (seed: u64) with scenarios {
   var rng = random.new(seed)
   rules = model.random_rules(edit rng)
+  grace = model.random_grace(edit rng)
   month = summary_model.random_month(edit rng)
   min_calls = 1 + rng.below(4)
-  expected = summary_model.model_summary("Random", rules, month, min_calls)
+  expected = summary_model.model_summary("Random", rules, month, min_calls, grace)
   var ids = month.map(call => call.id)
   rng.shuffle(edit ids)
   command = "--summary --min-calls {min_calls} rubric {ids.join(" ")}"
   with_tool(() => {
-    write_file("rubric", as_text.rubric_json("Random", rules, edit rng))
+    write_file("rubric", as_text.rubric_json("Random", rules, grace, edit rng))
     for call in month {
       write_file(call.id, as_text.call_json(call.id, call.seconds, edit rng))
     }

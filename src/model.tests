@@ -63,6 +63,9 @@ fn random_rule(edit rng: random.Rng, id: Str) -> Rule {
   rule
 }
 
+// Most are short, so that they run out before the call does.
+pub fn random_grace(edit rng: random.Rng) -> Int { pick(edit rng, [0, 0, 0, 1, 1, 2, 3, 10]) }
+
 pub fn is_transfer(seconds: [Second], at: Int) -> Bool {
   0 < at < seconds.size and seconds[at].agent != seconds[at - 1].agent
 }
@@ -172,9 +175,23 @@ fn shortfall(
 
 data Mark { agent: Text, is_met: Bool, moments: List<Entry> = [] }
 
-fn look_back(needed: Prerequisite, seconds: [Second], now: Int, cue: Entry) -> Mark {
+// Ticks off the steps from when they'd be good at the handoff until its grace is over, and starts
+// again at each withdrawal.
+fn is_handoff_forgiven(needed: Prerequisite, seconds: [Second], now: Int, grace: Int) -> Bool {
+  var done = 0
+  for at in window_before(needed, seconds, now, true).first..min(seconds.size, now + grace + 1) {
+    if seconds[at].tags.has(needed.steps[done]) { done += 1 }
+    if needed.undone_by.any(name => seconds[at].tags.has(name)) { done = 0 }
+    if done == needed.steps.size { return true }
+  }
+
+  false
+}
+
+fn look_back(needed: Prerequisite, seconds: [Second], now: Int, cue: Entry, grace: Int) -> Mark {
   is_handoff = cue.tag == "handed_off"
-  if was_prepared(needed, seconds, now, is_handoff) {
+  is_forgiven = is_handoff and grace > 0 and is_handoff_forgiven(needed, seconds, now, grace)
+  if was_prepared(needed, seconds, now, is_handoff) or is_forgiven {
     return Mark { agent: cue.agent, is_met: true }
   }
 
@@ -184,7 +201,7 @@ fn look_back(needed: Prerequisite, seconds: [Second], now: Int, cue: Entry) -> M
 }
 
 // Walks on from the trigger until the steps are done or time is up. Returns none for a waiver.
-fn follow(owed: FollowUp, seconds: [Second], start: Int, cue: Entry) -> Mark? {
+fn follow(owed: FollowUp, seconds: [Second], start: Int, cue: Entry, grace: Int) -> Mark? {
   var done = 0, is_waived = false, agent = seconds[start].agent
   var last = start, takeover = List<Entry>()
   end = min(seconds.size, start + (owed.within else seconds.size) + 1)
@@ -207,6 +224,14 @@ fn follow(owed: FollowUp, seconds: [Second], start: Int, cue: Entry) -> Mark? {
   }
 
   if is_waived { return none }
+
+  // In the grace, steps are still ticked off, but nothing passes on or is waived.
+  for at in last + 1..min(seconds.size, last + grace + 1) {
+    if owed.on_transfer is :falls_due and is_transfer(seconds, at) { break }
+    if seconds[at].tags.has(owed.steps[done]) { done += 1 }
+    if done == owed.steps.size { return Mark { agent, is_met: true } }
+  }
+
   window = Window { first: start, last, early_note: "came too early" }
   (note, tries) = shortfall(owed.steps, window, "by {time(last)}", cue, seconds)
   Mark { agent, is_met: false, moments: [Entry { ..cue, note }] + takeover + tries }
@@ -221,7 +246,7 @@ pub fn name_of(trigger: Trigger) -> Text {
   }
 }
 
-fn marks(rule: Rule, seconds: [Second]) -> List<Mark> {
+fn marks(rule: Rule, seconds: [Second], grace: Int) -> List<Mark> {
   var all = List<Mark>()
   for at, second in seconds {
     for trigger in Set.of(rule.triggers) {
@@ -236,8 +261,8 @@ fn marks(rule: Rule, seconds: [Second]) -> List<Mark> {
       agent = seconds[if trigger is :handed_off { at - 1 } else { at }].agent
       cue = Entry { at: time(at), agent, tag: name_of(trigger), note: "is never allowed" }
       match rule.demand {
-        :before(needed) => all.push(look_back(needed, seconds, at, cue))
-        :after(owed) => if follow(owed, seconds, at, cue) is some(mark) { all.push(mark) }
+        :before(needed) => all.push(look_back(needed, seconds, at, cue, grace))
+        :after(owed) => if follow(owed, seconds, at, cue, grace) is some(mark) { all.push(mark) }
         :forbidden => all.push(Mark { agent, is_met: false, moments: [cue] })
       }
     }
@@ -248,10 +273,10 @@ fn marks(rule: Rule, seconds: [Second]) -> List<Mark> {
 
 data Summary { agent: Text, earned: Int, possible: Int, score: Int?, band: Text, misses: Int }
 
-fn model(agent: Str, rules: [Rule], seconds: [Second]) -> Summary {
+fn model(agent: Str, rules: [Rule], seconds: [Second], grace: Int) -> Summary {
   var earned = 0, possible = 0, misses = 0, has_failed = false
   for rule in rules {
-    own = marks(rule, seconds).filter(mark => mark.agent == agent)
+    own = marks(rule, seconds, grace).filter(mark => mark.agent == agent)
     if own.is_empty() { continue }
     missed = own.count(mark => not mark.is_met)
     misses += missed
@@ -283,7 +308,8 @@ test "scorecards match the model's" (seed: u64) {
       random_rule(edit rng, "3"),
     ]
 
-    rubric = Rubric("", names, rules, bands)
+    grace = random_grace(edit rng)
+    rubric = Rubric("", names, rules, bands, grace)
     summaries = scoring.review(rubric, shuffled_call(seconds, edit rng)).map(card => Summary {
       agent: card.agent,
       earned: card.earned,
@@ -293,14 +319,14 @@ test "scorecards match the model's" (seed: u64) {
       misses: card.lines.sum(line => line.obligations.count(each_one => each_one.is_broken())),
     })
 
-    expect summaries == people_in_order(seconds).map(agent => model(agent, rules, seconds))
+    expect summaries == people_in_order(seconds).map(agent => model(agent, rules, seconds, grace))
   }
 }
 
-fn model_report(agent: Str, rules: [Rule], seconds: [Second]) -> AgentReport {
+fn model_report(agent: Str, rules: [Rule], seconds: [Second], grace: Int) -> AgentReport {
   var met = List<Text>(), lost = List<Loss>()
   for rule in rules {
-    own = marks(rule, seconds).filter(mark => mark.agent == agent)
+    own = marks(rule, seconds, grace).filter(mark => mark.agent == agent)
     if own.is_empty() { continue }
     if own.all(mark => mark.is_met) {
       met.push(rule.id)
@@ -315,13 +341,13 @@ fn model_report(agent: Str, rules: [Rule], seconds: [Second]) -> AgentReport {
     }
   }
 
-  Summary { earned, possible, score, band, .. } = model(agent, rules, seconds)
+  Summary { earned, possible, score, band, .. } = model(agent, rules, seconds, grace)
   automatic_failure = lost.any(loss => loss.automatic_failure)
   AgentReport { agent, score, band, automatic_failure, earned, possible, met, lost }
 }
 
-pub fn model_reports(rules: [Rule], seconds: [Second]) -> List<AgentReport> {
-  people_in_order(seconds).map(agent => model_report(agent, rules, seconds))
+pub fn model_reports(rules: [Rule], seconds: [Second], grace: Int) -> List<AgentReport> {
+  people_in_order(seconds).map(agent => model_report(agent, rules, seconds, grace))
 }
 
 pub fn random_rules(edit rng: random.Rng) -> List<Rule> {
@@ -335,7 +361,8 @@ test "reports match the model's, down to each moment" (seed: u64) {
   for _ in 0..20 {
     seconds = random_seconds(edit rng)
     rules = random_rules(edit rng)
-    report = Report(Rubric("", names, rules, bands), shuffled_call(seconds, edit rng))
-    expect report.agents == model_reports(rules, seconds)
+    grace = random_grace(edit rng)
+    report = Report(Rubric("", names, rules, bands, grace), shuffled_call(seconds, edit rng))
+    expect report.agents == model_reports(rules, seconds, grace)
   }
 }

@@ -97,9 +97,15 @@ fn model_agent(agent: Str, rules: [Rule], own: [Sheet], min_calls: Int) -> Agent
   }
 }
 
-pub fn model_summary(name: Str, rules: [Rule], month: [Replay], min_calls: Int) -> Summary {
+pub fn model_summary(
+  name: Str,
+  rules: [Rule],
+  month: [Replay],
+  min_calls: Int,
+  grace: Int,
+) -> Summary {
   sheets = month.flat_map(call => {
-    model.model_reports(rules, call.seconds).map(shown => Sheet { call: call.id, shown })
+    model.model_reports(rules, call.seconds, grace).map(shown => Sheet { call: call.id, shown })
   })
 
   var agents = List<AgentSummary>()
@@ -116,6 +122,7 @@ test "summaries match the model's, whatever the order of the calls" (seed: u64) 
   var rng = random.new(seed)
   for _ in 0..5 {
     rules = model.random_rules(edit rng)
+    grace = model.random_grace(edit rng)
     month = random_month(edit rng)
     min_calls = 1 + rng.below(4)
     var calls = List<Call>()
@@ -124,7 +131,7 @@ test "summaries match the model's, whatever the order of the calls" (seed: u64) 
     }
 
     rng.shuffle(edit calls)
-    summary = Summary(Rubric("Random", model.names, rules, model.bands), calls, min_calls)
-    expect summary == model_summary("Random", rules, month, min_calls)
+    summary = Summary(Rubric("Random", model.names, rules, model.bands, grace), calls, min_calls)
+    expect summary == model_summary("Random", rules, month, min_calls, grace)
   }
 }
