@@ -151,7 +151,8 @@ const retail = `
    "bands": [{"name": "Meets", "from": 75}, {"name": "Needs coaching", "from": 0}],
    "tags": ["greeting", "recording_notice", "transfer_agreed", "complaint_made", "complaint_logged",
      "balance_disclosed", "identity_verified", "address_changed", "pin_requested",
-     "fee_quoted", "fee_terms_read",
+     "fee_quoted", "fee_terms_read", "line_dropped",
+     "fraud_reported", "card_blocked", "case_opened",
      "overdraft_enrolled", "overdraft_terms_read", "consent_given", "consent_withdrawn"]}
   `
 
@@ -759,5 +760,231 @@ test "random files in any order get the model's summary" (seed: u64) with scenar
 
     expect run_command(command) == CommandResult { stdout: as_text.summary(expected) }
     expect run_command("--json {command}") == CommandResult { stdout: expected.to_json() }
+  })
+}
+
+// Grace
+const fraud = `
+  {"id": "fraud", "title": "Block the card, then open a case", "points": 20, "kind": "after",
+   "when": ["fraud_reported"], "steps": ["card_blocked", "case_opened"], "within": "1:00"}
+  `
+const waivable_terms = `
+  {"id": "fee-terms", "title": "Read the terms after quoting a fee", "points": 15, "kind": "after",
+   "when": ["fee_quoted"], "steps": ["fee_terms_read"], "within": "1:00",
+   "waived_by": ["line_dropped"]}
+  `
+const prompt_complaint: Text = short_complaint.replace("}", `, "within": "1:00"}`)
+
+const recent_check = `
+  {"id": "address", "title": "Verify identity before changing an address", "points": 30,
+   "kind": "before", "when": ["address_changed"], "steps": ["identity_verified"], "within": "5:00"}
+  `
+
+fn with_grace(grace: Str, rules: [Text]) -> Text {
+  retail.replace("[RULES]", "[{rules.join(", ")}], \"grace\": \"{grace}\"")
+}
+
+// The rubric has three seconds of grace.
+fn expect_graced_report(rules: [Text], call: Str, expected: Str, command: Str = "rubric call") {
+  with_tool(() => {
+    write_file("rubric", with_grace("0:03", rules))
+    write_file("call", call)
+    expect run_command(command) == CommandResult { stdout: expected }
+  })
+}
+
+test "the grace's last second counts, and a later miss keeps its deadline" with scenarios {
+  call = `
+    {"id": "C-1", "length": "2:00",
+     "agents": [{"from": "0:00", "name": "Ann"}, {"from": "1:00", "name": "Bo"}],
+     "tags": [{"at": "0:18", "tag": "greeting"}, {"at": "1:19", "tag": "greeting"}]}
+    `
+  expected = """
+    Call C-1, scored against Retail
+
+    Ann: 100%, Meets (5 of 5 points)
+      Met: greeting
+
+    Bo: 0%, Needs coaching (0 of 5 points)
+      Lost 5 on greeting: Greet the customer
+         1:00  picked_up needed greeting by 1:15
+         0:18  greeting (Ann) came too early
+         1:19  greeting came too late
+
+    """
+  expect_graced_report([short_greeting], call, expected)
+}
+
+test "a sequence gets one grace, and has to be in order" with scenarios {
+  call = `
+    {"id": "C-2", "length": "6:00",
+     "agents": [{"from": "0:00", "name": "Ann"}, {"from": "2:00", "name": "Bo"},
+       {"from": "4:00", "name": "Cy"}],
+     "tags": [{"at": "0:10", "tag": "fraud_reported"}, {"at": "1:11", "tag": "card_blocked"},
+       {"at": "1:13", "tag": "case_opened"}, {"at": "2:10", "tag": "fraud_reported"},
+       {"at": "3:12", "tag": "card_blocked"}, {"at": "3:14", "tag": "case_opened"},
+       {"at": "4:10", "tag": "fraud_reported"}, {"at": "5:11", "tag": "case_opened"},
+       {"at": "5:12", "tag": "card_blocked"}]}
+    `
+  expected = """
+    Call C-2, scored against Retail
+
+    Ann: 100%, Meets (20 of 20 points)
+      Met: fraud
+
+    Bo: 0%, Needs coaching (0 of 20 points)
+      Lost 20 on fraud: Block the card, then open a case
+         2:10  fraud_reported needed card_blocked by 3:10
+         1:11  card_blocked (Ann) came too early
+         3:12  card_blocked came too late
+
+    Cy: 0%, Needs coaching (0 of 20 points)
+      Lost 20 on fraud: Block the card, then open a case
+         4:10  fraud_reported needed card_blocked by 5:10
+         3:12  card_blocked (Bo) came too early
+         5:12  card_blocked came too late
+
+    """
+  expect_graced_report([fraud], call, expected)
+}
+
+test "grace crosses a transfer, except with falls_due" with scenarios {
+  call = `
+    {"id": "C-3", "length": "3:00",
+     "agents": [{"from": "0:00", "name": "Ann"}, {"from": "0:16", "name": "Bo"},
+       {"from": "1:31", "name": "Cy"}],
+     "tags": [{"at": "0:17", "tag": "greeting"}, {"at": "0:30", "tag": "fee_quoted"},
+       {"at": "1:32", "tag": "fee_terms_read"}, {"at": "1:35", "tag": "greeting"}]}
+    `
+  expected = """
+    Call C-3, scored against Retail
+
+    Ann: 0%, Needs coaching (0 of 5 points)
+      Lost 5 on greeting: Greet the customer
+         0:00  picked_up needed greeting by 0:15
+         0:17  greeting (Bo) came too late
+
+    Bo: 100%, Meets (20 of 20 points)
+      Met: greeting, fee-terms
+
+    Cy: 100%, Meets (5 of 5 points)
+      Met: greeting
+
+    """
+  expect_graced_report([short_greeting, waivable_terms], call, expected)
+}
+
+test "a forgiven step is met for whoever would have lost, or for nobody" with scenarios {
+  call = `
+    {"id": "C-4", "length": "5:00",
+     "agents": [{"from": "0:00", "name": "Ann"}, {"from": "0:40", "name": "Bo"},
+       {"from": "1:11", "name": "Cy"}, {"from": "2:00", "name": "Queue", "queue": true},
+       {"from": "3:11", "name": "Di"}],
+     "tags": [{"at": "0:10", "tag": "complaint_made"}, {"at": "1:12", "tag": "complaint_logged"},
+       {"at": "2:10", "tag": "complaint_made"}, {"at": "3:12", "tag": "complaint_logged"}]}
+    `
+  expected = `
+    {"call": "C-4", "rubric": "Retail", "agents": [
+      {"agent": "Ann", "score": null, "band": "Not scored", "automatic_failure": false,
+       "earned": 0, "possible": 0, "met": [], "lost": []},
+      {"agent": "Bo", "score": 100, "band": "Meets", "automatic_failure": false,
+       "earned": 10, "possible": 10, "met": ["complaint"], "lost": []},
+      {"agent": "Cy", "score": null, "band": "Not scored", "automatic_failure": false,
+       "earned": 0, "possible": 0, "met": [], "lost": []},
+      {"agent": "Di", "score": null, "band": "Not scored", "automatic_failure": false,
+       "earned": 0, "possible": 0, "met": [], "lost": []}]}
+    `
+  expect_graced_report([prompt_complaint], call, "{json.pretty(expected)}\n", "--json rubric call")
+}
+
+test "waivers get no grace, and stay waived" with scenarios {
+  call = `
+    {"id": "C-5", "length": "4:00",
+     "agents": [{"from": "0:00", "name": "Ann"}, {"from": "2:00", "name": "Bo"}],
+     "tags": [{"at": "0:10", "tag": "fee_quoted"}, {"at": "0:50", "tag": "line_dropped"},
+       {"at": "1:12", "tag": "fee_terms_read"}, {"at": "2:10", "tag": "fee_quoted"},
+       {"at": "3:11", "tag": "line_dropped"}]}
+    `
+  expected = """
+    Call C-5, scored against Retail
+
+    Ann: Not scored (no points were possible)
+
+    Bo: 0%, Needs coaching (0 of 15 points)
+      Lost 15 on fee-terms: Read the terms after quoting a fee
+         2:10  fee_quoted needed fee_terms_read by 3:10
+         1:12  fee_terms_read (Ann) came too early
+
+    """
+  expect_graced_report([waivable_terms], call, expected)
+}
+
+test "grace doesn't help a step that's too old or too early" with scenarios {
+  call = `
+    {"id": "C-6", "length": "8:00",
+     "agents": [{"from": "0:00", "name": "Ann"}],
+     "tags": [{"at": "0:10", "tag": "identity_verified"}, {"at": "5:12", "tag": "address_changed"},
+       {"at": "5:59", "tag": "fee_terms_read"}, {"at": "6:00", "tag": "fee_quoted"}]}
+    `
+  expected = """
+    Call C-6, scored against Retail
+
+    Ann: 0%, Needs coaching (0 of 45 points)
+      Lost 30 on address: Verify identity before changing an address
+         5:12  address_changed needed identity_verified first
+         0:10  identity_verified was more than 5:00 old
+      Lost 15 on fee-terms: Read the terms after quoting a fee
+         6:00  fee_quoted needed fee_terms_read by 7:00
+         5:59  fee_terms_read came too early
+
+    """
+  expect_graced_report([recent_check, waivable_terms], call, expected)
+}
+
+test "a summary shows a forgiven step as met, with no automatic failure" with scenarios {
+  first = `
+    {"id": "C-7", "length": "2:00",
+     "agents": [{"from": "0:00", "name": "Ann"}],
+     "tags": [{"at": "0:25", "tag": "greeting"}, {"at": "0:30", "tag": "fraud_reported"},
+       {"at": "1:00", "tag": "card_blocked"}, {"at": "1:40", "tag": "case_opened"}]}
+    `
+  second = `
+    {"id": "C-8", "length": "1:00",
+     "agents": [{"from": "0:00", "name": "Ann"}],
+     "tags": [{"at": "0:26", "tag": "greeting"}]}
+    `
+  expected = """
+    2 calls, scored against Retail
+
+    Ann: 83%, Meets (25 of 30 points, 2 scored calls)
+      Met: fraud
+      Lost 5 on greeting, in 1 of 2 calls: Greet the customer
+        Call C-8
+           0:00  picked_up needed greeting by 0:15
+           0:26  greeting came too late
+
+    Team
+      Lost 5 on greeting, in 1 of 2 scorecards: Greet the customer
+
+    """
+  strict_fraud = fraud.replace("}", `, "automatic_failure": true}`)
+  with_tool(() => {
+    write_file("rubric", with_grace("0:10", [short_greeting, strict_fraud]))
+    write_file("a", first)
+    write_file("b", second)
+    expect run_command("--summary rubric a b") == CommandResult { stdout: expected }
+  })
+}
+
+test "a grace of more than ten seconds refuses the rubric" with scenarios {
+  call = `
+    {"id": "C-9", "length": "1:00",
+     "agents": [{"from": "0:00", "name": "Ann"}],
+     "tags": [{"at": "0:05", "tag": "greeting"}]}
+    `
+  with_tool(() => {
+    write_file("rubric", with_grace("0:11", [short_greeting]))
+    write_file("call", call)
+    expect run_command("rubric call") == failure(1, "rubric: grace can't be more than 0:10")
   })
 }
