@@ -21,34 +21,35 @@ pub fn Card.is_scored(self) -> Bool { @possible > 0 or @has_failed }
 pub fn Card.broke(self, rule: Rule) -> Bool { @lost.has(rule.id) }
 pub fn Card.answered_for(self, rule: Rule) -> Bool { @met.has(rule.id) or @broke(rule) }
 
-pub spec fn Card.has_points_of(self, agent: Str, rules: [Rule], call: Call) -> Bool {
+pub spec fn Card.has_points_of(self, agent: Str, rules: [Rule], call: Call, grace: Int) -> Bool {
   @call == call.id
-    and @earned == earned_in(call, agent, rules)
-    and @forfeited == forfeited_in(call, agent, rules)
-    and @possible == scoring.possible_for(agent, rules, call)
-    and @has_failed == failed_in(call, agent, rules)
+    and @earned == earned_in(call, agent, rules, grace)
+    and @forfeited == forfeited_in(call, agent, rules, grace)
+    and @possible == scoring.possible_for(agent, rules, call, grace)
+    and @has_failed == failed_in(call, agent, rules, grace)
     and @earned <= @possible
 }
 
-pub spec fn Card.is_right_about(self, rule: Rule, agent: Str, call: Call) -> Bool {
-  @answered_for(rule) == meaning.arose_for(rule, agent, call)
-    and @broke(rule) == meaning.is_broken_by(rule, agent, call)
+pub spec fn Card.is_right_about(self, rule: Rule, agent: Str, call: Call, grace: Int) -> Bool {
+  @answered_for(rule) == meaning.arose_for(rule, agent, call, grace)
+    and @broke(rule) == meaning.is_broken_by(rule, agent, call, grace)
     and if @lost.get(rule.id) is some(moments) {
-      reports.are_right_moments(moments, rule, agent, call)
+      reports.are_right_moments(moments, rule, agent, call, grace)
     } else {
       true
     }
 }
 
-pub spec fn Card.is_right(self, agent: Str, rules: [Rule], call: Call) -> Bool {
+pub spec fn Card.is_right(self, agent: Str, rules: [Rule], call: Call, grace: Int) -> Bool {
   opaque
 
-  @has_points_of(agent, rules, call) and every rule in rules { @is_right_about(rule, agent, call) }
+  @has_points_of(agent, rules, call, grace)
+    and every rule in rules { @is_right_about(rule, agent, call, grace) }
 }
 
 // There's one card for each of the calls, in the same order.
-pub spec fn are_right(own: [Card], agent: Str, rules: [Rule], held: [Call]) -> Bool {
-  own.size == held.size and every i, card in own { card.is_right(agent, rules, held[i]) }
+pub spec fn are_right(own: [Card], agent: Str, rules: [Rule], held: [Call], grace: Int) -> Bool {
+  own.size == held.size and every i, card in own { card.is_right(agent, rules, held[i], grace) }
 }
 
 // Only the claims read `rubric`.
@@ -58,11 +59,11 @@ fn card(shown: AgentReport, rubric: Rubric, call: Call) -> Card {
   proved require every lost in shown.lost {
     any rule in rubric.rules {
       reports.is_about(lost, rule)
-        and reports.are_right_moments(lost.moments, rule, shown.agent, call)
+        and reports.are_right_moments(lost.moments, rule, shown.agent, call, rubric.grace)
     }
   }
 
-  claim result.is_right(shown.agent, rubric.rules, call)
+  claim result.is_right(shown.agent, rubric.rules, call, rubric.grace)
 
   made = Card {
     call: call.id,
@@ -74,8 +75,10 @@ fn card(shown: AgentReport, rubric: Rubric, call: Call) -> Card {
     lost: Map.of(shown.lost, lost => (lost.rule, lost.moments)),
   }
 
-  prove made.has_points_of(shown.agent, rubric.rules, call)
-  prove every rule in rubric.rules { made.is_right_about(rule, shown.agent, call) } by {
+  prove made.has_points_of(shown.agent, rubric.rules, call, rubric.grace)
+  prove every rule in rubric.rules {
+    made.is_right_about(rule, shown.agent, call, rubric.grace)
+  } by {
     lists_by_id(shown, rubric, call, rule)
   }
 
@@ -86,25 +89,25 @@ fn card(shown: AgentReport, rubric: Rubric, call: Call) -> Card {
 proof fn lists_by_id(shown: AgentReport, rubric: Rubric, call: Call, rule: Rule) {
   require reports.has_right_rules(shown, rubric, call), rubric.rules.has(rule)
 
-  spec arose = meaning.arose_for(rule, shown.agent, call)
-  spec is_broken = meaning.is_broken_by(rule, shown.agent, call)
+  spec arose = meaning.arose_for(rule, shown.agent, call, rubric.grace)
+  spec is_broken = meaning.is_broken_by(rule, shown.agent, call, rubric.grace)
   claim shown.met.has(rule.id) == (arose and not is_broken)
   claim (any lost in shown.lost { lost.rule == rule.id }) == is_broken
   claim arose or not is_broken
 
-  arisen = rubric.rules.filter(other => meaning.arose_for(other, shown.agent, call))
-  broken = arisen.filter(other => meaning.is_broken_by(other, shown.agent, call))
+  arisen = rubric.rules.filter(other => meaning.arose_for(other, shown.agent, call, rubric.grace))
+  broken = arisen.filter(other => meaning.is_broken_by(other, shown.agent, call, rubric.grace))
   prove shown.lost.map(lost => lost.rule) == broken.map(other => other.id)
   picks_by_id(
     rubric.rules,
-    other => meaning.arose_for(other, shown.agent, call),
-    other => meaning.is_broken_by(other, shown.agent, call),
+    other => meaning.arose_for(other, shown.agent, call, rubric.grace),
+    other => meaning.is_broken_by(other, shown.agent, call, rubric.grace),
     rule,
   )
   picks_by_id(
     rubric.rules,
-    other => meaning.arose_for(other, shown.agent, call),
-    other => not meaning.is_broken_by(other, shown.agent, call),
+    other => meaning.arose_for(other, shown.agent, call, rubric.grace),
+    other => not meaning.is_broken_by(other, shown.agent, call, rubric.grace),
     rule,
   )
 }
@@ -119,16 +122,21 @@ proof fn picks_by_id(rules: [Rule], first: fn(Rule) -> Bool, second: fn(Rule) ->
 fn of_call(rubric: Rubric, call: Call) -> Map<Text, Card> {
   proved require scoring.are_tags_listed(rubric, call)
   claim every agent: Text { result.has(agent) == call.is_person(agent) }
-  claim every agent, found in result { found.is_right(agent, rubric.rules, call) }
+  claim every agent, found in result { found.is_right(agent, rubric.rules, call, rubric.grace) }
 
   report = Report(rubric, call) catch _ { panic("the rubric lists the call's tags") }
   Map.of(report.agents, shown => (shown.agent, card(shown, rubric, call)))
 }
 
-pub spec fn are_split(cards: Map<Text, List<Card>>, rules: [Rule], month: [Call]) -> Bool {
+pub spec fn are_split(
+  cards: Map<Text, List<Card>>,
+  rules: [Rule],
+  month: [Call],
+  grace: Int,
+) -> Bool {
   every agent: Text {
     if cards.get(agent) is some(own) {
-      own.size > 0 and are_right(own, agent, rules, held_by(agent, month))
+      own.size > 0 and are_right(own, agent, rules, held_by(agent, month), grace)
     } else {
       held_by(agent, month).size == 0
     }
@@ -138,11 +146,11 @@ pub spec fn are_split(cards: Map<Text, List<Card>>, rules: [Rule], month: [Call]
 // Returns each person's cards, in the order of the calls.
 pub fn by_person(rubric: Rubric, calls: [Call]) -> Map<Text, List<Card>> {
   proved require every call in calls { scoring.are_tags_listed(rubric, call) }
-  claim are_split(result, rubric.rules, calls)
+  claim are_split(result, rubric.rules, calls, rubric.grace)
 
   var cards = Map<Text, List<Card>>()
   for i, call in calls {
-    invariant are_split(cards, rubric.rules, calls[..i])
+    invariant are_split(cards, rubric.rules, calls[..i], rubric.grace)
 
     prove every agent: Text {
       identical(

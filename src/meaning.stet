@@ -22,7 +22,41 @@ pub spec fn is_holder(leg: Leg, occasion: Occasion, call: Call) -> Bool {
 }
 
 // The obligation really arose, and has the right deadline, owner and outcome.
-pub spec fn is_right(obligation: Obligation, rule: Rule, call: Call) -> Bool {
+pub spec fn is_right(obligation: Obligation, rule: Rule, call: Call, grace: Int) -> Bool {
+  any strict: Obligation {
+    is_strictly_right(strict, rule, call) and obligation == graced(strict, rule.demand, call, grace)
+  }
+}
+
+// A miss that's forgiven is met, and nothing else changes.
+pub spec fn graced(strict: Obligation, demand: Demand, call: Call, grace: Int) -> Obligation {
+  if strict.outcome is :missed(_) and is_forgiven(strict, demand, call, grace) {
+    Obligation { ..strict, outcome: :met }
+  } else {
+    strict
+  }
+}
+
+pub spec fn is_forgiven(miss: Obligation, demand: Demand, call: Call, grace: Int) -> Bool {
+  grace > 0 and any now: Int {
+    miss.due <= now <= min(miss.due + grace, call.length) and is_made_good(miss, demand, now, call)
+  }
+}
+
+// The steps were all done by `now`, and nothing is wrong with them but that they're late.
+pub spec fn is_made_good(miss: Obligation, demand: Demand, now: Int, call: Call) -> Bool {
+  arose = miss.arose
+  match demand {
+    :before(needed) =>
+      arose.trigger is :handed_off and is_prepared(needed, miss.due, now, miss.owner, call)
+    :after(owed) =>
+      occurs(call, owed.steps, arose.at, now) and not is_cut_off(now, owed, arose.at, call)
+    :forbidden => false
+  }
+}
+
+// The obligation is right for a rubric that has no grace.
+pub spec fn is_strictly_right(obligation: Obligation, rule: Rule, call: Call) -> Bool {
   triggers(obligation.arose, rule.triggers, call) and match rule.demand {
     :before(needed) => is_right_prerequisite(obligation, needed, call)
     :after(owed) => is_right_follow_up(obligation, owed, call)
@@ -40,24 +74,38 @@ pub spec fn is_right_prerequisite(
   call: Call,
 ) -> Bool {
   is_due_at_once(obligation, call)
-    and if is_prepared(needed, obligation.arose.at, obligation.owner, call) {
+    and if is_prepared(needed, obligation.due, obligation.due - 1, obligation.owner, call) {
       obligation.outcome is :met
     } else {
       obligation.outcome is :missed(_)
     }
 }
 
-// The steps were all done before `now`, and are still good.
-pub spec fn is_prepared(needed: Prerequisite, now: Int, owner: Leg, call: Call) -> Bool {
+// The steps were all done by `last_second`, and are still good both then and when they're due.
+pub spec fn is_prepared(
+  needed: Prerequisite,
+  due: Int,
+  last_second: Int,
+  owner: Leg,
+  call: Call,
+) -> Bool {
   any from: Int {
-    stays_good(needed, from, now, owner, call) and occurs(call, needed.steps, from, now - 1)
+    stays_good(needed, from, due, max(due, last_second), owner, call)
+      and occurs(call, needed.steps, from, last_second)
   }
 }
 
-// What's done at `from` or later hasn't expired, been reset or been undone by `now`.
-pub spec fn stays_good(needed: Prerequisite, from: Int, now: Int, owner: Leg, call: Call) -> Bool {
+// What's done at `from` or later hasn't expired or been reset by `due`, or been undone by `now`.
+pub spec fn stays_good(
+  needed: Prerequisite,
+  from: Int,
+  due: Int,
+  now: Int,
+  owner: Leg,
+  call: Call,
+) -> Bool {
   from >= 0
-    and (if needed.within is some(lifetime) { now - from <= lifetime } else { true })
+    and (if needed.within is some(lifetime) { due - from <= lifetime } else { true })
     and (needed.on_transfer is :carries or from >= owner.start)
     and not is_any_tagged(needed.undone_by, from, now, call)
 }
@@ -89,8 +137,12 @@ pub spec fn is_deadline(due: Int, owed: FollowUp, arose: Int, call: Call) -> Boo
 pub spec fn is_in_time(at: Int, owed: FollowUp, arose: Int, call: Call) -> Bool {
   at <= call.length
     and (if owed.within is some(limit) { at - arose <= limit } else { true })
-    and (owed.on_transfer is not :falls_due
-      or every leg in call.legs { not (arose < leg.start <= at) })
+    and not is_cut_off(at, owed, arose, call)
+}
+
+// The steps had to come before a transfer, which has happened by `at`.
+pub spec fn is_cut_off(at: Int, owed: FollowUp, arose: Int, call: Call) -> Bool {
+  owed.on_transfer is :falls_due and any leg in call.legs { arose < leg.start <= at }
 }
 
 pub spec fn is_right_owner(obligation: Obligation, owed: FollowUp, call: Call) -> Bool {
@@ -142,29 +194,35 @@ pub spec fn asks_for(demand: Demand, step: Str) -> Bool {
 }
 
 // The obligation is one of the rule's, and is on this agent's account.
-pub spec fn counts(obligation: Obligation, rule: Rule, agent: Str, call: Call) -> Bool {
-  is_right(obligation, rule, call)
+pub spec fn counts(obligation: Obligation, rule: Rule, agent: Str, call: Call, grace: Int) -> Bool {
+  is_right(obligation, rule, call, grace)
     and obligation.owner.agent == agent
     and not obligation.owner.is_queue
     and obligation.outcome is not :waived
 }
 
-pub spec fn arose_for(rule: Rule, agent: Str, call: Call) -> Bool {
-  any obligation: Obligation { counts(obligation, rule, agent, call) }
+pub spec fn arose_for(rule: Rule, agent: Str, call: Call, grace: Int) -> Bool {
+  any obligation: Obligation { counts(obligation, rule, agent, call, grace) }
 }
 
 // One time that the agent broke the rule.
-pub spec fn is_miss(obligation: Obligation, rule: Rule, agent: Str, call: Call) -> Bool {
-  counts(obligation, rule, agent, call) and obligation.outcome is not :met
+pub spec fn is_miss(
+  obligation: Obligation,
+  rule: Rule,
+  agent: Str,
+  call: Call,
+  grace: Int,
+) -> Bool {
+  counts(obligation, rule, agent, call, grace) and obligation.outcome is not :met
 }
 
-pub spec fn is_broken_by(rule: Rule, agent: Str, call: Call) -> Bool {
-  any obligation: Obligation { is_miss(obligation, rule, agent, call) }
+pub spec fn is_broken_by(rule: Rule, agent: Str, call: Call, grace: Int) -> Bool {
+  any obligation: Obligation { is_miss(obligation, rule, agent, call, grace) }
 }
 
 // Two right answers for one occasion can differ only in their evidence.
-pub proof fn has_one_answer(a: Obligation, b: Obligation, rule: Rule, call: Call) {
-  require is_right(a, rule, call), is_right(b, rule, call), a.arose == b.arose
+pub proof fn has_one_answer(a: Obligation, b: Obligation, rule: Rule, call: Call, grace: Int) {
+  require is_right(a, rule, call, grace), is_right(b, rule, call, grace), a.arose == b.arose
   claim a.owner == b.owner and a.due == b.due
   claim (a.outcome is :met) == (b.outcome is :met)
     and (a.outcome is :waived) == (b.outcome is :waived)

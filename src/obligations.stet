@@ -42,7 +42,7 @@ pub proof fn filter_keeps_order(all: [Obligation], keep: fn(Obligation) -> Bool)
 // Returns the rule's obligations, in the order in which they arose.
 pub fn of_rule(rule: Rule, call: Call, grace: Seconds) -> List<Obligation> {
   claim are_in_order(result)
-  claim every obligation in result { meaning.is_right(obligation, rule, call) }
+  claim every obligation in result { meaning.is_right(obligation, rule, call, grace) }
   claim every obligation in result { meaning.has_true_evidence(obligation, rule.demand, call) }
   claim every occasion: Occasion {
     if meaning.triggers(occasion, rule.triggers, call) {
@@ -95,6 +95,11 @@ pub fn holder(occasion: Occasion, call: Call) -> Leg {
 // Grace changes only the outcome of a miss, so it can't move an obligation or bring a waived one
 // back.
 fn judge(rule: Rule, arose: Occasion, call: Call, grace: Seconds) -> Obligation {
+  claim result.arose == arose and meaning.has_true_evidence(result, rule.demand, call)
+  claim if meaning.triggers(arose, rule.triggers, call) {
+    meaning.is_right(result, rule, call, grace)
+  }
+
   var obligation = judge_strictly(rule, arose, call)
   if obligation.outcome is :missed(_) and is_in_grace(obligation, rule.demand, call, grace) {
     obligation.outcome = :met
@@ -105,6 +110,10 @@ fn judge(rule: Rule, arose: Occasion, call: Call, grace: Seconds) -> Obligation 
 
 // Whether the steps were all tagged by the end of the grace.
 fn is_in_grace(miss: Obligation, demand: Demand, call: Call, grace: Seconds) -> Bool {
+  claim if demand is not :after(owed) or meaning.is_deadline(miss.due, owed, miss.arose.at, call) {
+    result == meaning.is_forgiven(miss, demand, call, grace)
+  }
+
   if grace == 0 { return false }
   arose = miss.arose
   match demand {
@@ -121,6 +130,10 @@ fn is_in_grace(miss: Obligation, demand: Demand, call: Call, grace: Seconds) -> 
 
 // Tries each second of the grace, since a withdrawal only wipes out steps that aren't yet complete.
 fn is_prepared_late(needed: Prerequisite, miss: Obligation, call: Call, grace: Seconds) -> Bool {
+  claim result == any now in miss.due..=min(miss.due + grace, call.length) {
+    meaning.is_prepared(needed, miss.due, now, miss.owner, call)
+  }
+
   for now in miss.due..=min(miss.due + grace, call.length) {
     opening = earliest_valid(needed, miss.due, now, miss.owner, call)
     if sequences.find(call, needed.steps, opening, now) is :done(_) { return true }
@@ -131,7 +144,9 @@ fn is_prepared_late(needed: Prerequisite, miss: Obligation, call: Call, grace: S
 
 fn judge_strictly(rule: Rule, arose: Occasion, call: Call) -> Obligation {
   claim result.arose == arose and meaning.has_true_evidence(result, rule.demand, call)
-  claim if meaning.triggers(arose, rule.triggers, call) { meaning.is_right(result, rule, call) }
+  claim if meaning.triggers(arose, rule.triggers, call) {
+    meaning.is_strictly_right(result, rule, call)
+  }
 
   match rule.demand {
     :before(needed) => judge_prerequisite(needed, arose, call)
@@ -170,9 +185,9 @@ fn earliest_valid(
   call: Call,
 ) -> Opening {
   claim if call.legs.has(owner) { result.is_true(call) }
-  claim meaning.stays_good(needed, result.from, now, owner, call)
+  claim meaning.stays_good(needed, result.from, due, now, owner, call)
   claim every from: Int {
-    if meaning.stays_good(needed, from, now, owner, call) { from >= result.from }
+    if meaning.stays_good(needed, from, due, now, owner, call) { from >= result.from }
   }
 
   var opening = Opening { from: 0, cause: :call_start }

@@ -55,7 +55,7 @@ pub proof fn a_late_check_excuses_nothing(
     outcome: :missed(gap),
   }
 
-  prove meaning.counts(missed, rule, card.agent, call)
+  prove meaning.counts(missed, rule, card.agent, call, rubric.grace)
 }
 
 proof fn needs_every_step(call: Call, steps: [Text], step: Text, from: Int, to: Int) {
@@ -81,17 +81,18 @@ pub proof fn an_idle_rule_counts_for_nothing(
   idle: Rule,
   below: [Rule],
   call: Call,
+  grace: Int,
 ) {
   require every trigger in idle.triggers {
     every at: Int { not meaning.happens(trigger, at, call) }
   }
 
-  claim scoring.possible_for(agent, above + [idle] + below, call)
-    == scoring.possible_for(agent, above + below, call)
-  claim scoring.earned_by(agent, above + [idle] + below, call)
-    == scoring.earned_by(agent, above + below, call)
+  claim scoring.possible_for(agent, above + [idle] + below, call, grace)
+    == scoring.possible_for(agent, above + below, call, grace)
+  claim scoring.earned_by(agent, above + [idle] + below, call, grace)
+    == scoring.earned_by(agent, above + below, call, grace)
 
-  prove not meaning.arose_for(idle, agent, call)
+  prove not meaning.arose_for(idle, agent, call, grace)
 }
 
 // Whatever is on my scorecard, the call had reached me by the time that it was due. If I lost
@@ -111,7 +112,8 @@ pub proof fn nothing_was_due_before_my_turn(card: Scorecard, rubric: Rubric, cal
 
   prove every line in card.lines {
     every obligation in line.obligations {
-      meaning.counts(obligation, line.rule, card.agent, call) and call.legs.has(obligation.owner)
+      meaning.counts(obligation, line.rule, card.agent, call, rubric.grace)
+        and call.legs.has(obligation.owner)
     }
   }
 }
@@ -133,7 +135,7 @@ pub proof fn it_was_owed_on_my_turn(
   claim (any at in miss.arose.at..=miss.due { call.is_held_by(miss.owner, at) })
     or miss.arose.trigger is :handed_off and call.is_held_by(miss.owner, miss.due - 1)
 
-  prove meaning.counts(miss, line.rule, card.agent, call)
+  prove meaning.counts(miss, line.rule, card.agent, call, rubric.grace)
   prove call.is_held_by(miss.owner, miss.owner.start)
 }
 
@@ -154,7 +156,7 @@ pub proof fn what_i_took_over_could_be_done(
       and owed.steps.size - done <= miss.due - miss.owner.start + 1
   }
 
-  prove meaning.counts(miss, line.rule, card.agent, call)
+  prove meaning.counts(miss, line.rule, card.agent, call, rubric.grace)
 
   // No step was overdue in some second of my turn, so none was at its start.
   arose = miss.arose.at
@@ -222,7 +224,7 @@ pub proof fn one_person_answers_for_it(
   require call.is_roster(cards.map(card => card.agent))
   require every card in cards { is_right_card(card, rubric, call) }
   require rubric.rules.has(rule), rule.is_usable(rubric.tags)
-  require meaning.is_right(obligation, rule, call), obligation.outcome is not :waived
+  require meaning.is_right(obligation, rule, call, rubric.grace), obligation.outcome is not :waived
   require meaning.is_holder(holder, obligation.arose, call), not holder.is_queue
   claim any i in 0..cards.size {
     call.is_person(cards[i].agent)
@@ -246,7 +248,7 @@ proof fn is_on_its_owners_card(
   obligation: Obligation,
 ) {
   require is_right_card(card, rubric, call), rubric.rules.has(rule)
-  require meaning.counts(obligation, rule, obligation.owner.agent, call)
+  require meaning.counts(obligation, rule, obligation.owner.agent, call, rubric.grace)
   claim is_on(card, rule, obligation.arose) == (card.agent == obligation.owner.agent)
 
   prove every line in card.lines {
@@ -256,8 +258,8 @@ proof fn is_on_its_owners_card(
       }
     }
   } by {
-    prove meaning.counts(own, rule, card.agent, call)
-    meaning.has_one_answer(own, obligation, rule, call)
+    prove meaning.counts(own, rule, card.agent, call, rubric.grace)
+    meaning.has_one_answer(own, obligation, rule, call, rubric.grace)
   }
 }
 
@@ -293,7 +295,7 @@ pub proof fn a_forbidden_tag_fails_its_agent(
 
   arose = Occasion { at: tag.at, trigger: :tag(tag.name) }
   violation = Obligation { arose, due: tag.at, owner: holder, outcome: :violated }
-  prove meaning.is_miss(violation, rule, shown.agent, call)
+  prove meaning.is_miss(violation, rule, shown.agent, call, rubric.grace)
 }
 
 // The losses that I'm shown account for every point that I didn't earn, and for no more.
@@ -302,19 +304,22 @@ pub proof fn my_losses_add_up(shown: AgentReport, rubric: Rubric, call: Call) {
   claim shown.lost.sum(lost => lost.points) == shown.possible - shown.earned
 
   broken = rubric.rules
-    .filter(rule => meaning.arose_for(rule, shown.agent, call))
-    .filter(rule => meaning.is_broken_by(rule, shown.agent, call))
+    .filter(rule => meaning.arose_for(rule, shown.agent, call, rubric.grace))
+    .filter(rule => meaning.is_broken_by(rule, shown.agent, call, rubric.grace))
   prove shown.lost.sum(lost => lost.points) == broken.sum(rule => rule.points)
-  unearned_is_broken(shown.agent, rubric.rules, call)
+  unearned_is_broken(shown.agent, rubric.rules, call, rubric.grace)
 }
 
-proof fn unearned_is_broken(agent: Str, rules: [Rule], call: Call) {
-  claim scoring.possible_for(agent, rules, call) - scoring.earned_by(agent, rules, call)
+proof fn unearned_is_broken(agent: Str, rules: [Rule], call: Call, grace: Int) {
+  claim scoring.possible_for(agent, rules, call, grace)
+      - scoring.earned_by(agent, rules, call, grace)
     == rules
-      .filter(rule => meaning.arose_for(rule, agent, call))
-      .filter(rule => meaning.is_broken_by(rule, agent, call))
+      .filter(rule => meaning.arose_for(rule, agent, call, grace))
+      .filter(rule => meaning.is_broken_by(rule, agent, call, grace))
       .sum(rule => rule.points)
   decreases rules.size
 
-  if rules.size > 0 { unearned_is_broken(agent, rules[..rules.size - 1], call) }
+  if rules.size > 0 {
+    unearned_is_broken(agent, rules[..rules.size - 1], call, grace)
+  }
 }

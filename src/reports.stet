@@ -50,7 +50,8 @@ pub fn Report.new(rubric: Rubric, call: Call) -> Report fails scoring.UnknownTag
     every shown in result.agents {
       every lost in shown.lost {
         any rule in rubric.rules {
-          is_about(lost, rule) and are_right_moments(lost.moments, rule, shown.agent, call)
+          is_about(lost, rule)
+            and are_right_moments(lost.moments, rule, shown.agent, call, rubric.grace)
         }
       }
     }
@@ -66,7 +67,7 @@ pub fn Report.new(rubric: Rubric, call: Call) -> Report fails scoring.UnknownTag
   claim if succeeds {
     every shown in result.agents {
       every rule in rubric.rules {
-        if meaning.is_broken_by(rule, shown.agent, call) {
+        if meaning.is_broken_by(rule, shown.agent, call, rubric.grace) {
           any lost in shown.lost {
             lost.rule == rule.id and lost.points == rule.points and lost.moments.size > 0
           }
@@ -81,10 +82,10 @@ pub fn Report.new(rubric: Rubric, call: Call) -> Report fails scoring.UnknownTag
 
 // The points, score and band are those that the rules call for.
 pub spec fn has_right_score(shown: AgentReport, rubric: Rubric, call: Call) -> Bool {
-  shown.possible == scoring.possible_for(shown.agent, rubric.rules, call)
-    and shown.earned == scoring.earned_by(shown.agent, rubric.rules, call)
+  shown.possible == scoring.possible_for(shown.agent, rubric.rules, call, rubric.grace)
+    and shown.earned == scoring.earned_by(shown.agent, rubric.rules, call, rubric.grace)
     and shown.automatic_failure == (any rule in rubric.rules {
-      rule.is_automatic_failure and meaning.is_broken_by(rule, shown.agent, call)
+      rule.is_automatic_failure and meaning.is_broken_by(rule, shown.agent, call, rubric.grace)
     })
     and if shown.automatic_failure {
       shown.score == 0 and shown.band == "Automatic failure"
@@ -103,9 +104,9 @@ pub spec fn has_right_score(shown: AgentReport, rubric: Rubric, call: Call) -> B
 
 // Each rule that arose for the agent is listed once, as met or as lost, in the rubric's order.
 pub spec fn has_right_rules(shown: AgentReport, rubric: Rubric, call: Call) -> Bool {
-  arisen = rubric.rules.filter(rule => meaning.arose_for(rule, shown.agent, call))
-  kept = arisen.filter(rule => not meaning.is_broken_by(rule, shown.agent, call))
-  broken = arisen.filter(rule => meaning.is_broken_by(rule, shown.agent, call))
+  arisen = rubric.rules.filter(rule => meaning.arose_for(rule, shown.agent, call, rubric.grace))
+  kept = arisen.filter(rule => not meaning.is_broken_by(rule, shown.agent, call, rubric.grace))
+  broken = arisen.filter(rule => meaning.is_broken_by(rule, shown.agent, call, rubric.grace))
   shown.met == kept.map(rule => rule.id)
     and shown.lost.size == broken.size
     and every i, lost in shown.lost { is_about(lost, broken[i]) }
@@ -120,9 +121,15 @@ pub spec fn is_about(lost: Loss, rule: Rule) -> Bool {
 
 // Each time that the agent broke the rule is shown. Each moment that's shown really happened, and
 // bears on one of those times.
-pub spec fn are_right_moments(moments: [Entry], rule: Rule, agent: Str, call: Call) -> Bool {
+pub spec fn are_right_moments(
+  moments: [Entry],
+  rule: Rule,
+  agent: Str,
+  call: Call,
+  grace: Int,
+) -> Bool {
   (every miss: Obligation {
-    if meaning.is_miss(miss, rule, agent, call) {
+    if meaning.is_miss(miss, rule, agent, call, grace) {
       any moment in moments {
         any shown: Exhibit { moment.shows(shown) and shown.is_trigger_of(miss) }
       }
@@ -132,7 +139,7 @@ pub spec fn are_right_moments(moments: [Entry], rule: Rule, agent: Str, call: Ca
       any shown: Exhibit, miss: Obligation {
         moment.shows(shown)
           and shown.happened(call)
-          and meaning.is_miss(miss, rule, agent, call)
+          and meaning.is_miss(miss, rule, agent, call, grace)
           and shown.bears_on(miss, rule.demand)
       }
     }
@@ -152,7 +159,7 @@ fn agent_report(card: Scorecard, rubric: Rubric, call: Call) -> AgentReport {
   claim has_right_rules(result, rubric, call)
   claim every lost in result.lost {
     any rule in rubric.rules {
-      is_about(lost, rule) and are_right_moments(lost.moments, rule, card.agent, call)
+      is_about(lost, rule) and are_right_moments(lost.moments, rule, card.agent, call, rubric.grace)
     }
   }
 
@@ -161,7 +168,7 @@ fn agent_report(card: Scorecard, rubric: Rubric, call: Call) -> AgentReport {
     and result.earned == card.earned
     and result.possible == card.possible
   claim every rule in rubric.rules {
-    if meaning.is_broken_by(rule, card.agent, call) {
+    if meaning.is_broken_by(rule, card.agent, call, rubric.grace) {
       any lost in result.lost { lost.rule == rule.id and lost.points == rule.points }
     }
   }
@@ -170,18 +177,18 @@ fn agent_report(card: Scorecard, rubric: Rubric, call: Call) -> AgentReport {
 
   // So splitting the lines into met and lost splits the rubric's rules in the same way.
   prove every line in card.lines {
-    line.is_lost() == meaning.is_broken_by(line.rule, card.agent, call)
+    line.is_lost() == meaning.is_broken_by(line.rule, card.agent, call, rubric.grace)
   }
 
   proof picks_same_rules(
     card.lines,
     line => line.is_lost(),
-    rule => meaning.is_broken_by(rule, card.agent, call),
+    rule => meaning.is_broken_by(rule, card.agent, call, rubric.grace),
   )
   proof picks_same_rules(
     card.lines,
     line => not line.is_lost(),
-    rule => not meaning.is_broken_by(rule, card.agent, call),
+    rule => not meaning.is_broken_by(rule, card.agent, call, rubric.grace),
   )
   AgentReport {
     agent: card.agent,
@@ -191,7 +198,9 @@ fn agent_report(card: Scorecard, rubric: Rubric, call: Call) -> AgentReport {
     earned: card.earned,
     possible: card.possible,
     met: card.lines.filter(line => not line.is_lost()).map(line => line.rule.id),
-    lost: card.lines.filter(line => line.is_lost()).map(line => loss(line, card.agent, call)),
+    lost: card.lines
+      .filter(line => line.is_lost())
+      .map(line => loss(line, card.agent, call, rubric.grace)),
   }
 }
 
@@ -200,10 +209,11 @@ proof fn picks_same_rules(lines: [Line], by_line: fn(Line) -> Bool, by_rule: fn(
   claim lines.filter(by_line).map(line => line.rule) == lines.map(line => line.rule).filter(by_rule)
 }
 
-// Only the claims read `agent`.
-fn loss(line: Line, agent: Str, call: Call) -> Loss {
-  proved require scoring.are_own(line.obligations, line.rule, agent, call)
-  claim is_about(result, line.rule) and are_right_moments(result.moments, line.rule, agent, call)
+// Only the claims read `agent` and `grace`.
+fn loss(line: Line, agent: Str, call: Call, grace: Int) -> Loss {
+  proved require scoring.are_own(line.obligations, line.rule, agent, call, grace)
+  claim is_about(result, line.rule)
+    and are_right_moments(result.moments, line.rule, agent, call, grace)
   claim if line.is_lost() { result.moments.size > 0 }
 
   rule = line.rule
@@ -222,19 +232,19 @@ fn loss(line: Line, agent: Str, call: Call) -> Loss {
   }
 
   prove every miss: Obligation {
-    if meaning.is_miss(miss, rule, agent, call) {
+    if meaning.is_miss(miss, rule, agent, call, grace) {
       any own in line.obligations { own.arose == miss.arose and own.is_broken() }
     }
   } by {
     if line.obligations.first_where(own => own.arose == miss.arose) is some(own) {
-      meaning.has_one_answer(own, miss, rule, call)
+      meaning.has_one_answer(own, miss, rule, call, grace)
     }
   }
 
   // Nothing is shown that doesn't belong to one of them.
   prove every shown in exhibits {
     shown.happened(call) and any own in line.obligations {
-      meaning.is_miss(own, rule, agent, call) and shown.bears_on(own, rule.demand)
+      meaning.is_miss(own, rule, agent, call, grace) and shown.bears_on(own, rule.demand)
     }
   }
 

@@ -84,11 +84,11 @@ pub spec fn are_tags_listed(rubric: Rubric, call: Call) -> Bool {
 }
 
 pub spec fn is_right_card(card: Scorecard, rubric: Rubric, call: Call) -> Bool {
-  are_right_lines(card.lines, card.agent, rubric.rules, call)
-    and card.possible == possible_for(card.agent, rubric.rules, call)
-    and card.earned == earned_by(card.agent, rubric.rules, call)
+  are_right_lines(card.lines, card.agent, rubric.rules, call, rubric.grace)
+    and card.possible == possible_for(card.agent, rubric.rules, call, rubric.grace)
+    and card.earned == earned_by(card.agent, rubric.rules, call, rubric.grace)
     and if any rule in rubric.rules {
-      rule.is_automatic_failure and is_broken_by(rule, card.agent, call)
+      rule.is_automatic_failure and is_broken_by(rule, card.agent, call, rubric.grace)
     } {
       card.grade is :automatic_failure
     } else {
@@ -96,45 +96,54 @@ pub spec fn is_right_card(card: Scorecard, rubric: Rubric, call: Call) -> Bool {
     }
 }
 
-pub spec fn possible_for(agent: Str, rules: [Rule], call: Call) -> Int {
-  rules.sum(rule => if arose_for(rule, agent, call) { rule.points } else { 0 })
+pub spec fn possible_for(agent: Str, rules: [Rule], call: Call, grace: Int) -> Int {
+  rules.sum(rule => if arose_for(rule, agent, call, grace) { rule.points } else { 0 })
 }
 
-pub spec fn earned_by(agent: Str, rules: [Rule], call: Call) -> Int {
-  rules.sum(rule => if arose_for(rule, agent, call) and not is_broken_by(rule, agent, call) {
-    rule.points
-  } else {
-    0
-  })
+pub spec fn earned_by(agent: Str, rules: [Rule], call: Call, grace: Int) -> Int {
+  rules.sum(
+    rule => if arose_for(rule, agent, call, grace) and not is_broken_by(rule, agent, call, grace) {
+      rule.points
+    } else {
+      0
+    }
+  )
 }
 
 // There's one line for each rule that arose for the agent, in the rubric's order.
-pub spec fn are_right_lines(lines: [Line], agent: Str, rules: [Rule], call: Call) -> Bool {
-  lines.map(line => line.rule) == rules.filter(rule => arose_for(rule, agent, call))
+pub spec fn are_right_lines(
+  lines: [Line],
+  agent: Str,
+  rules: [Rule],
+  call: Call,
+  grace: Int,
+) -> Bool {
+  lines.map(line => line.rule) == rules.filter(rule => arose_for(rule, agent, call, grace))
     and (every line in lines {
-      rules.has(line.rule) and are_own(line.obligations, line.rule, agent, call)
+      rules.has(line.rule) and are_own(line.obligations, line.rule, agent, call, grace)
     })
     and every rule in rules {
-      if arose_for(rule, agent, call) {
+      if arose_for(rule, agent, call, grace) {
         any line in lines { line.rule == rule }
       }
     }
 }
 
 // The obligations are the agent's under this rule: all of them, once each, in the order of time.
-pub spec fn are_own(own: [Obligation], rule: Rule, agent: Str, call: Call) -> Bool {
+pub spec fn are_own(own: [Obligation], rule: Rule, agent: Str, call: Call, grace: Int) -> Bool {
   opaque
 
   own.size > 0
     and obligations.are_in_order(own)
-    and (every obligation in own { meaning.counts(obligation, rule, agent, call) })
+    and (every obligation in own { meaning.counts(obligation, rule, agent, call, grace) })
     and (every obligation in own { meaning.has_true_evidence(obligation, rule.demand, call) })
     and (every right: Obligation {
-      if meaning.counts(right, rule, agent, call) {
+      if meaning.counts(right, rule, agent, call, grace) {
         any found in own { found.arose == right.arose }
       }
     })
-    and is_broken_by(rule, agent, call) == any obligation in own { obligation.outcome is not :met }
+    and is_broken_by(rule, agent, call, grace)
+      == any obligation in own { obligation.outcome is not :met }
 }
 
 pub spec fn is_right_grade(grade: Grade, earned: Int, possible: Int, rubric: Rubric) -> Bool {
@@ -144,34 +153,41 @@ pub spec fn is_right_grade(grade: Grade, earned: Int, possible: Int, rubric: Rub
     and any band in rubric.bands { band.name == name and rubric.is_band_for(band, percent) }
 }
 
-spec fn is_right_split(split: Map<Text, List<Obligation>>, rule: Rule, call: Call) -> Bool {
+spec fn is_right_split(
+  split: Map<Text, List<Obligation>>,
+  rule: Rule,
+  call: Call,
+  grace: Int,
+) -> Bool {
   every agent: Text {
     if split.get(agent) is some(own) {
-      are_own(own, rule, agent, call)
+      are_own(own, rule, agent, call, grace)
     } else {
-      not arose_for(rule, agent, call)
+      not arose_for(rule, agent, call, grace)
     }
   }
 }
 
 fn counted_by_agent(rule: Rule, call: Call, grace: Seconds) -> Map<Text, List<Obligation>> {
-  claim is_right_split(result, rule, call)
+  claim is_right_split(result, rule, call, grace)
 
   all = obligations.of_rule(rule, call, grace)
   prove every a: Obligation, b: Obligation {
-    if meaning.is_right(a, rule, call) and meaning.is_right(b, rule, call) and a.arose == b.arose {
+    if meaning.is_right(a, rule, call, grace)
+        and meaning.is_right(b, rule, call, grace)
+        and a.arose == b.arose {
       a.owner == b.owner
         and (a.outcome is :met) == (b.outcome is :met)
         and (a.outcome is :waived) == (b.outcome is :waived)
     }
   } by {
     // So the obligations that were found stand for all that `arose_for` ranges over.
-    meaning.has_one_answer(a, b, rule, call)
+    meaning.has_one_answer(a, b, rule, call, grace)
   }
 
   counted = all.filter(obligation => obligation.is_counted())
   prove every right: Obligation {
-    if meaning.is_right(right, rule, call) and right.is_counted() {
+    if meaning.is_right(right, rule, call, grace) and right.is_counted() {
       any found in counted {
         found.arose == right.arose
           and found.owner == right.owner
@@ -192,7 +208,7 @@ fn counted_by_agent(rule: Rule, call: Call, grace: Seconds) -> Map<Text, List<Ob
 
   prove every found in counted { split.get(found.owner.agent) is some(own) and own.has(found) }
   prove every agent, own in split {
-    every found in own { meaning.counts(found, rule, agent, call) }
+    every found in own { meaning.counts(found, rule, agent, call, grace) }
   }
 
   split
@@ -206,32 +222,35 @@ fn scorecard(
   call: Call,
 ) -> Scorecard {
   proved require by_rule.size == rubric.rules.size
-  proved require every i in 0..by_rule.size { is_right_split(by_rule[i], rubric.rules[i], call) }
+  proved require every i in 0..by_rule.size {
+    is_right_split(by_rule[i], rubric.rules[i], call, rubric.grace)
+  }
+
   claim result.agent == agent and is_right_card(result, rubric, call)
 
   var lines = List<Line>(), earned = 0, possible = 0, has_failed = false
   for i, rule in rubric.rules {
-    invariant are_right_lines(lines, agent, rubric.rules[..i], call)
+    invariant are_right_lines(lines, agent, rubric.rules[..i], call, rubric.grace)
 
     // The totals are those of the rules so far.
-    invariant possible == possible_for(agent, rubric.rules[..i], call)
-    invariant earned == earned_by(agent, rubric.rules[..i], call)
+    invariant possible == possible_for(agent, rubric.rules[..i], call, rubric.grace)
+    invariant earned == earned_by(agent, rubric.rules[..i], call, rubric.grace)
     invariant 0 <= earned <= possible <= rubric.rules[..i].sum(done => done.points)
     invariant has_failed == any done in rubric.rules[..i] {
-      done.is_automatic_failure and is_broken_by(done, agent, call)
+      done.is_automatic_failure and is_broken_by(done, agent, call, rubric.grace)
     }
 
     // The rubric's points can be added up, so the agent's can't overflow.
     prove rubric.rules[..i + 1].sum(done => done.points) <= rubric.rules.sum(done => done.points)
 
     // Without these two steps, the first invariant needs the longer search.
-    proof filter_join(rubric.rules[..i], [rule], done => arose_for(done, agent, call))
+    proof filter_join(rubric.rules[..i], [rule], done => arose_for(done, agent, call, rubric.grace))
     prove if by_rule[i].get(agent) is some(found) {
-      are_own(found, rule, agent, call)
-        and meaning.counts(found[0], rule, agent, call)
-        and arose_for(rule, agent, call)
+      are_own(found, rule, agent, call, rubric.grace)
+        and meaning.counts(found[0], rule, agent, call, rubric.grace)
+        and arose_for(rule, agent, call, rubric.grace)
     } else {
-      not arose_for(rule, agent, call)
+      not arose_for(rule, agent, call, rubric.grace)
     }
 
     own = by_rule[i].get(agent) else continue

@@ -63,7 +63,7 @@ pub fn Summary.new(rubric: Rubric, calls: [Call], min_calls: MinCalls = 1) -> Su
   claim if not months.fit_together(rubric, calls) { fails }
   claim if fails and months.fit_together(rubric, calls) {
     months.in_order(rubric, calls) returns month
-      and summary_meaning.has_too_many_points(rubric.rules, month)
+      and summary_meaning.has_too_many_points(rubric.rules, month, rubric.grace)
   }
 
   claim if succeeds {
@@ -77,7 +77,10 @@ pub fn Summary.new(rubric: Rubric, calls: [Call], min_calls: MinCalls = 1) -> Su
 fn of_month(rubric: Rubric, month: [Call], min_calls: MinCalls) -> Summary {
   proved require every call in month { scoring.are_tags_listed(rubric, call) }
   claim never panics
-  claim if fails { summary_meaning.has_too_many_points(rubric.rules, month) }
+  claim if fails {
+    summary_meaning.has_too_many_points(rubric.rules, month, rubric.grace)
+  }
+
   claim if succeeds { summary_meaning.is_right(result, rubric, month, min_calls) }
 
   by_person = cards.by_person(rubric, month)
@@ -86,23 +89,24 @@ fn of_month(rubric: Rubric, month: [Call], min_calls: MinCalls) -> Summary {
   prove summary_meaning.are_people_of(names, month)
   all = names.flat_map(agent => by_person[agent])
   prove every rule in rubric.rules {
-    all.count(card => card.broke(rule)) == summary_meaning.team_broke(rule, names, month)
+    all.count(card => card.broke(rule))
+        == summary_meaning.team_broke(rule, names, month, rubric.grace)
       and all.count(card => card.answered_for(rule))
-        == summary_meaning.team_answered_for(rule, names, month)
+        == summary_meaning.team_answered_for(rule, names, month, rubric.grace)
   } by {
-    team_counts_a_rule(names, by_person, rubric.rules, month, rule)
+    team_counts_a_rule(names, by_person, rubric.rules, month, rule, rubric.grace)
   }
 
   prove every agent in names {
-    if summary_meaning.is_too_large(rubric.rules, [agent], month) {
-      summary_meaning.is_too_large(rubric.rules, names, month)
+    if summary_meaning.is_too_large(rubric.rules, [agent], month, rubric.grace) {
+      summary_meaning.is_too_large(rubric.rules, names, month, rubric.grace)
     }
   } by {
-    too_large_for_one(agent, rubric.rules, names, month)
+    too_large_for_one(agent, rubric.rules, names, month, rubric.grace)
   }
 
-  prove if summary_meaning.is_too_large(rubric.rules, names, month) {
-    summary_meaning.has_too_many_points(rubric.rules, month)
+  prove if summary_meaning.is_too_large(rubric.rules, names, month, rubric.grace) {
+    summary_meaning.has_too_many_points(rubric.rules, month, rubric.grace)
   }
 
   agents = names.map(agent => agent_summary(agent, by_person[agent], rubric, month, min_calls))
@@ -120,17 +124,18 @@ fn agent_summary(
   min_calls: MinCalls,
 ) -> AgentSummary {
   spec held = held_by(agent, month)
-  proved require cards.are_right(own, agent, rubric.rules, held)
+  proved require cards.are_right(own, agent, rubric.rules, held, rubric.grace)
   claim never panics
   claim if succeeds {
     result.agent == agent and is_right_agent(result, rubric, held, min_calls)
   }
 
-  proof cards_add_up(own, agent, rubric.rules, held)
+  proof cards_add_up(own, agent, rubric.rules, held, rubric.grace)
   prove every rule in rubric.rules {
-    own.count(card => card.broke(rule)) == summary_meaning.team_broke(rule, [agent], month)
+    own.count(card => card.broke(rule))
+      == summary_meaning.team_broke(rule, [agent], month, rubric.grace)
   } by {
-    cards_count_a_rule(own, agent, rubric.rules, held, rule)
+    cards_count_a_rule(own, agent, rubric.rules, held, rule, rubric.grace)
   }
 
   possible = total_possible(own)
@@ -162,11 +167,11 @@ fn agent_summary(
       .map(card => Forfeit { call: card.call, points: card.forfeited }),
   }
 
-  prove summary_meaning.has_right_totals(shown, rubric.rules, held)
+  prove summary_meaning.has_right_totals(shown, rubric.rules, held, rubric.grace)
   prove summary_meaning.has_right_grade(shown, rubric, min_calls)
-  proof forfeits_are_right(shown, own, rubric.rules, held)
-  proof met_rules_are_right(own, agent, rubric.rules, held)
-  proof losses_are_right(shown, totals, own, rubric.rules, held)
+  proof forfeits_are_right(shown, own, rubric.rules, held, rubric.grace)
+  proof met_rules_are_right(own, agent, rubric.rules, held, rubric.grace)
+  proof losses_are_right(shown, totals, own, rubric.rules, held, rubric.grace)
   shown
 }
 

@@ -40,64 +40,79 @@ proof fn stay_paired(
   rules: [Rule],
   by_card: fn(Card) -> Bool,
   by_call: fn(Call) -> Bool,
+  grace: Int,
 ) {
-  require cards.are_right(own, agent, rules, held)
+  require cards.are_right(own, agent, rules, held, grace)
   require every i, card in own { by_card(card) == by_call(held[i]) }
-  claim cards.are_right(own.filter(by_card), agent, rules, held.filter(by_call))
+  claim cards.are_right(own.filter(by_card), agent, rules, held.filter(by_call), grace)
   decreases own.size
 
   last = own.size - 1
   if last >= 0 {
-    stay_paired(own[..last], held[..last], agent, rules, by_card, by_call)
+    stay_paired(own[..last], held[..last], agent, rules, by_card, by_call, grace)
   }
 }
 
-proof fn cards_add_up(own: [Card], agent: Str, rules: [Rule], held: [Call]) {
-  require cards.are_right(own, agent, rules, held)
-  claim own.sum(card => card.possible) == held.sum(call => scoring.possible_for(agent, rules, call))
+proof fn cards_add_up(own: [Card], agent: Str, rules: [Rule], held: [Call], grace: Int) {
+  require cards.are_right(own, agent, rules, held, grace)
+  claim own.sum(card => card.possible)
+    == held.sum(call => scoring.possible_for(agent, rules, call, grace))
   claim own.sum(card => card.earned)
-    == held.sum(call => summary_meaning.earned_in(call, agent, rules))
+    == held.sum(call => summary_meaning.earned_in(call, agent, rules, grace))
   claim own.count(card => card.is_scored())
-    == held.count(call => summary_meaning.is_scored(call, agent, rules))
+    == held.count(call => summary_meaning.is_scored(call, agent, rules, grace))
   claim own.any(card => card.has_failed)
-    == any call in held { summary_meaning.failed_in(call, agent, rules) }
+    == any call in held { summary_meaning.failed_in(call, agent, rules, grace) }
   claim 0 <= own.sum(card => card.earned) <= own.sum(card => card.possible)
   claim (own.count(card => card.is_scored()) > 0)
     == (own.sum(card => card.possible) > 0 or own.any(card => card.has_failed))
 
-  prove every i, card in own { card.has_points_of(agent, rules, held[i]) }
+  prove every i, card in own { card.has_points_of(agent, rules, held[i], grace) }
 }
 
-proof fn cards_count_a_rule(own: [Card], agent: Str, rules: [Rule], held: [Call], rule: Rule) {
-  require cards.are_right(own, agent, rules, held), rules.has(rule)
-  claim own.count(card => card.broke(rule)) == times_broken(rule, agent, held)
-  claim own.count(card => card.answered_for(rule)) == times_arisen(rule, agent, held)
-  claim (times_broken(rule, agent, held) > 0) == was_broken(rule, agent, held)
-  claim is_kept(rule, own) == summary_meaning.was_kept(rule, agent, held)
+proof fn cards_count_a_rule(
+  own: [Card],
+  agent: Str,
+  rules: [Rule],
+  held: [Call],
+  rule: Rule,
+  grace: Int,
+) {
+  require cards.are_right(own, agent, rules, held, grace), rules.has(rule)
+  claim own.count(card => card.broke(rule)) == times_broken(rule, agent, held, grace)
+  claim own.count(card => card.answered_for(rule)) == times_arisen(rule, agent, held, grace)
+  claim (times_broken(rule, agent, held, grace) > 0) == was_broken(rule, agent, held, grace)
+  claim is_kept(rule, own) == summary_meaning.was_kept(rule, agent, held, grace)
 
-  prove every i, card in own { card.is_right_about(rule, agent, held[i]) }
+  prove every i, card in own { card.is_right_about(rule, agent, held[i], grace) }
 }
 
-proof fn met_rules_are_right(own: [Card], agent: Str, rules: [Rule], held: [Call]) {
-  require cards.are_right(own, agent, rules, held)
+proof fn met_rules_are_right(own: [Card], agent: Str, rules: [Rule], held: [Call], grace: Int) {
+  require cards.are_right(own, agent, rules, held, grace)
   claim identical(
     rules.filter(rule => is_kept(rule, own)),
-    rules.filter(rule => summary_meaning.was_kept(rule, agent, held)),
+    rules.filter(rule => summary_meaning.was_kept(rule, agent, held, grace)),
   )
 
   prove every rule in rules {
-    is_kept(rule, own) == summary_meaning.was_kept(rule, agent, held)
+    is_kept(rule, own) == summary_meaning.was_kept(rule, agent, held, grace)
   } by {
-    cards_count_a_rule(own, agent, rules, held, rule)
+    cards_count_a_rule(own, agent, rules, held, rule, grace)
   }
 }
 
-proof fn forfeits_are_right(shown: AgentSummary, own: [Card], rules: [Rule], held: [Call]) {
-  require cards.are_right(own, shown.agent, rules, held)
+proof fn forfeits_are_right(
+  shown: AgentSummary,
+  own: [Card],
+  rules: [Rule],
+  held: [Call],
+  grace: Int,
+) {
+  require cards.are_right(own, shown.agent, rules, held, grace)
   require shown.forfeited == own
     .filter(card => card.forfeited > 0)
     .map(card => Forfeit { call: card.call, points: card.forfeited })
-  claim summary_meaning.has_right_forfeits(shown, rules, held)
+  claim summary_meaning.has_right_forfeits(shown, rules, held, grace)
 
   agent = shown.agent
   stay_paired(
@@ -106,7 +121,8 @@ proof fn forfeits_are_right(shown: AgentSummary, own: [Card], rules: [Rule], hel
     agent,
     rules,
     card => card.forfeited > 0,
-    call => summary_meaning.forfeited_in(call, agent, rules) > 0,
+    call => summary_meaning.forfeited_in(call, agent, rules, grace) > 0,
+    grace,
   )
 }
 
@@ -148,12 +164,13 @@ proof fn loss_is_traced(
   rules: [Rule],
   held: [Call],
   rule: Rule,
+  grace: Int,
 ) {
-  require cards.are_right(own, agent, rules, held), rules.has(rule)
+  require cards.are_right(own, agent, rules, held, grace), rules.has(rule)
   require lost.total.value.rule == rule.id, lists_calls(lost, own)
-  claim summary_meaning.is_traced(lost, rule, agent, held)
+  claim summary_meaning.is_traced(lost, rule, agent, held, grace)
 
-  prove every i, card in own { card.is_right_about(rule, agent, held[i]) }
+  prove every i, card in own { card.is_right_about(rule, agent, held[i], grace) }
 
   stay_paired(
     own,
@@ -161,11 +178,13 @@ proof fn loss_is_traced(
     agent,
     rules,
     card => card.lost.has(rule.id),
-    call => meaning.is_broken_by(rule, agent, call),
+    call => meaning.is_broken_by(rule, agent, call, grace),
+    grace,
   )
-  broken = held.filter(call => meaning.is_broken_by(rule, agent, call))
+  broken = held.filter(call => meaning.is_broken_by(rule, agent, call, grace))
   prove every i, card in own.filter(each_one => each_one.lost.has(rule.id)) {
-    card.has_points_of(agent, rules, broken[i]) and card.is_right_about(rule, agent, broken[i])
+    card.has_points_of(agent, rules, broken[i], grace)
+      and card.is_right_about(rule, agent, broken[i], grace)
   }
 }
 
@@ -175,28 +194,31 @@ proof fn losses_are_right(
   own: [Card],
   rules: [Rule],
   held: [Call],
+  grace: Int,
 ) {
-  require cards.are_right(own, shown.agent, rules, held), are_totals_over(totals, rules, own)
+  require cards.are_right(own, shown.agent, rules, held, grace), are_totals_over(totals, rules, own)
   require shown.lost.size == totals.size
   require every i, lost in shown.lost { lost.total.value == totals[i] and lists_calls(lost, own) }
-  claim summary_meaning.has_right_losses(shown, rules, held)
+  claim summary_meaning.has_right_losses(shown, rules, held, grace)
   claim identical(shown.lost.map(lost => lost.total.value), totals)
 
   agent = shown.agent
   prove every rule in rules {
-    own.count(card => card.broke(rule)) == times_broken(rule, agent, held)
-      and own.count(card => card.answered_for(rule)) == times_arisen(rule, agent, held)
-      and (times_broken(rule, agent, held) > 0) == was_broken(rule, agent, held)
+    own.count(card => card.broke(rule)) == times_broken(rule, agent, held, grace)
+      and own.count(card => card.answered_for(rule)) == times_arisen(rule, agent, held, grace)
+      and (times_broken(rule, agent, held, grace) > 0) == was_broken(rule, agent, held, grace)
   } by {
-    cards_count_a_rule(own, agent, rules, held, rule)
+    cards_count_a_rule(own, agent, rules, held, rule, grace)
   }
 
   prove every lost in shown.lost {
     every rule in rules {
-      if lost.total.value.rule == rule.id { summary_meaning.is_traced(lost, rule, agent, held) }
+      if lost.total.value.rule == rule.id {
+        summary_meaning.is_traced(lost, rule, agent, held, grace)
+      }
     }
   } by {
-    loss_is_traced(lost, own, agent, rules, held, rule)
+    loss_is_traced(lost, own, agent, rules, held, rule, grace)
   }
 
   prove shown.lost.sum(lost => lost.total.value.points) == totals.sum(total => total.points)
@@ -208,30 +230,31 @@ proof fn team_counts_a_rule(
   rules: [Rule],
   month: [Call],
   rule: Rule,
+  grace: Int,
 ) {
-  require cards.are_split(by_person, rules, month), rules.has(rule)
+  require cards.are_split(by_person, rules, month, grace), rules.has(rule)
   require every name in names { by_person.has(name) }
 
   spec all = names.flat_map(name => by_person[name])
-  claim all.count(card => card.broke(rule)) == summary_meaning.team_broke(rule, names, month)
+  claim all.count(card => card.broke(rule)) == summary_meaning.team_broke(rule, names, month, grace)
   claim all.count(card => card.answered_for(rule))
-    == summary_meaning.team_answered_for(rule, names, month)
+    == summary_meaning.team_answered_for(rule, names, month, grace)
 
   decreases names.size
 
   if names.last() is some(last) {
-    team_counts_a_rule(names[..names.size - 1], by_person, rules, month, rule)
-    cards_count_a_rule(by_person[last], last, rules, held_by(last, month), rule)
+    team_counts_a_rule(names[..names.size - 1], by_person, rules, month, rule, grace)
+    cards_count_a_rule(by_person[last], last, rules, held_by(last, month), rule, grace)
   }
 }
 
 // The team lost at least what any one person did.
-proof fn too_large_for_one(agent: Text, rules: [Rule], names: [Text], month: [Call]) {
-  require names.has(agent), summary_meaning.is_too_large(rules, [agent], month)
-  claim summary_meaning.is_too_large(rules, names, month)
+proof fn too_large_for_one(agent: Text, rules: [Rule], names: [Text], month: [Call], grace: Int) {
+  require names.has(agent), summary_meaning.is_too_large(rules, [agent], month, grace)
+  claim summary_meaning.is_too_large(rules, names, month, grace)
 
   prove every rule in rules {
-    summary_meaning.team_broke(rule, [agent], month)
-      <= summary_meaning.team_broke(rule, names, month)
+    summary_meaning.team_broke(rule, [agent], month, grace)
+      <= summary_meaning.team_broke(rule, names, month, grace)
   }
 }

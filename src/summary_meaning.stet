@@ -11,29 +11,29 @@ pub spec fn held_by(agent: Str, month: [Call]) -> [Call] {
   month.filter(call => call.is_person(agent))
 }
 
-pub spec fn failed_in(call: Call, agent: Str, rules: [Rule]) -> Bool {
+pub spec fn failed_in(call: Call, agent: Str, rules: [Rule], grace: Int) -> Bool {
   any rule in rules {
-    rule.is_automatic_failure and is_broken_by(rule, agent, call)
+    rule.is_automatic_failure and is_broken_by(rule, agent, call, grace)
   }
 }
 
-pub spec fn earned_in(call: Call, agent: Str, rules: [Rule]) -> Int {
-  if failed_in(call, agent, rules) { 0 } else { earned_by(agent, rules, call) }
+pub spec fn earned_in(call: Call, agent: Str, rules: [Rule], grace: Int) -> Int {
+  if failed_in(call, agent, rules, grace) { 0 } else { earned_by(agent, rules, call, grace) }
 }
 
-pub spec fn forfeited_in(call: Call, agent: Str, rules: [Rule]) -> Int {
-  if failed_in(call, agent, rules) { earned_by(agent, rules, call) } else { 0 }
+pub spec fn forfeited_in(call: Call, agent: Str, rules: [Rule], grace: Int) -> Int {
+  if failed_in(call, agent, rules, grace) { earned_by(agent, rules, call, grace) } else { 0 }
 }
 
-pub spec fn is_scored(call: Call, agent: Str, rules: [Rule]) -> Bool {
-  possible_for(agent, rules, call) > 0 or failed_in(call, agent, rules)
+pub spec fn is_scored(call: Call, agent: Str, rules: [Rule], grace: Int) -> Bool {
+  possible_for(agent, rules, call, grace) > 0 or failed_in(call, agent, rules, grace)
 }
 
-pub spec fn has_right_totals(shown: AgentSummary, rules: [Rule], held: [Call]) -> Bool {
-  shown.possible == held.sum(call => possible_for(shown.agent, rules, call))
-    and shown.earned == held.sum(call => earned_in(call, shown.agent, rules))
-    and shown.scored_calls == held.count(call => is_scored(call, shown.agent, rules))
-    and shown.automatic_failure == any call in held { failed_in(call, shown.agent, rules) }
+pub spec fn has_right_totals(shown: AgentSummary, rules: [Rule], held: [Call], grace: Int) -> Bool {
+  shown.possible == held.sum(call => possible_for(shown.agent, rules, call, grace))
+    and shown.earned == held.sum(call => earned_in(call, shown.agent, rules, grace))
+    and shown.scored_calls == held.count(call => is_scored(call, shown.agent, rules, grace))
+    and shown.automatic_failure == any call in held { failed_in(call, shown.agent, rules, grace) }
 }
 
 // The score and the band follow from the totals.
@@ -59,27 +59,34 @@ pub spec fn has_right_grade(shown: AgentSummary, rubric: Rubric, min_calls: Int)
 }
 
 // Each call in which points were forfeited is listed once, with those points.
-pub spec fn has_right_forfeits(shown: AgentSummary, rules: [Rule], held: [Call]) -> Bool {
-  failed = held.filter(call => forfeited_in(call, shown.agent, rules) > 0)
+pub spec fn has_right_forfeits(
+  shown: AgentSummary,
+  rules: [Rule],
+  held: [Call],
+  grace: Int,
+) -> Bool {
+  failed = held.filter(call => forfeited_in(call, shown.agent, rules, grace) > 0)
   shown.forfeited.size == failed.size and every i, forfeit in shown.forfeited {
-    forfeit.call == failed[i].id and forfeit.points == forfeited_in(failed[i], shown.agent, rules)
+    forfeit.call == failed[i].id
+      and forfeit.points == forfeited_in(failed[i], shown.agent, rules, grace)
   }
 }
 
-pub spec fn was_kept(rule: Rule, agent: Str, held: [Call]) -> Bool {
-  (any call in held { arose_for(rule, agent, call) }) and not was_broken(rule, agent, held)
+pub spec fn was_kept(rule: Rule, agent: Str, held: [Call], grace: Int) -> Bool {
+  (any call in held { arose_for(rule, agent, call, grace) })
+    and not was_broken(rule, agent, held, grace)
 }
 
-pub spec fn was_broken(rule: Rule, agent: Str, held: [Call]) -> Bool {
-  any call in held { is_broken_by(rule, agent, call) }
+pub spec fn was_broken(rule: Rule, agent: Str, held: [Call], grace: Int) -> Bool {
+  any call in held { is_broken_by(rule, agent, call, grace) }
 }
 
-pub spec fn times_broken(rule: Rule, agent: Str, held: [Call]) -> Int {
-  held.count(call => is_broken_by(rule, agent, call))
+pub spec fn times_broken(rule: Rule, agent: Str, held: [Call], grace: Int) -> Int {
+  held.count(call => is_broken_by(rule, agent, call, grace))
 }
 
-pub spec fn times_arisen(rule: Rule, agent: Str, held: [Call]) -> Int {
-  held.count(call => arose_for(rule, agent, call))
+pub spec fn times_arisen(rule: Rule, agent: Str, held: [Call], grace: Int) -> Int {
+  held.count(call => arose_for(rule, agent, call, grace))
 }
 
 pub spec fn is_total_of(total: RuleTotal, rule: Rule, broken: Int, arose: Int) -> Bool {
@@ -93,36 +100,37 @@ pub spec fn is_total_of(total: RuleTotal, rule: Rule, broken: Int, arose: Int) -
 }
 
 // Each call in which the rule was broken is listed once, with the moments behind it.
-pub spec fn is_traced(lost: AgentLoss, rule: Rule, agent: Str, held: [Call]) -> Bool {
-  broken = held.filter(call => is_broken_by(rule, agent, call))
+pub spec fn is_traced(lost: AgentLoss, rule: Rule, agent: Str, held: [Call], grace: Int) -> Bool {
+  broken = held.filter(call => is_broken_by(rule, agent, call, grace))
   lost.calls.size == broken.size and every i, shown in lost.calls {
-    shown.call == broken[i].id and reports.are_right_moments(shown.moments, rule, agent, broken[i])
+    shown.call == broken[i].id
+      and reports.are_right_moments(shown.moments, rule, agent, broken[i], grace)
   }
 }
 
 // Each rule that the person broke is listed once, and no other is.
-pub spec fn has_right_losses(shown: AgentSummary, rules: [Rule], held: [Call]) -> Bool {
+pub spec fn has_right_losses(shown: AgentSummary, rules: [Rule], held: [Call], grace: Int) -> Bool {
   agent = shown.agent
   shown.lost.all_distinct(lost => lost.total.value.rule)
     and (every rule in rules {
-      if was_broken(rule, agent, held) {
+      if was_broken(rule, agent, held, grace) {
         any lost in shown.lost { lost.total.value.rule == rule.id }
       }
     })
     and (every lost in shown.lost {
       any rule in rules {
-        was_broken(rule, agent, held)
+        was_broken(rule, agent, held, grace)
           and is_total_of(
             lost.total.value,
             rule,
-            times_broken(rule, agent, held),
-            times_arisen(rule, agent, held),
+            times_broken(rule, agent, held, grace),
+            times_arisen(rule, agent, held, grace),
           )
-          and is_traced(lost, rule, agent, held)
+          and is_traced(lost, rule, agent, held, grace)
       }
     })
     and shown.lost.sum(lost => lost.total.value.points)
-      == rules.sum(rule => rule.points * times_broken(rule, agent, held))
+      == rules.sum(rule => rule.points * times_broken(rule, agent, held, grace))
 }
 
 pub spec fn is_right_agent(
@@ -133,12 +141,14 @@ pub spec fn is_right_agent(
 ) -> Bool {
   opaque
 
-  has_right_totals(shown, rubric.rules, held)
+  has_right_totals(shown, rubric.rules, held, rubric.grace)
     and has_right_grade(shown, rubric, min_calls)
-    and has_right_forfeits(shown, rubric.rules, held)
+    and has_right_forfeits(shown, rubric.rules, held, rubric.grace)
     and shown.met
-      == rubric.rules.filter(rule => was_kept(rule, shown.agent, held)).map(rule => rule.id)
-    and has_right_losses(shown, rubric.rules, held)
+      == rubric.rules
+        .filter(rule => was_kept(rule, shown.agent, held, rubric.grace))
+        .map(rule => rule.id)
+    and has_right_losses(shown, rubric.rules, held, rubric.grace)
     and are_worst_first(shown.lost.map(lost => lost.total.value))
 }
 
@@ -166,19 +176,25 @@ pub spec fn are_people_of(names: [Text], month: [Call]) -> Bool {
 }
 
 // The scorecards on which the rule was broken, among all these people's.
-pub spec fn team_broke(rule: Rule, names: [Text], month: [Call]) -> Int {
-  names.sum(name => times_broken(rule, name, held_by(name, month)))
+pub spec fn team_broke(rule: Rule, names: [Text], month: [Call], grace: Int) -> Int {
+  names.sum(name => times_broken(rule, name, held_by(name, month), grace))
 }
 
-pub spec fn team_answered_for(rule: Rule, names: [Text], month: [Call]) -> Int {
-  names.sum(name => times_arisen(rule, name, held_by(name, month)))
+pub spec fn team_answered_for(rule: Rule, names: [Text], month: [Call], grace: Int) -> Int {
+  names.sum(name => times_arisen(rule, name, held_by(name, month), grace))
 }
 
 // Each rule that anyone broke is listed once, and no other is.
-pub spec fn is_right_team(team: [RuleTotal], rules: [Rule], names: [Text], month: [Call]) -> Bool {
+pub spec fn is_right_team(
+  team: [RuleTotal],
+  rules: [Rule],
+  names: [Text],
+  month: [Call],
+  grace: Int,
+) -> Bool {
   team.all_distinct(total => total.rule)
     and (every rule in rules {
-      if team_broke(rule, names, month) > 0 {
+      if team_broke(rule, names, month, grace) > 0 {
         any total in team { total.rule == rule.id }
       }
     })
@@ -187,8 +203,8 @@ pub spec fn is_right_team(team: [RuleTotal], rules: [Rule], names: [Text], month
         is_total_of(
           total,
           rule,
-          team_broke(rule, names, month),
-          team_answered_for(rule, names, month),
+          team_broke(rule, names, month, grace),
+          team_answered_for(rule, names, month, grace),
         )
       }
     })
@@ -196,18 +212,18 @@ pub spec fn is_right_team(team: [RuleTotal], rules: [Rule], names: [Text], month
 }
 
 // Someone's possible points, or what the team lost on one rule, won't fit in an Int.
-pub spec fn is_too_large(rules: [Rule], names: [Text], month: [Call]) -> Bool {
+pub spec fn is_too_large(rules: [Rule], names: [Text], month: [Call], grace: Int) -> Bool {
   (any name in names {
-    held_by(name, month).sum(call => possible_for(name, rules, call)) > Int.max_value()
+    held_by(name, month).sum(call => possible_for(name, rules, call, grace)) > Int.max_value()
   })
     or any rule in rules {
-      rule.points * team_broke(rule, names, month) > Int.max_value()
+      rule.points * team_broke(rule, names, month, grace) > Int.max_value()
     }
 }
 
-pub spec fn has_too_many_points(rules: [Rule], month: [Call]) -> Bool {
+pub spec fn has_too_many_points(rules: [Rule], month: [Call], grace: Int) -> Bool {
   any names: List<Text> {
-    are_people_of(names, month) and is_too_large(rules, names, month)
+    are_people_of(names, month) and is_too_large(rules, names, month, grace)
   }
 }
 
@@ -215,7 +231,13 @@ pub spec fn is_right(summary: Summary, rubric: Rubric, month: [Call], min_calls:
   summary.rubric == rubric.name
     and summary.calls == month.size
     and are_people_of(summary.agents.map(shown => shown.agent), month)
-    and is_right_team(summary.team, rubric.rules, summary.agents.map(shown => shown.agent), month)
+    and is_right_team(
+      summary.team,
+      rubric.rules,
+      summary.agents.map(shown => shown.agent),
+      month,
+      rubric.grace,
+    )
     and every shown in summary.agents {
       is_right_agent(shown, rubric, held_by(shown.agent, month), min_calls)
     }

@@ -17,7 +17,12 @@ pub proof fn each_of_my_calls_counts_once(
 ) {
   require is_permutation(month, given)
   require is_right_agent(shown, rubric, held_by(shown.agent, month), min_calls)
-  claim summary_meaning.has_right_totals(shown, rubric.rules, held_by(shown.agent, given))
+  claim summary_meaning.has_right_totals(
+    shown,
+    rubric.rules,
+    held_by(shown.agent, given),
+    rubric.grace,
+  )
 
   permutation_filter(month, given, call => call.is_person(shown.agent))
 }
@@ -31,53 +36,54 @@ pub proof fn my_month_adds_up(shown: AgentSummary, rubric: Rubric, held: [Call],
 
   agent = shown.agent
   rules = rubric.rules
-  forfeits_add_up(shown, rules, held)
-  losses_by_rule_or_by_call(agent, rules, held)
+  forfeits_add_up(shown, rules, held, rubric.grace)
+  losses_by_rule_or_by_call(agent, rules, held, rubric.grace)
 }
 
-proof fn forfeits_add_up(shown: AgentSummary, rules: [Rule], held: [Call]) {
-  require summary_meaning.has_right_forfeits(shown, rules, held)
+proof fn forfeits_add_up(shown: AgentSummary, rules: [Rule], held: [Call], grace: Int) {
+  require summary_meaning.has_right_forfeits(shown, rules, held, grace)
   claim shown.forfeited.sum(forfeit => forfeit.points)
-    == held.sum(call => forfeited_in(call, shown.agent, rules))
+    == held.sum(call => forfeited_in(call, shown.agent, rules, grace))
 
   filter_sum(
     held,
-    call => forfeited_in(call, shown.agent, rules) > 0,
-    call => forfeited_in(call, shown.agent, rules),
+    call => forfeited_in(call, shown.agent, rules, grace) > 0,
+    call => forfeited_in(call, shown.agent, rules, grace),
   )
 }
 
-spec fn lost_on(rule: Rule, agent: Str, call: Call) -> Int {
-  if is_broken_by(rule, agent, call) { rule.points } else { 0 }
+spec fn lost_on(rule: Rule, agent: Str, call: Call, grace: Int) -> Int {
+  if is_broken_by(rule, agent, call, grace) { rule.points } else { 0 }
 }
 
-proof fn losses_by_rule_or_by_call(agent: Str, rules: [Rule], held: [Call]) {
-  claim rules.sum(rule => rule.points * times_broken(rule, agent, held))
-      + held.sum(call => forfeited_in(call, agent, rules))
-    == held.sum(call => possible_for(agent, rules, call))
-      - held.sum(call => earned_in(call, agent, rules))
+proof fn losses_by_rule_or_by_call(agent: Str, rules: [Rule], held: [Call], grace: Int) {
+  claim rules.sum(rule => rule.points * times_broken(rule, agent, held, grace))
+      + held.sum(call => forfeited_in(call, agent, rules, grace))
+    == held.sum(call => possible_for(agent, rules, call, grace))
+      - held.sum(call => earned_in(call, agent, rules, grace))
 
   prove every rule in rules {
-    rule.points * times_broken(rule, agent, held) == held.sum(call => lost_on(rule, agent, call))
+    rule.points * times_broken(rule, agent, held, grace)
+      == held.sum(call => lost_on(rule, agent, call, grace))
   } by {
-    lost_on_a_rule(rule, agent, held)
+    lost_on_a_rule(rule, agent, held, grace)
   }
 
   sum_by_rows_or_columns(
     rules,
     held,
-    (rule, call) => lost_on(rule, agent, call),
-    rule => rule.points * times_broken(rule, agent, held),
-    call => possible_for(agent, rules, call) - earned_by(agent, rules, call),
+    (rule, call) => lost_on(rule, agent, call, grace),
+    rule => rule.points * times_broken(rule, agent, held, grace),
+    call => possible_for(agent, rules, call, grace) - earned_by(agent, rules, call, grace),
   )
 }
 
-proof fn lost_on_a_rule(rule: Rule, agent: Str, held: [Call]) {
-  claim rule.points * times_broken(rule, agent, held)
-    == held.sum(call => lost_on(rule, agent, call))
+proof fn lost_on_a_rule(rule: Rule, agent: Str, held: [Call], grace: Int) {
+  claim rule.points * times_broken(rule, agent, held, grace)
+    == held.sum(call => lost_on(rule, agent, call, grace))
   decreases held.size
 
-  if held.size > 0 { lost_on_a_rule(rule, agent, held[..held.size - 1]) }
+  if held.size > 0 { lost_on_a_rule(rule, agent, held[..held.size - 1], grace) }
 }
 
 // If I failed any one of the calls, that's my band, whatever the others hold.
@@ -91,14 +97,17 @@ pub proof fn good_calls_dont_lift_a_failure(
 ) {
   require is_right_agent(shown, rubric, held_by(shown.agent, month), min_calls)
   require 0 <= at < month.size, rubric.rules.has(rule)
-  require rule.is_automatic_failure, is_broken_by(rule, shown.agent, month[at])
+  require rule.is_automatic_failure, is_broken_by(rule, shown.agent, month[at], rubric.grace)
   claim shown.automatic_failure and shown.band == "Automatic failure"
 
   agent = shown.agent
   held = held_by(agent, month)
   prove month[at].is_person(agent)
-  prove any call in held { summary_meaning.failed_in(call, agent, rubric.rules) }
-  prove summary_meaning.has_right_totals(shown, rubric.rules, held)
+  prove any call in held {
+    summary_meaning.failed_in(call, agent, rubric.rules, rubric.grace)
+  }
+
+  prove summary_meaning.has_right_totals(shown, rubric.rules, held, rubric.grace)
   prove shown.automatic_failure and shown.scored_calls > 0
 }
 
@@ -113,7 +122,7 @@ pub proof fn only_my_own_failure_fails_me(
   require is_right_agent(shown, rubric, held_by(shown.agent, month), min_calls)
   require every call in month {
     every rule in rubric.rules {
-      not (rule.is_automatic_failure and is_broken_by(rule, shown.agent, call))
+      not (rule.is_automatic_failure and is_broken_by(rule, shown.agent, call, rubric.grace))
     }
   }
 
@@ -121,7 +130,7 @@ pub proof fn only_my_own_failure_fails_me(
   claim shown.band != "Automatic failure" or any band in rubric.bands { band.name == shown.band }
 
   prove every call in held_by(shown.agent, month) {
-    not summary_meaning.failed_in(call, shown.agent, rubric.rules)
+    not summary_meaning.failed_in(call, shown.agent, rubric.rules, rubric.grace)
   }
 }
 
