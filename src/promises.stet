@@ -58,7 +58,7 @@ pub proof fn a_late_check_excuses_nothing(
   prove meaning.counts(missed, rule, card.agent, call, rubric.grace)
 }
 
-proof fn needs_every_step(call: Call, steps: [Text], step: Text, from: Int, to: Int) {
+pub proof fn needs_every_step(call: Call, steps: [Text], step: Text, from: Int, to: Int) {
   require steps.has(step),
     every at: Int {
       if call.is_tagged(step, at) { at > to }
