@@ -90,9 +90,6 @@ pub proof fn grace_never_lowers_my_month(
   claim (now.score else 0) >= (was.score else 0)
 
   more_grace_in_a_month(was.agent, strict.rules, held, strict.grace, lenient.grace)
-  prove summary_meaning.has_right_totals(was, strict.rules, held, strict.grace)
-  prove summary_meaning.has_right_totals(now, strict.rules, held, lenient.grace)
-  prove now.possible == was.possible and now.earned >= was.earned
   prove now.possible == 0 or now.scored_calls > 0
 }
 
@@ -115,7 +112,6 @@ proof fn more_grace_in_a_month(agent: Str, rules: [Rule], held: [Call], less: In
   if held.last() is some(last) {
     more_grace_in_a_month(agent, rules, held[..held.size - 1], less, more)
     more_grace_in_a_call(agent, rules, last, less, more)
-    prove possible_for(agent, rules, last, more) >= 0
   }
 }
 
