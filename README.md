@@ -31,7 +31,7 @@ List a queue or a phone menu among the agents, with `"queue": true`. One name ca
 - Without `passes`, an obligation that would be a queue's counts for nobody, even an automatic failure. So a `call_started` rule needs `passes` to reach the person behind a menu.
 
 ## A rubric
-See [examples/rubric.json](examples/rubric.json). A rubric has a `name`, the `tags` that reviewers may use, its `bands`, one of which starts at 0, and its `rules`.
+See [examples/rubric.json](examples/rubric.json). A rubric has a `name`, the `tags` that reviewers may use, its `bands`, one of which starts at 0, and its `rules`. It may have a [`grace`](#grace).
 
 Every rule has an `id`, a `title`, `points`, a `kind` and `when`, which lists its triggers. With `"automatic_failure": true`, breaking it makes that agent's score 0.
 
@@ -49,6 +49,15 @@ Every rule has an `id`, a `title`, `points`, a `kind` and `when`, which lists it
 | `on_transfer` | `carries` (default): an earlier agent's steps count. `resets`: they don't | `stays` (default): a later agent can do the steps, but the one at the trigger answers for them. `falls_due`: they're due before the transfer. `passes`: the last person to have the call from the trigger until they're done or due answers for them, leaving out anyone it reached too late to finish |
 
 A rule counts once for each agent that it arose for, and earns its points only if they met it every time. The score is earned over possible points, as a percentage that's rounded down. An agent with no possible points and no automatic failure is "Not scored". [NOTES.md](NOTES.md) has the fine points.
+
+### Grace
+Reviewers often tag a step a little after it was said. A rubric's `"grace"` allows for that. It's a time from `"0:00"`, the default, to `"0:10"`, and any other value refuses the rubric.
+
+- A miss is forgiven if its steps were all tagged, in order and each in its own second, no more than the grace after they fell due. A sequence gets one grace.
+- It's then met like any other, for the person who would have lost for it, if there is one. A miss that isn't forgiven is reported with its original deadline.
+- Grace runs on across a transfer, except with `falls_due`.
+- It doesn't help a step that came too early, was too old or was undone. Waivers get no grace, and what's waived stays waived.
+- **A `before` step gets grace only at `handed_off`.** Any tag might be a disclosure, and a later identity check must never excuse one.
 
 ## A summary
     tmp/main --summary [--json] [--min-calls N] RUBRIC CALL...
@@ -84,7 +93,7 @@ A refused run prints no summary. Each bad file is named on its own line, and the
 ## The library
 Add this folder to your project by `stet add DIR bank/call_review`. [call_review.stet](call_review.stet) lists what you can import.
 
-`review` takes a `Rubric` and a `Call`, and returns the scorecards. Make those two from values, as here, or from JSON by `read_rubric` and `read_call`. A queue's `Leg` has `is_queue: true`. `Report(rubric, call)` reviews a call and adds the moments, and has `to_text` and `to_json`. So does `Summary(rubric, calls, min_calls: 1)`, which fails with a `SummaryProblem`. A person's loss there has its figures in `total.value`, a `RuleTotal` like the team's. Only the command touches files.
+`review` takes a `Rubric` and a `Call`, and returns the scorecards. Make those two from values, as here, or from JSON by `read_rubric` and `read_call`. A queue's `Leg` has `is_queue: true`. `Rubric(…, grace: 3)` gives a grace in seconds, and fails if it's over 10. `Report(rubric, call)` reviews a call and adds the moments, and has `to_text` and `to_json`. So does `Summary(rubric, calls, min_calls: 1)`, which fails with a `SummaryProblem`. A person's loss there has its figures in `total.value`, a `RuleTotal` like the team's. Only the command touches files.
 
 ```stet
 import bank/call_review { Band, Call, Leg, Prerequisite, Rubric, Rule, Tag }
@@ -108,22 +117,28 @@ test "a check that comes after the disclosure earns nothing" {
 ```
 
 ## What's proved, and what's tested
-These are proved for every rubric and call. src/meaning.stet says what the rules mean, and src/promises.stet has the harms that can't happen. src/summary_meaning.stet and src/summary_promises.stet do the same for summaries.
+These are proved for every rubric and call. src/meaning.stet says what the rules mean, and src/promises.stet has the harms that can't happen. src/summary_meaning.stet and src/summary_promises.stet do the same for summaries, and src/grace_promises.stet has the harms that grace can't do.
 
 **Reading**
-- Once a file's JSON is decoded, the rubric has exactly its name, tags, bands and rules, with every trigger, step, option and automatic failure. The call has exactly its id, length, agents and tags.
+- Once a file's JSON is decoded, the rubric has exactly its name, tags, bands, grace and rules, with every trigger, step, option and automatic failure. The call has exactly its id, length, agents and tags.
 - A time is read as the time that it stands for, and written as one that reads back the same.
 - `Rubric(…)`, `Call(…)` and a review refuse what this page and NOTES.md say they do, and nothing else.
 
 **Scorecards,** from `review`
-- If a required check wasn't tagged before a disclosure on a person's turn, they lose that rule's points, whatever comes later.
+- If a required check wasn't tagged before a disclosure on a person's turn, they lose that rule's points, whatever comes later and whatever the grace.
 - A rule that nothing triggered adds to nobody's earned or possible points.
 - An agent never loses for something that was due before the call reached them. They lose only if they had the call at some time from the trigger to the deadline, or the trigger was their own handoff. If they lose for steps that they took over, there was a second left for each one that was still owed.
-- A rule is met exactly when its steps were tagged in order and in time, and each agent's points, score and band follow from that.
+- A rule is met exactly when its steps were tagged in order and in time, or its miss is forgiven as this page says, and each agent's points, score and band follow from that.
 - An agent fails automatically exactly when they broke a rule that says so, even one that's worth no points.
 - Each person who held the call has one scorecard, in the order of their first turns. It has each obligation that counts for them once. Nobody else has any, and no queue does.
 - An obligation that arose on a person's turn and wasn't waived is on exactly one person's scorecard, wherever the call went next.
 - With `passes`, a queue's turn is passed over for the last person's, as NOTES.md says. That changes nothing in a call with no queue.
+
+**Grace**
+- Adding grace, or more of it, never lowers a person's score, gives them an automatic failure or changes their possible points, in a call or in a summary. "Not scored" is taken as 0 here, since a forgiven failure with no points possible leaves them unscored.
+- With 0:00, every obligation is judged just as if there were no grace.
+- Grace only turns a miss into a met obligation, for the same person. Every other miss, and every waiver, keeps its outcome, its person and its deadline.
+- An obligation isn't met if one of its steps was never tagged, or only after the grace ran out.
 
 **Reports,** from `Report(…)`
 - A report has those same agents, with the right points, score, band and automatic failure.
@@ -154,4 +169,4 @@ Reading, reviewing, summarizing and writing a report or a summary never panic. T
 - In a summary: that a call's moments are just those of its own report, that tied losses are in the rubric's order, and the reason that a refusal gives. So are its JSON, and the wording of its title, headlines, met rules, counts, forfeits and team.
 - All of the command itself: what it reads and prints, its exit codes, and that it doesn't panic.
 
-For those, the command is run on random files, and its text and JSON are compared with a model that replays each call second by second, and adds up months of up to six calls. Those calls last under 15 seconds, so a call of several hours is written out by hand, and the built command is run on one of 200,000 tags, one of 20,000 queues, and a month of 10,000 calls.
+For those, the command is run on random files, and its text and JSON are compared with a model that replays each call second by second, and adds up months of up to six calls. Those calls last under 15 seconds, so a call of several hours is written out by hand, and the built command is run on one of 200,000 tags, one of 20,000 queues, one of 20,000 agents with grace, and a month of 10,000 calls.
