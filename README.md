@@ -117,22 +117,23 @@ test "a check that comes after the disclosure earns nothing" {
 ```
 
 ## What's proved, and what's tested
-These are proved for every rubric and call. src/meaning.stet says what the rules mean, and src/promises.stet has the harms that can't happen. src/summary_meaning.stet and src/summary_promises.stet do the same for summaries, and src/grace_promises.stet has the harms that grace can't do.
+These are proved of the library, for every rubric and call. An *obligation* is one time that a rule was triggered, and a *miss* is one that was broken.
 
 **Reading**
 - Once a file's JSON is decoded, the rubric has exactly its name, tags, bands, grace and rules, with every trigger, step, option and automatic failure. The call has exactly its id, length, agents and tags.
 - A time is read as the time that it stands for, and written as one that reads back the same.
-- `Rubric(…)`, `Call(…)` and a review refuse what this page and NOTES.md say they do, and nothing else.
+- `Rubric(…)`, `Call(…)` and `review` refuse what this page and NOTES.md say they do, and nothing else.
 
 **Scorecards,** from `review`
 - If a required check wasn't tagged before a disclosure on a person's turn, they lose that rule's points, whatever comes later and whatever the grace.
 - A rule that nothing triggered adds to nobody's earned or possible points.
-- An agent never loses for something that was due before the call reached them. They lose only if they had the call at some time from the trigger to the deadline, or the trigger was their own handoff. If they lose for steps that they took over, there was a second left for each one that was still owed.
-- A rule is met exactly when its steps were tagged in order and in time, or its miss is forgiven as this page says, and each agent's points, score and band follow from that.
+- An agent never loses for something that was due before the call reached them. They lose only if they had the call at some time from the trigger to the deadline, or the trigger was their own handoff. A `before` step is due at its trigger, so whoever discloses with no check loses, even if an earlier agent could have done it.
+- An agent loses for steps that they took over only if there was a second left for each one that was still owed.
+- An obligation is met exactly when its steps were tagged in order and in time, or [grace](#grace) forgives it. Each agent's points, score and band follow from that.
 - An agent fails automatically exactly when they broke a rule that says so, even one that's worth no points.
-- Each person who held the call has one scorecard, in the order of their first turns. It has each obligation that counts for them once. Nobody else has any, and no queue does.
+- Each person who held the call has one scorecard, in the order of their first turns, and there are no others, so a queue has none. Each obligation that counts for a person is on theirs once.
 - An obligation that arose on a person's turn and wasn't waived is on exactly one person's scorecard, wherever the call went next.
-- With `passes`, a queue's turn is passed over for the last person's, as NOTES.md says. That changes nothing in a call with no queue.
+- With `passes`, an obligation passes only to people, and skips any queue. That changes nothing in a call with no queue.
 
 **Grace**
 - Adding grace, or more of it, never lowers a person's score, gives them an automatic failure or changes their possible points, in a call or in a summary. "Not scored" is taken as 0 here, since a forgiven failure with no points possible leaves them unscored.
@@ -146,27 +147,30 @@ These are proved for every rubric and call. src/meaning.stet says what the rules
 - A loss shows the trigger of every time that the agent broke the rule.
 - Every moment that's shown really happened, at that time and under that agent. It's the trigger of one of those misses, the transfer that passed one on, or a tag for one of the rule's steps.
 - The text from `to_json` is JSON for exactly that report.
-- The text from `to_text` has each of an agent's losses under that agent's headline, with its rule and points. Under each loss is a line for every one of its moments, in order, with the time, the tag, the note, and the agent if that's someone else. Only characters that are unsafe to print are replaced.
+- The text from `to_text` has each of an agent's losses in that agent's section, with its rule and points. Under each loss is a line for every one of its moments, in the report's order, with the time, the tag, the note, and the agent if that's someone else. Only characters that are unsafe to print are replaced.
 
 **Summaries,** from `Summary(…)`
 - Everyone who held any call is listed once, by name, and nobody else is.
 - Each of a person's calls counts exactly once. Their points, scored calls, score, band and met rules are as this page says.
-- Each rule that they broke is listed once, with the right points and counts. Under it is each call in which they broke it, by id, with the trigger of every miss, and only moments that really happened and bear on one.
+- Each rule that they broke is listed once, with the right points and counts. Under it is each call in which they broke it, by id, with the trigger of every miss, and only moments that really happened and bear on those misses.
 - Each call in which they forfeited points is listed once, with those points. Their lost and forfeited points add up to those that they didn't earn.
 - One automatic failure makes their band "Automatic failure", whatever their other calls hold. Without one of their own they haven't failed and forfeit nothing.
 - The team has each rule that anyone broke once, with the right points and counts. There and for each person, automatic failures come first, and then the most points lost.
 - Calls that get a summary in one order get the same summary in any other.
 - It's refused exactly for a repeated id, an unlisted tag, a name that's both a queue's and a person's, or a total that's too large.
-- The text from `to_text` has each of a person's losses under their headline, with its rule and points, and under that each of its calls and every moment.
+- The text from `to_text` has each of a person's losses in their section, with its rule and points, and under that each of its calls and every moment.
 
 Reading, reviewing, summarizing and writing a report or a summary never panic. The proofs rely on Stet's own libraries, such as its JSON reader, and suppose that memory doesn't run out.
+
+src/meaning.stet and src/summary_meaning.stet say what the rules mean. The harms that can't happen are in src/promises.stet, src/grace_promises.stet and src/summary_promises.stet.
 
 **Only tested**
 - The JSON's field names and defaults, and that unknown or missing fields are refused.
 - That `read_rubric` and `read_call` accept every good file, and the reason that a refusal gives.
-- Which tries at a step, and which transfers, a loss shows, the order of its moments, and the note beside each, including the times in it.
-- The rest of the printed text: its title, what a headline says, the rules that were met, and a loss's title and automatic failure mark.
-- In a summary: that a call's moments are just those of its own report, that tied losses are in the rubric's order, and the reason that a refusal gives. So are its JSON, and the wording of its title, headlines, met rules, counts, forfeits and team.
+- Which tries at a step and which transfers a loss shows, and the order of its moments.
+- The note beside each moment, such as which step was needed and by when, or why a try didn't count.
+- That `to_text` prints the rest of a report or a summary correctly. That includes each person's name, score, band and total points, as well as titles, met rules, automatic failure marks, counts, forfeits and the team's losses.
+- In a summary: its JSON, that a call's moments are just those of its own report, that tied losses are in the rubric's order, and the reason that a refusal gives.
 - All of the command itself: what it reads and prints, its exit codes, and that it doesn't panic.
 
 For those, the command is run on random files, and its text and JSON are compared with a model that replays each call second by second, and adds up months of up to six calls. Those calls last under 15 seconds, so a call of several hours is written out by hand, and the built command is run on one of 200,000 tags, one of 20,000 queues, one of 20,000 agents with grace, and a month of 10,000 calls.
