@@ -988,3 +988,44 @@ test "a grace of more than ten seconds refuses the rubric" with scenarios {
     expect run_command("rubric call") == failure(1, "rubric: grace can't be more than 0:10")
   })
 }
+
+// Spellings
+// A call in which the agent greets the customer in time.
+fn greeted_call(id: Str, agent: Str, asks_for_pin: Bool = false) -> Text {
+  call = `
+    {"id": "ID", "length": "3:00", "agents": [{"from": "0:00", "name": "AGENT"}],
+     "tags": [{"at": "0:02", "tag": "greeting"} MORE]}
+    `
+  more = if asks_for_pin { `, {"at": "0:20", "tag": "pin_requested"}` } else { "" }
+  call.replace("ID", id).replace("AGENT", agent).replace("MORE", more)
+}
+
+test "two encodings of a name are one person, who keeps their automatic failure" with scenarios {
+  month = [greeted_call("C-1", `Jos\u00e9`), greeted_call("C-2", `Jose\u0301`, asks_for_pin: true)]
+  expected = """
+    2 calls, scored against Retail
+
+    Jos\u{e9}: 50%, Automatic failure (5 of 10 points, 2 scored calls)
+      Met: greeting
+      Lost 0 on pin, an automatic failure, in 1 call: Never ask for a PIN
+        Call C-2
+           0:20  pin_requested is never allowed
+      Forfeited 5 in call C-2, for an automatic failure
+
+    Team
+      Lost 0 on pin, an automatic failure, in 1 scorecard: Never ask for a PIN
+
+    """
+  expect_summary([greeting, pin], month, CommandResult { stdout: expected })
+}
+
+test "a space after a name doesn't make a second person" with scenarios {
+  month = [greeted_call("C-1", "Ann"), greeted_call("C-2", "Ann ", asks_for_pin: true)]
+  message = "2: the name of the agent who takes the call at 0:00 ends with a blank character"
+  expect_summary([greeting, pin], month, failure(1, message))
+}
+
+test "a space after an id doesn't make a call count twice" with scenarios {
+  month = [greeted_call("C-1", "Ann"), greeted_call("C-1 ", "Ann")]
+  expect_summary([greeting, pin], month, failure(1, "2: the call's id ends with a blank character"))
+}
