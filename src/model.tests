@@ -14,7 +14,7 @@ const people: List<Text> = ["Ann", "Bo", "Cy"]
 pub const queues: List<Text> = ["Menu", "Hold"]
 pub const bands: List<Band> = [Band { name: "High", from: 50 }, Band { name: "Low", from: 0 }]
 
-fn pick<T: Copy>(edit rng: random.Rng, choices: [T]) -> T { choices[rng.below(choices.size)] }
+pub fn pick<T: Copy>(edit rng: random.Rng, choices: [T]) -> T { choices[rng.below(choices.size)] }
 
 pub fn random_seconds(edit rng: random.Rng) -> List<Second> {
   agents = if rng.below(2) == 0 { people } else { queues + people }
