@@ -19,6 +19,7 @@
 12. The order in which the calls are given never changes the summary.
 13. Grace never lowers my score, and never changes my possible points.
 14. With no grace, or 0:00, nothing is forgiven, so every report and summary is as it was before there was grace.
+15. How the accents in an agent's name or a call's id are encoded never changes a report or a summary.
 
 ## Other rules that a user would notice
 - A `before` step falls due at its trigger. So if the first agent skips the identity check and the second reads out a balance, the second loses.
@@ -41,7 +42,8 @@
 - Someone whose only rule was an automatic failure worth no points is "Not scored" once it's forgiven, as if they had been on time.
 - A `never` rule arises only when it's broken, so keeping it earns nothing.
 - An agent who gets the call back has one scorecard, but with `resets` they have to do the steps again.
-- A call's report lists agents in the order in which they first held the call. Names of agents and tags are compared exactly, so "Ann" and "ann" are two people.
+- A call's report lists agents in the order in which they first held the call.
+- A queue's name is composed and checked like a person's. Tags, and the names and ids in a rubric, are compared and shown exactly as written.
 - Points and counts are written without commas, as in "1500 of 3000 points" and "10000 calls".
 - In a call's report, an automatic failure still shows the points that were earned.
 - A loss shows each miss in the order of time: its trigger, the transfer if it passed to this agent, and the nearest tries on either side at the first step that's missing. A try is "out of order" only if nothing else was wrong with it. A tag that counted as an earlier step isn't shown as a try.

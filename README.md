@@ -24,6 +24,8 @@ It exits with 0 if the call was scored, however badly, 1 if the rubric or the ca
 ## A call
 See [examples/call.json](examples/call.json). A call has an `id`, a `length`, its `agents` with the time that each took it, starting at 0:00, and its `tags`. Both lists can be in any order. Times are written `M:SS` or `H:MM:SS`.
 
+The id and the agents' names are taken in Unicode's composed form (NFC) wherever they're compared, sorted or shown, so it doesn't matter how their accents are encoded. A call is refused if one of them is blank, or begins or ends with a blank character: a space of any kind, a tab, a line break, U+200B to U+200D, U+2060 or U+FEFF. **Other look-alikes stay different,** such as a Latin "A" and a Cyrillic one, or one space and two inside a name. "Ann" and "ann" are two people.
+
 List a queue or a phone menu among the agents, with `"queue": true`. One name can't be both a queue's and a person's.
 - A queue has no scorecard, so a call that only queues held is reported with no agents.
 - Tags in its turn still count as steps, withdrawals and waivers, and are shown under its name.
@@ -120,7 +122,7 @@ test "a check that comes after the disclosure earns nothing" {
 These are proved of the library, for every rubric and call. An *obligation* is one time that a rule was triggered, and a *miss* is one that was broken.
 
 **Reading**
-- Once a file's JSON is decoded, the rubric has exactly its name, tags, bands, grace and rules, with every trigger, step, option and automatic failure. The call has exactly its id, length, agents and tags.
+- Once a file's JSON is decoded, the rubric has exactly its name, tags, bands, grace and rules, with every trigger, step, option and automatic failure. The call has exactly its id, length, agents and tags, with the id and the agents' names in composed form. So does one from `Call(…)`.
 - A time is read as the time that it stands for, and written as one that reads back the same.
 - `Rubric(…)`, `Call(…)` and `review` refuse what this page and NOTES.md say they do, and nothing else.
 
@@ -167,6 +169,7 @@ src/meaning.stet and src/summary_meaning.stet say what the rules mean. The harms
 **Only tested**
 - The JSON's field names and defaults, and that unknown or missing fields are refused.
 - That `read_rubric` and `read_call` accept every good file, and the reason that a refusal gives.
+- That a whole report or summary is the same, however its calls' ids and agents' names are encoded.
 - Which tries at a step and which transfers a loss shows, and the order of its moments.
 - The note beside each moment, such as which step was needed and by when, or why a try didn't count.
 - That `to_text` prints the rest of a report or a summary correctly. That includes each person's name, score, band and total points, as well as titles, met rules, automatic failure marks, counts, forfeits and the team's losses.

@@ -11,6 +11,7 @@ import ./src/reports
 import ./src/rubrics
 import ./src/scoring
 import ./src/sequences
+import ./src/spellings
 import ./src/summaries
 
 // Returns a scorecard for each person, in the order in which they first held the call. A queue has
@@ -41,6 +42,7 @@ pub type Leg = calls.Leg
 pub type Tag = calls.Tag
 pub type Seconds = clock.Seconds
 pub type CallProblem = calls.Problem
+pub type Edge = spellings.Edge
 
 // Rubrics
 pub type Rubric = rubrics.Rubric

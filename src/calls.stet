@@ -1,5 +1,7 @@
 // A tagged call: what happened when, and who held the call at the time.
+import unicode
 import ./clock { Seconds }
+import ./spellings { Edge }
 
 // A moment that a reviewer marked, such as identity_verified at 0:40.
 pub data Tag { at: Seconds, name: Text }
@@ -10,6 +12,9 @@ pub data Leg {
   agent: Text,
   is_queue: Bool = false,  // a queue or a phone menu, and not a person
 }
+
+// An accent can be encoded in several ways, which would otherwise be different people.
+pub fn Leg.composed(self) -> Leg { Leg { ..self, agent: unicode.nfc(@agent) } }
 
 pub type Call {
   pub readonly id: Text,
@@ -93,7 +98,10 @@ spec fn Call.came_first(self, first: Str, second: Str) -> Bool {
 }
 
 pub type Problem =
+  | blank_id
+  | padded_id(Edge)
   | blank_agent(Seconds)
+  | padded_agent(Seconds, Edge)
   | queue_and_person(Text)
   | no_first_agent
   | two_agents_at_once(Seconds)
@@ -104,7 +112,13 @@ pub type Problem =
 pub Problem is Shown {
   fn text(self) -> Text {
     match self {
+      :blank_id => "the call's id is blank"
+      :padded_id(edge) => "the call's id {edge.verb} with a blank character"
       :blank_agent(at) => "the agent who takes the call at {clock.show(at)} has no name"
+      :padded_agent(at, edge) => {
+        agent = "the agent who takes the call at {clock.show(at)}"
+        "the name of {agent} {edge.verb} with a blank character"
+      }
       :queue_and_person(name) => "{name} is the name of both a queue and a person"
       :no_first_agent => "no agent holds the call at 0:00"
       :two_agents_at_once(at) => "two agents take the call at {clock.show(at)}"
@@ -121,7 +135,7 @@ pub spec fn are_possible(legs: [Leg], length: Int) -> Bool {
   (any leg in legs { leg.start == 0 })
     and legs.all_distinct(leg => leg.start)
     and (every leg in legs {
-      not leg.agent.is_blank() and (leg.start == 0 or leg.start < length)
+      spellings.is_trimmed(leg.agent) and (leg.start == 0 or leg.start < length)
     })
     and every first in legs {
       every again in legs {
@@ -132,11 +146,14 @@ pub spec fn are_possible(legs: [Leg], length: Int) -> Bool {
     }
 }
 
-// The legs and the tags can be in any order.
+// The legs and the tags can be in any order. The id and the agents' names are taken in Unicode's
+// composed form, NFC.
 pub fn Call.new(id: Str, length: Seconds, legs: [Leg], tags: [Tag]) -> Call fails Problem {
+  spec named = legs.map(leg => leg.composed())
   claim succeeds
-    == (are_possible(legs, length)
-      and are_named_apart(legs)
+    == (spellings.is_trimmed(unicode.nfc(id))
+      and are_possible(named, length)
+      and are_named_apart(named)
       and every tag in tags { tag.at <= length })
 
   // No tag or leg is lost, and none is made up.
@@ -151,17 +168,20 @@ pub fn Call.new(id: Str, length: Seconds, legs: [Leg], tags: [Tag]) -> Call fail
   }
 
   claim if succeeds {
-    is_permutation(result.legs, legs) and result.length == length and result.id == id
+    is_permutation(result.legs, named) and result.length == length and result.id == unicode.nfc(id)
   }
 
-  check_names(legs)
-  var ordered = copy legs
+  composed_id = unicode.nfc(id)
+  if composed_id.is_blank() { fail Problem.blank_id }
+  if spellings.blank_edge(composed_id) is some(edge) { fail Problem.padded_id(edge) }
+  var ordered = legs.map(leg => leg.composed())
+  check_names(ordered)
   ordered.sort_by_int(leg => leg.start)
-  proof permutation_distinct(ordered, legs, leg => leg.start)
-  prove are_possible(ordered, length) == are_possible(legs, length)
+  proof permutation_distinct(ordered, named, leg => leg.start)
+  prove are_possible(ordered, length) == are_possible(named, length)
   check_legs(ordered, length)
   if tags.first_where(tag => tag.at > length) is some(tag) { fail Problem.tag_after_end(tag) }
-  Call { id, length, legs: ordered, times: index_by_name(tags) }
+  Call { id: composed_id, length, legs: ordered, times: index_by_name(tags) }
 }
 
 fn check_names(legs: [Leg]) {
@@ -184,6 +204,7 @@ fn check_legs(legs: [Leg], length: Seconds) {
   if legs.is_empty() or legs[0].start != 0 { fail Problem.no_first_agent }
   for i, leg in legs {
     if leg.agent.is_blank() { fail Problem.blank_agent(leg.start) }
+    if spellings.blank_edge(leg.agent) is some(edge) { fail Problem.padded_agent(leg.start, edge) }
     if i == 0 { continue }
     if leg.start <= legs[i - 1].start { fail Problem.two_agents_at_once(leg.start) }
     if leg.agent == legs[i - 1].agent { fail Problem.transfer_to_self(leg.start) }

@@ -41,3 +41,20 @@ test "one name can't be both a queue's and a person's, even in turns that are si
 test "a tag after the end is refused" {
   expect Call("c", 60, [leg(0, "Ann")], [tag(61, "a")]) fails :tag_after_end(Tag { at: 61, .. })
 }
+
+test "an id and the agents' names are composed before they're compared" {
+  call = Call("e\u{301}", 60, [leg(0, "Jose\u{301}"), leg(5, "jos\u{e9}"), leg(9, "Jos\u{e9}")], [])
+  expect call.id == "\u{e9}" and call.people() == ["Jos\u{e9}", "jos\u{e9}"]
+  first = leg(0, "Jos\u{e9}")
+  expect Call("c", 60, [first, leg(9, "Jose\u{301}")], []) fails :transfer_to_self(9)
+  expect Call("c", 60, [first, queue(9, "Jose\u{301}")], []) fails :queue_and_person("Jos\u{e9}")
+}
+
+test "a blank id is refused, and so is a blank at either end of an id or a name" {
+  ann = leg(0, "Ann")
+  expect Call(each("", " \u{200b}"), 60, [ann], []) fails :blank_id
+  expect Call(" c ", 60, [ann], []) fails :padded_id(:start)
+  expect Call("c\u{a0}", 60, [ann], []) fails :padded_id(:end)
+  expect Call("c", 60, [ann, leg(9, "Ann ")], []) fails :padded_agent(9, :end)
+  expect Call("c", 60, [ann, queue(9, "\u{200b}Loans")], []) fails :padded_agent(9, :start)
+}

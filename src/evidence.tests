@@ -120,7 +120,7 @@ fn random_attempts(seed: u64) -> List<Attempt> {
 fn Attempt.replay(self, demand: Demand, keep: fn(Tag) -> Bool) -> obligations.Outcome {
   var tags = List<Tag>()
   for name, times in @call.times { tags.append(times.map(at => Tag { at, name })) }
-  call = Call("", @call.length, @call.legs, tags.filter(keep))
+  call = Call(@call.id, @call.length, @call.legs, tags.filter(keep))
   all = obligations.of_rule(Rule { ..@rule, demand }, call, grace: 0)
   again = all.first_where(found => found.arose == @miss.arose) else panic("the trigger is kept")
   again.outcome

@@ -2,6 +2,7 @@
 // "automatic_failure" or "within" would otherwise loosen a rule without anyone noticing.
 import format
 import json { Json }
+import unicode
 import ./calls { Call, Leg, Tag }
 import ./clock { Seconds }
 import ./rubrics { Band, Demand, FollowUp, Percent, Points, Prerequisite, Rubric, Rule, Trigger }
@@ -40,14 +41,15 @@ pub fn read_call(source: [u8]) -> Call {
   Call(call.id, call.length.seconds, legs, tags)
 }
 
-// The call has the file's agents and tags, at the file's times, and no others.
+// The call has the file's agents and tags, at the file's times, and no others. Its id and its
+// agents' names are composed.
 spec fn is_call_as_written(call: Call, written: CallJson) -> Bool {
-  call.id == written.id
+  call.id == unicode.nfc_spec(written.id)
     and call.length == written.length.seconds
     and (every leg: Leg {
       call.legs.has(leg) == any listed in written.agents {
         listed.from.seconds == leg.start
-          and listed.name == leg.agent
+          and leg.agent == unicode.nfc_spec(listed.name)
           and listed.queue == leg.is_queue
       }
     })

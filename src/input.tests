@@ -57,7 +57,8 @@ test "every part of a rule is read" {
 
 // Reviews a call of a minute that Ann holds throughout. `tags` is the inside of a JSON list.
 fn grade(rubric: [u8], tags: Str) -> scoring.Grade {
-  call = `{"id": "", "length": "1:00", "agents": [{"from": "0:00", "name": "Ann"}], "tags": [TAGS]}`
+  call =
+    `{"id": "C-1", "length": "1:00", "agents": [{"from": "0:00", "name": "Ann"}], "tags": [TAGS]}`
   scoring.review(read_rubric(rubric), read_call(call.replace("TAGS", tags)))[0].grade
 }
 
@@ -102,7 +103,7 @@ test "a field that has no default can't be left out" {
 }
 
 test "a call without its tags isn't taken for one in which nothing happened" {
-  call = `{"id": "", "length": "1:00", "agents": [{"from": "0:00", "name": "Ann"}]}`
+  call = `{"id": "C-1", "length": "1:00", "agents": [{"from": "0:00", "name": "Ann"}]}`
   expect read_call(call) fails json.Error { path: "tags", .. }
 }
 
@@ -116,6 +117,10 @@ test "a bad value is refused with its place" {
 
 test "a call that can't have happened is refused, with the reason" {
   expect call_error(`"0:00"`, `"0:01"`) == "no agent holds the call at 0:00"
+  expect call_error("C-1042", "") == "the call's id is blank"
+  expect call_error("C-1042", `\ufeffC-1042`) == "the call's id begins with a blank character"
+  expect call_error(`"Bo"`, `"\tBo"`)
+    == "the name of the agent who takes the call at 2:30 begins with a blank character"
   expect call_error(`"Bo"`, `" "`) == "the agent who takes the call at 2:30 has no name"
   expect call_error(`"Cy"`, `"Bo"`) == "the agent who takes the call at 5:40 already has it"
   expect call_error("5:40", "7:30") == "the transfer at 7:30 isn't before the end of the call"

@@ -70,7 +70,7 @@ pub fn is_transfer(seconds: [Second], at: Int) -> Bool {
   0 < at < seconds.size and seconds[at].agent != seconds[at - 1].agent
 }
 
-pub fn shuffled_call(seconds: [Second], edit rng: random.Rng, id: Str = "") -> Call {
+pub fn shuffled_call(seconds: [Second], edit rng: random.Rng, id: Str = "C-1") -> Call {
   var legs = List<Leg>(), tags = List<Tag>()
   for at, second in seconds {
     if at == 0 or is_transfer(seconds, at) {
