@@ -1029,3 +1029,20 @@ test "a space after an id doesn't make a call count twice" with scenarios {
   month = [greeted_call("C-1", "Ann"), greeted_call("C-1 ", "Ann")]
   expect_summary([greeting, pin], month, failure(1, "2: the call's id ends with a blank character"))
 }
+
+// Time limits
+fn expect_refusal(rule: Str, call: Str, reason: Str) {
+  with_tool(() => {
+    write_file("rubric", retail.replace("RULES", rule))
+    write_file("call", call)
+    expect run_command("rubric call") == failure(1, "rubric: {reason}")
+  })
+}
+
+test "a null time limit doesn't let an old check cover a change" with scenarios {
+  call = `
+    {"id": "C-3", "length": "30:00", "agents": [{"from": "0:00", "name": "Ann"}],
+     "tags": [{"at": "0:10", "tag": "identity_verified"}, {"at": "20:00", "tag": "address_changed"}]}
+    `
+  expect_refusal(address.replace(`"5:00"`, "null"), call, `"rules[0].within": is null`)
+}
