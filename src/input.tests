@@ -1,3 +1,6 @@
+import random
+import ./as_text
+import ./model
 import ./scoring
 
 const rubric_file: [u8] = embed "../examples/rubric.json"
@@ -166,6 +169,45 @@ test "any other grace is refused by name" {
 
   expect grace_error("null") == `"grace": is null`
   expect grace_error(`"0:03", "grace": "0:03"`) == `"grace": appears twice`
+}
+
+// Returns a copy of the tree for each value in it, at any depth, with just that value made null.
+fn with_each_null(tree: json.Tree) -> List<json.Tree> {
+  var all: List<json.Tree> = [:null]
+  if tree is :list(items) {
+    for i, item in items {
+      all.append(with_each_null(item).map(nulled => :list(items[..i] + [nulled] + items[i + 1..])))
+    }
+  } else if tree is :object(fields) {
+    for i, name in fields.names {
+      for nulled in with_each_null(fields.values[i]) {
+        var changed = copy tree
+        _ = changed.put(name, nulled)
+        all.push(changed)
+      }
+    }
+  }
+
+  all
+}
+
+fn files_with_a_null(file: Str) -> List<Text> {
+  with_each_null(json.decode<json.Tree>(file)).map(tree => tree.json())
+}
+
+test "a null is refused anywhere in either file, and never taken for a default" (seed: u64) {
+  var rng = random.new(seed)
+  rubric = as_text.rubric_json("Random", [model.random_rule(edit rng, "r")], 3, edit rng)
+  call = as_text.call_json("C-1", model.random_seconds(edit rng), edit rng)
+  expect read_rubric(rubric) succeeds
+  expect read_call(call) succeeds
+  for file in files_with_a_null(rubric) { expect read_rubric(file) fails json.Error { .. } }
+  for file in files_with_a_null(call) { expect read_call(file) fails json.Error { .. } }
+}
+
+test "a null time limit is refused by name, in either kind of rule" {
+  expect rubric_error(`"0:15"`, "null") == `"rules[0].within": is null`
+  expect rubric_error(`"5:00"`, "null") == `"rules[3].within": is null`
 }
 
 test "damaged input is scored or refused" (position: u16, new_byte: u8?, is_rubric: Bool) {

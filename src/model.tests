@@ -33,7 +33,7 @@ pub fn random_seconds(edit rng: random.Rng) -> List<Second> {
   seconds
 }
 
-fn random_rule(edit rng: random.Rng, id: Str) -> Rule {
+pub fn random_rule(edit rng: random.Rng, id: Str) -> Rule {
   runs: List<List<Text>> = [["a"], ["b"], ["a", "b"], ["a", "a"], ["b", "a", "b"]]
   steps = pick(edit rng, runs)
   within: Size? = if rng.below(3) == 0 { none } else { rng.below(7) }
