@@ -51,7 +51,7 @@
 - A tag that's marked twice in one second counts once.
 - A call is refused if it has a tag that the rubric doesn't list or that's after the end, an agent with no name, one name for both a queue and a person, two agents starting at once, a transfer to the agent who has the call, or a transfer at or after the end.
 - A rubric is refused if a rule names an unlisted tag, has no trigger or no steps, uses one tag in two roles (trigger, step, undoing or waiving), or has a trigger that its kind can't have. So is one with a repeated rule id, two bands with one start, a tag named like a built-in trigger, or more points than can be added up.
-- A JSON field that isn't known is refused, in either file.
+- A JSON field that isn't known is refused, in either file, and so is any null.
 - In a summary, a person's forfeits come after their losses, one for each call, by id.
 - A call in which only rules worth no points arose for a person isn't a scored call, unless they failed it automatically. Those rules are still listed as met or lost, even under "Not scored".
 - A call that only queues held counts among a summary's calls.

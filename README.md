@@ -50,6 +50,8 @@ Every rule has an `id`, a `title`, `points`, a `kind` and `when`, which lists it
 | `waived_by` | | Tags that lift the rule, if they come between the trigger and the deadline |
 | `on_transfer` | `carries` (default): an earlier agent's steps count. `resets`: they don't | `stays` (default): a later agent can do the steps, but the one at the trigger answers for them. `falls_due`: they're due before the transfer. `passes`: the last person to have the call from the trigger until they're done or due answers for them, leaving out anyone it reached too late to finish |
 
+Leave `within` out for no limit. A `null` refuses the rubric.
+
 A rule counts once for each agent that it arose for, and earns its points only if they met it every time. The score is earned over possible points, as a percentage that's rounded down. An agent with no possible points and no automatic failure is "Not scored". [NOTES.md](NOTES.md) has the fine points.
 
 ### Grace
@@ -167,7 +169,7 @@ Reading, reviewing, summarizing and writing a report or a summary never panic. T
 src/meaning.stet and src/summary_meaning.stet say what the rules mean. The harms that can't happen are in src/promises.stet, src/grace_promises.stet and src/summary_promises.stet.
 
 **Only tested**
-- The JSON's field names and defaults, and that unknown or missing fields are refused.
+- The JSON's field names and defaults, and that unknown, missing or null fields are refused.
 - That `read_rubric` and `read_call` accept every good file, and the reason that a refusal gives.
 - That a whole report or summary is the same, however its calls' ids and agents' names are encoded.
 - Which tries at a step and which transfers a loss shows, and the order of its moments.

@@ -97,6 +97,10 @@ data AfterJson {
   waived_by: List<Text> = [],
 }
 
+// A limit that was exported blank mustn't be taken for no limit.
+BeforeJson is Json { null_is_none = false }
+AfterJson is Json { null_is_none = false }
+
 pub fn read_rubric(source: [u8]) -> Rubric {
   claim never panics
   claim if succeeds {
