@@ -151,7 +151,7 @@ const retail = `
    "bands": [{"name": "Meets", "from": 75}, {"name": "Needs coaching", "from": 0}],
    "tags": ["greeting", "recording_notice", "transfer_agreed", "complaint_made", "complaint_logged",
      "balance_disclosed", "identity_verified", "address_changed", "pin_requested",
-     "fee_quoted", "fee_terms_read", "line_dropped",
+     "fee_quoted", "fee_terms_read", "fee_accepted", "line_dropped",
      "fraud_reported", "card_blocked", "case_opened",
      "overdraft_enrolled", "overdraft_terms_read", "consent_given", "consent_withdrawn"]}
   `
@@ -1031,6 +1031,14 @@ test "a space after an id doesn't make a call count twice" with scenarios {
 }
 
 // Time limits
+const small_consent: Text = consent.replace("500", "25")
+
+const accepted_fee = `
+  {"id": "fee-terms", "title": "Read the terms, then have the fee accepted", "points": 15,
+   "kind": "after", "when": ["fee_quoted"], "steps": ["fee_terms_read", "fee_accepted"],
+   "within": "1:00", "waived_by": ["line_dropped"]}
+  `
+
 fn expect_refusal(rule: Str, call: Str, reason: Str) {
   with_tool(() => {
     write_file("rubric", retail.replace("RULES", rule))
@@ -1045,4 +1053,31 @@ test "a null time limit doesn't let an old check cover a change" with scenarios 
      "tags": [{"at": "0:10", "tag": "identity_verified"}, {"at": "20:00", "tag": "address_changed"}]}
     `
   expect_refusal(address.replace(`"5:00"`, "null"), call, `"rules[0].within": is null`)
+}
+
+test "a time limit that nobody can meet doesn't fail everyone" with scenarios {
+  call = `
+    {"id": "C-4", "length": "3:00", "agents": [{"from": "0:00", "name": "Ann"}],
+     "tags": [{"at": "0:19", "tag": "identity_verified"}, {"at": "0:20", "tag": "address_changed"}]}
+    `
+  reason = "rule address: within has to be at least 0:01, or nobody could do its steps in time"
+  expect_refusal(address.replace("5:00", "0:00"), call, reason)
+}
+
+test "the shortest time limits that can be met are accepted" with scenarios {
+  call = `
+    {"id": "C-5", "length": "3:00", "agents": [{"from": "0:00", "name": "Ann"}],
+     "tags": [{"at": "0:18", "tag": "overdraft_terms_read"}, {"at": "0:19", "tag": "consent_given"},
+       {"at": "0:20", "tag": "overdraft_enrolled"}, {"at": "1:00", "tag": "fee_quoted"},
+       {"at": "1:00", "tag": "fee_terms_read"}, {"at": "1:01", "tag": "fee_accepted"}]}
+    `
+  expected = """
+    Call C-5, scored against Retail
+
+    Ann: 100%, Meets (40 of 40 points)
+      Met: consent, fee-terms
+
+    """
+  rules = [small_consent.replace("}", `, "within": "0:02"}`), accepted_fee.replace("1:00", "0:01")]
+  expect_report(rules, call, expected)
 }
