@@ -1,3 +1,6 @@
+import ./obligations
+import ./samples
+
 fn rule(trigger: Str, demand: Demand) -> Rule {
   Rule { id: "r", title: "", points: 1, triggers: [Trigger.named(trigger)], demand }
 }
@@ -50,6 +53,26 @@ test "a rule can't ask for something of an agent who doesn't have the call" {
     rule("picked_up", :forbidden),
   )
   expect with_rules([unfair]) fails :bad_rule("r", :unfair_trigger(_))
+}
+
+test "a rule is accepted exactly if someone could meet it without grace" {
+  // No agent can do better than to do every step in every second.
+  best = samples.call(List.filled_by(41, at => "{at} b, {at} c, ").join("") + "20 a, 20 >Bo")
+  steps = List.filled_by(each(1..=6), i => if i % 3 == 0 { "b".text() } else { "c".text() })
+  within = each(0..=7)
+  timed = each(
+    rule("a", :before(Prerequisite { steps, within })),
+    rule("handed_off", :before(Prerequisite { steps, within })),
+    rule("a", :after(FollowUp { steps, within })),
+    rule("call_started", :after(FollowUp { steps, within })),
+  )
+  grace = each(0, 10)
+  bands = [Band { name: "All", from: 0 }]
+  if obligations.of_rule(timed, best, grace: 0)[0].outcome is :met {
+    expect Rubric("", ["a", "b", "c"], [timed], bands, grace) succeeds
+  } else {
+    expect Rubric("", ["a", "b", "c"], [timed], bands, grace) fails :bad_rule("r", _)
+  }
 }
 
 test "an empty or repeated rule is refused" {
