@@ -50,7 +50,7 @@ Every rule has an `id`, a `title`, `points`, a `kind` and `when`, which lists it
 | `waived_by` | | Tags that lift the rule, if they come between the trigger and the deadline |
 | `on_transfer` | `carries` (default): an earlier agent's steps count. `resets`: they don't | `stays` (default): a later agent can do the steps, but the one at the trigger answers for them. `falls_due`: they're due before the transfer. `passes`: the last person to have the call from the trigger until they're done or due answers for them, leaving out anyone it reached too late to finish |
 
-Leave `within` out for no limit. A `null` refuses the rubric.
+Leave `within` out for no limit. A `null` refuses the rubric, and so does a limit that nobody could meet. A `before` rule needs a second for each step, and an `after` rule needs one fewer. Grace doesn't count toward that.
 
 A rule counts once for each agent that it arose for, and earns its points only if they met it every time. The score is earned over possible points, as a percentage that's rounded down. An agent with no possible points and no automatic failure is "Not scored". [NOTES.md](NOTES.md) has the fine points.
 

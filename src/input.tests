@@ -139,6 +139,8 @@ test "a rubric that can't be used is refused, with the reason" {
   expect rubric_error(`"from": 0`, `"from": 1`) == "no band starts at 0"
   expect rubric_error(`["pin_requested"]`, "[]") == "rule pin: nothing triggers it"
   expect rubric_error(`["greeting"]`, "[]") == "rule greeting: it has no steps"
+  expect rubric_error(`["greeting"]`, json.encode(List.filled(17, "greeting")))
+    == "rule greeting: within has to be at least 0:16, or nobody could do its steps in time"
   expect rubric_error(`["line_dropped"]`, `["fee_quoted"]`)
     == "rule fee-terms: fee_quoted plays two different parts in it"
   expect rubric_error(`["pin_requested"]`, `["picked_up"]`)

@@ -33,6 +33,7 @@ pub fn random_seconds(edit rng: random.Rng) -> List<Second> {
   seconds
 }
 
+// A time limit that a rubric would refuse is raised to the shortest that it accepts.
 pub fn random_rule(edit rng: random.Rng, id: Str) -> Rule {
   runs: List<List<Text>> = [["a"], ["b"], ["a", "b"], ["a", "a"], ["b", "a", "b"]]
   steps = pick(edit rng, runs)
@@ -51,11 +52,13 @@ pub fn random_rule(edit rng: random.Rng, id: Str) -> Rule {
   kind = rng.below(5)
   if kind < 2 {
     on_transfer = pick(edit rng, Carryover.all)
-    rule.demand = :before(Prerequisite { steps, within, on_transfer, undone_by: cancels })
+    lifetime: Size? = if within is some(drawn) { max(drawn, steps.size) } else { none }
+    rule.demand = :before(Prerequisite { steps, within: lifetime, on_transfer, undone_by: cancels })
     triggers.push(:handed_off)
   } else if kind < 4 {
     on_transfer = pick(edit rng, Handover.all)
-    rule.demand = :after(FollowUp { steps, within, on_transfer, waived_by: cancels })
+    limit: Size? = if within is some(drawn) { max(drawn, steps.size - 1) } else { none }
+    rule.demand = :after(FollowUp { steps, within: limit, on_transfer, waived_by: cancels })
     triggers.extend([:call_started, :picked_up])
   }
 

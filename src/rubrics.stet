@@ -133,7 +133,9 @@ pub spec fn Rule.is_usable(self, tags: Set<Text>) -> Bool {
     })
     and match @demand {
       :before(needed) => @can_ask_for(needed.steps, needed.undone_by, tags)
+        and not (needed.within is some(limit) and limit < needed.steps.size)
       :after(owed) => @can_ask_for(owed.steps, owed.waived_by, tags)
+        and not (owed.within is some(limit) and limit < owed.steps.size - 1)
       :forbidden => true
     }
 }
@@ -161,6 +163,7 @@ pub type RuleProblem =
   | unknown_tag(Text)
   | tag_in_two_roles(Text)
   | unfair_trigger(Trigger)
+  | too_little_time(least: Seconds)
 
 pub Problem is Shown {
   fn text(self) -> Text {
@@ -184,6 +187,8 @@ pub RuleProblem is Shown {
       :unknown_tag(name) => "{name} isn't one of the rubric's tags"
       :tag_in_two_roles(name) => "{name} plays two different parts in it"
       :unfair_trigger(trigger) => "{trigger} can't trigger this kind of rule"
+      :too_little_time(least) =>
+        "within has to be at least {clock.show(least)}, or nobody could do its steps in time"
     }
   }
 }
@@ -265,6 +270,14 @@ fn Rule.problem(self, known: Set<Text>) -> RuleProblem? {
     if roles.count(is_played => is_played) > 1 { return :tag_in_two_roles(name) }
   }
 
+  // Each step needs a second of its own, and only an `after` step can use the trigger's.
+  (within, least) = match @demand {
+    :before(needed) => (needed.within, steps.size)
+    :after(owed) => (owed.within, steps.size - 1)
+    :forbidden => return none
+  }
+
+  if within is some(limit) and limit < least { return :too_little_time(least) }
   none
 }
 

@@ -71,7 +71,10 @@ test "a rule is accepted exactly if someone could meet it without grace" {
   if obligations.of_rule(timed, best, grace: 0)[0].outcome is :met {
     expect Rubric("", ["a", "b", "c"], [timed], bands, grace) succeeds
   } else {
-    expect Rubric("", ["a", "b", "c"], [timed], bands, grace) fails :bad_rule("r", _)
+    expect Rubric("", ["a", "b", "c"], [timed], bands, grace) fails :bad_rule(
+      "r",
+      :too_little_time(_),
+    )
   }
 }
 
