@@ -152,7 +152,7 @@ const retail = `
    "tags": ["greeting", "recording_notice", "transfer_agreed", "complaint_made", "complaint_logged",
      "balance_disclosed", "identity_verified", "address_changed", "pin_requested",
      "fee_quoted", "fee_terms_read", "fee_accepted", "line_dropped",
-     "fraud_reported", "card_blocked", "case_opened",
+     "fraud_reported", "card_blocked", "case_opened", "transfer_explained", "transfer_refused",
      "overdraft_enrolled", "overdraft_terms_read", "consent_given", "consent_withdrawn"]}
   `
 
@@ -834,15 +834,14 @@ test "a sequence gets one grace, and has to be in order" with scenarios {
 
     Bo: 0%, Needs coaching (0 of 20 points)
       Lost 20 on fraud: Block the card, then open a case
-         2:10  fraud_reported needed card_blocked by 3:10
-         1:11  card_blocked (Ann) came too early
-         3:12  card_blocked came too late
+         2:10  fraud_reported needed case_opened by 3:10, to follow card_blocked at 3:12 (in the grace)
+         1:13  case_opened (Ann) came too early
+         3:14  case_opened came too late
 
     Cy: 0%, Needs coaching (0 of 20 points)
       Lost 20 on fraud: Block the card, then open a case
-         4:10  fraud_reported needed card_blocked by 5:10
-         3:12  card_blocked (Bo) came too early
-         5:12  card_blocked came too late
+         4:10  fraud_reported needed case_opened by 5:10, to follow card_blocked at 5:12 (in the grace)
+         5:11  case_opened was out of order
 
     """
   expect_graced_report([fraud], call, expected)
@@ -1080,4 +1079,41 @@ test "the shortest time limits that can be met are accepted" with scenarios {
     """
   rules = [small_consent.replace("}", `, "within": "0:02"}`), accepted_fee.replace("1:00", "0:01")]
   expect_report(rules, call, expected)
+}
+
+// The step and the withdrawal that a loss names
+const explained_transfer = `
+  {"id": "transfer", "title": "Explain a transfer, then ask", "points": 5, "kind": "before",
+   "when": ["handed_off"], "steps": ["transfer_explained", "transfer_agreed"],
+   "on_transfer": "resets", "undone_by": ["transfer_refused"]}
+  `
+
+test "a loss names the first step that's missing even with the grace" with scenarios {
+  call = `
+    {"id": "C-6", "length": "5:00",
+     "agents": [{"from": "0:00", "name": "Ann"}, {"from": "2:00", "name": "Bo"},
+       {"from": "3:00", "name": "Cy"}],
+     "tags": [{"at": "0:10", "tag": "fee_quoted"}, {"at": "1:11", "tag": "fee_terms_read"},
+       {"at": "2:01", "tag": "transfer_explained"}, {"at": "3:01", "tag": "transfer_explained"},
+       {"at": "3:02", "tag": "transfer_refused"}, {"at": "3:03", "tag": "transfer_agreed"}]}
+    `
+  expected = """
+    Call C-6, scored against Retail
+
+    Ann: 0%, Needs coaching (0 of 20 points)
+      Lost 15 on fee-terms: Read the terms, then have the fee accepted
+         0:10  fee_quoted needed fee_accepted by 1:10, to follow fee_terms_read at 1:11 (in the grace)
+      Lost 5 on transfer: Explain a transfer, then ask
+         2:00  handed_off needed transfer_agreed first, to follow transfer_explained at 2:01 (in the grace)
+         3:03  transfer_agreed (Cy) came too late
+
+    Bo: 0%, Needs coaching (0 of 5 points)
+      Lost 5 on transfer: Explain a transfer, then ask
+         3:00  handed_off needed transfer_explained first
+         3:01  transfer_explained (Cy) was undone by transfer_refused at 3:02
+
+    Cy: Not scored (no points were possible)
+
+    """
+  expect_graced_report([accepted_fee, explained_transfer], call, expected)
 }
