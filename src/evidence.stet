@@ -38,6 +38,17 @@ pub spec fn Exhibit.bears_on(self, obligation: Obligation, demand: Demand) -> Bo
     or meaning.asks_for(demand, @tag)
 }
 
+// It doesn't call a step late that was inside the grace that it had.
+pub spec fn Exhibit.is_fair_to(
+  self,
+  miss: Obligation,
+  demand: Demand,
+  call: Call,
+  grace: Int,
+) -> Bool {
+  @note != "came too late" or not meaning.is_soon_enough(@at, miss, demand, call, grace)
+}
+
 // Returns the trigger, and then whatever else bears on it. An obligation that isn't broken has
 // none.
 pub fn exhibits(obligation: Obligation, demand: Demand, call: Call) -> List<Exhibit> {

@@ -55,6 +55,22 @@ pub spec fn is_made_good(miss: Obligation, demand: Demand, now: Int, call: Call)
   }
 }
 
+// A step at `at` wouldn't be late, given whatever grace this miss had.
+pub spec fn is_soon_enough(
+  at: Int,
+  miss: Obligation,
+  demand: Demand,
+  call: Call,
+  grace: Int,
+) -> Bool {
+  at <= miss.due
+    or at <= miss.due + grace and match demand {
+      :before(_) => miss.arose.trigger is :handed_off
+      :after(owed) => not is_cut_off(at, owed, miss.arose.at, call)
+      :forbidden => false
+    }
+}
+
 // The obligation is right for a rubric that has no grace.
 pub spec fn is_strictly_right(obligation: Obligation, rule: Rule, call: Call) -> Bool {
   triggers(obligation.arose, rule.triggers, call) and match rule.demand {

@@ -110,8 +110,9 @@ fn moment(seconds: [Second], at: Int, tag: Str, note: Str) -> Entry {
   Entry { at: time(at), agent: seconds[at].agent, tag, note }
 }
 
-// The seconds in which steps count, and what's said of a first step that's before them.
-data Window { first: Int, last: Int, early_note: Text }
+// The seconds in which steps count, and what's said of a first step that's before them. They also
+// count for `grace` seconds after `last`.
+data Window { first: Int, last: Int, early_note: Text, grace: Int = 0 }
 
 // Walks back from the trigger until a step would no longer be good.
 fn window_before(needed: Prerequisite, seconds: [Second], now: Int, is_handoff: Bool) -> Window {
@@ -134,6 +135,17 @@ fn window_before(needed: Prerequisite, seconds: [Second], now: Int, is_handoff: 
   Window { first: 0, last: now - 1, early_note: "" }
 }
 
+// Adds a handoff's grace to its window, and starts the window again at each withdrawal in it.
+fn Window.add_grace(edit self, needed: Prerequisite, seconds: [Second], now: Int, grace: Int) {
+  for at in now..min(seconds.size, now + grace + 1) {
+    @grace += 1
+    if needed.undone_by.first_where(name => seconds[at].tags.has(name)) is some(name) {
+      @first = at + 1
+      @early_note = "was undone by {name} at {time(at)}"
+    }
+  }
+}
+
 // Ticks off the steps in the window. Returns what's said of the first one that's left, and the
 // nearest tries at it on either side.
 fn shortfall(
@@ -144,7 +156,7 @@ fn shortfall(
   seconds: [Second],
 ) -> (Text, List<Entry>) {
   var done = 0, first = window.first, unticked = copy seconds
-  for at in window.first..=window.last {
+  for at in window.first..=window.last + window.grace {
     if seconds[at].tags.has(steps[done]) {
       unticked[at].tags.retain(name => name != steps[done])
       done += 1
@@ -155,6 +167,7 @@ fn shortfall(
   step = steps[done]
   var note = "needed {step} {deadline}", tries = List<Entry>()
   if done > 0 { note += ", to follow {steps[done - 1]} at {time(first - 1)}" }
+  if done > 0 and first - 1 > window.last { note += " (in the grace)" }
   if unticked[..first].find_last_where(second => second.tags.has(step)) is some(at) {
     why = if at < window.first {
       window.early_note
@@ -193,12 +206,14 @@ fn is_handoff_forgiven(needed: Prerequisite, seconds: [Second], now: Int, grace:
 
 fn look_back(needed: Prerequisite, seconds: [Second], now: Int, cue: Entry, grace: Int) -> Mark {
   is_handoff = cue.tag == "handed_off"
-  is_forgiven = is_handoff and grace > 0 and is_handoff_forgiven(needed, seconds, now, grace)
+  has_grace = is_handoff and grace > 0
+  is_forgiven = has_grace and is_handoff_forgiven(needed, seconds, now, grace)
   if was_prepared(needed, seconds, now, is_handoff) or is_forgiven {
     return Mark { agent: cue.agent, is_met: true }
   }
 
-  window = window_before(needed, seconds, now, is_handoff)
+  var window = window_before(needed, seconds, now, is_handoff)
+  if has_grace { window.add_grace(needed, seconds, now, grace) }
   (note, tries) = shortfall(needed.steps, window, "first", cue, seconds)
   Mark { agent: cue.agent, is_met: false, moments: [Entry { ..cue, note }] + tries }
 }
@@ -229,13 +244,14 @@ fn follow(owed: FollowUp, seconds: [Second], start: Int, cue: Entry, grace: Int)
   if is_waived { return none }
 
   // In the grace, steps are still ticked off, but nothing passes on or is waived.
+  var window = Window { first: start, last, early_note: "came too early" }
   for at in last + 1..min(seconds.size, last + grace + 1) {
     if owed.on_transfer is :falls_due and is_transfer(seconds, at) { break }
+    window.grace += 1
     if seconds[at].tags.has(owed.steps[done]) { done += 1 }
     if done == owed.steps.size { return Mark { agent, is_met: true } }
   }
 
-  window = Window { first: start, last, early_note: "came too early" }
   (note, tries) = shortfall(owed.steps, window, "by {time(last)}", cue, seconds)
   Mark { agent, is_met: false, moments: [Entry { ..cue, note }] + takeover + tries }
 }

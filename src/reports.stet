@@ -120,7 +120,7 @@ pub spec fn is_about(lost: Loss, rule: Rule) -> Bool {
 }
 
 // Each time that the agent broke the rule is shown. Each moment that's shown really happened, and
-// bears on one of those times.
+// bears fairly on one of those times.
 pub spec fn are_right_moments(
   moments: [Entry],
   rule: Rule,
@@ -141,6 +141,7 @@ pub spec fn are_right_moments(
           and shown.happened(call)
           and meaning.is_miss(miss, rule, agent, call, grace)
           and shown.bears_on(miss, rule.demand)
+          and shown.is_fair_to(miss, rule.demand, call, grace)
       }
     }
 }
