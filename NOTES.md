@@ -20,6 +20,7 @@
 13. Grace never lowers my score, and never changes my possible points.
 14. With no grace, or 0:00, nothing is forgiven, so every report and summary is as it was before there was grace.
 15. How the accents in an agent's name or a call's id are encoded never changes a report or a summary.
+16. A loss never says that my step came too late if it was inside the grace that it had.
 
 ## Other rules that a user would notice
 - A `before` step falls due at its trigger. So if the first agent skips the identity check and the second reads out a balance, the second loses.
@@ -36,8 +37,10 @@
 - With `passes`, an obligation that's met goes to the last person who held the call at any time from its trigger to the second in which its steps were done.
 - Both of those apply when the trigger is in a queue's turn too. If there's no such person, the obligation counts for nobody.
 - A waived obligation counts as one that never arose. If the steps were done in time anyway, it's met.
-- Grace only turns a miss into a met obligation. Who answers for it, its deadline and whether it's waived are settled as if there were no grace, even with `passes`.
+- In scoring, grace only turns a miss into a met obligation. Who answers for it, its deadline and whether it's waived are settled as if there were no grace, even with `passes`.
 - The grace for a handoff at 1:00 runs from 1:00, so 0:03 of it reaches 1:03, even with `resets`. A step's age is still measured at the handoff. A withdrawal in the grace wipes out the steps so far, unless they were all done in an earlier second.
+- For a handoff that isn't forgiven, every withdrawal up to the grace's last second counts in choosing the step that's named.
+- The step to follow is marked "(in the grace)" only if it would have been too late without it. That includes one in a handoff's own second.
 - A try that was too early, too old or undone doesn't stop a new one in the grace from being forgiven.
 - Someone whose only rule was an automatic failure worth no points is "Not scored" once it's forgiven, as if they had been on time.
 - A `never` rule arises only when it's broken, so keeping it earns nothing.

@@ -58,7 +58,8 @@ A rule counts once for each agent that it arose for, and earns its points only i
 Reviewers often tag a step a little after it was said. A rubric's `"grace"` allows for that. It's a time from `"0:00"`, the default, to `"0:10"`, and any other value refuses the rubric.
 
 - A miss is forgiven if its steps were all tagged, in order and each in its own second, no more than the grace after they fell due. A sequence gets one grace.
-- It's then met like any other, for the person who would have lost for it, if there is one. A miss that isn't forgiven is reported with its original deadline.
+- It's then met like any other, for the person who would have lost for it, if there is one.
+- A miss that isn't forgiven keeps its original deadline. Its loss names the first step that's missing even with the grace, as in "needed fee_accepted by 1:10, to follow fee_terms_read at 1:11 (in the grace)", and shows that step's tries.
 - Grace runs on across a transfer, except with `falls_due`.
 - It doesn't help a step that came too early, was too old or was undone. Waivers get no grace, and what's waived stays waived.
 - **A `before` step gets grace only at `handed_off`.** Any tag might be a disclosure, and a later identity check must never excuse one.
@@ -142,8 +143,9 @@ These are proved of the library, for every rubric and call. An *obligation* is o
 **Grace**
 - Adding grace, or more of it, never lowers a person's score, gives them an automatic failure or changes their possible points, in a call or in a summary. "Not scored" is taken as 0 here, since a forgiven failure with no points possible leaves them unscored.
 - With 0:00, every obligation is judged just as if there were no grace.
-- Grace only turns a miss into a met obligation, for the same person. Every other miss, and every waiver, keeps its outcome, its person and its deadline.
+- Grace only turns a miss into a met obligation, for the same person. Every other miss stays a miss, and every waiver a waiver, with the same person and deadline.
 - An obligation isn't met if one of its steps was never tagged, or only after the grace ran out.
+- No loss in a report or a summary says that a step "came too late" if it was on time, or inside the grace that it had.
 
 **Reports,** from `Report(…)`
 - A report has those same agents, with the right points, score, band and automatic failure.
@@ -173,7 +175,7 @@ src/meaning.stet and src/summary_meaning.stet say what the rules mean. The harms
 - That `read_rubric` and `read_call` accept every good file, and the reason that a refusal gives.
 - That a whole report or summary is the same, however its calls' ids and agents' names are encoded.
 - Which tries at a step and which transfers a loss shows, and the order of its moments.
-- The note beside each moment, such as which step was needed and by when, or why a try didn't count.
+- The rest of what each moment's note says, such as which step was needed and by when, or why a try didn't count.
 - That `to_text` prints the rest of a report or a summary correctly. That includes each person's name, score, band and total points, as well as titles, met rules, automatic failure marks, counts, forfeits and the team's losses.
 - In a summary: its JSON, that a call's moments are just those of its own report, that tied losses are in the rubric's order, and the reason that a refusal gives.
 - All of the command itself: what it reads and prints, its exit codes, and that it doesn't panic.

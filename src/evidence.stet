@@ -54,10 +54,16 @@ pub spec fn Exhibit.is_fair_to(
 pub fn exhibits(obligation: Obligation, demand: Demand, call: Call) -> List<Exhibit> {
   claim result.is_empty() == not obligation.is_broken()
   claim if obligation.is_broken() { result[0].is_trigger_of(obligation) }
-  claim if meaning.happens(obligation.arose.trigger, obligation.arose.at, call)
-      and call.legs.has(obligation.owner)
-      and meaning.has_true_evidence(obligation, demand, call) {
-    every shown in result { shown.happened(call) and shown.bears_on(obligation, demand) }
+  claim every grace: Int {
+    if meaning.happens(obligation.arose.trigger, obligation.arose.at, call)
+        and call.legs.has(obligation.owner)
+        and meaning.has_true_evidence(obligation, demand, call, grace) {
+      every shown in result {
+        shown.happened(call)
+          and shown.bears_on(obligation, demand)
+          and shown.is_fair_to(obligation, demand, call, grace)
+      }
+    }
   }
 
   note = match obligation.outcome {
@@ -93,7 +99,11 @@ fn exhibit(call: Call, at: Seconds, tag: Str, note: Str) -> Exhibit {
 fn what_was_needed(gap: Gap, due: Seconds, demand: Demand) -> Text {
   var note = "needed {gap.step} "
   note += if demand is :before(_) { "first" } else { "by {clock.show(due)}" }
-  if gap.counted.last() is some(tag) { note += ", to follow {tag.name} at {clock.show(tag.at)}" }
+  if gap.counted.last() is some(tag) {
+    note += ", to follow {tag.name} at {clock.show(tag.at)}"
+    last_on_time = if demand is :before(_) { due - 1 } else { due }
+    if tag.at > last_on_time { note += " (in the grace)" }
+  }
 
   note
 }

@@ -4,9 +4,9 @@ import ./model
 import ./rubrics { FollowUp, Prerequisite, Rule }
 import ./samples
 
-fn story(demand: Demand, timeline: Str) -> Text {
+fn story(demand: Demand, timeline: Str, grace: Seconds = 0, trigger: Str = "cue") -> Text {
   call = samples.call(timeline)
-  found = obligations.of_rule(samples.rule("cue", demand), call, grace: 0)
+  found = obligations.of_rule(samples.rule(trigger, demand), call, grace)
   all = found.flat_map(obligation => exhibits(obligation, demand, call))
   all.map(shown => "{shown.at} {shown.agent} {shown.tag} {shown.note}").join("; ")
 }
@@ -91,6 +91,42 @@ test "an agent who takes the call back is shown taking over, from a queue as fro
   timeline = each("5 cue, 7 >Bo, 9 >Ann", "5 cue, 7 ~Hold, 9 >Ann")
   expect story(:after(FollowUp { steps: ["a"], on_transfer: :passes }), timeline)
     == "5 Ann cue needed a by 5:00; 9 Ann picked_up took over what was still owed"
+}
+
+test "the step to follow is in the grace only if it's past the deadline" {
+  demand = Demand.after(FollowUp { steps: ["a", "b"], within: 10 })
+  expect story(demand, "5 cue, 15 a", grace: 3) == "5 Ann cue needed b by 0:15, to follow a at 0:15"
+  expect story(demand, "5 cue, 16 a, 16 b", grace: 3)
+    == "5 Ann cue needed b by 0:15, to follow a at 0:16 (in the grace); "
+      + "16 Ann b came in the same second as a"
+  expect story(demand, "5 cue, 19 a", grace: 3)
+    == "5 Ann cue needed a by 0:15; 19 Ann a came too late"
+}
+
+test "a step that had no grace still came too late" {
+  steps: List<Text> = ["a", "b"]
+  expect story(:before(Prerequisite { steps }), "5 cue, 6 a", grace: 3)
+    == "5 Ann cue needed a first; 6 Ann a came too late"
+  expect story(:after(FollowUp { steps, on_transfer: :falls_due }), "5 cue, 9 >Bo, 9 a", grace: 3)
+    == "5 Ann cue needed a by 0:08; 9 Bo a came too late"
+}
+
+// Ann hands off at 0:10, and has three seconds of grace.
+fn handoff_story(timeline: Str) -> Text {
+  demand = Demand.before(Prerequisite { steps: ["a", "b"], undone_by: ["no"] })
+  story(demand, "10 >Bo, {timeline}", grace: 3, trigger: "handed_off")
+}
+
+test "a handoff's own second is in its grace" {
+  expect handoff_story("9 a") == "10 Ann handed_off needed b first, to follow a at 0:09"
+  expect handoff_story("10 a")
+    == "10 Ann handed_off needed b first, to follow a at 0:10 (in the grace)"
+}
+
+test "withdrawals up to the grace's last second choose the step that a handoff missed" {
+  expect handoff_story("5 a, 13 no")
+    == "10 Ann handed_off needed a first; 5 Ann a was undone by no at 0:13"
+  expect handoff_story("5 a, 14 no") == "10 Ann handed_off needed b first, to follow a at 0:05"
 }
 
 expect story(:forbidden, "5 cue") == "5 Ann cue is never allowed"

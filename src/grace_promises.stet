@@ -16,7 +16,7 @@ pub proof fn no_grace_forgives_nothing(obligation: Obligation, rule: Rule, call:
 }
 
 // A miss that isn't forgiven is the one that I'd have had with no grace, with the same deadline.
-// Whatever wasn't a miss, such as a waiver, stays as it was.
+// Only its evidence may differ. Whatever wasn't a miss, such as a waiver, stays as it was.
 pub proof fn grace_only_forgives(obligation: Obligation, rule: Rule, call: Call, grace: Int) {
   claim if is_right(obligation, rule, call, grace) and obligation.outcome is not :met {
     is_strictly_right(obligation, rule, call)

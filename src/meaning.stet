@@ -195,10 +195,21 @@ pub spec fn is_done_at(at: Int, owed: FollowUp, arose: Int, call: Call) -> Bool 
 }
 
 // If a step was missed, it's one of the rule's, and the tries that are held against it were made.
-pub spec fn has_true_evidence(obligation: Obligation, demand: Demand, call: Call) -> Bool {
+// A late one is tied with the trigger, or past any grace.
+pub spec fn has_true_evidence(
+  obligation: Obligation,
+  demand: Demand,
+  call: Call,
+  grace: Int,
+) -> Bool {
   :missed(gap) = obligation.outcome else return true
   last_second = if demand is :before(_) { obligation.due - 1 } else { obligation.due }
-  asks_for(demand, gap.step) and gap.is_true(call, last_second) and gap.opening.is_true(call)
+  asks_for(demand, gap.step)
+    and gap.is_true(call, last_second)
+    and gap.opening.is_true(call)
+    and not (gap.too_late is some(at)
+      and at != obligation.arose.at
+      and is_soon_enough(at, obligation, demand, call, grace))
 }
 
 pub spec fn asks_for(demand: Demand, step: Str) -> Bool {

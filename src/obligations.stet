@@ -3,7 +3,7 @@ import ./calls { Call, Leg, Tag }
 import ./clock { Seconds }
 import ./meaning
 import ./rubrics { Demand, FollowUp, Prerequisite, Rule, Trigger }
-import ./sequences { Gap, Opening }
+import ./sequences { Gap, Opening, Search }
 
 // One time that a trigger happened.
 pub data Occasion { at: Seconds, trigger: Trigger }
@@ -43,7 +43,10 @@ pub proof fn filter_keeps_order(all: [Obligation], keep: fn(Obligation) -> Bool)
 pub fn of_rule(rule: Rule, call: Call, grace: Seconds) -> List<Obligation> {
   claim are_in_order(result)
   claim every obligation in result { meaning.is_right(obligation, rule, call, grace) }
-  claim every obligation in result { meaning.has_true_evidence(obligation, rule.demand, call) }
+  claim every obligation in result {
+    meaning.has_true_evidence(obligation, rule.demand, call, grace)
+  }
+
   claim every occasion: Occasion {
     if meaning.triggers(occasion, rule.triggers, call) {
       any obligation in result { obligation.arose == occasion }
@@ -95,55 +98,75 @@ pub fn holder(occasion: Occasion, call: Call) -> Leg {
 // Grace changes only the outcome of a miss, so it can't move an obligation or bring a waived one
 // back.
 fn judge(rule: Rule, arose: Occasion, call: Call, grace: Seconds) -> Obligation {
-  claim result.arose == arose and meaning.has_true_evidence(result, rule.demand, call)
+  claim result.arose == arose and meaning.has_true_evidence(result, rule.demand, call, grace)
   claim if meaning.triggers(arose, rule.triggers, call) {
     meaning.is_right(result, rule, call, grace)
   }
 
   var obligation = judge_strictly(rule, arose, call)
-  if obligation.outcome is :missed(_) and is_in_grace(obligation, rule.demand, call, grace) {
-    obligation.outcome = :met
+  if obligation.outcome is :missed(_)
+      and search_with_grace(obligation, rule.demand, call, grace) is some(search) {
+    obligation.outcome = outcome_of(search)
   }
 
   obligation
 }
 
-// Whether the steps were all tagged by the end of the grace.
-fn is_in_grace(miss: Obligation, demand: Demand, call: Call, grace: Seconds) -> Bool {
-  claim if demand is not :after(owed) or meaning.is_deadline(miss.due, owed, miss.arose.at, call) {
-    result == meaning.is_forgiven(miss, demand, call, grace)
+fn outcome_of(take search: Search) -> Outcome {
+  match search {
+    :done(_) => :met
+    :missing(gap) => :missed(gap)
+  }
+}
+
+// Looks for the steps again, up to the end of the grace. Returns none if this miss gets no grace.
+fn search_with_grace(miss: Obligation, demand: Demand, call: Call, grace: Seconds) -> Search? {
+  claim if miss.due <= call.length
+      and (demand is not :after(owed) or meaning.is_deadline(miss.due, owed, miss.arose.at, call)) {
+    (result is some(:done(_))) == meaning.is_forgiven(miss, demand, call, grace)
   }
 
-  if grace == 0 { return false }
+  if grace == 0 { return none }
   arose = miss.arose
   match demand {
     // Any tag may be a disclosure, which a later check must never excuse. A handoff isn't one.
-    :before(needed) => arose.trigger is :handed_off and is_prepared_late(needed, miss, call, grace)
+    :before(needed) if arose.trigger is :handed_off =>
+      search_past_handoff(needed, miss, call, grace)
     :after(owed) => {
       opening = Opening { from: arose.at, cause: :trigger }
       last_second = min(miss.due + grace, cutoff(owed, arose.at, call))
-      sequences.find(call, owed.steps, opening, last_second) is :done(_)
+      sequences.find(call, owed.steps, opening, last_second)
     }
-    :forbidden => false
+    :before(_) | :forbidden => none
   }
 }
 
 // Tries each second of the grace, since a withdrawal only wipes out steps that aren't yet complete.
-fn is_prepared_late(needed: Prerequisite, miss: Obligation, call: Call, grace: Seconds) -> Bool {
-  claim result == any now in miss.due..=min(miss.due + grace, call.length) {
-    meaning.is_prepared(needed, miss.due, now, miss.owner, call)
+// If they never are, it returns what's missing in the last second, after every withdrawal.
+fn search_past_handoff(
+  needed: Prerequisite,
+  miss: Obligation,
+  call: Call,
+  grace: Seconds,
+) -> Search {
+  claim if miss.due <= call.length {
+    (result is :done(_)) == any now in miss.due..=min(miss.due + grace, call.length) {
+      meaning.is_prepared(needed, miss.due, now, miss.owner, call)
+    }
   }
 
-  for now in miss.due..=min(miss.due + grace, call.length) {
+  last_second = min(miss.due + grace, call.length)
+  for now in miss.due..last_second {
     opening = earliest_valid(needed, miss.due, now, miss.owner, call)
-    if sequences.find(call, needed.steps, opening, now) is :done(_) { return true }
+    if sequences.find(call, needed.steps, opening, now) is :done(at) { return :done(at) }
   }
 
-  false
+  opening = earliest_valid(needed, miss.due, last_second, miss.owner, call)
+  sequences.find(call, needed.steps, opening, last_second)
 }
 
 fn judge_strictly(rule: Rule, arose: Occasion, call: Call) -> Obligation {
-  claim result.arose == arose and meaning.has_true_evidence(result, rule.demand, call)
+  claim result.arose == arose and meaning.has_true_evidence(result, rule.demand, call, grace: 0)
   claim if meaning.triggers(arose, rule.triggers, call) {
     meaning.is_strictly_right(result, rule, call)
   }
@@ -162,17 +185,13 @@ fn judge_strictly(rule: Rule, arose: Occasion, call: Call) -> Obligation {
 
 fn judge_prerequisite(needed: Prerequisite, arose: Occasion, call: Call) -> Obligation {
   claim result.arose == arose and meaning.is_right_prerequisite(result, needed, call)
-  claim meaning.has_true_evidence(result, :before(needed), call)
+  claim meaning.has_true_evidence(result, :before(needed), call, grace: 0)
 
   owner = holder(arose, call)
   opening = earliest_valid(needed, arose.at, arose.at, owner, call)
 
   // A step in the trigger's own second may have come after it, so it doesn't count.
-  outcome: Outcome = match sequences.find(call, needed.steps, opening, arose.at - 1) {
-    :done(_) => :met
-    :missing(gap) => :missed(gap)
-  }
-
+  outcome = outcome_of(sequences.find(call, needed.steps, opening, arose.at - 1))
   Obligation { arose, due: arose.at, owner, outcome }
 }
 
@@ -204,7 +223,7 @@ fn earliest_valid(
 }
 
 fn judge_follow_up(owed: FollowUp, arose: Occasion, call: Call) -> Obligation {
-  claim result.arose == arose and meaning.has_true_evidence(result, :after(owed), call)
+  claim result.arose == arose and meaning.has_true_evidence(result, :after(owed), call, grace: 0)
   claim if arose.at <= call.length { meaning.is_right_follow_up(result, owed, call) }
 
   due = deadline(owed, arose.at, call)

@@ -245,7 +245,9 @@ fn loss(line: Line, agent: Str, call: Call, grace: Int) -> Loss {
   // Nothing is shown that doesn't belong to one of them.
   prove every shown in exhibits {
     shown.happened(call) and any own in line.obligations {
-      meaning.is_miss(own, rule, agent, call, grace) and shown.bears_on(own, rule.demand)
+      meaning.is_miss(own, rule, agent, call, grace)
+        and shown.bears_on(own, rule.demand)
+        and shown.is_fair_to(own, rule.demand, call, grace)
     }
   }
 

@@ -136,7 +136,9 @@ pub spec fn are_own(own: [Obligation], rule: Rule, agent: Str, call: Call, grace
   own.size > 0
     and obligations.are_in_order(own)
     and (every obligation in own { meaning.counts(obligation, rule, agent, call, grace) })
-    and (every obligation in own { meaning.has_true_evidence(obligation, rule.demand, call) })
+    and (every obligation in own {
+      meaning.has_true_evidence(obligation, rule.demand, call, grace)
+    })
     and (every right: Obligation {
       if meaning.counts(right, rule, agent, call, grace) {
         any found in own { found.arose == right.arose }
