@@ -1117,3 +1117,22 @@ test "a loss names the first step that's missing even with the grace" with scena
     """
   expect_graced_report([accepted_fee, explained_transfer], call, expected)
 }
+
+test "a loss names the withdrawal that undid the step, and not a later one" with scenarios {
+  call = `
+    {"id": "C-7", "length": "3:00", "agents": [{"from": "0:00", "name": "Ann"}],
+     "tags": [{"at": "0:10", "tag": "overdraft_terms_read"}, {"at": "0:20", "tag": "consent_given"},
+       {"at": "0:30", "tag": "consent_withdrawn"}, {"at": "1:00", "tag": "consent_withdrawn"},
+       {"at": "1:00", "tag": "overdraft_enrolled"}]}
+    `
+  expected = """
+    Call C-7, scored against Retail
+
+    Ann: 0%, Needs coaching (0 of 25 points)
+      Lost 25 on consent: Read the terms, then get consent, then enroll
+         1:00  overdraft_enrolled needed overdraft_terms_read first
+         0:10  overdraft_terms_read was undone by consent_withdrawn at 0:30
+
+    """
+  expect_report([small_consent], call, expected)
+}
