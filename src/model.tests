@@ -9,7 +9,7 @@ import ./scoring
 // Who holds the call in each second, and what's tagged in it.
 pub data Second { agent: Text, tags: List<Text> }
 
-pub const names: List<Text> = ["cue", "other_cue", "a", "b", "cancel"]
+pub const names: List<Text> = ["cue", "other_cue", "a", "b", "cancel", "other_cancel"]
 const people: List<Text> = ["Ann", "Bo", "Cy"]
 pub const queues: List<Text> = ["Menu", "Hold"]
 pub const bands: List<Band> = [Band { name: "High", from: 50 }, Band { name: "Low", from: 0 }]
@@ -38,7 +38,9 @@ pub fn random_rule(edit rng: random.Rng, id: Str) -> Rule {
   runs: List<List<Text>> = [["a"], ["b"], ["a", "b"], ["a", "a"], ["b", "a", "b"]]
   steps = pick(edit rng, runs)
   within: Size? = if rng.below(3) == 0 { none } else { rng.below(7) }
-  cancels: List<Text> = if rng.below(2) == 0 { [] } else { ["cancel"] }
+  var cancels: List<Text> = ["cancel", "other_cancel"]
+  rng.shuffle(edit cancels)
+  cancels.truncate(pick(edit rng, [0, 0, 1, 2]))
   var rule = Rule {
     id,
     title: "Rule {id}",
@@ -110,38 +112,51 @@ fn moment(seconds: [Second], at: Int, tag: Str, note: Str) -> Entry {
   Entry { at: time(at), agent: seconds[at].agent, tag, note }
 }
 
-// The seconds in which steps count, and what's said of a first step that's before them. They also
-// count for `grace` seconds after `last`.
-data Window { first: Int, last: Int, early_note: Text, grace: Int = 0 }
+// The seconds in which steps count, and why one that's before them doesn't. They also count for
+// `grace` seconds after `last`.
+data Window { first: Int, last: Int, early: Early, grace: Int = 0 }
+
+type Early = note(Text) | undone_by(List<Text>)
+
+// Walks on from a try until it's withdrawn.
+fn undone_note(withdrawals: [Text], seconds: [Second], tried: Int) -> Text {
+  for at in tried..seconds.size {
+    for name in withdrawals {
+      if seconds[at].tags.has(name) { return "was undone by {name} at {time(at)}" }
+    }
+  }
+
+  panic("a withdrawal follows the try")
+}
 
 // Walks back from the trigger until a step would no longer be good.
 fn window_before(needed: Prerequisite, seconds: [Second], now: Int, is_handoff: Bool) -> Window {
   for at in reverse 0..=now {
     is_own_handoff = is_handoff and at + 1 == now
     is_reset = needed.on_transfer is :resets and at < now and is_transfer(seconds, at + 1)
-    early_note = if needed.within is some(limit) and now - at > limit {
-      "was more than {time(limit)} old"
+    early: Early = if needed.within is some(limit) and now - at > limit {
+      :note("was more than {time(limit)} old")
     } else if is_reset and not is_own_handoff {
-      "came before the transfer at {time(at + 1)}"
-    } else if needed.undone_by.first_where(name => seconds[at].tags.has(name)) is some(name) {
-      "was undone by {name} at {time(at)}"
+      :note("came before the transfer at {time(at + 1)}")
+    } else if needed.undone_by.any(name => seconds[at].tags.has(name)) {
+      :undone_by(needed.undone_by)
     } else {
       continue
     }
 
-    return Window { first: at + 1, last: now - 1, early_note }
+    return Window { first: at + 1, last: now - 1, early }
   }
 
-  Window { first: 0, last: now - 1, early_note: "" }
+  Window { first: 0, last: now - 1, early: :note("") }
 }
 
 // Adds a handoff's grace to its window, and starts the window again at each withdrawal in it.
 fn Window.add_grace(edit self, needed: Prerequisite, seconds: [Second], now: Int, grace: Int) {
   for at in now..min(seconds.size, now + grace + 1) {
     @grace += 1
-    if needed.undone_by.first_where(name => seconds[at].tags.has(name)) is some(name) {
+    if needed.undone_by.any(name => seconds[at].tags.has(name)) {
       @first = at + 1
-      @early_note = "was undone by {name} at {time(at)}"
+      @early = :undone_by(needed.undone_by)
     }
   }
 }
@@ -170,7 +185,10 @@ fn shortfall(
   if done > 0 and first - 1 > window.last { note += " (in the grace)" }
   if unticked[..first].find_last_where(second => second.tags.has(step)) is some(at) {
     why = if at < window.first {
-      window.early_note
+      match window.early {
+        :note(text) => text
+        :undone_by(withdrawals) => undone_note(withdrawals, seconds, at)
+      }
     } else if at == first - 1 {
       "came in the same second as {steps[done - 1]}"
     } else {
@@ -244,7 +262,7 @@ fn follow(owed: FollowUp, seconds: [Second], start: Int, cue: Entry, grace: Int)
   if is_waived { return none }
 
   // In the grace, steps are still ticked off, but nothing passes on or is waived.
-  var window = Window { first: start, last, early_note: "came too early" }
+  var window = Window { first: start, last, early: :note("came too early") }
   for at in last + 1..min(seconds.size, last + grace + 1) {
     if owed.on_transfer is :falls_due and is_transfer(seconds, at) { break }
     window.grace += 1
