@@ -29,7 +29,7 @@
 - Each step of a sequence needs a later second than the one before it.
 - An `after` step counts in its trigger's own second and in its deadline's. With `falls_due`, the deadline is the second before the transfer.
 - A `before` step that's exactly `within` old still counts. A withdrawal in its own second, or in the trigger's, undoes it. That holds for a handoff too, though its second otherwise belongs to the next agent.
-- A step in the same second as its withdrawal "was undone by" it, even if that's the trigger's second too.
+- A try that "was undone by" a withdrawal names the first one in or after its own second, even if that's the trigger's second too. Within one second, that's the first in `undone_by`.
 - A withdrawal wipes out every step so far, so the terms have to be read again before a new consent.
 - If the call ends before a time limit does, the step is missed, unless the rule names a tag that waives it, such as a dropped line.
 - A step isn't used up: one check, or one consent, covers every trigger that it's in time for.

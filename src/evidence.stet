@@ -1,5 +1,5 @@
 // Picks out the moments behind a broken obligation, for a reviewer to listen to.
-import ./calls { Call }
+import ./calls { Call, Tag }
 import ./clock { Seconds }
 import ./meaning
 import ./obligations { Obligation, Occasion }
@@ -81,7 +81,7 @@ pub fn exhibits(obligation: Obligation, demand: Demand, call: Call) -> List<Exhi
 
   if obligation.outcome is :missed(gap) {
     if gap.too_early is some(at) {
-      all.push(exhibit(call, at, gap.step, why_too_early(at, gap)))
+      all.push(exhibit(call, at, gap.step, why_too_early(at, gap, demand, call)))
     }
 
     if gap.too_late is some(at) {
@@ -108,7 +108,7 @@ fn what_was_needed(gap: Gap, due: Seconds, demand: Demand) -> Text {
   note
 }
 
-fn why_too_early(tried: Seconds, gap: Gap) -> Text {
+fn why_too_early(tried: Seconds, gap: Gap, demand: Demand, call: Call) -> Text {
   if gap.counted.last() is some(previous) and tried == previous.at {
     return "came in the same second as {previous.name}"
   }
@@ -119,8 +119,17 @@ fn why_too_early(tried: Seconds, gap: Gap) -> Text {
     :trigger => "came too early"
     :expiry(lifetime) => "was more than {clock.show(lifetime)} old"
     :transfer(at) => "came before the transfer at {clock.show(at)}"
-    :undone(tag) => "was undone by {tag.name} at {clock.show(tag.at)}"
+    :undone(_) => {
+      // The opening has the last withdrawal, but an earlier one may already have undone this try.
+      tag = first_of(demand.cancels(), tried, call) else panic("a withdrawal follows the try")
+      "was undone by {tag.name} at {clock.show(tag.at)}"
+    }
   }
+}
+
+// Returns the earliest of these tags at or after `from`. A tie goes to the one that's listed first.
+fn first_of(names: [Text], from: Seconds, call: Call) -> Tag? {
+  names.filter_map(name => Tag { at: try call.first_from(name, from), name }).min_by(tag => tag.at)
 }
 
 // Only a `before` step can be late in its trigger's own second.

@@ -65,6 +65,17 @@ test "a later step that was withdrawn, reset, stale or early isn't called out of
     == "3 Ann cue needed b by 5:00, to follow a at 0:04; 2 Ann b came too early"
 }
 
+test "a try is undone by the first withdrawal in or after its own second" {
+  demand = Demand.before(Prerequisite { steps: ["a"], undone_by: ["stop", "no"] })
+  (withdrawals, named) = each(
+    ("4 no, 6 no, 7 stop, 9 no", "no at 0:06"),
+    ("5 no, 7 stop", "no at 0:05"),
+    ("6 no, 6 stop, 8 no", "stop at 0:06"),
+  )
+  expect story(demand, "5 a, 9 cue, {withdrawals}")
+    == "9 Ann cue needed a first; 5 Ann a was undone by {named}"
+}
+
 test "a step that's asked for twice isn't held against the agent the time that it counted" {
   twice = Demand.before(Prerequisite { steps: ["a", "a"], within: 60 })
   expect story(twice, "5 a, 9 cue") == "9 Ann cue needed a first, to follow a at 0:05"

@@ -207,6 +207,7 @@ pub spec fn has_true_evidence(
   asks_for(demand, gap.step)
     and gap.is_true(call, last_second)
     and gap.opening.is_true(call)
+    and (gap.opening.cause is not :undone(tag) or demand.cancels().has(tag.name))
     and not (gap.too_late is some(at)
       and at != obligation.arose.at
       and is_soon_enough(at, obligation, demand, call, grace))

@@ -204,6 +204,7 @@ fn earliest_valid(
   call: Call,
 ) -> Opening {
   claim if call.legs.has(owner) { result.is_true(call) }
+  claim if result.cause is :undone(tag) { needed.undone_by.has(tag.name) }
   claim meaning.stays_good(needed, result.from, due, now, owner, call)
   claim every from: Int {
     if meaning.stays_good(needed, from, due, now, owner, call) { from >= result.from }

@@ -83,7 +83,7 @@ fn Demand.steps(self) -> [Text] {
   }
 }
 
-fn Demand.cancels(self) -> [Text] {
+pub fn Demand.cancels(self) -> [Text] {
   match self {
     :before(needed) => needed.undone_by
     :after(owed) => owed.waived_by
