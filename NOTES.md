@@ -1,8 +1,7 @@
 # Notes
 
 ## Open questions
-1. **Should grace forgive a `before` step that's tagged just after a tag that triggers it?** The ticket on grace reads that way, but an identity check at 0:37 would then excuse a disclosure at 0:35, against SPEC.md and rule 1 below. The rule is kept. A rubric doesn't say which tags are disclosures, so no `before` step gets grace when its trigger is a tag, not even a consent. It does when the trigger is `handed_off`, which discloses nothing. To forgive the others, a rubric would need a way to mark them.
-2. **A step is tagged in the grace after a handoff, and withdrawn in a later second of that grace. Is it forgiven?** Yes, if all the steps were done by then, just as a withdrawal after the handoff doesn't undo steps that were on time. The alternative is that any withdrawal in the grace undoes them, but then a longer grace could score lower than a shorter one.
+None.
 
 ## Rules that must always hold
 1. An identity check never excuses a disclosure that came before it.
@@ -38,7 +37,7 @@
 - Both of those apply when the trigger is in a queue's turn too. If there's no such person, the obligation counts for nobody.
 - A waived obligation counts as one that never arose. If the steps were done in time anyway, it's met.
 - In scoring, grace only turns a miss into a met obligation. Who answers for it, its deadline and whether it's waived are settled as if there were no grace, even with `passes`.
-- The grace for a handoff at 1:00 runs from 1:00, so 0:03 of it reaches 1:03, even with `resets`. A step's age is still measured at the handoff. A withdrawal in the grace wipes out the steps so far, unless they were all done in an earlier second.
+- The grace for a handoff at 1:00 runs from 1:00, so 0:03 of it reaches 1:03, even with `resets`. A step's age is still measured at the handoff. A withdrawal in the grace wipes out the steps so far, but steps that were all done in an earlier second stay forgiven.
 - For a handoff that isn't forgiven, every withdrawal up to the grace's last second counts in choosing the step that's named.
 - The step to follow is marked "(in the grace)" only if it would have been too late without it. That includes one in a handoff's own second.
 - A try that was too early, too old or undone doesn't stop a new one in the grace from being forgiven.

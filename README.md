@@ -31,6 +31,8 @@ List a queue or a phone menu among the agents, with `"queue": true`. One name ca
 - Tags in its turn still count as steps, withdrawals and waivers, and are shown under its name.
 - Time limits keep running. Going into or out of a queue is a transfer, and a person who sends the call there has `handed_off`.
 - Without `passes`, an obligation that would be a queue's counts for nobody, even an automatic failure. So a `call_started` rule needs `passes` to reach the person behind a menu.
+- A time limit that runs out in an opening menu counts for nobody, even with `passes`.
+- A hold stays in the agent's turn, and isn't a queue. Listing it as one would make it two transfers.
 
 ## A rubric
 See [examples/rubric.json](examples/rubric.json). A rubric has a `name`, the `tags` that reviewers may use, its `bands`, one of which starts at 0, and its `rules`. It may have a [`grace`](#grace).

@@ -42,3 +42,6 @@ These go on from the seven above, and use rules from examples/rubric.json. Ann t
 13. **Grace stops at the end of the call.** With a grace of 0:03, `complaint_logged` at 5:01 of a 5:00 call refuses the call, and so any summary that it's in. A step that's due by the end of the call can never be forgiven.
 14. **A rule that nobody can meet is accepted.** Give `address` `"within": "0:00"`, as someone might to mean no limit. Every person who changes an address then fails automatically, even with a check one second earlier.
 15. **A refusal doesn't always name the unknown field.** Put `"grace"` on a rule, and the reason is like `"rules[0]": line 47: the name at column 4 isn't allowed here`. That's hard to follow in a file that was exported as one line.
+
+## 2027-01-08, the owner's answers
+Cases 3, 7, 9, 12 and 14 were slips, and are mended. The others stand, and so do the answers to both questions that NOTES.md had. README.md now covers 8 and 11.
