@@ -121,8 +121,7 @@ fn outcome_of(take search: Search) -> Outcome {
 
 // Looks for the steps again, up to the end of the grace. Returns none if this miss gets no grace.
 fn search_with_grace(miss: Obligation, demand: Demand, call: Call, grace: Seconds) -> Search? {
-  claim if miss.due <= call.length
-      and (demand is not :after(owed) or meaning.is_deadline(miss.due, owed, miss.arose.at, call)) {
+  claim if demand is not :after(owed) or meaning.is_deadline(miss.due, owed, miss.arose.at, call) {
     (result is some(:done(_))) == meaning.is_forgiven(miss, demand, call, grace)
   }
 
@@ -148,21 +147,21 @@ fn search_past_handoff(
   miss: Obligation,
   call: Call,
   grace: Seconds,
-) -> Search {
-  claim if miss.due <= call.length {
-    (result is :done(_)) == any now in miss.due..=min(miss.due + grace, call.length) {
-      meaning.is_prepared(needed, miss.due, now, miss.owner, call)
-    }
+) -> Search? {
+  claim (result is some(:done(_))) == any now in miss.due..=min(miss.due + grace, call.length) {
+    meaning.is_prepared(needed, miss.due, now, miss.owner, call)
   }
 
   last_second = min(miss.due + grace, call.length)
-  for now in miss.due..last_second {
+  for now in miss.due..last_second + 1 {
+    invariant now == miss.due or now <= last_second
+
     opening = earliest_valid(needed, miss.due, now, miss.owner, call)
-    if sequences.find(call, needed.steps, opening, now) is :done(at) { return :done(at) }
+    search = sequences.find(call, needed.steps, opening, now)
+    if search is :done(_) or now == last_second { return search }
   }
 
-  opening = earliest_valid(needed, miss.due, last_second, miss.owner, call)
-  sequences.find(call, needed.steps, opening, last_second)
+  none
 }
 
 fn judge_strictly(rule: Rule, arose: Occasion, call: Call) -> Obligation {
