@@ -147,7 +147,7 @@ These are proved of the library, for every rubric and call. An *obligation* is o
 - With 0:00, every obligation is judged just as if there were no grace.
 - Grace only turns a miss into a met obligation, for the same person. Every other miss stays a miss, and every waiver a waiver, with the same person and deadline.
 - An obligation isn't met if one of its steps was never tagged, or only after the grace ran out.
-- No loss in a report or a summary says that a step "came too late" if it was on time, or inside the grace that it had.
+- A miss never says that a step "came too late" if it was on time, or inside the grace that it had. So a step that a report or a summary calls late was past the grace of one of that loss's misses. That it's listed under that very miss is only tested.
 
 **Reports,** from `Report(…)`
 - A report has those same agents, with the right points, score, band and automatic failure.
