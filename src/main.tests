@@ -18,8 +18,28 @@ fn with_tool(scene: fn()) {
   )
 }
 
-fn failure(exit_code: Int, message: Str) -> CommandResult {
-  CommandResult { exit_code, stderr: "call-review: {message}\n" }
+// Runs the command once. The rubric's file is named "rubric", and the calls' are 1, 2 and so on.
+fn run_on(rubric_json: Str, calls: [Text], options: Str = "") -> CommandResult {
+  var outcome = CommandResult {}
+  with_tool(() => {
+    var arguments = "{options} rubric"
+    write_file("rubric", rubric_json)
+    for i, call in calls {
+      write_file("{i + 1}", call)
+      arguments += " {i + 1}"
+    }
+
+    outcome = run_command(arguments.trim())
+  })
+
+  outcome
+}
+
+fn printed(output: Str) -> CommandResult { CommandResult { stdout: output } }
+fn printed_json(output: Str) -> CommandResult { printed("{json.pretty(output)}\n") }
+
+fn failure(exit_code: Int, messages: [Str]) -> CommandResult {
+  CommandResult { exit_code, stderr: messages.map(message => "call-review: {message}\n").join("") }
 }
 
 test "the example call is scored" with scenarios {
@@ -48,9 +68,7 @@ test "the example call is scored" with scenarios {
          0:50  identity_verified (Ann) came before the transfer at 5:40
 
     """
-  with_tool(() => {
-    expect run_command("rubric call") == CommandResult { stdout: expected }
-  })
+  with_tool(() => { expect run_command("rubric call") == printed(expected) })
 }
 
 test "--json prints the same scores" with scenarios {
@@ -66,15 +84,14 @@ test "random files get the model's report, as text and as JSON" (seed: u64) with
   seconds = model.random_seconds(edit rng)
   rules = model.random_rules(edit rng)
   grace = model.random_grace(edit rng)
-  rubric = as_text.rubric_json("Random", rules, grace, edit rng)
+  random_rubric = as_text.rubric_json("Random", rules, grace, edit rng)
   call = as_text.call_json("C-1", seconds, edit rng)
   agents = model.model_reports(rules, seconds, grace)
   sections = agents.map(agent => as_text.section(agent)).join("")
   with_tool(() => {
-    write_file("rubric", rubric)
+    write_file("rubric", random_rubric)
     write_file("call", call)
-    expect run_command("rubric call")
-      == CommandResult { stdout: "Call C-1, scored against Random\n{sections}" }
+    expect run_command("rubric call") == printed("Call C-1, scored against Random\n{sections}")
     expect json.decode_strict<Report>(run_command("--json rubric call").stdout)
       == Report { call: "C-1", rubric: "Random", agents }
   })
@@ -104,7 +121,7 @@ test "a call of several hours shows times and tries that are far apart" with sce
     """
   with_tool(() => {
     write_file("call", call)
-    expect run_command("rubric call") == CommandResult { stdout: expected }
+    expect run_command("rubric call") == printed(expected)
   })
 }
 
@@ -156,12 +173,9 @@ const retail = `
      "overdraft_enrolled", "overdraft_terms_read", "consent_given", "consent_withdrawn"]}
   `
 
-fn expect_report(rules: [Text], call: Str, expected: Str, command: Str = "rubric call") {
-  with_tool(() => {
-    write_file("rubric", retail.replace("RULES", rules.join(", ")))
-    write_file("call", call)
-    expect run_command(command) == CommandResult { stdout: expected }
-  })
+fn rubric(rules: [Text], grace: Str? = none) -> Text {
+  more = if grace is some(time) { ", \"grace\": \"{time}\"" } else { "" }
+  retail.replace("[RULES]", "[{rules.join(", ")}]{more}")
 }
 
 test "an agent doesn't escape a rule by sending the call to a queue" with scenarios {
@@ -181,7 +195,7 @@ test "an agent doesn't escape a rule by sending the call to a queue" with scenar
          1:00  complaint_made needed complaint_logged by 5:00
 
     """
-  expect_report([greeting, recording, transfer, complaint], call, expected)
+  expect run_on(rubric([greeting, recording, transfer, complaint]), [call]) == printed(expected)
 }
 
 test "a menu's tags count as steps, and only a rule that passes reaches past it" with scenarios {
@@ -208,7 +222,7 @@ test "a menu's tags count as steps, and only a rule that passes reaches past it"
          0:15  identity_verified (Menu) came before the transfer at 3:00
 
     """
-  expect_report([passing(recording), identity, address, pin], call, expected)
+  expect run_on(rubric([passing(recording), identity, address, pin]), [call]) == printed(expected)
 }
 
 test "a step that falls due in a queue isn't lost by whoever picks up next" with scenarios {
@@ -230,7 +244,7 @@ test "a step that falls due in a queue isn't lost by whoever picks up next" with
 
     """
   prompt = complaint.replace(`before the call ends"`, `within a minute", "within": "1:00"`)
-  expect_report([passing(recording), prompt], call, expected)
+  expect run_on(rubric([passing(recording), prompt]), [call]) == printed(expected)
 }
 
 test "the JSON has no queue among its agents, and names one in its moments" with scenarios {
@@ -256,7 +270,7 @@ test "the JSON has no queue among its agents, and names one in its moments" with
            "note": "took over what was still owed"},
           {"at": "1:45", "agent": "Menu", "tag": "complaint_logged", "note": "came too early"}]}]}]}
     `
-  expect_report([complaint], call, "{json.pretty(expected)}\n", "--json rubric call")
+  expect run_on(rubric([complaint]), [call], "--json") == printed_json(expected)
 }
 
 test "a call that only queues held has no agents" with scenarios {
@@ -267,7 +281,7 @@ test "a call that only queues held has no agents" with scenarios {
      "tags": [{"at": "1:00", "tag": "complaint_made"}]}
     `
   expected = "Call C-5, scored against Retail\n"
-  expect_report([greeting, passing(recording), complaint], call, expected)
+  expect run_on(rubric([greeting, passing(recording), complaint]), [call]) == printed(expected)
 }
 
 test "points have no commas, and tags in one second have no order" with scenarios {
@@ -297,7 +311,7 @@ test "points have no commas, and tags in one second have no order" with scenario
     consent,
   ]
 
-  expect_report(rules, call, expected)
+  expect run_on(rubric(rules), [call]) == printed(expected)
 }
 
 test "a loss with many moments prints them all" with scenarios {
@@ -320,19 +334,19 @@ test "a loss with many moments prints them all" with scenarios {
     expected += "    12:00  identity_verified came too late\n"
   }
 
-  expect_report([identity], call.replace("DISCLOSURES", disclosures), expected)
+  expect run_on(rubric([identity]), [call.replace("DISCLOSURES", disclosures)]) == printed(expected)
 }
 
 test "a bad rubric or call exits with 1, and names its file" with scenarios {
   with_tool(() => {
     write_file("bad", call_file.replace("address_changed", "adress_changed"))
     expect run_command("rubric bad")
-      == failure(1, "bad: adress_changed at 5:48 isn't one of the rubric's tags")
+      == failure(1, ["bad: adress_changed at 5:48 isn't one of the rubric's tags"])
     write_file("bad", call_file.replace("2:30", "0:00"))
-    expect run_command("rubric bad") == failure(1, "bad: two agents take the call at 0:00")
+    expect run_command("rubric bad") == failure(1, ["bad: two agents take the call at 0:00"])
     write_file("bad", rubric_file.replace(`["pin_requested"]`, `["pin"]`))
     expect run_command("bad call")
-      == failure(1, "bad: rule pin: pin isn't one of the rubric's tags")
+      == failure(1, ["bad: rule pin: pin isn't one of the rubric's tags"])
   })
 }
 
@@ -345,13 +359,13 @@ test "a name that's both a queue's and a person's is refused" with scenarios {
   with_tool(() => {
     write_file("call", call)
     expect run_command("rubric call")
-      == failure(1, "call: Mortgages is the name of both a queue and a person")
+      == failure(1, ["call: Mortgages is the name of both a queue and a person"])
   })
 }
 
 test "a missing file or operand exits with 2" with scenarios {
   with_tool(() => {
-    expect run_command("rubric x") == failure(2, "x: no such file or folder")
+    expect run_command("rubric x") == failure(2, ["x: no such file or folder"])
     expect run_command("rubric").exit_code == 2
     expect run_command("--help").stdout.contains("usage")
   })
@@ -376,20 +390,6 @@ const fee_terms = `
   {"id": "fee-terms", "title": "Read the terms of a fee", "points": 15, "kind": "after",
    "when": ["fee_quoted"], "steps": ["fee_terms_read"], "within": "1:00"}
   `
-
-// The calls are in files named 1, 2 and so on.
-fn expect_summary(rules: [Text], month: [Text], expected: CommandResult, options: Str = "") {
-  with_tool(() => {
-    write_file("rubric", retail.replace("RULES", rules.join(", ")))
-    var command = "{options} --summary rubric"
-    for i, call in month {
-      write_file("{i + 1}", call)
-      command += " {i + 1}"
-    }
-
-    expect run_command(command.trim()) == expected
-  })
-}
 
 test "a summary totals points, and traces each loss to its call" with scenarios {
   month: List<Text> = [
@@ -450,7 +450,8 @@ test "a summary totals points, and traces each loss to its call" with scenarios 
       Lost 30 on fee-terms, in 2 of 3 scorecards: Read the terms of a fee
 
     """
-  expect_summary([short_greeting, fee_terms, identity], month, CommandResult { stdout: expected })
+  expect run_on(rubric([short_greeting, fee_terms, identity]), month, "--summary")
+    == printed(expected)
 }
 
 test "an automatic failure forfeits its call, and sets the band for the month" with scenarios {
@@ -512,9 +513,8 @@ test "an automatic failure forfeits its call, and sets the band for the month" w
       Lost 10 on greeting, in 2 of 5 scorecards: Greet the customer
 
     """
-  expect_summary([short_greeting, identity, pin, short_address], month, CommandResult {
-    stdout: expected,
-  })
+  expect run_on(rubric([short_greeting, identity, pin, short_address]), month, "--summary")
+    == printed(expected)
 }
 
 test "--min-calls counts only scored calls, and queues aren't listed" with scenarios {
@@ -570,12 +570,8 @@ test "--min-calls counts only scored calls, and queues aren't listed" with scena
       Lost 10 on complaint, in 1 of 1 scorecard: Log a complaint
 
     """
-  expect_summary(
-    [identity, short_complaint, pin],
-    month,
-    CommandResult { stdout: expected },
-    "--min-calls 2",
-  )
+  expect run_on(rubric([identity, short_complaint, pin]), month, "--summary --min-calls 2")
+    == printed(expected)
 }
 
 test "--json prints the summary" with scenarios {
@@ -621,12 +617,7 @@ test "--json prints the summary" with scenarios {
       {"rule": "identity", "title": "Verify identity before a disclosure", "points": 30,
        "automatic_failure": false, "broken": 1, "arose": 3}]}
     `
-  expect_summary(
-    [identity, pin],
-    month,
-    CommandResult { stdout: "{json.pretty(expected)}\n" },
-    "--json",
-  )
+  expect run_on(rubric([identity, pin]), month, "--json --summary") == printed_json(expected)
 }
 
 // A call of a minute in which the agent greets, checks and discloses in time.
@@ -650,12 +641,13 @@ test "a summary of one good call says that nothing was lost" with scenarios {
       Nothing lost
 
     """
-  expect_summary([greeting, identity], [good_call("C-1")], CommandResult { stdout: expected })
+  expect run_on(rubric([greeting, identity]), [good_call("C-1")], "--summary") == printed(expected)
 }
 
 test "two calls with one id are refused" with scenarios {
   month = [good_call("C-77"), good_call("C-2"), good_call("C-77").replace("Ann", "Cy")]
-  expect_summary([greeting, identity], month, failure(1, "two calls have the id C-77"))
+  expect run_on(rubric([greeting, identity]), month, "--summary")
+    == failure(1, ["two calls have the id C-77"])
 }
 
 test "a name that's a queue's in one call and a person's in another is refused" with scenarios {
@@ -668,17 +660,14 @@ test "a name that's a queue's in one call and a person's in another is refused" 
   ]
 
   message = "Lobby is the name of a queue in call C-1 and of a person in call C-2"
-  expect_summary([greeting, identity], month, failure(1, message))
+  expect run_on(rubric([greeting, identity]), month, "--summary") == failure(1, [message])
 }
 
 test "totals that are too large are refused" with scenarios {
   huge = identity.replace(`"points": 30`, `"points": 5000000000000000000`)
   month = [good_call("C-1"), good_call("C-2")]
-  expect_summary([huge], month, failure(1, "the calls' points are too many to add up"))
-}
-
-fn failures(exit_code: Int, messages: [Str]) -> CommandResult {
-  CommandResult { exit_code, stderr: messages.map(message => "call-review: {message}\n").join("") }
+  expect run_on(rubric([huge]), month, "--summary")
+    == failure(1, ["the calls' points are too many to add up"])
 }
 
 test "every refused call is named, and a repeated id isn't looked for" with scenarios {
@@ -690,12 +679,12 @@ test "every refused call is named, and a repeated id isn't looked for" with scen
     good_call("C-5").replace("greeting", `a\nb`),
   ]
 
-  expected = failures(1, [
+  expected = failure(1, [
     "1: greting at 0:03 isn't one of the rubric's tags",
     "3: greeting at 1:30 is after the end of the call",
     `5: a\x0ab at 0:03 isn't one of the rubric's tags`,
   ])
-  expect_summary([greeting, identity], month, expected)
+  expect run_on(rubric([greeting, identity]), month, "--summary") == expected
 }
 
 test "a call that can't be read makes the exit code 2, wherever it comes" with scenarios {
@@ -703,8 +692,8 @@ test "a call that can't be read makes the exit code 2, wherever it comes" with s
   refused = "bad: two agents take the call at 0:00"
   with_tool(() => {
     write_file("bad", call_file.replace("2:30", "0:00"))
-    expect run_command("--summary rubric x call bad") == failures(2, [missing, refused])
-    expect run_command("--summary --json rubric bad call x") == failures(2, [refused, missing])
+    expect run_command("--summary rubric x call bad") == failure(2, [missing, refused])
+    expect run_command("--summary --json rubric bad call x") == failure(2, [refused, missing])
   })
 }
 
@@ -713,7 +702,7 @@ test "a summary reports a bad rubric as a report does, and then any bad calls" w
     write_file("bad", rubric_file.replace(`["pin_requested"]`, `["pin"]`))
     expect run_command("--summary bad call") == run_command("bad call")
     expect run_command("--summary x call") == run_command("x call")
-    expect run_command("--summary bad call x") == failures(2, [
+    expect run_command("--summary bad call x") == failure(2, [
       "bad: rule pin: pin isn't one of the rubric's tags",
       "x: no such file or folder",
     ])
@@ -730,7 +719,7 @@ test "--min-calls takes a whole number from 1, and only with --summary" with sce
     expect run_command("--summary --min-calls 1 rubric call")
       == run_command("--summary rubric call")
     expect run_command("--min-calls 1 rubric call")
-      == failure(2, "--min-calls needs --summary (see --help)")
+      == failure(2, ["--min-calls needs --summary (see --help)"])
   })
 }
 
@@ -738,7 +727,7 @@ test "a summary needs a call, and a report takes only one" with scenarios {
   with_tool(() => {
     expect run_command("--summary rubric").exit_code == 2
     expect run_command("rubric call call")
-      == failure(2, "too many arguments for RUBRIC CALL: expected 2 (see --help)")
+      == failure(2, ["too many arguments for RUBRIC CALL: expected 2 (see --help)"])
   })
 }
 
@@ -758,8 +747,8 @@ test "random files in any order get the model's summary" (seed: u64) with scenar
       write_file(call.id, as_text.call_json(call.id, call.seconds, edit rng))
     }
 
-    expect run_command(command) == CommandResult { stdout: as_text.summary(expected) }
-    expect run_command("--json {command}") == CommandResult { stdout: expected.to_json() }
+    expect run_command(command) == printed(as_text.summary(expected))
+    expect run_command("--json {command}") == printed(expected.to_json())
   })
 }
 
@@ -780,19 +769,6 @@ const recent_check = `
    "kind": "before", "when": ["address_changed"], "steps": ["identity_verified"], "within": "5:00"}
   `
 
-fn with_grace(grace: Str, rules: [Text]) -> Text {
-  retail.replace("[RULES]", "[{rules.join(", ")}], \"grace\": \"{grace}\"")
-}
-
-// The rubric has three seconds of grace.
-fn expect_graced_report(rules: [Text], call: Str, expected: Str, command: Str = "rubric call") {
-  with_tool(() => {
-    write_file("rubric", with_grace("0:03", rules))
-    write_file("call", call)
-    expect run_command(command) == CommandResult { stdout: expected }
-  })
-}
-
 test "the grace's last second counts, and a later miss keeps its deadline" with scenarios {
   call = `
     {"id": "C-1", "length": "2:00",
@@ -812,7 +788,7 @@ test "the grace's last second counts, and a later miss keeps its deadline" with 
          1:19  greeting came too late
 
     """
-  expect_graced_report([short_greeting], call, expected)
+  expect run_on(rubric([short_greeting], grace: "0:03"), [call]) == printed(expected)
 }
 
 test "a sequence gets one grace, and has to be in order" with scenarios {
@@ -844,7 +820,7 @@ test "a sequence gets one grace, and has to be in order" with scenarios {
          5:11  case_opened was out of order
 
     """
-  expect_graced_report([fraud], call, expected)
+  expect run_on(rubric([fraud], grace: "0:03"), [call]) == printed(expected)
 }
 
 test "grace crosses a transfer, except with falls_due" with scenarios {
@@ -870,7 +846,8 @@ test "grace crosses a transfer, except with falls_due" with scenarios {
       Met: greeting
 
     """
-  expect_graced_report([short_greeting, waivable_terms], call, expected)
+  expect run_on(rubric([short_greeting, waivable_terms], grace: "0:03"), [call])
+    == printed(expected)
 }
 
 test "a forgiven step is met for whoever would have lost, or for nobody" with scenarios {
@@ -893,7 +870,8 @@ test "a forgiven step is met for whoever would have lost, or for nobody" with sc
       {"agent": "Di", "score": null, "band": "Not scored", "automatic_failure": false,
        "earned": 0, "possible": 0, "met": [], "lost": []}]}
     `
-  expect_graced_report([prompt_complaint], call, "{json.pretty(expected)}\n", "--json rubric call")
+  expect run_on(rubric([prompt_complaint], grace: "0:03"), [call], "--json")
+    == printed_json(expected)
 }
 
 test "waivers get no grace, and stay waived" with scenarios {
@@ -915,7 +893,7 @@ test "waivers get no grace, and stay waived" with scenarios {
          1:12  fee_terms_read (Ann) came too early
 
     """
-  expect_graced_report([waivable_terms], call, expected)
+  expect run_on(rubric([waivable_terms], grace: "0:03"), [call]) == printed(expected)
 }
 
 test "grace doesn't help a step that's too old or too early" with scenarios {
@@ -937,7 +915,7 @@ test "grace doesn't help a step that's too old or too early" with scenarios {
          5:59  fee_terms_read came too early
 
     """
-  expect_graced_report([recent_check, waivable_terms], call, expected)
+  expect run_on(rubric([recent_check, waivable_terms], grace: "0:03"), [call]) == printed(expected)
 }
 
 test "a summary shows a forgiven step as met, with no automatic failure" with scenarios {
@@ -967,12 +945,8 @@ test "a summary shows a forgiven step as met, with no automatic failure" with sc
 
     """
   strict_fraud = fraud.replace("}", `, "automatic_failure": true}`)
-  with_tool(() => {
-    write_file("rubric", with_grace("0:10", [short_greeting, strict_fraud]))
-    write_file("a", first)
-    write_file("b", second)
-    expect run_command("--summary rubric a b") == CommandResult { stdout: expected }
-  })
+  expect run_on(rubric([short_greeting, strict_fraud], grace: "0:10"), [first, second], "--summary")
+    == printed(expected)
 }
 
 test "a grace of more than ten seconds refuses the rubric" with scenarios {
@@ -981,11 +955,8 @@ test "a grace of more than ten seconds refuses the rubric" with scenarios {
      "agents": [{"from": "0:00", "name": "Ann"}],
      "tags": [{"at": "0:05", "tag": "greeting"}]}
     `
-  with_tool(() => {
-    write_file("rubric", with_grace("0:11", [short_greeting]))
-    write_file("call", call)
-    expect run_command("rubric call") == failure(1, "rubric: grace can't be more than 0:10")
-  })
+  expect run_on(rubric([short_greeting], grace: "0:11"), [call])
+    == failure(1, ["rubric: grace can't be more than 0:10"])
 }
 
 // Spellings
@@ -1015,18 +986,19 @@ test "two encodings of a name are one person, who keeps their automatic failure"
       Lost 0 on pin, an automatic failure, in 1 scorecard: Never ask for a PIN
 
     """
-  expect_summary([greeting, pin], month, CommandResult { stdout: expected })
+  expect run_on(rubric([greeting, pin]), month, "--summary") == printed(expected)
 }
 
 test "a space after a name doesn't make a second person" with scenarios {
   month = [greeted_call("C-1", "Ann"), greeted_call("C-2", "Ann ", asks_for_pin: true)]
   message = "2: the name of the agent who takes the call at 0:00 ends with a blank character"
-  expect_summary([greeting, pin], month, failure(1, message))
+  expect run_on(rubric([greeting, pin]), month, "--summary") == failure(1, [message])
 }
 
 test "a space after an id doesn't make a call count twice" with scenarios {
   month = [greeted_call("C-1", "Ann"), greeted_call("C-1 ", "Ann")]
-  expect_summary([greeting, pin], month, failure(1, "2: the call's id ends with a blank character"))
+  expect run_on(rubric([greeting, pin]), month, "--summary")
+    == failure(1, ["2: the call's id ends with a blank character"])
 }
 
 // Time limits
@@ -1038,20 +1010,13 @@ const accepted_fee = `
    "within": "1:00", "waived_by": ["line_dropped"]}
   `
 
-fn expect_refusal(rule: Str, call: Str, reason: Str) {
-  with_tool(() => {
-    write_file("rubric", retail.replace("RULES", rule))
-    write_file("call", call)
-    expect run_command("rubric call") == failure(1, "rubric: {reason}")
-  })
-}
-
 test "a null time limit doesn't let an old check cover a change" with scenarios {
   call = `
     {"id": "C-3", "length": "30:00", "agents": [{"from": "0:00", "name": "Ann"}],
      "tags": [{"at": "0:10", "tag": "identity_verified"}, {"at": "20:00", "tag": "address_changed"}]}
     `
-  expect_refusal(address.replace(`"5:00"`, "null"), call, `"rules[0].within": is null`)
+  expect run_on(rubric([address.replace(`"5:00"`, "null")]), [call])
+    == failure(1, [`rubric: "rules[0].within": is null`])
 }
 
 test "a time limit that nobody can meet doesn't fail everyone" with scenarios {
@@ -1060,7 +1025,8 @@ test "a time limit that nobody can meet doesn't fail everyone" with scenarios {
      "tags": [{"at": "0:19", "tag": "identity_verified"}, {"at": "0:20", "tag": "address_changed"}]}
     `
   reason = "rule address: within has to be at least 0:01, or nobody could do its steps in time"
-  expect_refusal(address.replace("5:00", "0:00"), call, reason)
+  expect run_on(rubric([address.replace("5:00", "0:00")]), [call])
+    == failure(1, ["rubric: {reason}"])
 }
 
 test "the shortest time limits that can be met are accepted" with scenarios {
@@ -1078,7 +1044,7 @@ test "the shortest time limits that can be met are accepted" with scenarios {
 
     """
   rules = [small_consent.replace("}", `, "within": "0:02"}`), accepted_fee.replace("1:00", "0:01")]
-  expect_report(rules, call, expected)
+  expect run_on(rubric(rules), [call]) == printed(expected)
 }
 
 // The step and the withdrawal that a loss names
@@ -1115,7 +1081,8 @@ test "a loss names the first step that's missing even with the grace" with scena
     Cy: Not scored (no points were possible)
 
     """
-  expect_graced_report([accepted_fee, explained_transfer], call, expected)
+  expect run_on(rubric([accepted_fee, explained_transfer], grace: "0:03"), [call])
+    == printed(expected)
 }
 
 test "a loss names the withdrawal that undid the step, and not a later one" with scenarios {
@@ -1134,5 +1101,5 @@ test "a loss names the withdrawal that undid the step, and not a later one" with
          0:10  overdraft_terms_read was undone by consent_withdrawn at 0:30
 
     """
-  expect_report([small_consent], call, expected)
+  expect run_on(rubric([small_consent]), [call]) == printed(expected)
 }
