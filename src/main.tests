@@ -3,6 +3,10 @@ import json
 import random
 import server/scenarios { CommandResult, run_command, start_command, write_file }
 import ./as_text
+import ./command/retail {
+  Rule, accepted_fee, address, complaint, consent, explained_transfer, fee_terms, fraud, greeting,
+  identity, pin, recording, rubric, transfer,
+}
 import ./model
 import ./summary_model
 
@@ -125,59 +129,6 @@ test "a call of several hours shows times and tries that are far apart" with sce
   })
 }
 
-// Rules for the calls below, as they'd be written in a rubric.
-const greeting = `
-  {"id": "greeting", "title": "Greet the customer within 15 seconds", "points": 5, "kind": "after",
-   "when": ["picked_up"], "steps": ["greeting"], "within": "0:15", "on_transfer": "falls_due"}
-  `
-const recording = `
-  {"id": "recording", "title": "Say that the call is recorded", "points": 10, "kind": "after",
-   "when": ["call_started"], "steps": ["recording_notice"], "within": "0:30"}
-  `
-const transfer = `
-  {"id": "transfer", "title": "Ask before transferring", "points": 5, "kind": "before",
-   "when": ["handed_off"], "steps": ["transfer_agreed"], "on_transfer": "resets"}
-  `
-const complaint = `
-  {"id": "complaint", "title": "Log a complaint before the call ends", "points": 10, "kind": "after",
-   "when": ["complaint_made"], "steps": ["complaint_logged"], "on_transfer": "passes"}
-  `
-const identity = `
-  {"id": "identity", "title": "Verify identity before a disclosure", "points": 30, "kind": "before",
-   "when": ["balance_disclosed"], "steps": ["identity_verified"]}
-  `
-const address = `
-  {"id": "address", "title": "Verify identity yourself before changing an address", "points": 30,
-   "kind": "before", "when": ["address_changed"], "steps": ["identity_verified"],
-   "within": "5:00", "on_transfer": "resets", "automatic_failure": true}
-  `
-const consent = `
-  {"id": "consent", "title": "Read the terms, then get consent, then enroll", "points": 500,
-   "kind": "before", "when": ["overdraft_enrolled"],
-   "steps": ["overdraft_terms_read", "consent_given"], "undone_by": ["consent_withdrawn"]}
-  `
-const pin = `
-  {"id": "pin", "title": "Never ask for a PIN", "points": 0, "kind": "never",
-   "when": ["pin_requested"], "automatic_failure": true}
-  `
-
-fn passing(rule: Str) -> Text { rule.replace("}", `, "on_transfer": "passes"}`) }
-
-const retail = `
-  {"name": "Retail", "rules": [RULES],
-   "bands": [{"name": "Meets", "from": 75}, {"name": "Needs coaching", "from": 0}],
-   "tags": ["greeting", "recording_notice", "transfer_agreed", "complaint_made", "complaint_logged",
-     "balance_disclosed", "identity_verified", "address_changed", "pin_requested",
-     "fee_quoted", "fee_terms_read", "fee_accepted", "line_dropped",
-     "fraud_reported", "card_blocked", "case_opened", "transfer_explained", "transfer_refused",
-     "overdraft_enrolled", "overdraft_terms_read", "consent_given", "consent_withdrawn"]}
-  `
-
-fn rubric(rules: [Text], grace: Str? = none) -> Text {
-  more = if grace is some(time) { ", \"grace\": \"{time}\"" } else { "" }
-  retail.replace("[RULES]", "[{rules.join(", ")}]{more}")
-}
-
 test "an agent doesn't escape a rule by sending the call to a queue" with scenarios {
   call = `
     {"id": "C-1", "length": "5:00",
@@ -191,7 +142,7 @@ test "an agent doesn't escape a rule by sending the call to a queue" with scenar
 
     Ann: 50%, Needs coaching (10 of 20 points)
       Met: greeting, transfer
-      Lost 10 on complaint: Log a complaint before the call ends
+      Lost 10 on complaint: Log a complaint
          1:00  complaint_made needed complaint_logged by 5:00
 
     """
@@ -217,12 +168,14 @@ test "a menu's tags count as steps, and only a rule that passes reaches past it"
          0:20  picked_up took over what was still owed
 
     Bo: 0%, Automatic failure (0 of 30 points)
-      Lost 30 on address, an automatic failure: Verify identity yourself before changing an address
+      Lost 30 on address, an automatic failure: Verify before changing an address
          3:30  address_changed needed identity_verified first
          0:15  identity_verified (Menu) came before the transfer at 3:00
 
     """
-  expect run_on(rubric([passing(recording), identity, address, pin]), [call]) == printed(expected)
+  expect run_on(rubric([Rule { ..recording, on_transfer: "passes" }, identity, address, pin]), [
+    call,
+  ]) == printed(expected)
 }
 
 test "a step that falls due in a queue isn't lost by whoever picks up next" with scenarios {
@@ -236,15 +189,16 @@ test "a step that falls due in a queue isn't lost by whoever picks up next" with
     Call C-3, scored against Retail
 
     Ann: 0%, Needs coaching (0 of 10 points)
-      Lost 10 on complaint: Log a complaint within a minute
+      Lost 10 on complaint: Log a complaint
          1:00  complaint_made needed complaint_logged by 2:00
          4:20  complaint_logged (Bo) came too late
 
     Bo: Not scored (no points were possible)
 
     """
-  prompt = complaint.replace(`before the call ends"`, `within a minute", "within": "1:00"`)
-  expect run_on(rubric([passing(recording), prompt]), [call]) == printed(expected)
+  prompt = Rule { ..complaint, within: "1:00" }
+  expect run_on(rubric([Rule { ..recording, on_transfer: "passes" }, prompt]), [call])
+    == printed(expected)
 }
 
 test "the JSON has no queue among its agents, and names one in its moments" with scenarios {
@@ -262,7 +216,7 @@ test "the JSON has no queue among its agents, and names one in its moments" with
        "earned": 10, "possible": 10, "met": ["complaint"], "lost": []},
       {"agent": "Bo", "score": 0, "band": "Needs coaching", "automatic_failure": false,
        "earned": 0, "possible": 10, "met": [], "lost": [
-        {"rule": "complaint", "title": "Log a complaint before the call ends", "points": 10,
+        {"rule": "complaint", "title": "Log a complaint", "points": 10,
          "automatic_failure": false, "moments": [
           {"at": "2:30", "agent": "Queue", "tag": "complaint_made",
            "note": "needed complaint_logged by 6:00"},
@@ -281,7 +235,8 @@ test "a call that only queues held has no agents" with scenarios {
      "tags": [{"at": "1:00", "tag": "complaint_made"}]}
     `
   expected = "Call C-5, scored against Retail\n"
-  expect run_on(rubric([greeting, passing(recording), complaint]), [call]) == printed(expected)
+  expect run_on(rubric([greeting, Rule { ..recording, on_transfer: "passes" }, complaint]), [call])
+    == printed(expected)
 }
 
 test "points have no commas, and tags in one second have no order" with scenarios {
@@ -305,10 +260,10 @@ test "points have no commas, and tags in one second have no order" with scenario
          1:00  consent_given came in the same second as overdraft_terms_read
 
     """
-  rules: List<Text> = [
-    greeting.replace(`"points": 5`, `"points": 1500`),
-    identity.replace(`"points": 30`, `"points": 1000`),
-    consent,
+  rules = [
+    Rule { ..greeting, points: 1500 },
+    Rule { ..identity, points: 1000 },
+    Rule { ..consent, points: 500 },
   ]
 
   expect run_on(rubric(rules), [call]) == printed(expected)
@@ -380,17 +335,6 @@ test "a reader that goes away ends the tool with 141" with scenarios {
 }
 
 // Summaries
-const short_greeting: Text = greeting.replace(" within 15 seconds", "")
-const short_complaint: Text = complaint.replace(" before the call ends", "")
-
-const short_address: Text =
-  address.replace(" identity yourself", "").replace(`"within": "5:00",`, "")
-
-const fee_terms = `
-  {"id": "fee-terms", "title": "Read the terms of a fee", "points": 15, "kind": "after",
-   "when": ["fee_quoted"], "steps": ["fee_terms_read"], "within": "1:00"}
-  `
-
 test "a summary totals points, and traces each loss to its call" with scenarios {
   month: List<Text> = [
     `
@@ -450,8 +394,7 @@ test "a summary totals points, and traces each loss to its call" with scenarios 
       Lost 30 on fee-terms, in 2 of 3 scorecards: Read the terms of a fee
 
     """
-  expect run_on(rubric([short_greeting, fee_terms, identity]), month, "--summary")
-    == printed(expected)
+  expect run_on(rubric([greeting, fee_terms, identity]), month, "--summary") == printed(expected)
 }
 
 test "an automatic failure forfeits its call, and sets the band for the month" with scenarios {
@@ -513,8 +456,7 @@ test "an automatic failure forfeits its call, and sets the band for the month" w
       Lost 10 on greeting, in 2 of 5 scorecards: Greet the customer
 
     """
-  expect run_on(rubric([short_greeting, identity, pin, short_address]), month, "--summary")
-    == printed(expected)
+  expect run_on(rubric([greeting, identity, pin, address]), month, "--summary") == printed(expected)
 }
 
 test "--min-calls counts only scored calls, and queues aren't listed" with scenarios {
@@ -570,7 +512,7 @@ test "--min-calls counts only scored calls, and queues aren't listed" with scena
       Lost 10 on complaint, in 1 of 1 scorecard: Log a complaint
 
     """
-  expect run_on(rubric([identity, short_complaint, pin]), month, "--summary --min-calls 2")
+  expect run_on(rubric([identity, complaint, pin]), month, "--summary --min-calls 2")
     == printed(expected)
 }
 
@@ -664,7 +606,7 @@ test "a name that's a queue's in one call and a person's in another is refused" 
 }
 
 test "totals that are too large are refused" with scenarios {
-  huge = identity.replace(`"points": 30`, `"points": 5000000000000000000`)
+  huge = Rule { ..identity, points: 5_000_000_000_000_000_000 }
   month = [good_call("C-1"), good_call("C-2")]
   expect run_on(rubric([huge]), month, "--summary")
     == failure(1, ["the calls' points are too many to add up"])
@@ -753,22 +695,6 @@ test "random files in any order get the model's summary" (seed: u64) with scenar
 }
 
 // Grace
-const fraud = `
-  {"id": "fraud", "title": "Block the card, then open a case", "points": 20, "kind": "after",
-   "when": ["fraud_reported"], "steps": ["card_blocked", "case_opened"], "within": "1:00"}
-  `
-const waivable_terms = `
-  {"id": "fee-terms", "title": "Read the terms after quoting a fee", "points": 15, "kind": "after",
-   "when": ["fee_quoted"], "steps": ["fee_terms_read"], "within": "1:00",
-   "waived_by": ["line_dropped"]}
-  `
-const prompt_complaint: Text = short_complaint.replace("}", `, "within": "1:00"}`)
-
-const recent_check = `
-  {"id": "address", "title": "Verify identity before changing an address", "points": 30,
-   "kind": "before", "when": ["address_changed"], "steps": ["identity_verified"], "within": "5:00"}
-  `
-
 test "the grace's last second counts, and a later miss keeps its deadline" with scenarios {
   call = `
     {"id": "C-1", "length": "2:00",
@@ -788,7 +714,7 @@ test "the grace's last second counts, and a later miss keeps its deadline" with 
          1:19  greeting came too late
 
     """
-  expect run_on(rubric([short_greeting], grace: "0:03"), [call]) == printed(expected)
+  expect run_on(rubric([greeting], grace: "0:03"), [call]) == printed(expected)
 }
 
 test "a sequence gets one grace, and has to be in order" with scenarios {
@@ -846,8 +772,7 @@ test "grace crosses a transfer, except with falls_due" with scenarios {
       Met: greeting
 
     """
-  expect run_on(rubric([short_greeting, waivable_terms], grace: "0:03"), [call])
-    == printed(expected)
+  expect run_on(rubric([greeting, fee_terms], grace: "0:03"), [call]) == printed(expected)
 }
 
 test "a forgiven step is met for whoever would have lost, or for nobody" with scenarios {
@@ -870,8 +795,8 @@ test "a forgiven step is met for whoever would have lost, or for nobody" with sc
       {"agent": "Di", "score": null, "band": "Not scored", "automatic_failure": false,
        "earned": 0, "possible": 0, "met": [], "lost": []}]}
     `
-  expect run_on(rubric([prompt_complaint], grace: "0:03"), [call], "--json")
-    == printed_json(expected)
+  prompt = Rule { ..complaint, within: "1:00" }
+  expect run_on(rubric([prompt], grace: "0:03"), [call], "--json") == printed_json(expected)
 }
 
 test "waivers get no grace, and stay waived" with scenarios {
@@ -888,12 +813,12 @@ test "waivers get no grace, and stay waived" with scenarios {
     Ann: Not scored (no points were possible)
 
     Bo: 0%, Needs coaching (0 of 15 points)
-      Lost 15 on fee-terms: Read the terms after quoting a fee
+      Lost 15 on fee-terms: Read the terms of a fee
          2:10  fee_quoted needed fee_terms_read by 3:10
          1:12  fee_terms_read (Ann) came too early
 
     """
-  expect run_on(rubric([waivable_terms], grace: "0:03"), [call]) == printed(expected)
+  expect run_on(rubric([fee_terms], grace: "0:03"), [call]) == printed(expected)
 }
 
 test "grace doesn't help a step that's too old or too early" with scenarios {
@@ -907,15 +832,16 @@ test "grace doesn't help a step that's too old or too early" with scenarios {
     Call C-6, scored against Retail
 
     Ann: 0%, Needs coaching (0 of 45 points)
-      Lost 30 on address: Verify identity before changing an address
+      Lost 30 on address: Verify before changing an address
          5:12  address_changed needed identity_verified first
          0:10  identity_verified was more than 5:00 old
-      Lost 15 on fee-terms: Read the terms after quoting a fee
+      Lost 15 on fee-terms: Read the terms of a fee
          6:00  fee_quoted needed fee_terms_read by 7:00
          5:59  fee_terms_read came too early
 
     """
-  expect run_on(rubric([recent_check, waivable_terms], grace: "0:03"), [call]) == printed(expected)
+  recent_check = Rule { ..address, on_transfer: none, automatic_failure: none }
+  expect run_on(rubric([recent_check, fee_terms], grace: "0:03"), [call]) == printed(expected)
 }
 
 test "a summary shows a forgiven step as met, with no automatic failure" with scenarios {
@@ -944,8 +870,8 @@ test "a summary shows a forgiven step as met, with no automatic failure" with sc
       Lost 5 on greeting, in 1 of 2 scorecards: Greet the customer
 
     """
-  strict_fraud = fraud.replace("}", `, "automatic_failure": true}`)
-  expect run_on(rubric([short_greeting, strict_fraud], grace: "0:10"), [first, second], "--summary")
+  strict_fraud = Rule { ..fraud, automatic_failure: true }
+  expect run_on(rubric([greeting, strict_fraud], grace: "0:10"), [first, second], "--summary")
     == printed(expected)
 }
 
@@ -955,7 +881,7 @@ test "a grace of more than ten seconds refuses the rubric" with scenarios {
      "agents": [{"from": "0:00", "name": "Ann"}],
      "tags": [{"at": "0:05", "tag": "greeting"}]}
     `
-  expect run_on(rubric([short_greeting], grace: "0:11"), [call])
+  expect run_on(rubric([greeting], grace: "0:11"), [call])
     == failure(1, ["rubric: grace can't be more than 0:10"])
 }
 
@@ -1002,21 +928,19 @@ test "a space after an id doesn't make a call count twice" with scenarios {
 }
 
 // Time limits
-const small_consent: Text = consent.replace("500", "25")
-
-const accepted_fee = `
-  {"id": "fee-terms", "title": "Read the terms, then have the fee accepted", "points": 15,
-   "kind": "after", "when": ["fee_quoted"], "steps": ["fee_terms_read", "fee_accepted"],
-   "within": "1:00", "waived_by": ["line_dropped"]}
-  `
-
 test "a null time limit doesn't let an old check cover a change" with scenarios {
   call = `
     {"id": "C-3", "length": "30:00", "agents": [{"from": "0:00", "name": "Ann"}],
      "tags": [{"at": "0:10", "tag": "identity_verified"}, {"at": "20:00", "tag": "address_changed"}]}
     `
-  expect run_on(rubric([address.replace(`"5:00"`, "null")]), [call])
-    == failure(1, [`rubric: "rules[0].within": is null`])
+  exported = `
+    {"name": "Retail", "tags": ["identity_verified", "address_changed"],
+     "bands": [{"name": "Any", "from": 0}], "rules": [
+      {"id": "address", "title": "Verify before changing an address", "points": 30,
+       "kind": "before", "when": ["address_changed"], "steps": ["identity_verified"],
+       "within": null, "on_transfer": "resets", "automatic_failure": true}]}
+    `
+  expect run_on(exported, [call]) == failure(1, [`rubric: "rules[0].within": is null`])
 }
 
 test "a time limit that nobody can meet doesn't fail everyone" with scenarios {
@@ -1025,7 +949,7 @@ test "a time limit that nobody can meet doesn't fail everyone" with scenarios {
      "tags": [{"at": "0:19", "tag": "identity_verified"}, {"at": "0:20", "tag": "address_changed"}]}
     `
   reason = "rule address: within has to be at least 0:01, or nobody could do its steps in time"
-  expect run_on(rubric([address.replace("5:00", "0:00")]), [call])
+  expect run_on(rubric([Rule { ..address, within: "0:00" }]), [call])
     == failure(1, ["rubric: {reason}"])
 }
 
@@ -1043,17 +967,11 @@ test "the shortest time limits that can be met are accepted" with scenarios {
       Met: consent, fee-terms
 
     """
-  rules = [small_consent.replace("}", `, "within": "0:02"}`), accepted_fee.replace("1:00", "0:01")]
+  rules = [Rule { ..consent, within: "0:02" }, Rule { ..accepted_fee, within: "0:01" }]
   expect run_on(rubric(rules), [call]) == printed(expected)
 }
 
 // The step and the withdrawal that a loss names
-const explained_transfer = `
-  {"id": "transfer", "title": "Explain a transfer, then ask", "points": 5, "kind": "before",
-   "when": ["handed_off"], "steps": ["transfer_explained", "transfer_agreed"],
-   "on_transfer": "resets", "undone_by": ["transfer_refused"]}
-  `
-
 test "a loss names the first step that's missing even with the grace" with scenarios {
   call = `
     {"id": "C-6", "length": "5:00",
@@ -1101,5 +1019,5 @@ test "a loss names the withdrawal that undid the step, and not a later one" with
          0:10  overdraft_terms_read was undone by consent_withdrawn at 0:30
 
     """
-  expect run_on(rubric([small_consent]), [call]) == printed(expected)
+  expect run_on(rubric([consent]), [call]) == printed(expected)
 }
