@@ -7,6 +7,7 @@ import ./command/retail {
   Rule, accepted_fee, address, complaint, consent, explained_transfer, fee_terms, fraud, greeting,
   identity, pin, recording, rubric, transfer,
 }
+import ./command/timelines { call_json, good_call }
 import ./model
 import ./summary_model
 
@@ -102,12 +103,10 @@ test "random files get the model's report, as text and as JSON" (seed: u64) with
 }
 
 test "a call of several hours shows times and tries that are far apart" with scenarios {
-  call = """
-    \{"id": "Long", "length": "2:10:00", "agents": [\{"from": "0:00", "name": "Ann"}], "tags": [
-      \{"at": "0:00", "tag": "greeting"}, \{"at": "0:00", "tag": "identity_verified"},
-      \{"at": "9:00", "tag": "complaint_made"}, \{"at": "90:00", "tag": "address_changed"},
-      \{"at": "2:10:00", "tag": "recording_notice"}]}
-    """
+  call = call_json("Long", "2:10:00", [
+    "0:00 >Ann, 0:00 greeting, 0:00 identity_verified, 9:00 complaint_made, 90:00 address_changed",
+    "2:10:00 recording_notice",
+  ])
   expected = """
     Call Long, scored against Retail banking
 
@@ -130,13 +129,11 @@ test "a call of several hours shows times and tries that are far apart" with sce
 }
 
 test "an agent doesn't escape a rule by sending the call to a queue" with scenarios {
-  call = `
-    {"id": "C-1", "length": "5:00",
-     "agents": [{"from": "0:00", "name": "Menu", "queue": true}, {"from": "0:40", "name": "Ann"},
-       {"from": "2:00", "name": "Queue", "queue": true}],
-     "tags": [{"at": "0:05", "tag": "recording_notice"}, {"at": "0:43", "tag": "greeting"},
-       {"at": "1:00", "tag": "complaint_made"}, {"at": "1:50", "tag": "transfer_agreed"}]}
-    `
+  call = call_json("C-1", "5:00", [
+    "0:00 ~Menu, 0:05 recording_notice",
+    "0:40 >Ann, 0:43 greeting, 1:00 complaint_made, 1:50 transfer_agreed",
+    "2:00 ~Queue",
+  ])
   expected = """
     Call C-1, scored against Retail
 
@@ -150,14 +147,12 @@ test "an agent doesn't escape a rule by sending the call to a queue" with scenar
 }
 
 test "a menu's tags count as steps, and only a rule that passes reaches past it" with scenarios {
-  call = `
-    {"id": "C-2", "length": "5:00",
-     "agents": [{"from": "0:00", "name": "Menu", "queue": true}, {"from": "0:20", "name": "Ann"},
-       {"from": "2:00", "name": "Queue", "queue": true}, {"from": "3:00", "name": "Bo"}],
-     "tags": [{"at": "0:03", "tag": "balance_disclosed"}, {"at": "0:05", "tag": "pin_requested"},
-       {"at": "0:15", "tag": "identity_verified"}, {"at": "1:00", "tag": "balance_disclosed"},
-       {"at": "3:30", "tag": "address_changed"}]}
-    `
+  call = call_json("C-2", "5:00", [
+    "0:00 ~Menu, 0:03 balance_disclosed, 0:05 pin_requested, 0:15 identity_verified",
+    "0:20 >Ann, 1:00 balance_disclosed",
+    "2:00 ~Queue",
+    "3:00 >Bo, 3:30 address_changed",
+  ])
   expected = """
     Call C-2, scored against Retail
 
@@ -173,18 +168,17 @@ test "a menu's tags count as steps, and only a rule that passes reaches past it"
          0:15  identity_verified (Menu) came before the transfer at 3:00
 
     """
-  expect run_on(rubric([Rule { ..recording, on_transfer: "passes" }, identity, address, pin]), [
-    call,
-  ]) == printed(expected)
+  rules = [Rule { ..recording, on_transfer: "passes" }, identity, address, pin]
+  expect run_on(rubric(rules), [call]) == printed(expected)
 }
 
 test "a step that falls due in a queue isn't lost by whoever picks up next" with scenarios {
-  call = `
-    {"id": "C-3", "length": "6:00",
-     "agents": [{"from": "0:00", "name": "Menu", "queue": true}, {"from": "0:30", "name": "Ann"},
-       {"from": "1:30", "name": "Queue", "queue": true}, {"from": "4:00", "name": "Bo"}],
-     "tags": [{"at": "1:00", "tag": "complaint_made"}, {"at": "4:20", "tag": "complaint_logged"}]}
-    `
+  call = call_json("C-3", "6:00", [
+    "0:00 ~Menu",
+    "0:30 >Ann, 1:00 complaint_made",
+    "1:30 ~Queue",
+    "4:00 >Bo, 4:20 complaint_logged",
+  ])
   expected = """
     Call C-3, scored against Retail
 
@@ -196,20 +190,18 @@ test "a step that falls due in a queue isn't lost by whoever picks up next" with
     Bo: Not scored (no points were possible)
 
     """
-  prompt = Rule { ..complaint, within: "1:00" }
-  expect run_on(rubric([Rule { ..recording, on_transfer: "passes" }, prompt]), [call])
-    == printed(expected)
+  rules = [Rule { ..recording, on_transfer: "passes" }, Rule { ..complaint, within: "1:00" }]
+  expect run_on(rubric(rules), [call]) == printed(expected)
 }
 
 test "the JSON has no queue among its agents, and names one in its moments" with scenarios {
-  call = `
-    {"id": "C-4", "length": "6:00",
-     "agents": [{"from": "0:00", "name": "Ann"}, {"from": "1:30", "name": "Menu", "queue": true},
-       {"from": "2:00", "name": "Queue", "queue": true}, {"from": "4:00", "name": "Bo"},
-       {"from": "5:00", "name": "Queue", "queue": true}],
-     "tags": [{"at": "1:00", "tag": "complaint_made"}, {"at": "1:45", "tag": "complaint_logged"},
-       {"at": "2:30", "tag": "complaint_made"}]}
-    `
+  call = call_json("C-4", "6:00", [
+    "0:00 >Ann, 1:00 complaint_made",
+    "1:30 ~Menu, 1:45 complaint_logged",
+    "2:00 ~Queue, 2:30 complaint_made",
+    "4:00 >Bo",
+    "5:00 ~Queue",
+  ])
   expected = `
     {"call": "C-4", "rubric": "Retail", "agents": [
       {"agent": "Ann", "score": 100, "band": "Meets", "automatic_failure": false,
@@ -228,25 +220,17 @@ test "the JSON has no queue among its agents, and names one in its moments" with
 }
 
 test "a call that only queues held has no agents" with scenarios {
-  call = `
-    {"id": "C-5", "length": "3:00",
-     "agents": [{"from": "0:00", "name": "Menu", "queue": true},
-       {"from": "0:40", "name": "Queue", "queue": true}],
-     "tags": [{"at": "1:00", "tag": "complaint_made"}]}
-    `
+  call = call_json("C-5", "3:00", ["0:00 ~Menu, 0:40 ~Queue, 1:00 complaint_made"])
   expected = "Call C-5, scored against Retail\n"
-  expect run_on(rubric([greeting, Rule { ..recording, on_transfer: "passes" }, complaint]), [call])
-    == printed(expected)
+  rules = [greeting, Rule { ..recording, on_transfer: "passes" }, complaint]
+  expect run_on(rubric(rules), [call]) == printed(expected)
 }
 
 test "points have no commas, and tags in one second have no order" with scenarios {
-  call = `
-    {"id": "C-7", "length": "2:00",
-     "agents": [{"from": "0:00", "name": "Ann"}],
-     "tags": [{"at": "0:03", "tag": "greeting"}, {"at": "0:35", "tag": "identity_verified"},
-       {"at": "0:35", "tag": "balance_disclosed"}, {"at": "1:00", "tag": "overdraft_terms_read"},
-       {"at": "1:00", "tag": "consent_given"}, {"at": "1:10", "tag": "overdraft_enrolled"}]}
-    `
+  call = call_json("C-7", "2:00", [
+    "0:00 >Ann, 0:03 greeting, 0:35 identity_verified, 0:35 balance_disclosed",
+    "1:00 overdraft_terms_read, 1:00 consent_given, 1:10 overdraft_enrolled",
+  ])
   expected = """
     Call C-7, scored against Retail
 
@@ -270,10 +254,6 @@ test "points have no commas, and tags in one second have no order" with scenario
 }
 
 test "a loss with many moments prints them all" with scenarios {
-  call = `
-    {"id": "C-8", "length": "13:00", "agents": [{"from": "0:00", "name": "Ann"}],
-     "tags": [DISCLOSURES {"at": "12:00", "tag": "identity_verified"}]}
-    `
   var expected = """
     Call C-8, scored against Retail
 
@@ -281,15 +261,15 @@ test "a loss with many moments prints them all" with scenarios {
       Lost 30 on identity: Verify identity before a disclosure
 
     """
-  var disclosures = ""
+  var timeline: List<Text> = ["0:00 >Ann, 12:00 identity_verified"]
   for minute in 1..=11 {
     at = "{minute}:00"
-    disclosures += `{"at": "AT", "tag": "balance_disclosed"},`.replace("AT", at)
+    timeline.push("{at} balance_disclosed")
     expected += "{at.pad_start(9)}  balance_disclosed needed identity_verified first\n"
     expected += "    12:00  identity_verified came too late\n"
   }
 
-  expect run_on(rubric([identity]), [call.replace("DISCLOSURES", disclosures)]) == printed(expected)
+  expect run_on(rubric([identity]), [call_json("C-8", "13:00", timeline)]) == printed(expected)
 }
 
 test "a bad rubric or call exits with 1, and names its file" with scenarios {
@@ -306,11 +286,7 @@ test "a bad rubric or call exits with 1, and names its file" with scenarios {
 }
 
 test "a name that's both a queue's and a person's is refused" with scenarios {
-  call = """
-    \{"id": "C-6", "length": "3:00", "tags": [\{"at": "0:43", "tag": "greeting"}], "agents": [
-      \{"from": "0:00", "name": "Mortgages", "queue": true}, \{"from": "0:40", "name": "Ann"},
-      \{"from": "2:00", "name": "Mortgages"}]}
-    """
+  call = call_json("C-6", "3:00", ["0:00 ~Mortgages, 0:40 >Ann, 0:43 greeting, 2:00 >Mortgages"])
   with_tool(() => {
     write_file("call", call)
     expect run_command("rubric call")
@@ -336,33 +312,20 @@ test "a reader that goes away ends the tool with 141" with scenarios {
 
 // Summaries
 test "a summary totals points, and traces each loss to its call" with scenarios {
-  month: List<Text> = [
-    `
-      {"id": "C-9", "length": "3:00",
-       "agents": [{"from": "0:00", "name": "Bo"}, {"from": "1:00", "name": "Ann"}],
-       "tags": [{"at": "0:04", "tag": "greeting"}, {"at": "0:40", "tag": "fee_quoted"},
-         {"at": "1:05", "tag": "greeting"}, {"at": "1:50", "tag": "fee_terms_read"},
-         {"at": "2:00", "tag": "balance_disclosed"}]}
-      `,
-    `
-      {"id": "C-2", "length": "2:00",
-       "agents": [{"from": "0:00", "name": "Ann"}],
-       "tags": [{"at": "0:03", "tag": "greeting"}, {"at": "0:10", "tag": "identity_verified"},
-         {"at": "0:30", "tag": "balance_disclosed"}, {"at": "0:50", "tag": "fee_quoted"},
-         {"at": "1:10", "tag": "fee_terms_read"}]}
-      `,
-    `
-      {"id": "C-10", "length": "2:00",
-       "agents": [{"from": "0:00", "name": "Ann"}],
-       "tags": [{"at": "0:05", "tag": "greeting"}, {"at": "0:20", "tag": "fee_quoted"},
-         {"at": "0:35", "tag": "balance_disclosed"}, {"at": "0:40", "tag": "balance_disclosed"},
-         {"at": "0:50", "tag": "identity_verified"}]}
-      `,
-    `
-      {"id": "C-3", "length": "0:40",
-       "agents": [{"from": "0:00", "name": "Bo"}],
-       "tags": [{"at": "0:02", "tag": "greeting"}]}
-      `,
+  month = [
+    call_json("C-9", "3:00", [
+      "0:00 >Bo, 0:04 greeting, 0:40 fee_quoted",
+      "1:00 >Ann, 1:05 greeting, 1:50 fee_terms_read, 2:00 balance_disclosed",
+    ]),
+    call_json("C-2", "2:00", [
+      "0:00 >Ann, 0:03 greeting, 0:10 identity_verified, 0:30 balance_disclosed, 0:50 fee_quoted",
+      "1:10 fee_terms_read",
+    ]),
+    call_json("C-10", "2:00", [
+      "0:00 >Ann, 0:05 greeting, 0:20 fee_quoted, 0:35 balance_disclosed, 0:40 balance_disclosed",
+      "0:50 identity_verified",
+    ]),
+    call_json("C-3", "0:40", ["0:00 >Bo, 0:02 greeting"]),
   ]
 
   expected = """
@@ -398,32 +361,22 @@ test "a summary totals points, and traces each loss to its call" with scenarios 
 }
 
 test "an automatic failure forfeits its call, and sets the band for the month" with scenarios {
-  month: List<Text> = [
-    `
-      {"id": "C-1", "length": "1:00",
-       "agents": [{"from": "0:00", "name": "Ann"}],
-       "tags": [{"at": "0:03", "tag": "greeting"}, {"at": "0:10", "tag": "identity_verified"},
-         {"at": "0:30", "tag": "balance_disclosed"}]}
-      `,
-    `
-      {"id": "C-2", "length": "1:00",
-       "agents": [{"from": "0:00", "name": "Ann"}],
-       "tags": [{"at": "0:03", "tag": "greeting"}, {"at": "0:10", "tag": "identity_verified"},
-         {"at": "0:30", "tag": "balance_disclosed"}, {"at": "0:45", "tag": "address_changed"}]}
-      `,
-    `
-      {"id": "C-3", "length": "2:00",
-       "agents": [{"from": "0:00", "name": "Ann"}, {"from": "1:00", "name": "Bo"}],
-       "tags": [{"at": "0:03", "tag": "greeting"}, {"at": "0:10", "tag": "identity_verified"},
-         {"at": "0:30", "tag": "balance_disclosed"}, {"at": "0:40", "tag": "pin_requested"},
-         {"at": "1:30", "tag": "address_changed"}]}
-      `,
-    `
-      {"id": "C-4", "length": "1:00",
-       "agents": [{"from": "0:00", "name": "Ann"}],
-       "tags": [{"at": "0:20", "tag": "greeting"}, {"at": "0:25", "tag": "identity_verified"},
-         {"at": "0:30", "tag": "balance_disclosed"}]}
-      `,
+  month = [
+    call_json("C-1", "1:00", [
+      "0:00 >Ann, 0:03 greeting, 0:10 identity_verified, 0:30 balance_disclosed",
+    ]),
+    call_json("C-2", "1:00", [
+      "0:00 >Ann, 0:03 greeting, 0:10 identity_verified, 0:30 balance_disclosed",
+      "0:45 address_changed",
+    ]),
+    call_json("C-3", "2:00", [
+      "0:00 >Ann, 0:03 greeting, 0:10 identity_verified, 0:30 balance_disclosed",
+      "0:40 pin_requested",
+      "1:00 >Bo, 1:30 address_changed",
+    ]),
+    call_json("C-4", "1:00", [
+      "0:00 >Ann, 0:20 greeting, 0:25 identity_verified, 0:30 balance_disclosed",
+    ]),
   ]
 
   expected = """
@@ -460,32 +413,16 @@ test "an automatic failure forfeits its call, and sets the band for the month" w
 }
 
 test "--min-calls counts only scored calls, and queues aren't listed" with scenarios {
-  month: List<Text> = [
-    `
-      {"id": "C-1", "length": "3:00",
-       "agents": [{"from": "0:00", "name": "Menu", "queue": true},
-         {"from": "0:30", "name": "Ann"}, {"from": "1:00", "name": "Bo"},
-         {"from": "2:00", "name": "Ann"}],
-       "tags": [{"at": "0:20", "tag": "identity_verified"},
-         {"at": "0:40", "tag": "balance_disclosed"}, {"at": "1:30", "tag": "balance_disclosed"},
-         {"at": "2:30", "tag": "balance_disclosed"}]}
-      `,
-    `
-      {"id": "C-2", "length": "2:00",
-       "agents": [{"from": "0:00", "name": "Bo"}, {"from": "1:00", "name": "Queue", "queue": true}],
-       "tags": [{"at": "0:30", "tag": "complaint_made"}]}
-      `,
-    `
-      {"id": "C-3", "length": "1:00",
-       "agents": [{"from": "0:00", "name": "Menu", "queue": true}],
-       "tags": [{"at": "0:10", "tag": "balance_disclosed"}]}
-      `,
-    `
-      {"id": "C-4", "length": "2:00",
-       "agents": [{"from": "0:00", "name": "Di"}, {"from": "0:30", "name": "Ann"},
-         {"from": "1:00", "name": "Cy"}],
-       "tags": [{"at": "1:20", "tag": "pin_requested"}]}
-      `,
+  month = [
+    call_json("C-1", "3:00", [
+      "0:00 ~Menu, 0:20 identity_verified",
+      "0:30 >Ann, 0:40 balance_disclosed",
+      "1:00 >Bo, 1:30 balance_disclosed",
+      "2:00 >Ann, 2:30 balance_disclosed",
+    ]),
+    call_json("C-2", "2:00", ["0:00 >Bo, 0:30 complaint_made, 1:00 ~Queue"]),
+    call_json("C-3", "1:00", ["0:00 ~Menu, 0:10 balance_disclosed"]),
+    call_json("C-4", "2:00", ["0:00 >Di, 0:30 >Ann, 1:00 >Cy, 1:20 pin_requested"]),
   ]
 
   expected = """
@@ -517,24 +454,13 @@ test "--min-calls counts only scored calls, and queues aren't listed" with scena
 }
 
 test "--json prints the summary" with scenarios {
-  month: List<Text> = [
-    `
-      {"id": "C-2", "length": "2:00",
-       "agents": [{"from": "0:00", "name": "Ann"}, {"from": "1:30", "name": "Bo"}],
-       "tags": [{"at": "0:10", "tag": "identity_verified"},
-         {"at": "0:30", "tag": "balance_disclosed"}, {"at": "0:40", "tag": "pin_requested"}]}
-      `,
-    `
-      {"id": "C-1", "length": "1:00",
-       "agents": [{"from": "0:00", "name": "Ann"}],
-       "tags": [{"at": "0:30", "tag": "balance_disclosed"}]}
-      `,
-    `
-      {"id": "C-3", "length": "1:00",
-       "agents": [{"from": "0:00", "name": "Cy"}],
-       "tags": [{"at": "0:10", "tag": "identity_verified"},
-         {"at": "0:30", "tag": "balance_disclosed"}]}
-      `,
+  month = [
+    call_json("C-2", "2:00", [
+      "0:00 >Ann, 0:10 identity_verified, 0:30 balance_disclosed, 0:40 pin_requested",
+      "1:30 >Bo",
+    ]),
+    call_json("C-1", "1:00", ["0:00 >Ann, 0:30 balance_disclosed"]),
+    call_json("C-3", "1:00", ["0:00 >Cy, 0:10 identity_verified, 0:30 balance_disclosed"]),
   ]
 
   expected = `
@@ -562,16 +488,6 @@ test "--json prints the summary" with scenarios {
   expect run_on(rubric([identity, pin]), month, "--json --summary") == printed_json(expected)
 }
 
-// A call of a minute in which the agent greets, checks and discloses in time.
-fn good_call(id: Str, agents: Str = `{"from": "0:00", "name": "Ann"}`) -> Text {
-  call = `
-    {"id": "ID", "length": "1:00", "agents": [AGENTS],
-     "tags": [{"at": "0:03", "tag": "greeting"}, {"at": "0:10", "tag": "identity_verified"},
-       {"at": "0:30", "tag": "balance_disclosed"}]}
-    `
-  call.replace("ID", id).replace("AGENTS", agents)
-}
-
 test "a summary of one good call says that nothing was lost" with scenarios {
   expected = """
     1 call, scored against Retail
@@ -587,18 +503,19 @@ test "a summary of one good call says that nothing was lost" with scenarios {
 }
 
 test "two calls with one id are refused" with scenarios {
-  month = [good_call("C-77"), good_call("C-2"), good_call("C-77").replace("Ann", "Cy")]
+  month = [
+    good_call("C-77"),
+    good_call("C-2"),
+    call_json("C-77", "1:00", ["0:00 >Cy, 0:03 greeting"]),
+  ]
   expect run_on(rubric([greeting, identity]), month, "--summary")
     == failure(1, ["two calls have the id C-77"])
 }
 
 test "a name that's a queue's in one call and a person's in another is refused" with scenarios {
   month = [
-    good_call(
-      "C-1",
-      `{"from": "0:00", "name": "Lobby", "queue": true}, {"from": "0:02", "name": "Ann"}`,
-    ),
-    good_call("C-2", `{"from": "0:00", "name": "Lobby"}, {"from": "0:02", "name": "Bo"}`),
+    call_json("C-1", "1:00", ["0:00 ~Lobby, 0:02 >Ann, 0:03 greeting"]),
+    call_json("C-2", "1:00", ["0:00 >Lobby, 0:02 >Bo, 0:03 greeting"]),
   ]
 
   message = "Lobby is the name of a queue in call C-1 and of a person in call C-2"
@@ -614,11 +531,11 @@ test "totals that are too large are refused" with scenarios {
 
 test "every refused call is named, and a repeated id isn't looked for" with scenarios {
   month = [
-    good_call("C-1").replace("greeting", "greting"),
+    call_json("C-1", "1:00", ["0:00 >Ann, 0:03 greting"]),
     good_call("C-2"),
-    good_call("C-3").replace("0:03", "1:30"),
+    call_json("C-3", "1:00", ["0:00 >Ann, 1:30 greeting"]),
     good_call("C-2"),
-    good_call("C-5").replace("greeting", `a\nb`),
+    call_json("C-5", "1:00", [`0:00 >Ann, 0:03 a\nb`]),
   ]
 
   expected = failure(1, [
@@ -696,11 +613,7 @@ test "random files in any order get the model's summary" (seed: u64) with scenar
 
 // Grace
 test "the grace's last second counts, and a later miss keeps its deadline" with scenarios {
-  call = `
-    {"id": "C-1", "length": "2:00",
-     "agents": [{"from": "0:00", "name": "Ann"}, {"from": "1:00", "name": "Bo"}],
-     "tags": [{"at": "0:18", "tag": "greeting"}, {"at": "1:19", "tag": "greeting"}]}
-    `
+  call = call_json("C-1", "2:00", ["0:00 >Ann, 0:18 greeting, 1:00 >Bo, 1:19 greeting"])
   expected = """
     Call C-1, scored against Retail
 
@@ -718,16 +631,11 @@ test "the grace's last second counts, and a later miss keeps its deadline" with 
 }
 
 test "a sequence gets one grace, and has to be in order" with scenarios {
-  call = `
-    {"id": "C-2", "length": "6:00",
-     "agents": [{"from": "0:00", "name": "Ann"}, {"from": "2:00", "name": "Bo"},
-       {"from": "4:00", "name": "Cy"}],
-     "tags": [{"at": "0:10", "tag": "fraud_reported"}, {"at": "1:11", "tag": "card_blocked"},
-       {"at": "1:13", "tag": "case_opened"}, {"at": "2:10", "tag": "fraud_reported"},
-       {"at": "3:12", "tag": "card_blocked"}, {"at": "3:14", "tag": "case_opened"},
-       {"at": "4:10", "tag": "fraud_reported"}, {"at": "5:11", "tag": "case_opened"},
-       {"at": "5:12", "tag": "card_blocked"}]}
-    `
+  call = call_json("C-2", "6:00", [
+    "0:00 >Ann, 0:10 fraud_reported, 1:11 card_blocked, 1:13 case_opened",
+    "2:00 >Bo, 2:10 fraud_reported, 3:12 card_blocked, 3:14 case_opened",
+    "4:00 >Cy, 4:10 fraud_reported, 5:11 case_opened, 5:12 card_blocked",
+  ])
   expected = """
     Call C-2, scored against Retail
 
@@ -750,13 +658,11 @@ test "a sequence gets one grace, and has to be in order" with scenarios {
 }
 
 test "grace crosses a transfer, except with falls_due" with scenarios {
-  call = `
-    {"id": "C-3", "length": "3:00",
-     "agents": [{"from": "0:00", "name": "Ann"}, {"from": "0:16", "name": "Bo"},
-       {"from": "1:31", "name": "Cy"}],
-     "tags": [{"at": "0:17", "tag": "greeting"}, {"at": "0:30", "tag": "fee_quoted"},
-       {"at": "1:32", "tag": "fee_terms_read"}, {"at": "1:35", "tag": "greeting"}]}
-    `
+  call = call_json("C-3", "3:00", [
+    "0:00 >Ann",
+    "0:16 >Bo, 0:17 greeting, 0:30 fee_quoted",
+    "1:31 >Cy, 1:32 fee_terms_read, 1:35 greeting",
+  ])
   expected = """
     Call C-3, scored against Retail
 
@@ -776,14 +682,13 @@ test "grace crosses a transfer, except with falls_due" with scenarios {
 }
 
 test "a forgiven step is met for whoever would have lost, or for nobody" with scenarios {
-  call = `
-    {"id": "C-4", "length": "5:00",
-     "agents": [{"from": "0:00", "name": "Ann"}, {"from": "0:40", "name": "Bo"},
-       {"from": "1:11", "name": "Cy"}, {"from": "2:00", "name": "Queue", "queue": true},
-       {"from": "3:11", "name": "Di"}],
-     "tags": [{"at": "0:10", "tag": "complaint_made"}, {"at": "1:12", "tag": "complaint_logged"},
-       {"at": "2:10", "tag": "complaint_made"}, {"at": "3:12", "tag": "complaint_logged"}]}
-    `
+  call = call_json("C-4", "5:00", [
+    "0:00 >Ann, 0:10 complaint_made",
+    "0:40 >Bo",
+    "1:11 >Cy, 1:12 complaint_logged",
+    "2:00 ~Queue, 2:10 complaint_made",
+    "3:11 >Di, 3:12 complaint_logged",
+  ])
   expected = `
     {"call": "C-4", "rubric": "Retail", "agents": [
       {"agent": "Ann", "score": null, "band": "Not scored", "automatic_failure": false,
@@ -800,13 +705,10 @@ test "a forgiven step is met for whoever would have lost, or for nobody" with sc
 }
 
 test "waivers get no grace, and stay waived" with scenarios {
-  call = `
-    {"id": "C-5", "length": "4:00",
-     "agents": [{"from": "0:00", "name": "Ann"}, {"from": "2:00", "name": "Bo"}],
-     "tags": [{"at": "0:10", "tag": "fee_quoted"}, {"at": "0:50", "tag": "line_dropped"},
-       {"at": "1:12", "tag": "fee_terms_read"}, {"at": "2:10", "tag": "fee_quoted"},
-       {"at": "3:11", "tag": "line_dropped"}]}
-    `
+  call = call_json("C-5", "4:00", [
+    "0:00 >Ann, 0:10 fee_quoted, 0:50 line_dropped, 1:12 fee_terms_read",
+    "2:00 >Bo, 2:10 fee_quoted, 3:11 line_dropped",
+  ])
   expected = """
     Call C-5, scored against Retail
 
@@ -822,12 +724,9 @@ test "waivers get no grace, and stay waived" with scenarios {
 }
 
 test "grace doesn't help a step that's too old or too early" with scenarios {
-  call = `
-    {"id": "C-6", "length": "8:00",
-     "agents": [{"from": "0:00", "name": "Ann"}],
-     "tags": [{"at": "0:10", "tag": "identity_verified"}, {"at": "5:12", "tag": "address_changed"},
-       {"at": "5:59", "tag": "fee_terms_read"}, {"at": "6:00", "tag": "fee_quoted"}]}
-    `
+  call = call_json("C-6", "8:00", [
+    "0:00 >Ann, 0:10 identity_verified, 5:12 address_changed, 5:59 fee_terms_read, 6:00 fee_quoted",
+  ])
   expected = """
     Call C-6, scored against Retail
 
@@ -845,17 +744,10 @@ test "grace doesn't help a step that's too old or too early" with scenarios {
 }
 
 test "a summary shows a forgiven step as met, with no automatic failure" with scenarios {
-  first = `
-    {"id": "C-7", "length": "2:00",
-     "agents": [{"from": "0:00", "name": "Ann"}],
-     "tags": [{"at": "0:25", "tag": "greeting"}, {"at": "0:30", "tag": "fraud_reported"},
-       {"at": "1:00", "tag": "card_blocked"}, {"at": "1:40", "tag": "case_opened"}]}
-    `
-  second = `
-    {"id": "C-8", "length": "1:00",
-     "agents": [{"from": "0:00", "name": "Ann"}],
-     "tags": [{"at": "0:26", "tag": "greeting"}]}
-    `
+  first = call_json("C-7", "2:00", [
+    "0:00 >Ann, 0:25 greeting, 0:30 fraud_reported, 1:00 card_blocked, 1:40 case_opened",
+  ])
+  second = call_json("C-8", "1:00", ["0:00 >Ann, 0:26 greeting"])
   expected = """
     2 calls, scored against Retail
 
@@ -876,28 +768,18 @@ test "a summary shows a forgiven step as met, with no automatic failure" with sc
 }
 
 test "a grace of more than ten seconds refuses the rubric" with scenarios {
-  call = `
-    {"id": "C-9", "length": "1:00",
-     "agents": [{"from": "0:00", "name": "Ann"}],
-     "tags": [{"at": "0:05", "tag": "greeting"}]}
-    `
+  call = call_json("C-9", "1:00", ["0:00 >Ann, 0:05 greeting"])
   expect run_on(rubric([greeting], grace: "0:11"), [call])
     == failure(1, ["rubric: grace can't be more than 0:10"])
 }
 
 // Spellings
-// A call in which the agent greets the customer in time.
-fn greeted_call(id: Str, agent: Str, asks_for_pin: Bool = false) -> Text {
-  call = `
-    {"id": "ID", "length": "3:00", "agents": [{"from": "0:00", "name": "AGENT"}],
-     "tags": [{"at": "0:02", "tag": "greeting"} MORE]}
-    `
-  more = if asks_for_pin { `, {"at": "0:20", "tag": "pin_requested"}` } else { "" }
-  call.replace("ID", id).replace("AGENT", agent).replace("MORE", more)
-}
-
 test "two encodings of a name are one person, who keeps their automatic failure" with scenarios {
-  month = [greeted_call("C-1", `Jos\u00e9`), greeted_call("C-2", `Jose\u0301`, asks_for_pin: true)]
+  month = [
+    call_json("C-1", "3:00", [`0:00 >Jos\u00e9, 0:02 greeting`]),
+    call_json("C-2", "3:00", [`0:00 >Jose\u0301, 0:02 greeting, 0:20 pin_requested`]),
+  ]
+
   expected = """
     2 calls, scored against Retail
 
@@ -916,23 +798,20 @@ test "two encodings of a name are one person, who keeps their automatic failure"
 }
 
 test "a space after a name doesn't make a second person" with scenarios {
-  month = [greeted_call("C-1", "Ann"), greeted_call("C-2", "Ann ", asks_for_pin: true)]
+  month = [good_call("C-1"), call_json("C-2", "3:00", ["0:00 >Ann , 0:20 pin_requested"])]
   message = "2: the name of the agent who takes the call at 0:00 ends with a blank character"
   expect run_on(rubric([greeting, pin]), month, "--summary") == failure(1, [message])
 }
 
 test "a space after an id doesn't make a call count twice" with scenarios {
-  month = [greeted_call("C-1", "Ann"), greeted_call("C-1 ", "Ann")]
+  month = [good_call("C-1"), good_call("C-1 ")]
   expect run_on(rubric([greeting, pin]), month, "--summary")
     == failure(1, ["2: the call's id ends with a blank character"])
 }
 
 // Time limits
 test "a null time limit doesn't let an old check cover a change" with scenarios {
-  call = `
-    {"id": "C-3", "length": "30:00", "agents": [{"from": "0:00", "name": "Ann"}],
-     "tags": [{"at": "0:10", "tag": "identity_verified"}, {"at": "20:00", "tag": "address_changed"}]}
-    `
+  call = call_json("C-3", "30:00", ["0:00 >Ann, 0:10 identity_verified, 20:00 address_changed"])
   exported = `
     {"name": "Retail", "tags": ["identity_verified", "address_changed"],
      "bands": [{"name": "Any", "from": 0}], "rules": [
@@ -944,22 +823,17 @@ test "a null time limit doesn't let an old check cover a change" with scenarios 
 }
 
 test "a time limit that nobody can meet doesn't fail everyone" with scenarios {
-  call = `
-    {"id": "C-4", "length": "3:00", "agents": [{"from": "0:00", "name": "Ann"}],
-     "tags": [{"at": "0:19", "tag": "identity_verified"}, {"at": "0:20", "tag": "address_changed"}]}
-    `
+  call = call_json("C-4", "3:00", ["0:00 >Ann, 0:19 identity_verified, 0:20 address_changed"])
   reason = "rule address: within has to be at least 0:01, or nobody could do its steps in time"
-  expect run_on(rubric([Rule { ..address, within: "0:00" }]), [call])
-    == failure(1, ["rubric: {reason}"])
+  rules = [Rule { ..address, within: "0:00" }]
+  expect run_on(rubric(rules), [call]) == failure(1, ["rubric: {reason}"])
 }
 
 test "the shortest time limits that can be met are accepted" with scenarios {
-  call = `
-    {"id": "C-5", "length": "3:00", "agents": [{"from": "0:00", "name": "Ann"}],
-     "tags": [{"at": "0:18", "tag": "overdraft_terms_read"}, {"at": "0:19", "tag": "consent_given"},
-       {"at": "0:20", "tag": "overdraft_enrolled"}, {"at": "1:00", "tag": "fee_quoted"},
-       {"at": "1:00", "tag": "fee_terms_read"}, {"at": "1:01", "tag": "fee_accepted"}]}
-    `
+  call = call_json("C-5", "3:00", [
+    "0:00 >Ann, 0:18 overdraft_terms_read, 0:19 consent_given, 0:20 overdraft_enrolled",
+    "1:00 fee_quoted, 1:00 fee_terms_read, 1:01 fee_accepted",
+  ])
   expected = """
     Call C-5, scored against Retail
 
@@ -973,14 +847,11 @@ test "the shortest time limits that can be met are accepted" with scenarios {
 
 // The step and the withdrawal that a loss names
 test "a loss names the first step that's missing even with the grace" with scenarios {
-  call = `
-    {"id": "C-6", "length": "5:00",
-     "agents": [{"from": "0:00", "name": "Ann"}, {"from": "2:00", "name": "Bo"},
-       {"from": "3:00", "name": "Cy"}],
-     "tags": [{"at": "0:10", "tag": "fee_quoted"}, {"at": "1:11", "tag": "fee_terms_read"},
-       {"at": "2:01", "tag": "transfer_explained"}, {"at": "3:01", "tag": "transfer_explained"},
-       {"at": "3:02", "tag": "transfer_refused"}, {"at": "3:03", "tag": "transfer_agreed"}]}
-    `
+  call = call_json("C-6", "5:00", [
+    "0:00 >Ann, 0:10 fee_quoted, 1:11 fee_terms_read",
+    "2:00 >Bo, 2:01 transfer_explained",
+    "3:00 >Cy, 3:01 transfer_explained, 3:02 transfer_refused, 3:03 transfer_agreed",
+  ])
   expected = """
     Call C-6, scored against Retail
 
@@ -1004,12 +875,10 @@ test "a loss names the first step that's missing even with the grace" with scena
 }
 
 test "a loss names the withdrawal that undid the step, and not a later one" with scenarios {
-  call = `
-    {"id": "C-7", "length": "3:00", "agents": [{"from": "0:00", "name": "Ann"}],
-     "tags": [{"at": "0:10", "tag": "overdraft_terms_read"}, {"at": "0:20", "tag": "consent_given"},
-       {"at": "0:30", "tag": "consent_withdrawn"}, {"at": "1:00", "tag": "consent_withdrawn"},
-       {"at": "1:00", "tag": "overdraft_enrolled"}]}
-    `
+  call = call_json("C-7", "3:00", [
+    "0:00 >Ann, 0:10 overdraft_terms_read, 0:20 consent_given, 0:30 consent_withdrawn",
+    "1:00 consent_withdrawn, 1:00 overdraft_enrolled",
+  ])
   expected = """
     Call C-7, scored against Retail
 
