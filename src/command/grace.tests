@@ -2,7 +2,8 @@
 import server/scenarios
 import ../main { failure, printed, printed_json, run_on }
 import ./retail {
-  Rule, accepted_fee, address, complaint, explained_transfer, fee_terms, fraud, greeting, rubric,
+  Rule, accepted_fee, address, complaint, explained_transfer, fee_terms, fraud, greeting, identity,
+  rubric, transfer,
 }
 import ./timelines { call_json }
 
@@ -135,6 +136,54 @@ test "grace doesn't help a step that's too old or too early" with scenarios {
     """
   recent_check = Rule { ..address, on_transfer: none, automatic_failure: none }
   expect run_on(rubric([recent_check, fee_terms], grace: "0:03"), [call]) == printed(expected)
+}
+
+test "the longest grace forgives a handoff's step, and never a late identity check" with scenarios {
+  call = call_json("C-1", "3:00", [
+    "0:00 >Ann, 0:20 balance_disclosed, 0:21 identity_verified",
+    "1:00 >Bo, 1:10 transfer_agreed, 1:30 balance_disclosed",
+    "2:00 >Cy",
+  ])
+  expected = """
+    Call C-1, scored against Retail
+
+    Ann: 14%, Needs coaching (5 of 35 points)
+      Met: transfer
+      Lost 30 on identity: Verify identity before a disclosure
+         0:20  balance_disclosed needed identity_verified first
+         0:21  identity_verified came too late
+
+    Bo: 100%, Meets (35 of 35 points)
+      Met: identity, transfer
+
+    Cy: Not scored (no points were possible)
+
+    """
+  expect run_on(rubric([identity, transfer], grace: "0:10"), [call]) == printed(expected)
+}
+
+test "a withdrawal in the grace undoes a step in its own second, but not before" with scenarios {
+  call = call_json("C-2", "3:00", [
+    "0:00 >Ann",
+    "1:00 >Bo, 1:01 transfer_agreed, 1:02 transfer_refused",
+    "2:00 >Cy, 2:02 transfer_agreed, 2:02 transfer_refused",
+  ])
+  expected = """
+    Call C-2, scored against Retail
+
+    Ann: 100%, Meets (5 of 5 points)
+      Met: transfer
+
+    Bo: 0%, Needs coaching (0 of 5 points)
+      Lost 5 on transfer: Ask before transferring
+         2:00  handed_off needed transfer_agreed first
+         2:02  transfer_agreed (Cy) was undone by transfer_refused at 2:02
+
+    Cy: Not scored (no points were possible)
+
+    """
+  refusable = Rule { ..transfer, undone_by: ["transfer_refused"] }
+  expect run_on(rubric([refusable], grace: "0:03"), [call]) == printed(expected)
 }
 
 test "a loss names the first step that's missing even with the grace" with scenarios {

@@ -1,7 +1,7 @@
 // Which files a refused run names, in what order, and with what exit code.
 import server/scenarios { run_command, write_file }
 import ../main { call_file, failure, rubric_file, run_on, with_tool }
-import ./retail { Rule, greeting, identity, rubric }
+import ./retail { Rule, address, greeting, identity, rubric }
 import ./timelines { call_json, good_call }
 
 test "a bad rubric or call exits with 1, and names its file" with scenarios {
@@ -71,4 +71,19 @@ test "a summary reports a bad rubric as a report does, and then any bad calls" w
       "x: no such file or folder",
     ])
   })
+}
+
+test "a call that can't be read outranks a rubric that's refused" with scenarios {
+  with_tool(() => {
+    write_file("bad", rubric([greeting], grace: "0:11"))
+    write_file("good", call_json("C-9", "1:00", ["0:00 >Ann, 0:02 greeting"]))
+    expect run_command("--summary bad good x")
+      == failure(2, ["bad: grace can't be more than 0:10", "x: no such file or folder"])
+  })
+}
+
+test "a rule's unlisted tag is named ahead of its time limit" with scenarios {
+  faulty = Rule { ..address, steps: ["id_verified"], within: "0:00" }
+  expect run_on(rubric([faulty]), [call_json("C-10", "1:00", ["0:00 >Ann"])])
+    == failure(1, ["rubric: rule address: id_verified isn't one of the rubric's tags"])
 }

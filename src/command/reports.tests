@@ -1,7 +1,7 @@
 // What the command's report on one call shows.
 import server/scenarios { run_command, write_file }
 import ../main { printed, run_on, with_tool }
-import ./retail { Rule, consent, greeting, identity, rubric }
+import ./retail { Rule, consent, fee_terms, greeting, identity, rubric }
 import ./timelines { call_json }
 
 test "a call of several hours shows times and tries that are far apart" with scenarios {
@@ -91,4 +91,31 @@ test "a loss names the withdrawal that undid the step, and not a later one" with
 
     """
   expect run_on(rubric([consent]), [call]) == printed(expected)
+}
+
+test "one point is singular, a loss can be worth none, and a name adds no line" with scenarios {
+  call = call_json("C-5", "3:00", [
+    "0:00 >Ann, 0:10 fee_quoted, 0:10 fee_terms_read",
+    `1:00 >Bo\nAnn, 1:00 slang_used`,
+  ])
+  expected = """
+    Call C-5, scored against Retail
+
+    Ann: 100%, Meets (1 of 1 point)
+      Met: fee-terms
+
+    Bo\u{fffd}Ann: Not scored (no points were possible)
+      Lost 0 on slang: Use no slang
+         1:00  slang_used is never allowed
+
+    """
+  slang = Rule {
+    id: "slang",
+    title: "Use no slang",
+    points: 0,
+    kind: "never",
+    when: ["slang_used"],
+  }
+
+  expect run_on(rubric([Rule { ..fee_terms, points: 1 }, slang]), [call]) == printed(expected)
 }

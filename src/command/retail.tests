@@ -144,11 +144,11 @@ data Rubric is Json {
 
 const tags: List<Text> = [
   "greeting", "recording_notice", "complaint_made", "complaint_logged",
-  "fraud_reported", "card_blocked", "case_opened",
+  "fraud_reported", "card_blocked", "case_opened", "case_confirmed",
   "fee_quoted", "fee_terms_read", "fee_accepted", "line_dropped",
   "balance_disclosed", "identity_verified", "address_changed",
   "overdraft_enrolled", "overdraft_terms_read", "consent_given", "consent_withdrawn",
-  "transfer_explained", "transfer_agreed", "transfer_refused", "pin_requested",
+  "transfer_explained", "transfer_agreed", "transfer_refused", "pin_requested", "slang_used",
 ]
 
 // Returns the JSON of a rubric that has just these rules.

@@ -1,7 +1,7 @@
 // What the command's summary of several calls shows.
 import server/scenarios
 import ../main { printed, printed_json, run_on }
-import ./retail { address, complaint, fee_terms, greeting, identity, pin, rubric }
+import ./retail { address, complaint, fee_terms, greeting, identity, pin, recording, rubric }
 import ./timelines { call_json, good_call }
 
 test "a summary of one good call says that nothing was lost" with scenarios {
@@ -158,6 +158,41 @@ test "--min-calls counts only scored calls, and queues aren't listed" with scena
     """
   expect run_on(rubric([identity, complaint, pin]), month, "--summary --min-calls 2")
     == printed(expected)
+}
+
+test "people go by character code, and tied losses by the rubric's order" with scenarios {
+  month = [
+    call_json("C-7", "1:00", ["0:00 >ann, 0:02 greeting, 0:05 recording_notice"]),
+    call_json("C-6", "1:00", ["0:00 >Zo, 0:05 recording_notice, 0:30 complaint_made"]),
+    call_json("C-8", "1:00", ["0:00 >Zo"]),
+  ]
+
+  expected = """
+    3 calls, scored against Retail
+
+    Zo: 25%, Needs coaching (10 of 40 points, 2 scored calls)
+      Lost 10 on greeting, in 2 of 2 calls: Greet the customer
+        Call C-6
+           0:00  picked_up needed greeting by 0:15
+        Call C-8
+           0:00  picked_up needed greeting by 0:15
+      Lost 10 on recording, in 1 of 2 calls: Say that the call is recorded
+        Call C-8
+           0:00  call_started needed recording_notice by 0:30
+      Lost 10 on complaint, in 1 of 1 call: Log a complaint
+        Call C-6
+           0:30  complaint_made needed complaint_logged by 1:00
+
+    ann: 100%, Meets (15 of 15 points, 1 scored call)
+      Met: greeting, recording
+
+    Team
+      Lost 10 on greeting, in 2 of 3 scorecards: Greet the customer
+      Lost 10 on recording, in 1 of 3 scorecards: Say that the call is recorded
+      Lost 10 on complaint, in 1 of 1 scorecard: Log a complaint
+
+    """
+  expect run_on(rubric([greeting, recording, complaint]), month, "--summary") == printed(expected)
 }
 
 test "--json prints the summary" with scenarios {
