@@ -58,3 +58,21 @@ test "a blank id is refused, and so is a blank at either end of an id or a name"
   expect Call("c", 60, [ann, leg(9, "Ann ")], []) fails :padded_agent(9, :end)
   expect Call("c", 60, [ann, queue(9, "\u{200b}Loans")], []) fails :padded_agent(9, :start)
 }
+
+test "a call with several faults is refused for its id, its names, each turn and then its tags" {
+  late = [tag(61, "a")]
+  clashing = [leg(5, "Ann"), queue(9, "Ann"), leg(20, " ")]
+  expect Call(" ", 60, clashing, late) fails :blank_id
+  expect Call("c ", 60, clashing, late) fails :padded_id(:end)
+  expect Call("c", 60, clashing, late) fails :queue_and_person("Ann")
+  expect Call("c", 60, [leg(5, " ")], late) fails :no_first_agent
+
+  // The earliest turn with a fault decides, and its name comes ahead of its time.
+  ann = leg(0, "Ann")
+  expect Call("c", 60, [leg(20, " "), ann, leg(9, "Ann")], late) fails :transfer_to_self(9)
+  expect Call("c", 60, [leg(20, " "), ann, leg(9, " Bo ")], late) fails :padded_agent(9, :start)
+  expect Call("c", 60, [ann, leg(0, " ")], late) fails :blank_agent(0)
+  expect Call("c", 60, [ann, leg(0, "Ann")], late) fails :two_agents_at_once(0)
+  expect Call("c", 60, [ann, leg(60, "Ann")], late) fails :transfer_to_self(60)
+  expect Call("c", 60, [ann, leg(60, "Bo")], late) fails :transfer_after_end(60)
+}

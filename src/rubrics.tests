@@ -86,6 +86,23 @@ test "an empty or repeated rule is refused" {
   expect with_rules([rule("a", :after(FollowUp { steps: [] }))]) fails :bad_rule("r", :no_steps)
 }
 
+test "a rule with several faults is refused for its triggers, steps, tags and then time limit" {
+  (triggers, steps, undone_by, problem): (List<Trigger>, List<Text>, List<Text>, RuleProblem) =
+    each(
+      ([], [], ["x"], :no_trigger),
+      ([:tag("x"), :picked_up, :call_started], [], [], :unfair_trigger(:picked_up)),
+      ([:tag("x")], [], [], :no_steps),
+      ([:tag("x")], ["y", "x"], ["z"], :unknown_tag("x")),
+      ([:tag("a")], ["y", "b"], ["z", "b"], :unknown_tag("y")),
+      ([:tag("a")], ["b", "y"], ["z", "b"], :tag_in_two_roles("b")),
+      ([:tag("a")], ["y", "a"], [], :tag_in_two_roles("a")),
+      ([:tag("a")], ["b"], ["z"], :unknown_tag("z")),
+      ([:tag("a")], ["b"], ["c"], :too_little_time(1)),
+    )
+  faulty = Rule { ..rule("a", :before(Prerequisite { steps, within: 0, undone_by })), triggers }
+  expect with_rules([faulty]) fails Problem.bad_rule("r", problem)
+}
+
 test "points that can't be added up are refused" {
   plain = rule("a", :forbidden)
   huge = Rule { ..plain, id: "huge", points: Int.max_value() }
