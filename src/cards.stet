@@ -1,6 +1,7 @@
 // Takes each call's report apart into scorecards, in the form that a summary adds up.
 import ./calls { Call }
 import ./meaning
+import ./report_meaning
 import ./reports { AgentReport, Entry, Report }
 import ./rubrics { Points, Rubric, Rule }
 import ./scoring
@@ -34,7 +35,7 @@ pub spec fn Card.is_right_about(self, rule: Rule, agent: Str, call: Call, grace:
   @answered_for(rule) == meaning.arose_for(rule, agent, call, grace)
     and @broke(rule) == meaning.is_broken_by(rule, agent, call, grace)
     and if @lost.get(rule.id) is some(moments) {
-      reports.are_right_moments(moments, rule, agent, call, grace)
+      report_meaning.are_right_moments(moments, rule, agent, call, grace)
     } else {
       true
     }
@@ -54,12 +55,12 @@ pub spec fn are_right(own: [Card], agent: Str, rules: [Rule], held: [Call], grac
 
 // Only the claims read `rubric`.
 fn card(shown: AgentReport, rubric: Rubric, call: Call) -> Card {
-  proved require reports.has_right_score(shown, rubric, call)
-  proved require reports.has_right_rules(shown, rubric, call)
+  proved require report_meaning.has_right_score(shown, rubric, call)
+  proved require report_meaning.has_right_rules(shown, rubric, call)
   proved require every lost in shown.lost {
     any rule in rubric.rules {
-      reports.is_about(lost, rule)
-        and reports.are_right_moments(lost.moments, rule, shown.agent, call, rubric.grace)
+      report_meaning.is_about(lost, rule)
+        and report_meaning.are_right_moments(lost.moments, rule, shown.agent, call, rubric.grace)
     }
   }
 
@@ -87,7 +88,7 @@ fn card(shown: AgentReport, rubric: Rubric, call: Call) -> Card {
 
 // No two rules have one id, so a report's ids say which rules were met and lost.
 proof fn lists_by_id(shown: AgentReport, rubric: Rubric, call: Call, rule: Rule) {
-  require reports.has_right_rules(shown, rubric, call), rubric.rules.has(rule)
+  require report_meaning.has_right_rules(shown, rubric, call), rubric.rules.has(rule)
 
   spec arose = meaning.arose_for(rule, shown.agent, call, rubric.grace)
   spec is_broken = meaning.is_broken_by(rule, shown.agent, call, rubric.grace)

@@ -3,6 +3,7 @@ import ./calls { Call }
 import ./meaning { arose_for, graced, is_broken_by, is_right, is_strictly_right }
 import ./obligations { Obligation }
 import ./promises
+import ./report_meaning
 import ./reports { AgentReport }
 import ./rubrics { Rubric, Rule }
 import ./scoring { earned_by, possible_for }
@@ -65,7 +66,8 @@ pub proof fn grace_never_lowers_my_score(
   call: Call,
 ) {
   require strict.rules == lenient.rules, strict.grace <= lenient.grace, was.agent == now.agent
-  require reports.has_right_score(was, strict, call), reports.has_right_score(now, lenient, call)
+  require report_meaning.has_right_score(was, strict, call),
+    report_meaning.has_right_score(now, lenient, call)
   claim now.possible == was.possible and now.earned >= was.earned
   claim was.automatic_failure or not now.automatic_failure
   claim (now.score else 0) >= (was.score else 0)

@@ -3,6 +3,7 @@
 import ./calls { Call, Leg, Tag }
 import ./meaning
 import ./obligations { Obligation, Occasion }
+import ./report_meaning
 import ./reports { AgentReport }
 import ./rubrics { FollowUp, Rubric, Rule }
 import ./scoring { Line, Scorecard, is_right_card }
@@ -285,7 +286,7 @@ pub proof fn a_forbidden_tag_fails_its_agent(
   tag: Tag,
   holder: Leg,
 ) {
-  require reports.has_right_score(shown, rubric, call), rubric.rules.has(rule)
+  require report_meaning.has_right_score(shown, rubric, call), rubric.rules.has(rule)
   require rule.demand is :forbidden, rule.is_automatic_failure, rule.triggers.has(:tag(tag.name))
   require call.is_tagged(tag.name, tag.at),
     call.is_held_by(holder, tag.at),
@@ -300,7 +301,8 @@ pub proof fn a_forbidden_tag_fails_its_agent(
 
 // The losses that I'm shown account for every point that I didn't earn, and for no more.
 pub proof fn my_losses_add_up(shown: AgentReport, rubric: Rubric, call: Call) {
-  require reports.has_right_score(shown, rubric, call), reports.has_right_rules(shown, rubric, call)
+  require report_meaning.has_right_score(shown, rubric, call),
+    report_meaning.has_right_rules(shown, rubric, call)
   claim shown.lost.sum(lost => lost.points) == shown.possible - shown.earned
 
   broken = rubric.rules

@@ -1,7 +1,7 @@
 // What a summary has to say, in terms of what happened in each call. None of it runs.
 import ./calls { Call }
 import ./meaning { arose_for, is_broken_by }
-import ./reports
+import ./report_meaning
 import ./rubrics { Rubric, Rule }
 import ./scoring { earned_by, possible_for }
 import ./summaries { AgentLoss, AgentSummary, RuleTotal, Summary }
@@ -104,7 +104,7 @@ pub spec fn is_traced(lost: AgentLoss, rule: Rule, agent: Str, held: [Call], gra
   broken = held.filter(call => is_broken_by(rule, agent, call, grace))
   lost.calls.size == broken.size and every i, shown in lost.calls {
     shown.call == broken[i].id
-      and reports.are_right_moments(shown.moments, rule, agent, broken[i], grace)
+      and report_meaning.are_right_moments(shown.moments, rule, agent, broken[i], grace)
   }
 }
 
