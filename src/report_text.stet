@@ -19,43 +19,18 @@ pub fn Report.to_text(self) -> Text {
 
   var lines: List<Text> = ["Call {@call}, scored against {@rubric}"]
   lines.append(@agents.flat_map(agent => agent.lines()))
-  safe_text(lines)
-}
-
-// A line break or an escape in a name could otherwise forge a line of the report.
-pub fn safe_text(lines: [Text]) -> Text {
-  proved require lines.size > 0
-  spec printed = result.parts('\n')
-  claim printed.size == lines.size + 1 and printed[lines.size].size == 0
-  claim every i, line in lines { printed[i] == printf.replace_control_chars(line).bytes }
-
-  safe = lines.map(line => printf.replace_control_chars(line))
-  proof splits_back(safe)
-  "{safe.join("\n")}\n"
-}
-
-proof fn splits_back(lines: [Text]) {
-  require lines.size > 0, every line in lines { not line.has('\n') }
-  claim lines.join("\n").parts('\n') == lines.map(line => line.bytes)
-  decreases lines.size
-
-  above = lines[..lines.size - 1]
-  if above.size > 0 { splits_back(above) }
+  wording.safe_text(lines)
 }
 
 fn AgentReport.lines(self) -> List<Text> {
   claim result[1] == @headline()
   claim result[if @met.is_empty() { 2 } else { 3 }..] == @lost.flat_map(lost => lost.lines(@agent))
 
-  var lines: List<Text> = ["", @headline()]
-  if not @met.is_empty() { lines.push("  Met: {@met.join(", ")}") }
-  lines + @lost.flat_map(lost => lost.lines(@agent))
+  wording.section_start(@headline(), @met) + @lost.flat_map(lost => lost.lines(@agent))
 }
 
 fn AgentReport.headline(self) -> Text {
-  score = @score else return "{@agent}: {@band} (no points were possible)"
-  unit = if @possible == 1 { "point" } else { "points" }
-  "{@agent}: {score}%, {@band} ({@earned} of {@possible} {unit})"
+  wording.headline(@agent, @score, @band, wording.points(@earned, @possible))
 }
 
 fn Loss.lines(self, owner: Str) -> List<Text> {
@@ -63,8 +38,7 @@ fn Loss.lines(self, owner: Str) -> List<Text> {
   claim result[0].starts_with("  Lost {@points} on {@rule}")
   claim every i, moment in @moments { moment.is_told_by(result[1 + i], owner) }
 
-  failure = if @automatic_failure { ", an automatic failure" } else { "" }
-  var lines: List<Text> = ["  Lost {@points} on {@rule}{failure}: {@title}"]
+  var lines: List<Text> = ["{wording.loss(@points, @rule, @automatic_failure)}: {@title}"]
   for moment in @moments { lines.push(moment.line("  ", owner)) }
   lines
 }

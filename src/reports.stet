@@ -11,6 +11,7 @@ import ./obligations { Obligation }
 import ./report_meaning { are_right_moments, has_right_rules, has_right_score, is_about }
 import ./rubrics { Percent, Points, Rubric, Rule }
 import ./scoring { Line, Scorecard }
+import ./wording
 
 pub data Report { call: Text, rubric: Text, agents: List<AgentReport> }
 

@@ -9,11 +9,12 @@ import ./cards { Card }
 import ./months { Problem }
 import ./reports { Entry }
 import ./rubrics { Percent, Points, Rubric, Rule }
-import ./scoring
+import ./scoring { Grade }
 import ./meaning
 import ./summary_meaning {
   held_by, is_right_agent, is_total_of, times_arisen, times_broken, was_broken,
 }
+import ./wording { counted }
 
 // The fewest scored calls that earn one of the rubric's bands.
 pub type MinCalls = Int where 1 <= it, "has to be at least 1"
@@ -144,7 +145,7 @@ fn agent_summary(
   has_failed = own.any(card => card.has_failed)
   grade = scoring.grade_for(earned, possible, rubric)
   band: Text = if has_failed {
-    "Automatic failure"
+    Grade.automatic_failure.band()
   } else if 0 < scored_calls < min_calls {
     "Too few calls"
   } else {

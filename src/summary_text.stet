@@ -21,7 +21,7 @@ pub fn Summary.to_text(self) -> Text {
   lines.append(["", "Team"])
   lines.append(@team.map(total => total.line("scorecard")))
   if @team.is_empty() { lines.push("  Nothing lost") }
-  reports.safe_text(lines)
+  wording.safe_text(lines)
 }
 
 fn AgentSummary.lines(self) -> List<Text> {
@@ -29,15 +29,14 @@ fn AgentSummary.lines(self) -> List<Text> {
   claim result[if @met.is_empty() { 2 } else { 3 }..]
     == @lost.flat_map(lost => lost.lines(@agent)) + @forfeited.map(forfeit => forfeit.line())
 
-  var lines: List<Text> = ["", @headline()]
-  if not @met.is_empty() { lines.push("  Met: {@met.join(", ")}") }
-  lines + @lost.flat_map(lost => lost.lines(@agent)) + @forfeited.map(forfeit => forfeit.line())
+  wording.section_start(@headline(), @met)
+    + @lost.flat_map(lost => lost.lines(@agent))
+    + @forfeited.map(forfeit => forfeit.line())
 }
 
 fn AgentSummary.headline(self) -> Text {
-  score = @score else return "{@agent}: {@band} (no points were possible)"
-  points = "{@earned} of {counted(@possible, "point")}"
-  "{@agent}: {score}%, {@band} ({points}, {counted(@scored_calls, "scored call")})"
+  totals = "{wording.points(@earned, @possible)}, {counted(@scored_calls, "scored call")}"
+  wording.headline(@agent, @score, @band, totals)
 }
 
 fn AgentLoss.lines(self, owner: Str) -> List<Text> {
@@ -56,19 +55,15 @@ fn CallMoments.lines(self, owner: Str) -> List<Text> {
 
 // `noun` is what the counts are of.
 fn RuleTotal.line(self, noun: Str) -> Text {
-  failure = if @automatic_failure { ", an automatic failure" } else { "" }
   how_often = if @is_never {
     counted(@broken, noun)
   } else {
     "{@broken} of {counted(@arose, noun)}"
   }
 
-  "  Lost {@points} on {@rule}{failure}, in {how_often}: {@title}"
+  "{wording.loss(@points, @rule, @automatic_failure)}, in {how_often}: {@title}"
 }
 
 fn Forfeit.line(self) -> Text {
   "  Forfeited {@points} in call {@call}, for an automatic failure"
 }
-
-// Unlike `with_noun`, this writes no commas.
-fn counted(count: Int, noun: Str) -> Text { "{count} {noun}{if count == 1 { "" } else { "s" }}" }
