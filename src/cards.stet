@@ -55,15 +55,7 @@ pub spec fn are_right(own: [Card], agent: Str, rules: [Rule], held: [Call], grac
 
 // Only the claims read `rubric`.
 fn card(shown: AgentReport, rubric: Rubric, call: Call) -> Card {
-  proved require report_meaning.has_right_score(shown, rubric, call)
-  proved require report_meaning.has_right_rules(shown, rubric, call)
-  proved require every lost in shown.lost {
-    any rule in rubric.rules {
-      report_meaning.is_about(lost, rule)
-        and report_meaning.are_right_moments(lost.moments, rule, shown.agent, call, rubric.grace)
-    }
-  }
-
+  proved require report_meaning.is_right_agent(shown, rubric, call)
   claim result.is_right(shown.agent, rubric.rules, call, rubric.grace)
 
   made = Card {

@@ -299,6 +299,18 @@ pub proof fn a_forbidden_tag_fails_its_agent(
   prove meaning.is_miss(violation, rule, shown.agent, call, rubric.grace)
 }
 
+// Each rule that I broke is among my losses, with its points and at least one moment behind it.
+pub proof fn my_losses_come_with_moments(shown: AgentReport, rubric: Rubric, call: Call) {
+  require report_meaning.is_right_agent(shown, rubric, call)
+  claim every rule in rubric.rules {
+    if meaning.is_broken_by(rule, shown.agent, call, rubric.grace) {
+      any lost in shown.lost { lost.rule == rule.id and lost.points == rule.points }
+    }
+  }
+
+  claim every lost in shown.lost { lost.moments.size > 0 }
+}
+
 // The losses that I'm shown account for every point that I didn't earn, and for no more.
 pub proof fn my_losses_add_up(shown: AgentReport, rubric: Rubric, call: Call) {
   require report_meaning.has_right_score(shown, rubric, call),

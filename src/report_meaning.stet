@@ -8,6 +8,18 @@ import ./reports { AgentReport, Entry, Loss }
 import ./rubrics { Rubric, Rule }
 import ./scoring
 
+// All that a report promises of one person.
+pub spec fn is_right_agent(shown: AgentReport, rubric: Rubric, call: Call) -> Bool {
+  has_right_score(shown, rubric, call)
+    and has_right_rules(shown, rubric, call)
+    and every lost in shown.lost {
+      any rule in rubric.rules {
+        is_about(lost, rule)
+          and are_right_moments(lost.moments, rule, shown.agent, call, rubric.grace)
+      }
+    }
+}
+
 // The points, score and band are those that the rules call for.
 pub spec fn has_right_score(shown: AgentReport, rubric: Rubric, call: Call) -> Bool {
   shown.possible == scoring.possible_for(shown.agent, rubric.rules, call, rubric.grace)

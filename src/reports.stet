@@ -8,7 +8,7 @@ import ./clock
 import ./evidence
 import ./meaning
 import ./obligations { Obligation }
-import ./report_meaning { are_right_moments, has_right_rules, has_right_score, is_about }
+import ./report_meaning { are_right_moments, is_about, is_right_agent }
 import ./rubrics { Percent, Points, Rubric, Rule }
 import ./scoring { Line, Scorecard }
 import ./wording
@@ -41,43 +41,11 @@ pub AgentReport is Json { writes_null = true }
 
 pub fn Report.new(rubric: Rubric, call: Call) -> Report fails scoring.UnknownTag {
   claim never panics
-  claim fails == any name, _ in call.times { not rubric.tags.has(name) }
+  claim succeeds == scoring.are_tags_listed(rubric, call)
   claim if succeeds { result.call == call.id and result.rubric == rubric.name }
   claim if succeeds { call.is_roster(result.agents.map(shown => shown.agent)) }
   claim if succeeds {
-    every shown in result.agents {
-      has_right_score(shown, rubric, call) and has_right_rules(shown, rubric, call)
-    }
-  }
-
-  claim if succeeds {
-    every shown in result.agents {
-      every lost in shown.lost {
-        any rule in rubric.rules {
-          is_about(lost, rule)
-            and are_right_moments(lost.moments, rule, shown.agent, call, rubric.grace)
-        }
-      }
-    }
-  }
-
-  // No person is left out, and nor is any rule that they broke.
-  claim if succeeds {
-    every leg in call.legs {
-      (any shown in result.agents { shown.agent == leg.agent }) == not leg.is_queue
-    }
-  }
-
-  claim if succeeds {
-    every shown in result.agents {
-      every rule in rubric.rules {
-        if meaning.is_broken_by(rule, shown.agent, call, rubric.grace) {
-          any lost in shown.lost {
-            lost.rule == rule.id and lost.points == rule.points and lost.moments.size > 0
-          }
-        }
-      }
-    }
+    every shown in result.agents { is_right_agent(shown, rubric, call) }
   }
 
   agents = scoring.review(rubric, call).map(card => agent_report(card, rubric, call))
@@ -87,25 +55,7 @@ pub fn Report.new(rubric: Rubric, call: Call) -> Report fails scoring.UnknownTag
 // Only the claims read `rubric`.
 fn agent_report(card: Scorecard, rubric: Rubric, call: Call) -> AgentReport {
   proved require scoring.is_right_card(card, rubric, call)
-  claim has_right_score(result, rubric, call)
-  claim has_right_rules(result, rubric, call)
-  claim every lost in result.lost {
-    any rule in rubric.rules {
-      is_about(lost, rule) and are_right_moments(lost.moments, rule, card.agent, call, rubric.grace)
-    }
-  }
-
-  // Each rule that was lost is listed, with its points and at least one moment.
-  claim result.agent == card.agent
-    and result.earned == card.earned
-    and result.possible == card.possible
-  claim every rule in rubric.rules {
-    if meaning.is_broken_by(rule, card.agent, call, rubric.grace) {
-      any lost in result.lost { lost.rule == rule.id and lost.points == rule.points }
-    }
-  }
-
-  claim every lost in result.lost { lost.moments.size > 0 }
+  claim result.agent == card.agent and is_right_agent(result, rubric, call)
 
   // So splitting the lines into met and lost splits the rubric's rules in the same way.
   prove every line in card.lines {
@@ -141,7 +91,6 @@ fn loss(line: Line, agent: Str, call: Call, grace: Int) -> Loss {
   proved require scoring.are_own(line.obligations, line.rule, agent, call, grace)
   claim is_about(result, line.rule)
     and are_right_moments(result.moments, line.rule, agent, call, grace)
-  claim if line.is_lost() { result.moments.size > 0 }
 
   rule = line.rule
   prove every own in line.obligations {

@@ -52,14 +52,9 @@ pub UnknownTag is Shown {
 // Returns a scorecard for each person, in the order in which they first held the call.
 pub fn review(rubric: Rubric, call: Call) -> List<Scorecard> {
   claim never panics
-  claim fails == any name, _ in call.times { not rubric.tags.has(name) }
-  claim if succeeds {
-    every leg in call.legs {
-      (any card in result { card.agent == leg.agent }) == not leg.is_queue
-    }
-  }
+  claim succeeds == are_tags_listed(rubric, call)
 
-  // Nobody has two scorecards, and nobody has one without having held the call.
+  // Each person who held the call has one scorecard, and nobody else has any.
   claim if succeeds { call.is_roster(result.map(card => card.agent)) }
   claim if succeeds {
     every card in result { is_right_card(card, rubric, call) }
