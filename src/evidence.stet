@@ -3,66 +3,21 @@ import ./calls { Call, Tag }
 import ./clock { Seconds }
 import ./meaning
 import ./obligations { Obligation, Occasion }
+import ./report_meaning { is_evidence_of, is_trigger_of }
+import ./reports { Entry }
 import ./rubrics { Demand }
 import ./sequences { Gap }
 
-// Something that happened in the call, who held it then, and why it matters.
-pub data Exhibit { at: Seconds, agent: Text, tag: Text, note: Text }
-
-// This really happened at that time, and that agent had the call.
-pub spec fn Exhibit.happened(self, call: Call) -> Bool {
-  any leg in call.legs {
-    leg.agent == @agent
-      and (call.is_tagged(@tag, @at) and call.is_held_by(leg, @at)
-        or @tag == "call_started" and @at == 0 and leg.start == 0
-        or @tag == "picked_up" and leg.start == @at
-        or @tag == "handed_off"
-          and call.is_held_by(leg, @at - 1)
-          and any next in call.legs { next.start == @at })
-  }
-}
-
-pub spec fn Exhibit.is_trigger_of(self, obligation: Obligation) -> Bool {
-  @at == obligation.arose.at and match obligation.arose.trigger {
-    :tag(name) => @tag == name
-    :call_started => @tag == "call_started"
-    :picked_up => @tag == "picked_up"
-    :handed_off => @tag == "handed_off"
-  }
-}
-
-// It's the obligation's trigger, the transfer that passed it on, or a try at one of its steps.
-pub spec fn Exhibit.bears_on(self, obligation: Obligation, demand: Demand) -> Bool {
-  @is_trigger_of(obligation)
-    or @tag == "picked_up" and obligation.arose.at < @at == obligation.owner.start
-    or meaning.asks_for(demand, @tag)
-}
-
-// It doesn't call a step late that was inside the grace that it had.
-pub spec fn Exhibit.is_fair_to(
-  self,
-  miss: Obligation,
-  demand: Demand,
-  call: Call,
-  grace: Int,
-) -> Bool {
-  @note != "came too late" or not meaning.is_soon_enough(@at, miss, demand, call, grace)
-}
-
 // Returns the trigger, and then whatever else bears on it. An obligation that isn't broken has
 // none.
-pub fn exhibits(obligation: Obligation, demand: Demand, call: Call) -> List<Exhibit> {
+pub fn moments(obligation: Obligation, demand: Demand, call: Call) -> List<Entry> {
   claim result.is_empty() == not obligation.is_broken()
-  claim if obligation.is_broken() { result[0].is_trigger_of(obligation) }
+  claim if obligation.is_broken() { is_trigger_of(result[0], obligation) }
   claim every grace: Int {
     if meaning.happens(obligation.arose.trigger, obligation.arose.at, call)
         and call.legs.has(obligation.owner)
         and meaning.has_true_evidence(obligation, demand, call, grace) {
-      every shown in result {
-        shown.happened(call)
-          and shown.bears_on(obligation, demand)
-          and shown.is_fair_to(obligation, demand, call, grace)
-      }
+      every moment in result { is_evidence_of(moment, obligation, demand, call, grace) }
     }
   }
 
@@ -74,26 +29,26 @@ pub fn exhibits(obligation: Obligation, demand: Demand, call: Call) -> List<Exhi
 
   arose = obligation.arose
   agent = obligations.holder(arose, call).agent
-  var all: List<Exhibit> = [Exhibit { at: arose.at, agent, tag: "{arose.trigger}", note }]
+  var all: List<Entry> = [Entry { at: clock.show(arose.at), agent, tag: "{arose.trigger}", note }]
   if obligation.owner.start > arose.at {
-    all.push(exhibit(call, obligation.owner.start, "picked_up", "took over what was still owed"))
+    all.push(moment_at(call, obligation.owner.start, "picked_up", "took over what was still owed"))
   }
 
   if obligation.outcome is :missed(gap) {
     if gap.too_early is some(at) {
-      all.push(exhibit(call, at, gap.step, why_too_early(at, gap, demand, call)))
+      all.push(moment_at(call, at, gap.step, why_too_early(at, gap, demand, call)))
     }
 
     if gap.too_late is some(at) {
-      all.push(exhibit(call, at, gap.step, why_too_late(at, arose)))
+      all.push(moment_at(call, at, gap.step, why_too_late(at, arose)))
     }
   }
 
   all
 }
 
-fn exhibit(call: Call, at: Seconds, tag: Str, note: Str) -> Exhibit {
-  Exhibit { at, agent: call.leg_at(at).agent, tag, note }
+fn moment_at(call: Call, at: Seconds, tag: Str, note: Str) -> Entry {
+  Entry { at: clock.show(at), agent: call.leg_at(at).agent, tag, note }
 }
 
 fn what_was_needed(gap: Gap, due: Seconds, demand: Demand) -> Text {

@@ -4,11 +4,13 @@ import ./model
 import ./rubrics { FollowUp, Prerequisite, Rule }
 import ./samples
 
+fn second_of(moment: Entry) -> Seconds { clock.read(moment.at) else panic("a moment has a time") }
+
 fn story(demand: Demand, timeline: Str, grace: Seconds = 0, trigger: Str = "cue") -> Text {
   call = samples.call(timeline)
   found = obligations.of_rule(samples.rule(trigger, demand), call, grace)
-  all = found.flat_map(obligation => exhibits(obligation, demand, call))
-  all.map(shown => "{shown.at} {shown.agent} {shown.tag} {shown.note}").join("; ")
+  all = found.flat_map(obligation => moments(obligation, demand, call))
+  all.map(shown => "{second_of(shown)} {shown.agent} {shown.tag} {shown.note}").join("; ")
 }
 
 test "a prerequisite that's missed says why the step didn't count" {
@@ -143,7 +145,7 @@ test "withdrawals up to the grace's last second choose the step that a handoff m
 expect story(:forbidden, "5 cue") == "5 Ann cue is never allowed"
 
 // A try at a step, which is shown as one of the moments behind a miss.
-data Attempt { shown: Exhibit, miss: Obligation, rule: Rule, call: Call }
+data Attempt { at: Seconds, shown: Entry, miss: Obligation, rule: Rule, call: Call }
 
 fn random_attempts(seed: u64) -> List<Attempt> {
   var rng = random.new(seed), all = List<Attempt>()
@@ -153,8 +155,10 @@ fn random_attempts(seed: u64) -> List<Attempt> {
     for rule in model.random_rules(edit rng) {
       for miss in obligations.of_rule(rule, call, grace: 0) {
         :missed(gap) = miss.outcome else continue
-        for shown in exhibits(miss, rule.demand, call) {
-          if shown.tag == gap.step { all.push(Attempt { shown, miss, rule, call }) }
+        for shown in moments(miss, rule.demand, call) {
+          if shown.tag == gap.step {
+            all.push(Attempt { at: second_of(shown), shown, miss, rule, call })
+          }
         }
       }
     }
@@ -175,16 +179,16 @@ fn Attempt.replay(self, demand: Demand, keep: fn(Tag) -> Bool) -> obligations.Ou
 
 test "a try is out of order, or tied, exactly when it would have counted alone" (seed: u64) {
   for attempt in random_attempts(seed) {
-    shown = attempt.shown
+    Attempt { at, shown, .. } = attempt
     alone: Demand = match attempt.rule.demand {
       :before(needed) => :before(Prerequisite { ..needed, steps: [shown.tag] })
       :after(owed) => :after(FollowUp { ..owed, steps: [shown.tag] })
       :forbidden => panic("it has no steps to try")
     }
 
-    outcome = attempt.replay(alone, tag => tag.name != shown.tag or tag.at == shown.at)
+    outcome = attempt.replay(alone, tag => tag.name != shown.tag or tag.at == at)
     :missed(gap) = attempt.miss.outcome else panic("only a miss has tries")
-    if gap.counted.last() is some(previous) and previous.at == shown.at {
+    if gap.counted.last() is some(previous) and previous.at == at {
       expect shown.note == "came in the same second as {previous.name}" and outcome is :met
     } else {
       expect (shown.note == "was out of order") == (outcome is :met)
@@ -194,17 +198,17 @@ test "a try is out of order, or tied, exactly when it would have counted alone" 
 
 test "a note puts a try before or after something only if their seconds differ" (seed: u64) {
   for attempt in random_attempts(seed) {
-    Attempt { shown, miss, rule, .. } = attempt
+    Attempt { at, shown, miss, rule, .. } = attempt
     :missed(gap) = miss.outcome else panic("only a miss has tries")
-    if shown.note == "came too late" { expect shown.at > miss.due }
-    if shown.note == "came too early" { expect shown.at < miss.arose.at }
-    if shown.note == "was out of order" { expect gap.counted.any(step => shown.at < step.at) }
+    if shown.note == "came too late" { expect at > miss.due }
+    if shown.note == "came too early" { expect at < miss.arose.at }
+    if shown.note == "was out of order" { expect gap.counted.any(step => at < step.at) }
     if shown.note.strip_prefix("came before the transfer at ") is some(time) {
-      expect clock.read(time) is some(transfer) and shown.at < transfer
+      expect clock.read(time) is some(transfer) and at < transfer
     }
 
     if shown.note.strip_prefix("came in the same second as ") is some(name) {
-      other = Tag { at: shown.at, name }
+      other = Tag { at, name }
       trigger = Tag { at: miss.arose.at, name: model.name_of(miss.arose.trigger) }
       expect gap.counted.last() == other or rule.demand is :before(_) and trigger == other
     }
@@ -213,7 +217,7 @@ test "a note puts a try before or after something only if their seconds differ" 
 
 test "a try that's shown counted for nothing, so the agent gets as far without it" (seed: u64) {
   for attempt in random_attempts(seed) {
-    tried = Tag { at: attempt.shown.at, name: attempt.shown.tag }
+    tried = Tag { at: attempt.at, name: attempt.shown.tag }
     outcome = attempt.replay(attempt.rule.demand, tag => tag != tried)
     expect attempt.miss.outcome is :missed(gap)
       and outcome is :missed(without)

@@ -1,11 +1,10 @@
 // What a report has to say, in terms of what happened in the call. None of it runs.
 import ./calls { Call }
-import ./clock
-import ./evidence { Exhibit }
+import ./clock { Seconds }
 import ./meaning
 import ./obligations { Obligation }
 import ./reports { AgentReport, Entry, Loss }
-import ./rubrics { Rubric, Rule }
+import ./rubrics { Demand, Rubric, Rule }
 import ./scoring
 
 // All that a report promises of one person.
@@ -70,25 +69,64 @@ pub spec fn are_right_moments(
 ) -> Bool {
   (every miss: Obligation {
     if meaning.is_miss(miss, rule, agent, call, grace) {
-      any moment in moments {
-        any shown: Exhibit { shows(moment, shown) and shown.is_trigger_of(miss) }
-      }
+      any moment in moments { is_trigger_of(moment, miss) }
     }
   })
     and every moment in moments {
-      any shown: Exhibit, miss: Obligation {
-        shows(moment, shown)
-          and shown.happened(call)
-          and meaning.is_miss(miss, rule, agent, call, grace)
-          and shown.bears_on(miss, rule.demand)
-          and shown.is_fair_to(miss, rule.demand, call, grace)
+      any miss: Obligation {
+        meaning.is_miss(miss, rule, agent, call, grace)
+          and is_evidence_of(moment, miss, rule.demand, call, grace)
       }
     }
 }
 
-pub spec fn shows(moment: Entry, shown: Exhibit) -> Bool {
-  moment.at == clock.show(shown.at)
-    and moment.agent == shown.agent
-    and moment.tag == shown.tag
-    and moment.note == shown.note
+pub spec fn is_trigger_of(moment: Entry, miss: Obligation) -> Bool {
+  moment.at == clock.show(miss.arose.at) and names_trigger(moment, miss)
+}
+
+spec fn names_trigger(moment: Entry, miss: Obligation) -> Bool {
+  match miss.arose.trigger {
+    :tag(name) => moment.tag == name
+    :call_started => moment.tag == "call_started"
+    :picked_up => moment.tag == "picked_up"
+    :handed_off => moment.tag == "handed_off"
+  }
+}
+
+// A moment has its time as text. Here and below, `at` is the second that it stands for.
+pub spec fn is_evidence_of(
+  moment: Entry,
+  miss: Obligation,
+  demand: Demand,
+  call: Call,
+  grace: Int,
+) -> Bool {
+  any at: Seconds {
+    moment.at == clock.show(at)
+      and happened(moment, at, call)
+      and bears_on(moment, at, miss, demand)
+      // It doesn't call a step late that was inside the grace that it had.
+      and (moment.note != "came too late"
+        or not meaning.is_soon_enough(at, miss, demand, call, grace))
+  }
+}
+
+// It really happened at that time, and its agent had the call.
+spec fn happened(moment: Entry, at: Int, call: Call) -> Bool {
+  any leg in call.legs {
+    leg.agent == moment.agent
+      and (call.is_tagged(moment.tag, at) and call.is_held_by(leg, at)
+        or moment.tag == "call_started" and at == 0 and leg.start == 0
+        or moment.tag == "picked_up" and leg.start == at
+        or moment.tag == "handed_off"
+          and call.is_held_by(leg, at - 1)
+          and any next in call.legs { next.start == at })
+  }
+}
+
+// It's the miss's trigger, the transfer that passed it on, or a try at one of its steps.
+spec fn bears_on(moment: Entry, at: Int, miss: Obligation, demand: Demand) -> Bool {
+  at == miss.arose.at and names_trigger(moment, miss)
+    or moment.tag == "picked_up" and miss.arose.at < at == miss.owner.start
+    or meaning.asks_for(demand, moment.tag)
 }

@@ -4,7 +4,6 @@ part report_lemmas, report_text
 import json { Json }
 import printf
 import ./calls { Call }
-import ./clock
 import ./evidence
 import ./meaning
 import ./obligations { Obligation }
@@ -34,6 +33,8 @@ pub data Loss {
   moments: List<Entry>,
 }
 
+// One of the moments behind a loss: what happened in the call, who held it then, and why it
+// matters. The name `Moment` is taken by Stet's own type for a date and time.
 pub data Entry { at: Text, agent: Text, tag: Text, note: Text }
 
 pub Report is Json
@@ -97,13 +98,12 @@ fn loss(line: Line, agent: Str, call: Call, grace: Int) -> Loss {
     call.legs.has(own.owner) and meaning.happens(own.arose.trigger, own.arose.at, call)
   }
 
-  exhibits =
-    line.obligations.flat_map(obligation => evidence.exhibits(obligation, rule.demand, call))
+  moments = line.obligations.flat_map(obligation => evidence.moments(obligation, rule.demand, call))
 
   // The trigger of each broken obligation is shown, and those stand for all of the agent's misses.
   prove every own in line.obligations {
     if own.is_broken() {
-      any shown in exhibits { shown.is_trigger_of(own) }
+      any moment in moments { report_meaning.is_trigger_of(moment, own) }
     }
   }
 
@@ -118,23 +118,13 @@ fn loss(line: Line, agent: Str, call: Call, grace: Int) -> Loss {
   }
 
   // Nothing is shown that doesn't belong to one of them.
-  prove every shown in exhibits {
-    shown.happened(call) and any own in line.obligations {
+  prove every moment in moments {
+    any own in line.obligations {
       meaning.is_miss(own, rule, agent, call, grace)
-        and shown.bears_on(own, rule.demand)
-        and shown.is_fair_to(own, rule.demand, call, grace)
+        and report_meaning.is_evidence_of(moment, own, rule.demand, call, grace)
     }
   }
 
-  moments = exhibits.map(shown => Entry {
-    at: clock.show(shown.at),
-    agent: shown.agent,
-    tag: shown.tag,
-    note: shown.note,
-  })
-
-  prove moments.size == exhibits.size
-    and every i, shown in exhibits { report_meaning.shows(moments[i], shown) }
   Loss {
     rule: rule.id,
     title: rule.title,
