@@ -56,8 +56,7 @@ fn what_was_needed(gap: Gap, due: Seconds, demand: Demand) -> Text {
   note += if demand is :before(_) { "first" } else { "by {clock.show(due)}" }
   if gap.counted.last() is some(tag) {
     note += ", to follow {tag.name} at {clock.show(tag.at)}"
-    last_on_time = if demand is :before(_) { due - 1 } else { due }
-    if tag.at > last_on_time { note += " (in the grace)" }
+    if tag.at > obligations.last_on_time(demand, due) { note += " (in the grace)" }
   }
 
   note

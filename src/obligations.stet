@@ -98,10 +98,9 @@ pub fn holder(occasion: Occasion, call: Call) -> Leg {
 // Grace changes only the outcome of a miss, so it can't move an obligation or bring a waived one
 // back.
 fn judge(rule: Rule, arose: Occasion, call: Call, grace: Seconds) -> Obligation {
+  proved require meaning.triggers(arose, rule.triggers, call)
   claim result.arose == arose and meaning.has_true_evidence(result, rule.demand, call, grace)
-  claim if meaning.triggers(arose, rule.triggers, call) {
-    meaning.is_right(result, rule, call, grace)
-  }
+  claim meaning.is_right(result, rule, call, grace)
 
   var obligation = judge_strictly(rule, arose, call)
   if obligation.outcome is :missed(_)
@@ -110,6 +109,41 @@ fn judge(rule: Rule, arose: Occasion, call: Call, grace: Seconds) -> Obligation 
   }
 
   obligation
+}
+
+fn judge_strictly(rule: Rule, arose: Occasion, call: Call) -> Obligation {
+  proved require meaning.triggers(arose, rule.triggers, call)
+  claim result.arose == arose and meaning.has_true_evidence(result, rule.demand, call, grace: 0)
+  claim meaning.is_strictly_right(result, rule, call)
+
+  due = if rule.demand is :after(owed) { deadline(owed, arose.at, call) } else { arose.at }
+  last_second = last_on_time(rule.demand, due)
+  match rule.demand {
+    :before(needed) => {
+      owner = holder(arose, call)
+      outcome = outcome_of(search_before(needed, due, last_second, owner, call))
+      Obligation { arose, due, owner, outcome }
+    }
+    :after(owed) => {
+      search = search_after(owed.steps, arose.at, last_second, call)
+      prove if search is :done(at) { meaning.is_done_at(max(arose.at, at), owed, arose.at, call) }
+      owner = follow_up_owner(owed, arose.at, due, search, call)
+      outcome: Outcome = if search is :missing(_) and is_waived(owed, arose.at, due, call) {
+        :waived
+      } else {
+        outcome_of(search)
+      }
+
+      Obligation { arose, due, owner, outcome }
+    }
+    :forbidden => Obligation { arose, due, owner: holder(arose, call), outcome: :violated }
+  }
+}
+
+// Returns the last second in which a step counts without grace. A `before` step in its trigger's
+// own second may have come after it, so that second is too late.
+pub fn last_on_time(demand: Demand, due: Seconds) -> Int {
+  if demand is :before(_) { due - 1 } else { due }
 }
 
 fn outcome_of(take search: Search) -> Outcome {
@@ -121,6 +155,7 @@ fn outcome_of(take search: Search) -> Outcome {
 
 // Looks for the steps again, up to the end of the grace. Returns none if this miss gets no grace.
 fn search_with_grace(miss: Obligation, demand: Demand, call: Call, grace: Seconds) -> Search? {
+  proved require miss.due <= call.length
   claim if demand is not :after(owed) or meaning.is_deadline(miss.due, owed, miss.arose.at, call) {
     (result is some(:done(_))) == meaning.is_forgiven(miss, demand, call, grace)
   }
@@ -130,12 +165,9 @@ fn search_with_grace(miss: Obligation, demand: Demand, call: Call, grace: Second
   match demand {
     // Any tag may be a disclosure, which a later check must never excuse. A handoff isn't one.
     :before(needed) if arose.trigger is :handed_off =>
-      search_past_handoff(needed, miss, call, grace)
-    :after(owed) => {
-      opening = Opening { from: arose.at, cause: :trigger }
-      last_second = min(miss.due + grace, cutoff(owed, arose.at, call))
-      sequences.find(call, owed.steps, opening, last_second)
-    }
+      search_past_handoff(needed, miss, min(miss.due + grace, call.length), call)
+    :after(owed) =>
+      search_after(owed.steps, arose.at, min(miss.due + grace, cutoff(owed, arose.at, call)), call)
     :before(_) | :forbidden => none
   }
 }
@@ -145,53 +177,36 @@ fn search_with_grace(miss: Obligation, demand: Demand, call: Call, grace: Second
 fn search_past_handoff(
   needed: Prerequisite,
   miss: Obligation,
+  last_second: Seconds,
   call: Call,
-  grace: Seconds,
-) -> Search? {
-  claim (result is some(:done(_))) == any now in miss.due..=min(miss.due + grace, call.length) {
+) -> Search {
+  proved require miss.due <= last_second <= call.length
+  claim (result is :done(_)) == any now in miss.due..=last_second {
     meaning.is_prepared(needed, miss.due, now, miss.owner, call)
   }
 
-  last_second = min(miss.due + grace, call.length)
-  for now in miss.due..last_second + 1 {
-    invariant now == miss.due or now <= last_second
-
-    opening = earliest_valid(needed, miss.due, now, miss.owner, call)
-    search = sequences.find(call, needed.steps, opening, now)
-    if search is :done(_) or now == last_second { return search }
+  for now in miss.due..last_second {
+    search = search_before(needed, miss.due, now, miss.owner, call)
+    if search is :done(_) { return search }
   }
 
-  none
+  search_before(needed, miss.due, last_second, miss.owner, call)
 }
 
-fn judge_strictly(rule: Rule, arose: Occasion, call: Call) -> Obligation {
-  claim result.arose == arose and meaning.has_true_evidence(result, rule.demand, call, grace: 0)
-  claim if meaning.triggers(arose, rule.triggers, call) {
-    meaning.is_strictly_right(result, rule, call)
-  }
+// Looks for steps that are done by `last_second`, and are good both then and when they're due.
+fn search_before(
+  needed: Prerequisite,
+  due: Seconds,
+  last_second: Int,
+  owner: Leg,
+  call: Call,
+) -> Search {
+  proved require last_second <= call.length
+  claim never panics
+  claim (result is :done(_)) == meaning.is_prepared(needed, due, last_second, owner, call)
 
-  match rule.demand {
-    :before(needed) => judge_prerequisite(needed, arose, call)
-    :after(owed) => judge_follow_up(owed, arose, call)
-    :forbidden => Obligation {
-      arose,
-      due: arose.at,
-      owner: holder(arose, call),
-      outcome: :violated,
-    }
-  }
-}
-
-fn judge_prerequisite(needed: Prerequisite, arose: Occasion, call: Call) -> Obligation {
-  claim result.arose == arose and meaning.is_right_prerequisite(result, needed, call)
-  claim meaning.has_true_evidence(result, :before(needed), call, grace: 0)
-
-  owner = holder(arose, call)
-  opening = earliest_valid(needed, arose.at, arose.at, owner, call)
-
-  // A step in the trigger's own second may have come after it, so it doesn't count.
-  outcome = outcome_of(sequences.find(call, needed.steps, opening, arose.at - 1))
-  Obligation { arose, due: arose.at, owner, outcome }
+  opening = earliest_valid(needed, due, max(due, last_second), owner, call)
+  sequences.find(call, needed.steps, opening, last_second)
 }
 
 // Returns how far back a step can be, and still be good at `now`. It stops aging when it's due.
@@ -222,29 +237,34 @@ fn earliest_valid(
   opening
 }
 
-fn judge_follow_up(owed: FollowUp, arose: Occasion, call: Call) -> Obligation {
-  claim result.arose == arose and meaning.has_true_evidence(result, :after(owed), call, grace: 0)
-  claim if arose.at <= call.length { meaning.is_right_follow_up(result, owed, call) }
+// Looks for steps from their trigger's own second, up to and including `last_second`.
+fn search_after(steps: [Text], arose: Seconds, last_second: Int, call: Call) -> Search {
+  claim never panics
 
-  due = deadline(owed, arose.at, call)
-  search = sequences.find(call, owed.steps, Opening { from: arose.at, cause: :trigger }, due)
-  is_waived = owed.waived_by.any(name => call.first_from(name, arose.at) is some(at) and at <= due)
-  outcome: Outcome = match search {
-    :done(_) => :met
-    :missing(gap) => if is_waived { :waived } else { :missed(gap) }
-  }
+  sequences.find(call, steps, Opening { from: arose, cause: :trigger }, last_second)
+}
 
-  prove if search is :done(at) { meaning.is_done_at(max(arose.at, at), owed, arose.at, call) }
+fn is_waived(owed: FollowUp, arose: Seconds, due: Seconds, call: Call) -> Bool {
+  owed.waived_by.any(name => call.first_from(name, arose) is some(at) and at <= due)
+}
+
+// Returns the turn of whoever answers for the steps, given what was found by their deadline.
+fn follow_up_owner(
+  owed: FollowUp,
+  arose: Seconds,
+  due: Seconds,
+  search: Search,
+  call: Call,
+) -> Leg {
   settled = if owed.on_transfer is not :passes {
-    arose.at
+    arose
   } else if search is :done(at) {
-    max(arose.at, at)
+    max(arose, at)
   } else {
-    last_chance(owed.steps, arose.at, due, call)
+    last_chance(owed.steps, arose, due, call)
   }
 
-  owner = call.last_person(arose.at, settled) else call.leg_at(arose.at)
-  Obligation { arose, due, owner, outcome }
+  call.last_person(arose, settled) else call.leg_at(arose)
 }
 
 // Returns the last second in which the steps could pass to another agent, or else `arose`. One who
@@ -253,11 +273,10 @@ fn judge_follow_up(owed: FollowUp, arose: Occasion, call: Call) -> Obligation {
 fn last_chance(steps: [Text], arose: Seconds, due: Seconds, call: Call) -> Seconds {
   claim meaning.is_last_chance(result, steps, arose, due, call)
 
-  opening = Opening { from: arose, cause: :trigger }
   for at in reverse arose + 1..due {
     seconds_left = due - at + 1
     already_due = steps[..max(0, steps.size - seconds_left)]
-    if sequences.find(call, already_due, opening, at - 1) is :done(_) { return at }
+    if search_after(already_due, arose, at - 1, call) is :done(_) { return at }
   }
 
   arose
