@@ -73,17 +73,23 @@ fn why_too_early(tried: Seconds, gap: Gap, demand: Demand, call: Call) -> Text {
     :trigger => "came too early"
     :expiry(lifetime) => "was more than {clock.show(lifetime)} old"
     :transfer(at) => "came before the transfer at {clock.show(at)}"
-    :undone(_) => {
-      // The opening has the last withdrawal, but an earlier one may already have undone this try.
-      tag = first_of(demand.cancels(), tried, call) else panic("a withdrawal follows the try")
-      "was undone by {tag.name} at {clock.show(tag.at)}"
+    :undone(last) => {
+      withdrawal = first_withdrawal(tried, last, demand.cancels(), call)
+      "was undone by {withdrawal.name} at {clock.show(withdrawal.at)}"
     }
   }
 }
 
-// Returns the earliest of these tags at or after `from`. A tie goes to the one that's listed first.
-fn first_of(names: [Text], from: Seconds, call: Call) -> Tag? {
-  names.filter_map(name => Tag { at: try call.first_from(name, from), name }).min_by(tag => tag.at)
+// Returns the withdrawal that undid a try. That's `last`, which set the opening, unless an earlier
+// one came in or after the try's own second. A tie goes to the first in `undone_by`, as it did for
+// `last`.
+fn first_withdrawal(tried: Seconds, last: Tag, undone_by: [Text], call: Call) -> Tag {
+  var first = last
+  for name in undone_by {
+    if call.first_from(name, tried) is some(at) and at < first.at { first = Tag { at, name } }
+  }
+
+  first
 }
 
 // Only a `before` step can be late in its trigger's own second.

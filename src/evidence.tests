@@ -73,6 +73,7 @@ test "a try is undone by the first withdrawal in or after its own second" {
     ("4 no, 6 no, 7 stop, 9 no", "no at 0:06"),
     ("5 no, 7 stop", "no at 0:05"),
     ("6 no, 6 stop, 8 no", "stop at 0:06"),
+    ("6 no, 6 stop", "stop at 0:06"),
   )
   expect story(demand, "5 a, 9 cue, {withdrawals}")
     == "9 Ann cue needed a first; 5 Ann a was undone by {named}"

@@ -52,6 +52,13 @@ test "consent that's withdrawn has to be given again" {
   expect outcomes(rule, "1 withdraw, 2 terms, 3 consent, 4 enroll") == "Ann 4 met"
 }
 
+test "a miss's opening has the last withdrawal, whichever one undid the steps" {
+  rule = before_telling(Prerequisite { ..id_check(), undone_by: ["doubt"] })
+  call = samples.call("1 verify, 2 doubt, 4 doubt, 5 tell, 6 doubt")
+  expect of_rule(rule, call, grace: 0)[0].outcome is :missed(gap)
+    and gap.opening == Opening { from: 5, cause: :undone(Tag { at: 4, name: "doubt" }) }
+}
+
 test "the agent who hands off answers for what had to come first" {
   rule = samples.rule("handed_off", :before(Prerequisite { steps: ["ask"], on_transfer: :resets }))
   expect outcomes(rule, "59 ask, 60 >Bo, 90 >Cy, 90 ask") == "Ann 60 met, Bo 90 missed"

@@ -10,6 +10,8 @@ pub type Cause =
   | trigger
   | expiry(lifetime: Seconds)
   | transfer(at: Seconds)
+  // The last withdrawal, which the steps have to follow. A report names the one that undid a try,
+  // which may be earlier.
   | undone(Tag)
 
 // The start, transfer or tag that's given as the cause is really there, just ahead of the opening.
