@@ -13,8 +13,8 @@ pub data Leg {
   is_queue: Bool = false,  // a queue or a phone menu, and not a person
 }
 
-// An accent can be encoded in several ways, which would otherwise be different people.
-pub fn Leg.composed(self) -> Leg { Leg { ..self, agent: unicode.nfc(@agent) } }
+// Returns the leg with its agent's name in Unicode's composed form, as a Call keeps it.
+pub fn Leg.composed(self) -> Leg { Leg { ..self, agent: spellings.composed(@agent) } }
 
 pub type Call {
   pub readonly id: Text,
@@ -171,11 +171,10 @@ pub fn Call.new(id: Str, length: Seconds, legs: [Leg], tags: [Tag]) -> Call fail
     is_permutation(result.legs, named) and result.length == length and result.id == unicode.nfc(id)
   }
 
-  composed_id = unicode.nfc(id)
-  if composed_id.is_blank() { fail Problem.blank_id }
-  if spellings.blank_edge(composed_id) is some(edge) { fail Problem.padded_id(edge) }
+  composed_id = spellings.composed(id)
+  check_id(composed_id)
   var ordered = legs.map(leg => leg.composed())
-  check_names(ordered)
+  check_named_apart(ordered)
   ordered.sort_by_int(leg => leg.start)
   proof permutation_distinct(ordered, named, leg => leg.start)
   prove are_possible(ordered, length) == are_possible(named, length)
@@ -184,7 +183,23 @@ pub fn Call.new(id: Str, length: Seconds, legs: [Leg], tags: [Tag]) -> Call fail
   Call { id: composed_id, length, legs: ordered, times: index_by_name(tags) }
 }
 
-fn check_names(legs: [Leg]) {
+fn check_id(id: Str) {
+  flaw = spellings.flaw(id) else return
+  match flaw {
+    :blank => fail Problem.blank_id
+    :padded(edge) => fail Problem.padded_id(edge)
+  }
+}
+
+fn check_agent_name(leg: Leg) {
+  flaw = spellings.flaw(leg.agent) else return
+  match flaw {
+    :blank => fail Problem.blank_agent(leg.start)
+    :padded(edge) => fail Problem.padded_agent(leg.start, edge)
+  }
+}
+
+fn check_named_apart(legs: [Leg]) {
   claim succeeds == are_named_apart(legs)
 
   queues = Set.of(legs.filter(leg => leg.is_queue).map(leg => leg.agent))
@@ -203,8 +218,7 @@ fn check_legs(legs: [Leg], length: Seconds) {
 
   if legs.is_empty() or legs[0].start != 0 { fail Problem.no_first_agent }
   for i, leg in legs {
-    if leg.agent.is_blank() { fail Problem.blank_agent(leg.start) }
-    if spellings.blank_edge(leg.agent) is some(edge) { fail Problem.padded_agent(leg.start, edge) }
+    check_agent_name(leg)
     if i == 0 { continue }
     if leg.start <= legs[i - 1].start { fail Problem.two_agents_at_once(leg.start) }
     if leg.agent == legs[i - 1].agent { fail Problem.transfer_to_self(leg.start) }

@@ -1,4 +1,11 @@
-// Stray blanks around a name or an id, which would make one person or call look like two.
+// What makes a good name or id. Two ways to encode an accent, or a stray blank at either end, would
+// make one person or call look like two.
+import unicode
+
+// Returns the form in which a name or an id is checked, compared and shown: Unicode's NFC.
+pub fn composed(name: Str) -> Text { unicode.nfc(name) }
+
+pub type Flaw = blank | padded(Edge)
 
 pub table Edge | verb: Str {
   start        | "begins"
@@ -11,13 +18,14 @@ pub spec fn is_trimmed(name: Str) -> Bool {
   chars.size > 0 and not is_blank_char(chars[0]) and not is_blank_char(chars[chars.size - 1])
 }
 
-// Returns the first edge of the name at which it has a blank character.
-pub fn blank_edge(name: Str) -> Edge? {
-  claim (not name.is_blank() and result is none) == is_trimmed(name)
+// Returns the reason to refuse a composed name or id. If both ends are padded, it gives the start.
+pub fn flaw(name: Str) -> Flaw? {
+  claim (result is none) == is_trimmed(name)
 
+  if name.is_blank() { return :blank }
   chars = name.char_list()
-  if is_blank_alone(try chars.first()) { return :start }
-  if is_blank_alone(try chars.last()) { return :end }
+  if is_blank_alone(chars[0]) { return :padded(:start) }
+  if is_blank_alone(chars[chars.size - 1]) { return :padded(:end) }
   none
 }
 
