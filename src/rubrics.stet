@@ -239,46 +239,64 @@ pub fn Rubric.new(
   Rubric { name, tags: known, rules, bands, grace }
 }
 
+// A rule with several faults is refused for the first that's found, in this order.
 fn Rule.problem(self, known: Set<Text>) -> RuleProblem? {
   claim (result is none) == @is_usable(known)
 
+  @trigger_problem()
+    else @demand.step_problem()
+    else @tag_problem(known)
+    else @demand.time_limit_problem()
+}
+
+fn Rule.trigger_problem(self) -> RuleProblem? {
   if @triggers.is_empty() { return :no_trigger }
-  var trigger_tags = List<Text>()
-  for i, trigger in @triggers {
-    invariant every done in @triggers[..i] { is_fair(@demand, done) }
-    invariant every name: Text { trigger_tags.has(name) == @triggers[..i].has(:tag(name)) }
+  :unfair_trigger(try @triggers.first_where(trigger => not is_fair(@demand, trigger)))
+}
 
-    if not is_fair(@demand, trigger) { return :unfair_trigger(trigger) }
-    if trigger is :tag(name) { trigger_tags.push(name) }
-  }
+fn Demand.step_problem(self) -> RuleProblem? {
+  if @steps().is_empty() and self is not :forbidden { :no_steps } else { none }
+}
 
+// Goes through the triggers, the steps and then the tags that cancel them, and stops at the first
+// tag that's unlisted or in two roles.
+fn Rule.tag_problem(self, known: Set<Text>) -> RuleProblem? {
+  triggers = @trigger_tags()
   steps = @demand.steps()
   cancels = @demand.cancels()
-  if steps.is_empty() and @demand is not :forbidden { return :no_steps }
-  named = trigger_tags + steps + cancels
+  named = triggers + steps + cancels
   for i, name in named {
     invariant every done in named[..i] {
       known.has(done)
-        and not (trigger_tags.has(done) and steps.has(done))
-        and not (cancels.has(done) and (trigger_tags.has(done) or steps.has(done)))
+        and not (triggers.has(done) and steps.has(done))
+        and not (cancels.has(done) and (triggers.has(done) or steps.has(done)))
     }
 
     if not known.has(name) { return :unknown_tag(name) }
 
     // Such a rule would meet, undo or waive itself.
-    roles = [trigger_tags.has(name), steps.has(name), cancels.has(name)]
+    roles = [triggers.has(name), steps.has(name), cancels.has(name)]
     if roles.count(is_played => is_played) > 1 { return :tag_in_two_roles(name) }
   }
 
-  // Each step needs a second of its own, and only an `after` step can use the trigger's.
-  (within, least) = match @demand {
-    :before(needed) => (needed.within, steps.size)
-    :after(owed) => (owed.within, steps.size - 1)
+  none
+}
+
+fn Rule.trigger_tags(self) -> List<Text> {
+  claim every name: Text { result.has(name) == @triggers.has(:tag(name)) }
+
+  @triggers.filter_map(trigger => if trigger is :tag(name) { name } else { none })
+}
+
+// Each step needs a second of its own, and only an `after` step can use the trigger's.
+fn Demand.time_limit_problem(self) -> RuleProblem? {
+  (within, least) = match self {
+    :before(needed) => (needed.within, needed.steps.size)
+    :after(owed) => (owed.within, owed.steps.size - 1)
     :forbidden => return none
   }
 
-  if within is some(limit) and limit < least { return :too_little_time(least) }
-  none
+  if within is some(limit) and limit < least { :too_little_time(least) } else { none }
 }
 
 // An agent can't do anything before they pick up, or after they hand off, and can't help picking
