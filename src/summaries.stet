@@ -5,15 +5,15 @@ import format { Flat }
 import json { Json }
 import printf
 import ./calls { Call }
-import ./cards { Card }
+import ./meaning
 import ./months { Problem }
 import ./reports { Entry }
 import ./rubrics { Percent, Points, Rubric, Rule }
 import ./scoring { Grade }
-import ./meaning
 import ./summary_meaning {
   held_by, is_right_agent, is_total_of, times_arisen, times_broken, was_broken,
 }
+import ./tallies { Tally }
 import ./wording { counted }
 
 // The fewest scored calls that earn one of the rubric's bands.
@@ -84,15 +84,15 @@ fn of_month(rubric: Rubric, month: [Call], min_calls: MinCalls) -> Summary {
 
   claim if succeeds { summary_meaning.is_right(result, rubric, month, min_calls) }
 
-  by_person = cards.by_person(rubric, month)
+  by_person = tallies.by_person(rubric, month)
   names = by_person.keys().sorted()
   prove every agent: Text { names.has(agent) == by_person.has(agent) }
   prove summary_meaning.are_people_of(names, month)
   all = names.flat_map(agent => by_person[agent])
   prove every rule in rubric.rules {
-    all.count(card => card.broke(rule))
+    all.count(tally => tally.broke(rule))
         == summary_meaning.team_broke(rule, names, month, rubric.grace)
-      and all.count(card => card.answered_for(rule))
+      and all.count(tally => tally.answered_for(rule))
         == summary_meaning.team_answered_for(rule, names, month, rubric.grace)
   } by {
     team_counts_a_rule(names, by_person, rubric.rules, month, rule, rubric.grace)
@@ -119,30 +119,30 @@ fn of_month(rubric: Rubric, month: [Call], min_calls: MinCalls) -> Summary {
 // Only the claims read `month`.
 fn agent_summary(
   agent: Str,
-  own: [Card],
+  own: [Tally],
   rubric: Rubric,
   month: [Call],
   min_calls: MinCalls,
 ) -> AgentSummary {
   spec held = held_by(agent, month)
-  proved require cards.are_right(own, agent, rubric.rules, held, rubric.grace)
+  proved require tallies.are_right(own, agent, rubric.rules, held, rubric.grace)
   claim never panics
   claim if succeeds {
     result.agent == agent and is_right_agent(result, rubric, held, min_calls)
   }
 
-  proof cards_add_up(own, agent, rubric.rules, held, rubric.grace)
+  proof tallies_add_up(own, agent, rubric.rules, held, rubric.grace)
   prove every rule in rubric.rules {
-    own.count(card => card.broke(rule))
+    own.count(tally => tally.broke(rule))
       == summary_meaning.team_broke(rule, [agent], month, rubric.grace)
   } by {
-    cards_count_a_rule(own, agent, rubric.rules, held, rule, rubric.grace)
+    tallies_count_a_rule(own, agent, rubric.rules, held, rule, rubric.grace)
   }
 
   possible = total_possible(own)
-  earned = own.sum(card => card.earned)
-  scored_calls = own.count(card => card.is_scored())
-  has_failed = own.any(card => card.has_failed)
+  earned = own.sum(tally => tally.earned)
+  scored_calls = own.count(tally => tally.is_scored())
+  has_failed = own.any(tally => tally.has_failed)
   grade = scoring.grade_for(earned, possible, rubric)
   band: Text = if has_failed {
     Grade.automatic_failure.band()
@@ -164,8 +164,8 @@ fn agent_summary(
     met: rubric.rules.filter(rule => is_kept(rule, own)).map(rule => rule.id),
     lost: totals.map(total => agent_loss(total, own)),
     forfeited: own
-      .filter(card => card.forfeited > 0)
-      .map(card => Forfeit { call: card.call, points: card.forfeited }),
+      .filter(tally => tally.forfeited > 0)
+      .map(tally => Forfeit { call: tally.call, points: tally.forfeited }),
   }
 
   prove summary_meaning.has_right_totals(shown, rubric.rules, held, rubric.grace)
@@ -177,36 +177,36 @@ fn agent_summary(
 }
 
 // A person's other totals are no larger than this one.
-fn total_possible(own: [Card]) -> Points {
-  claim succeeds == (own.sum(card => card.possible) <= Int.max_value())
-  claim if succeeds { result == own.sum(card => card.possible) }
+fn total_possible(own: [Tally]) -> Points {
+  claim succeeds == (own.sum(tally => tally.possible) <= Int.max_value())
+  claim if succeeds { result == own.sum(tally => tally.possible) }
 
   var total = 0
-  for card in own {
-    total = total.checked_add(card.possible) else fail Problem.too_many_points
+  for tally in own {
+    total = total.checked_add(tally.possible) else fail Problem.too_many_points
   }
 
   total
 }
 
-fn is_kept(rule: Rule, own: [Card]) -> Bool {
-  own.any(card => card.answered_for(rule)) and not own.any(card => card.broke(rule))
+fn is_kept(rule: Rule, own: [Tally]) -> Bool {
+  own.any(tally => tally.answered_for(rule)) and not own.any(tally => tally.broke(rule))
 }
 
 // Returns the rules that were broken: automatic failures first, and then by most points lost. The
 // sort is stable, so ties stay in the rubric's order.
-fn rule_totals(rules: [Rule], all: [Card]) -> List<RuleTotal> {
+fn rule_totals(rules: [Rule], all: [Tally]) -> List<RuleTotal> {
   proved require rules.all_distinct(rule => rule.id)
   claim never panics
   claim succeeds == every rule in rules {
-    rule.points * all.count(card => card.broke(rule)) <= Int.max_value()
+    rule.points * all.count(tally => tally.broke(rule)) <= Int.max_value()
   }
 
   claim if succeeds {
     are_totals_over(result, rules, all) and summary_meaning.are_worst_first(result)
   }
 
-  broken = rules.filter(rule => all.any(card => card.broke(rule)))
+  broken = rules.filter(rule => all.any(tally => tally.broke(rule)))
   totals = broken.map(rule => rule_total(rule, all))
   spec unsorted = totals
   ordered = totals.sorted_by(total => (not total.automatic_failure, -total.points))
@@ -214,11 +214,11 @@ fn rule_totals(rules: [Rule], all: [Card]) -> List<RuleTotal> {
   ordered
 }
 
-fn rule_total(rule: Rule, all: [Card]) -> RuleTotal {
-  claim succeeds == (rule.points * all.count(card => card.broke(rule)) <= Int.max_value())
+fn rule_total(rule: Rule, all: [Tally]) -> RuleTotal {
+  claim succeeds == (rule.points * all.count(tally => tally.broke(rule)) <= Int.max_value())
   claim if succeeds { is_total_over(result, rule, all) }
 
-  broken = all.count(card => card.broke(rule))
+  broken = all.count(tally => tally.broke(rule))
   points = rule.points.checked_mul(broken) else fail Problem.too_many_points
   RuleTotal {
     rule: rule.id,
@@ -226,17 +226,17 @@ fn rule_total(rule: Rule, all: [Card]) -> RuleTotal {
     points,
     automatic_failure: rule.is_automatic_failure,
     broken,
-    arose: all.count(card => card.answered_for(rule)),
+    arose: all.count(tally => tally.answered_for(rule)),
     is_never: rule.demand is :forbidden,
   }
 }
 
-fn agent_loss(total: RuleTotal, own: [Card]) -> AgentLoss {
+fn agent_loss(total: RuleTotal, own: [Tally]) -> AgentLoss {
   claim never panics
   claim result.total.value == total and lists_calls(result, own)
 
   calls = own
-    .filter(card => card.lost.has(total.rule))
-    .map(card => CallMoments { call: card.call, moments: card.lost[total.rule] })
+    .filter(tally => tally.lost.has(total.rule))
+    .map(tally => CallMoments { call: tally.call, moments: tally.lost[total.rule] })
   AgentLoss { total: Flat(total), calls }
 }

@@ -1,4 +1,4 @@
-// Takes each call's report apart into scorecards, in the form that a summary adds up.
+// Takes each call's report apart into a tally for each person, which a summary adds up.
 import ./calls { Call }
 import ./meaning
 import ./report_meaning
@@ -7,8 +7,8 @@ import ./rubrics { Points, Rubric, Rule }
 import ./scoring
 import ./summary_meaning { earned_in, failed_in, forfeited_in, held_by }
 
-// One person in one call.
-pub data Card {
+// What one person's scorecard in one call adds to a summary.
+pub data Tally {
   call: Text,
   earned: Points,
   forfeited: Points,  // what would have been earned, but for an automatic failure
@@ -18,11 +18,11 @@ pub data Card {
   lost: Map<Text, List<Entry>>,  // the moments, by the rule's id
 }
 
-pub fn Card.is_scored(self) -> Bool { @possible > 0 or @has_failed }
-pub fn Card.broke(self, rule: Rule) -> Bool { @lost.has(rule.id) }
-pub fn Card.answered_for(self, rule: Rule) -> Bool { @met.has(rule.id) or @broke(rule) }
+pub fn Tally.is_scored(self) -> Bool { @possible > 0 or @has_failed }
+pub fn Tally.broke(self, rule: Rule) -> Bool { @lost.has(rule.id) }
+pub fn Tally.answered_for(self, rule: Rule) -> Bool { @met.has(rule.id) or @broke(rule) }
 
-pub spec fn Card.has_points_of(self, agent: Str, rules: [Rule], call: Call, grace: Int) -> Bool {
+pub spec fn Tally.has_points_of(self, agent: Str, rules: [Rule], call: Call, grace: Int) -> Bool {
   @call == call.id
     and @earned == earned_in(call, agent, rules, grace)
     and @forfeited == forfeited_in(call, agent, rules, grace)
@@ -31,7 +31,7 @@ pub spec fn Card.has_points_of(self, agent: Str, rules: [Rule], call: Call, grac
     and @earned <= @possible
 }
 
-pub spec fn Card.is_right_about(self, rule: Rule, agent: Str, call: Call, grace: Int) -> Bool {
+pub spec fn Tally.is_right_about(self, rule: Rule, agent: Str, call: Call, grace: Int) -> Bool {
   @answered_for(rule) == meaning.arose_for(rule, agent, call, grace)
     and @broke(rule) == meaning.is_broken_by(rule, agent, call, grace)
     and if @lost.get(rule.id) is some(moments) {
@@ -41,24 +41,24 @@ pub spec fn Card.is_right_about(self, rule: Rule, agent: Str, call: Call, grace:
     }
 }
 
-pub spec fn Card.is_right(self, agent: Str, rules: [Rule], call: Call, grace: Int) -> Bool {
+pub spec fn Tally.is_right(self, agent: Str, rules: [Rule], call: Call, grace: Int) -> Bool {
   opaque
 
   @has_points_of(agent, rules, call, grace)
     and every rule in rules { @is_right_about(rule, agent, call, grace) }
 }
 
-// There's one card for each of the calls, in the same order.
-pub spec fn are_right(own: [Card], agent: Str, rules: [Rule], held: [Call], grace: Int) -> Bool {
-  own.size == held.size and every i, card in own { card.is_right(agent, rules, held[i], grace) }
+// There's one tally for each of the calls, in the same order.
+pub spec fn are_right(own: [Tally], agent: Str, rules: [Rule], held: [Call], grace: Int) -> Bool {
+  own.size == held.size and every i, tally in own { tally.is_right(agent, rules, held[i], grace) }
 }
 
 // Only the claims read `rubric`.
-fn card(shown: AgentReport, rubric: Rubric, call: Call) -> Card {
+fn of_person(shown: AgentReport, rubric: Rubric, call: Call) -> Tally {
   proved require report_meaning.is_right_agent(shown, rubric, call)
   claim result.is_right(shown.agent, rubric.rules, call, rubric.grace)
 
-  made = Card {
+  made = Tally {
     call: call.id,
     earned: if shown.automatic_failure { 0 } else { shown.earned },
     forfeited: if shown.automatic_failure { shown.earned } else { 0 },
@@ -111,24 +111,24 @@ proof fn picks_by_id(rules: [Rule], first: fn(Rule) -> Bool, second: fn(Rule) ->
     == (first(rule) and second(rule))
 }
 
-// Returns each person's card, by their name.
-fn of_call(rubric: Rubric, call: Call) -> Map<Text, Card> {
+// Returns each person's tally, by their name.
+fn of_call(rubric: Rubric, call: Call) -> Map<Text, Tally> {
   proved require scoring.are_tags_listed(rubric, call)
   claim every agent: Text { result.has(agent) == call.is_person(agent) }
   claim every agent, found in result { found.is_right(agent, rubric.rules, call, rubric.grace) }
 
   report = Report(rubric, call) catch _ { panic("the rubric lists the call's tags") }
-  Map.of(report.agents, shown => (shown.agent, card(shown, rubric, call)))
+  Map.of(report.agents, shown => (shown.agent, of_person(shown, rubric, call)))
 }
 
 pub spec fn are_split(
-  cards: Map<Text, List<Card>>,
+  tallies: Map<Text, List<Tally>>,
   rules: [Rule],
   month: [Call],
   grace: Int,
 ) -> Bool {
   every agent: Text {
-    if cards.get(agent) is some(own) {
+    if tallies.get(agent) is some(own) {
       own.size > 0 and are_right(own, agent, rules, held_by(agent, month), grace)
     } else {
       held_by(agent, month).size == 0
@@ -136,14 +136,14 @@ pub spec fn are_split(
   }
 }
 
-// Returns each person's cards, in the order of the calls.
-pub fn by_person(rubric: Rubric, calls: [Call]) -> Map<Text, List<Card>> {
+// Returns each person's tallies, in the order of the calls.
+pub fn by_person(rubric: Rubric, calls: [Call]) -> Map<Text, List<Tally>> {
   proved require every call in calls { scoring.are_tags_listed(rubric, call) }
   claim are_split(result, rubric.rules, calls, rubric.grace)
 
-  var cards = Map<Text, List<Card>>()
+  var tallies = Map<Text, List<Tally>>()
   for i, call in calls {
-    invariant are_split(cards, rubric.rules, calls[..i], rubric.grace)
+    invariant are_split(tallies, rubric.rules, calls[..i], rubric.grace)
 
     prove every agent: Text {
       identical(
@@ -156,20 +156,21 @@ pub fn by_person(rubric: Rubric, calls: [Call]) -> Map<Text, List<Card>> {
       )
     }
 
-    add_each(edit cards, of_call(rubric, call))
+    add_each(edit tallies, of_call(rubric, call))
   }
 
-  cards
+  tallies
 }
 
-fn add_each(edit cards: Map<Text, List<Card>>, added: Map<Text, Card>) {
+fn add_each(edit tallies: Map<Text, List<Tally>>, added: Map<Text, Tally>) {
   claim every agent: Text {
     if added.get(agent) is some(last) {
-      cards.get(agent) is some(own) and identical(own, ((old cards).get(agent) else []) + [last])
+      tallies.get(agent) is some(own)
+        and identical(own, ((old tallies).get(agent) else []) + [last])
     } else {
-      identical(cards.get(agent), (old cards).get(agent))
+      identical(tallies.get(agent), (old tallies).get(agent))
     }
   }
 
-  for agent, last in added { cards.get_or_insert(agent, []).push(last) }
+  for agent, last in added { tallies.get_or_insert(agent, []).push(last) }
 }
