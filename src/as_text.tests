@@ -2,7 +2,8 @@
 // of it uses the program's own JSON types or printing.
 import json
 import random
-import ./model { Second, time }
+import ./generators { Second }
+import ./model { time }
 import ./reports { AgentReport }
 import ./rubrics { Rule }
 import ./summaries { AgentSummary, RuleTotal, Summary }
@@ -62,14 +63,14 @@ fn rule_json(rule: Rule, edit rng: random.Rng) -> Text {
 
 pub fn rubric_json(name: Str, rules: [Rule], grace: Int, edit rng: random.Rng) -> Text {
   var bands = List<Text>(), written = List<Text>()
-  for band in model.bands {
+  for band in generators.bands {
     bands.push(object([text_field("name", band.name), field("from", "{band.from}")], edit rng))
   }
 
   for rule in rules { written.push(rule_json(rule, edit rng)) }
   var fields: List<Text> = [
     text_field("name", name),
-    names_field("tags", model.names),
+    names_field("tags", generators.names),
     list_field("bands", bands),
     list_field("rules", written),
   ]
@@ -81,9 +82,9 @@ pub fn rubric_json(name: Str, rules: [Rule], grace: Int, edit rng: random.Rng) -
 pub fn call_json(id: Str, seconds: [Second], edit rng: random.Rng) -> Text {
   var agents = List<Text>(), tags = List<Text>()
   for at, second in seconds {
-    if at == 0 or model.is_transfer(seconds, at) {
+    if at == 0 or generators.is_transfer(seconds, at) {
       var turn: List<Text> = [text_field("from", time(at)), text_field("name", second.agent)]
-      is_queue = model.queues.has(second.agent)
+      is_queue = generators.queues.has(second.agent)
       if is_queue or rng.below(2) == 0 { turn.push(field("queue", "{is_queue}")) }
       agents.push(object(turn, edit rng))
     }

@@ -1,5 +1,6 @@
 import random
 import ./calls { Tag }
+import ./generators
 import ./model
 import ./rubrics { FollowUp, Prerequisite, Rule }
 import ./samples
@@ -151,9 +152,9 @@ data Attempt { at: Seconds, shown: Entry, miss: Obligation, rule: Rule, call: Ca
 fn random_attempts(seed: u64) -> List<Attempt> {
   var rng = random.new(seed), all = List<Attempt>()
   for _ in 0..10 {
-    seconds = model.random_seconds(edit rng)
-    call = model.shuffled_call(seconds, edit rng)
-    for rule in model.random_rules(edit rng) {
+    seconds = generators.random_seconds(edit rng)
+    call = generators.shuffled_call(seconds, edit rng)
+    for rule in generators.random_rules(edit rng) {
       for miss in obligations.of_rule(rule, call, grace: 0) {
         :missed(gap) = miss.outcome else continue
         for shown in moments(miss, rule.demand, call) {

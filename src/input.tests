@@ -1,6 +1,6 @@
 import random
 import ./as_text
-import ./model
+import ./generators
 import ./scoring
 
 const rubric_file: [u8] = embed "../examples/rubric.json"
@@ -199,8 +199,8 @@ fn files_with_a_null(file: Str) -> List<Text> {
 
 test "a null is refused anywhere in either file, and never taken for a default" (seed: u64) {
   var rng = random.new(seed)
-  rubric = as_text.rubric_json("Random", [model.random_rule(edit rng, "r")], 3, edit rng)
-  call = as_text.call_json("C-1", model.random_seconds(edit rng), edit rng)
+  rubric = as_text.rubric_json("Random", [generators.random_rule(edit rng, "r")], 3, edit rng)
+  call = as_text.call_json("C-1", generators.random_seconds(edit rng), edit rng)
   expect read_rubric(rubric) succeeds
   expect read_call(call) succeeds
   for file in files_with_a_null(rubric) { expect read_rubric(file) fails json.Error { .. } }

@@ -1,94 +1,12 @@
-// Compares scorecards and reports with a slow model, which replays a call one second at a time. The
-// calls are short and have few tags, so that ties, transfers and deadlines often fall together.
+// Compares scorecards and reports with a slow model, which replays a call one second at a time.
 import random
-import ./calls { Call, Leg, Tag }
+import ./generators {
+  Second, bands, is_transfer, names, queues, random_grace, random_rule, random_rules,
+  random_seconds, shuffled_call,
+}
 import ./reports { AgentReport, Entry, Loss, Report }
-import ./rubrics { Band, Carryover, FollowUp, Handover, Prerequisite, Rubric, Rule, Trigger }
+import ./rubrics { FollowUp, Prerequisite, Rubric, Rule, Trigger }
 import ./scoring
-
-// Who holds the call in each second, and what's tagged in it.
-pub data Second { agent: Text, tags: List<Text> }
-
-pub const names: List<Text> = ["cue", "other_cue", "a", "b", "cancel", "other_cancel"]
-const people: List<Text> = ["Ann", "Bo", "Cy"]
-pub const queues: List<Text> = ["Menu", "Hold"]
-pub const bands: List<Band> = [Band { name: "High", from: 50 }, Band { name: "Low", from: 0 }]
-
-pub fn pick<T: Copy>(edit rng: random.Rng, choices: [T]) -> T { choices[rng.below(choices.size)] }
-
-pub fn random_seconds(edit rng: random.Rng) -> List<Second> {
-  agents = if rng.below(2) == 0 { people } else { queues + people }
-  var seconds = List<Second>(), agent = pick(edit rng, agents)
-  length = rng.below(14)
-  for at in 0..=length {
-    if at < length and rng.below(3) == 0 { agent = pick(edit rng, agents) }
-    var tags = List<Text>()
-    for name in names {
-      if rng.below(if name.size == 1 { 3 } else { 7 }) == 0 { tags.push(name) }
-    }
-
-    seconds.push(Second { agent, tags })
-  }
-
-  seconds
-}
-
-// A time limit that a rubric would refuse is raised to the shortest that it accepts.
-pub fn random_rule(edit rng: random.Rng, id: Str) -> Rule {
-  runs: List<List<Text>> = [["a"], ["b"], ["a", "b"], ["a", "a"], ["b", "a", "b"]]
-  steps = pick(edit rng, runs)
-  within: Size? = if rng.below(3) == 0 { none } else { rng.below(7) }
-  var cancels: List<Text> = ["cancel", "other_cancel"]
-  rng.shuffle(edit cancels)
-  cancels.truncate(pick(edit rng, [0, 0, 1, 2]))
-  var rule = Rule {
-    id,
-    title: "Rule {id}",
-    points: if rng.below(3) == 0 { rng.below(2) } else { rng.below(30) },
-    is_automatic_failure: rng.below(6) == 0,
-    triggers: [],
-    demand: :forbidden,
-  }
-
-  var triggers: List<Trigger> = [:tag("cue"), :tag("other_cue")]
-  kind = rng.below(5)
-  if kind < 2 {
-    on_transfer = pick(edit rng, Carryover.all)
-    lifetime: Size? = if within is some(drawn) { max(drawn, steps.size) } else { none }
-    rule.demand = :before(Prerequisite { steps, within: lifetime, on_transfer, undone_by: cancels })
-    triggers.push(:handed_off)
-  } else if kind < 4 {
-    on_transfer = pick(edit rng, Handover.all)
-    limit: Size? = if within is some(drawn) { max(drawn, steps.size - 1) } else { none }
-    rule.demand = :after(FollowUp { steps, within: limit, on_transfer, waived_by: cancels })
-    triggers.extend([:call_started, :picked_up])
-  }
-
-  rule.triggers = [pick(edit rng, triggers), pick(edit rng, triggers)]
-  rule
-}
-
-// Most are short, so that they run out before the call does.
-pub fn random_grace(edit rng: random.Rng) -> Int { pick(edit rng, [0, 0, 0, 1, 1, 2, 3, 10]) }
-
-pub fn is_transfer(seconds: [Second], at: Int) -> Bool {
-  0 < at < seconds.size and seconds[at].agent != seconds[at - 1].agent
-}
-
-pub fn shuffled_call(seconds: [Second], edit rng: random.Rng, id: Str = "C-1") -> Call {
-  var legs = List<Leg>(), tags = List<Tag>()
-  for at, second in seconds {
-    if at == 0 or is_transfer(seconds, at) {
-      legs.push(Leg { start: at, agent: second.agent, is_queue: queues.has(second.agent) })
-    }
-
-    for name in second.tags { tags.push(Tag { at, name }) }
-  }
-
-  rng.shuffle(edit legs)
-  rng.shuffle(edit tags)
-  Call(id, seconds.size - 1, legs, tags)
-}
 
 // Walks back in time from the trigger, and ticks off the steps from the last to the first.
 fn was_prepared(needed: Prerequisite, seconds: [Second], now: Int, is_handoff: Bool) -> Bool {
@@ -308,9 +226,10 @@ fn marks(rule: Rule, seconds: [Second], grace: Int) -> List<Mark> {
   all
 }
 
-data Summary { agent: Text, earned: Int, possible: Int, score: Int?, band: Text, misses: Int }
+// One agent's score in one call.
+data Score { agent: Text, earned: Int, possible: Int, score: Int?, band: Text, misses: Int }
 
-fn model(agent: Str, rules: [Rule], seconds: [Second], grace: Int) -> Summary {
+fn model_score(agent: Str, rules: [Rule], seconds: [Second], grace: Int) -> Score {
   var earned = 0, possible = 0, misses = 0, has_failed = false
   for rule in rules {
     own = marks(rule, seconds, grace).filter(mark => mark.agent == agent)
@@ -321,14 +240,14 @@ fn model(agent: Str, rules: [Rule], seconds: [Second], grace: Int) -> Summary {
     if missed == 0 { earned += rule.points } else if rule.is_automatic_failure { has_failed = true }
   }
 
-  unscored = Summary { agent, earned, possible, score: none, band: "Not scored", misses }
+  unscored = Score { agent, earned, possible, score: none, band: "Not scored", misses }
   if has_failed {
-    return Summary { ..unscored, score: 0, band: "Automatic failure" }
+    return Score { ..unscored, score: 0, band: "Automatic failure" }
   }
 
   if possible == 0 { return unscored }
   band = if earned * 2 >= possible { "High" } else { "Low" }
-  Summary { ..unscored, score: earned * 100 / possible, band }
+  Score { ..unscored, score: earned * 100 / possible, band }
 }
 
 fn people_in_order(seconds: [Second]) -> List<Text> {
@@ -347,7 +266,7 @@ test "scorecards match the model's" (seed: u64) {
 
     grace = random_grace(edit rng)
     rubric = Rubric("", names, rules, bands, grace)
-    summaries = scoring.review(rubric, shuffled_call(seconds, edit rng)).map(card => Summary {
+    scores = scoring.review(rubric, shuffled_call(seconds, edit rng)).map(card => Score {
       agent: card.agent,
       earned: card.earned,
       possible: card.possible,
@@ -356,7 +275,8 @@ test "scorecards match the model's" (seed: u64) {
       misses: card.lines.sum(line => line.obligations.count(each_one => each_one.is_broken())),
     })
 
-    expect summaries == people_in_order(seconds).map(agent => model(agent, rules, seconds, grace))
+    expect scores
+      == people_in_order(seconds).map(agent => model_score(agent, rules, seconds, grace))
   }
 }
 
@@ -378,19 +298,13 @@ fn model_report(agent: Str, rules: [Rule], seconds: [Second], grace: Int) -> Age
     }
   }
 
-  Summary { earned, possible, score, band, .. } = model(agent, rules, seconds, grace)
+  Score { earned, possible, score, band, .. } = model_score(agent, rules, seconds, grace)
   automatic_failure = lost.any(loss => loss.automatic_failure)
   AgentReport { agent, score, band, automatic_failure, earned, possible, met, lost }
 }
 
 pub fn model_reports(rules: [Rule], seconds: [Second], grace: Int) -> List<AgentReport> {
   people_in_order(seconds).map(agent => model_report(agent, rules, seconds, grace))
-}
-
-pub fn random_rules(edit rng: random.Rng) -> List<Rule> {
-  var rules = List<Rule>()
-  for i in 0..rng.below(12) { rules.push(random_rule(edit rng, "r{i}")) }
-  rules
 }
 
 test "reports match the model's, down to each moment" (seed: u64) {

@@ -1,7 +1,7 @@
 // How a name or an id is typed must never split a person, or count a call twice.
 import random
 import ./calls { Call, Leg, Tag }
-import ./model
+import ./generators
 import ./reports { Report }
 import ./rubrics { Rubric }
 import ./summaries { Summary }
@@ -21,7 +21,7 @@ const encodings: List<List<Text>> = [
 // What a call is made from. It may well be refused.
 data Draft { id: Text, legs: List<Leg>, tags: List<Tag> }
 
-fn random_name(edit rng: random.Rng) -> Text { model.pick(edit rng, encodings)[0] }
+fn random_name(edit rng: random.Rng) -> Text { generators.pick(edit rng, encodings)[0] }
 
 fn random_draft(edit rng: random.Rng) -> Draft {
   var draft = Draft { id: random_name(edit rng), legs: [], tags: [] }
@@ -30,13 +30,13 @@ fn random_draft(edit rng: random.Rng) -> Draft {
     draft.legs.push(Leg { start: turn * 3, agent, is_queue: rng.below(8) == 0 })
   }
 
-  for name in model.names { draft.tags.push(Tag { at: rng.below(10), name }) }
+  for name in generators.names { draft.tags.push(Tag { at: rng.below(10), name }) }
   draft
 }
 
 fn respelled(name: Str, edit rng: random.Rng) -> Text {
   row = encodings.first_where(listed => listed[0] == name) else panic("each name has a row")
-  model.pick(edit rng, row)
+  generators.pick(edit rng, row)
 }
 
 // Returns each call's report and then their summary, or the reason for any that's refused.
@@ -58,7 +58,7 @@ fn all_output(rubric: Rubric, drafts: [Draft]) -> List<Text> {
 
 test "the encoding of names and ids changes no report, summary or refusal" (seed: u64) {
   var rng = random.new(seed), composed = List<Draft>()
-  rubric = Rubric("", model.names, model.random_rules(edit rng), model.bands)
+  rubric = Rubric("", generators.names, generators.random_rules(edit rng), generators.bands)
   for _ in 0..=rng.below(3) { composed.push(random_draft(edit rng)) }
   var mixed = copy composed
   for edit draft in mixed {

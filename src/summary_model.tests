@@ -2,26 +2,14 @@
 import format { Flat }
 import random
 import ./calls { Call }
-import ./model { Second }
+import ./generators { Replay }
+import ./model
 import ./reports { AgentReport }
 import ./rubrics { Rubric, Rule }
 import ./summaries { AgentLoss, AgentSummary, CallMoments, Forfeit, RuleTotal, Summary }
 
 // In the order that a summary gives them.
-const ids: List<Text> = ["B-7", "C-1", "C-10", "C-2", "C-9", "c-0"]
 const people: List<Text> = ["Ann", "Bo", "Cy"]
-
-pub data Replay { id: Text, seconds: List<Second> }
-
-// Returns one or more calls, in the order of their ids.
-pub fn random_month(edit rng: random.Rng) -> List<Replay> {
-  var month = List<Replay>()
-  for id in ids[rng.below(ids.size)..] {
-    month.push(Replay { id, seconds: model.random_seconds(edit rng) })
-  }
-
-  month
-}
 
 data Sheet { call: Text, shown: AgentReport }
 
@@ -121,17 +109,18 @@ pub fn model_summary(
 test "summaries match the model's, whatever the order of the calls" (seed: u64) {
   var rng = random.new(seed)
   for _ in 0..5 {
-    rules = model.random_rules(edit rng)
-    grace = model.random_grace(edit rng)
-    month = random_month(edit rng)
+    rules = generators.random_rules(edit rng)
+    grace = generators.random_grace(edit rng)
+    month = generators.random_month(edit rng)
     min_calls = 1 + rng.below(4)
     var calls = List<Call>()
     for call in month {
-      calls.push(model.shuffled_call(call.seconds, edit rng, call.id))
+      calls.push(generators.shuffled_call(call.seconds, edit rng, call.id))
     }
 
     rng.shuffle(edit calls)
-    summary = Summary(Rubric("Random", model.names, rules, model.bands, grace), calls, min_calls)
+    summary =
+      Summary(Rubric("Random", generators.names, rules, generators.bands, grace), calls, min_calls)
     expect summary == model_summary("Random", rules, month, min_calls, grace)
   }
 }

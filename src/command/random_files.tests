@@ -3,6 +3,7 @@ import json
 import random
 import server/scenarios { run_command, write_file }
 import ../as_text
+import ../generators
 import ../main { printed, with_tool }
 import ../model
 import ../reports { Report }
@@ -10,9 +11,9 @@ import ../summary_model
 
 test "random files get the model's report, as text and as JSON" (seed: u64) with scenarios {
   var rng = random.new(seed)
-  seconds = model.random_seconds(edit rng)
-  rules = model.random_rules(edit rng)
-  grace = model.random_grace(edit rng)
+  seconds = generators.random_seconds(edit rng)
+  rules = generators.random_rules(edit rng)
+  grace = generators.random_grace(edit rng)
   rubric = as_text.rubric_json("Random", rules, grace, edit rng)
   call = as_text.call_json("C-1", seconds, edit rng)
   agents = model.model_reports(rules, seconds, grace)
@@ -28,9 +29,9 @@ test "random files get the model's report, as text and as JSON" (seed: u64) with
 
 test "random files in any order get the model's summary" (seed: u64) with scenarios {
   var rng = random.new(seed)
-  rules = model.random_rules(edit rng)
-  grace = model.random_grace(edit rng)
-  month = summary_model.random_month(edit rng)
+  rules = generators.random_rules(edit rng)
+  grace = generators.random_grace(edit rng)
+  month = generators.random_month(edit rng)
   min_calls = 1 + rng.below(4)
   expected = summary_model.model_summary("Random", rules, month, min_calls, grace)
   var ids = month.map(call => call.id)
