@@ -71,7 +71,9 @@ pub type Handover =
   // A later agent can do them, but the one who held the call at the trigger answers for them.
   | stays
   | falls_due  // They have to be done before the transfer.
-  | passes     // The last person to have the call by the time they're done, or due, answers.
+  // The last person to have the call from the trigger until they're done or due answers for them,
+  // leaving out anyone it reached too late to finish.
+  | passes
 
 pub type Demand = before(Prerequisite) | after(FollowUp) | forbidden
 

@@ -1,4 +1,4 @@
-// The library's entry point: `review` scores a call against a rubric.
+// Adds up each person's obligations in a call, into a scorecard with points and a grade.
 import ./calls { Call, Tag }
 import ./clock { Seconds }
 import ./meaning { arose_for, is_broken_by }

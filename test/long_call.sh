@@ -1,6 +1,7 @@
 #!/bin/sh
 # Runs the built program, $PROGRAM, on a call far longer than any real one: 200,000 tags and 2,000
-# agents. Each agent discloses once before verifying, and 98 times after.
+# agents. Each agent discloses once before verifying, and 98 times after. Its report is also sent to
+# a full disk.
 set -eu
 
 cat > rubric.json <<'END'
