@@ -194,7 +194,7 @@ fn search_past_handoff(
 }
 
 // Looks for steps that are done by `last_second`, and are good both then and when they're due.
-fn search_before(
+inline fn search_before(
   needed: Prerequisite,
   due: Seconds,
   last_second: Int,
