@@ -79,6 +79,8 @@ pub fn find(call: Call, steps: [Text], opening: Opening, last_second: Int) -> Se
   for i, step in steps {
     invariant from >= opening.from and (from == opening.from or from <= last_second + 1)
     invariant from == if counted.last() is some(previous) { previous.at + 1 } else { opening.from }
+
+    // A gap lists these as the steps that were done, so they have to be real.
     invariant every tag in counted { call.is_tagged(tag.name, tag.at) }
     invariant every to: Int {
       occurs(call, steps, opening.from, to)

@@ -145,6 +145,7 @@ pub fn by_person(rubric: Rubric, calls: [Call]) -> Map<Text, List<Tally>> {
   for i, call in calls {
     invariant are_split(tallies, rubric.rules, calls[..i], rubric.grace)
 
+    // This call joins the calls of each person who held it, and nobody else's.
     prove every agent: Text {
       identical(
         held_by(agent, calls[..i + 1]),
